@@ -1,0 +1,67 @@
+// Handles an adviser's TCP connection, which carries one request on each line.
+import codec
+import error
+import net
+import server/auth_throttle
+import server/config
+import server/listener
+import ./commands { Command }
+import ./rejection { Rejection }
+import ./state { change, GatewayKey }
+
+const max_line_size = 4_096
+
+pub const options: listener.Options = listener.Options { idle_timeout: 5m, shutdown_timeout: 4s }
+
+pub fn handle_connection(edit connection: listener.Connection, tokens: config.Tokens) {
+  connection.mark_idle()
+  if not log_in(edit connection, tokens) { return connection.send("ERR denied\n") }
+  connection.send("OK\n")
+
+  loop {
+    connection.mark_idle()  // A shutdown doesn't wait for a connection that is between requests.
+    line = connection.read_line(max_line_size)
+    reply = run(commands.parse(line)) catch e {
+      match e {
+        // The client may be speaking another protocol, so its later lines mustn't run as commands.
+        Rejection(:unknown) => return connection.send("ERR unknown\n")
+        Rejection(reason) => "ERR {reason.name}"
+        error.Error(failure) => {
+          Log.line("can't serve an adviser: {failure}")
+          "ERR down"
+        }
+      }
+    }
+
+    connection.send("{reply}\n")
+  }
+}
+
+// The protocol has no message for the end of a connection.
+pub fn send_goodbye(_socket: net.Conn, _reason: listener.EndReason) {}
+
+fn log_in(edit connection: listener.Connection, tokens: config.Tokens) -> Bool {
+  line = connection.read_line(max_line_size)
+  token = line.utf8()?.strip_prefix("LOGIN ") else return false
+  auth_throttle.verify_token_text(connection.socket, token, tokens) is :valid(_)
+}
+
+fn run(command: Command) -> Text {
+  match command {
+    :add_roof(name, layout) => {
+      key = new_key()
+      "OK {change(state => state.add_roof(name, layout, key))}"
+    }
+    :correct(name, layout) => {
+      change(state => state.correct_layout(name, layout))
+      "OK"
+    }
+    :rekey(name) => {
+      key = new_key()
+      change(state => state.replace_key(name, key))
+      "OK {key}"
+    }
+  }
+}
+
+fn new_key() -> GatewayKey { codec.hex(Random.bytes(16)) }

@@ -1,0 +1,33 @@
+// Parses the lines that an adviser sends.
+import ./rejection { Rejection }
+import ./roofs { Facing, Layout, Panel, Plane, RoofName, Tilt, UtcOffset, Watts }
+
+pub type Command = add_roof(RoofName, Layout) | correct(RoofName, Layout) | rekey(RoofName)
+
+pub fn parse(line: [u8]) -> Command fails Rejection {
+  words = (line.utf8() else fail :unknown).words().list()
+  match words {
+    ["ROOF", name, ..] => :add_roof(parse_name(name), parse_layout(words[2..]) else fail :invalid)
+    ["CORRECT", name, ..] => :correct(parse_name(name), parse_layout(words[2..]) else fail :invalid)
+    ["REKEY", name] => :rekey(parse_name(name))
+    ["ROOF" | "CORRECT" | "REKEY", ..] => fail :invalid
+    else => fail :unknown
+  }
+}
+
+fn parse_name(word: Str) -> RoofName fails Rejection { RoofName.of(word) else fail :invalid }
+
+fn parse_layout(words: [Str]) -> Layout? {
+  utc_offset = try UtcOffset.of(try (try words.first()).to_int())
+  var panels = List<Panel>()
+  for word in words[1..] { panels.push(try parse_panel(word)) }
+
+  if 1 <= panels.size <= roofs.max_panels { Layout { utc_offset, panels } } else { none }
+}
+
+// A panel is written FACING/TILT/WATTS, as in 180/30/400.
+fn parse_panel(word: Str) -> Panel? {
+  [facing, tilt, watts] = word.split('/').list()[..] else return none
+  plane = Plane(try Facing.of(try facing.to_int()), try Tilt.of(try tilt.to_int()))
+  Panel { plane, rating: try Watts.of(try watts.to_int()) }
+}
