@@ -1,0 +1,18 @@
+// What a gateway measures in one five-minute interval.
+
+// Intervals have a fixed length and start at its multiples, so two of them can't partly overlap.
+pub const interval_seconds = 300
+
+// The start of an interval, in seconds since 1970.
+pub type StartTime = Int where 0 <= it < 100_000_000_000 and it % interval_seconds == 0
+
+// Both angles are in tenths of a degree.
+pub type Azimuth = Int where 0 <= it < 3_600  // clockwise from north
+pub type Height = Int where 0 <= it <= 900    // above the horizon
+pub data Sun { azimuth: Azimuth, height: Height }
+
+// The energy that one panel made in the interval, in milliwatt-hours.
+pub type Output = Int where 0 <= it <= 999_999
+
+// There's an output for each of the roof's panels, which is none if the gateway couldn't read it.
+pub data Sample { sun: Sun, outputs: List<Output?> }
