@@ -5,9 +5,10 @@ import net
 import server/auth_throttle
 import server/config
 import server/listener
+import server/rules { no_caller }
 import ./commands { Command }
 import ./rejection { Rejection }
-import ./state { change, GatewayKey }
+import ./state { database, GatewayKey }
 
 const max_line_size = 4_096
 
@@ -49,16 +50,17 @@ fn log_in(edit connection: listener.Connection, tokens: config.Tokens) -> Bool {
 fn run(command: Command) -> Text {
   match command {
     :add_roof(name, layout) => {
-      key = new_key()
-      "OK {change(state => state.add_roof(name, layout, key))}"
+      offered = new_key()
+      key = database.change(no_caller(), (state, _) => state.add_roof(name, layout, offered))
+      "OK {key}"
     }
     :correct(name, layout) => {
-      change(state => state.correct_layout(name, layout))
+      database.change(no_caller(), (state, _) => state.correct_layout(name, layout))
       "OK"
     }
     :rekey(name) => {
       key = new_key()
-      change(state => state.replace_key(name, key))
+      database.change(no_caller(), (state, _) => state.replace_key(name, key))
       "OK {key}"
     }
   }

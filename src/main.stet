@@ -1,4 +1,4 @@
-// shade --advisers HOST:PORT
+// shade --gateways HOST:PORT --advisers HOST:PORT
 //
 // Maps the shade on roofs from their solar panels' output. README.md has the protocol.
 import cli
@@ -8,14 +8,18 @@ import tasks
 import server/config
 import server/listener
 import server/saved_state
+import server/saved_state_disk
 import ./adviser
+import ./gateway
 import ./state { database }
 
 data Options is cli.Cli {
+  gateways: net.Address,  // where gateways send their samples, by UDP
   advisers: net.Address,  // where advisers connect, by TCP
 }
 
 fn serve(options: Options, tokens: config.Tokens) {
+  socket = net.listen_udp(options.gateways.host, options.gateways.port)
   has_listened = listener.serve(
     options.advisers.host,
     options.advisers.port,
@@ -23,6 +27,7 @@ fn serve(options: Options, tokens: config.Tokens) {
     port => Console.line("listening on {options.advisers.line_with_port(port)}"),
     connection => adviser.handle_connection(edit connection, tokens),
     adviser.send_goodbye,
+    background: () => gateway.serve(socket),
   )
   if not has_listened { tasks.quit(1) }
 }
@@ -31,5 +36,7 @@ fn main() {
   system.private_file_modes()  // The store holds the gateways' keys.
   options = cli.read<Options>("shade")
   tokens = config.token_from_env("ADVISER_TOKEN", "adviser")
-  with saved_state.Store = database.open() { database.upkeep().run(() => serve(options, tokens)) }
+  with saved_state.Store = saved_state_disk.open(database) {
+    database.upkeep().run(() => serve(options, tokens))
+  }
 }

@@ -1,14 +1,29 @@
 // These tests run the real main on a simulated network, disk and clock.
+import codec
+import sha256
 import tasks
-import server/scenarios { checkpoint, power_loss, send_sigterm, start, write_bytes }
+import server/scenarios {
+  checkpoint, power_loss, send_sigterm, set_disk_fault, start, udp_connect_to, write_bytes,
+}
 
 with scenarios
 
 const token = "a-token-for-the-adviser"
+const now = 1_803_891_600  // Every scenario begins at 2027-03-01 09:00 UTC.
 const two_panels = "0 180/30/400 180/30/400"
 
 fn with_server(scenario: fn()) {
-  scenarios.run(main, settings: ["--advisers", "127.0.0.1:8090", "ADVISER_TOKEN={token}"], scenario)
+  scenarios.run(
+    main,
+    settings: [
+      "--gateways",
+      "127.0.0.1:8091",
+      "--advisers",
+      "127.0.0.1:8090",
+      "ADVISER_TOKEN={token}",
+    ],
+    scenario,
+  )
 }
 
 // Logs in on a new connection, sends one request and returns its reply.
@@ -23,6 +38,13 @@ fn key_in(reply: Str) -> Text {
   key = reply.strip_prefix("OK ") else panic("the reply is {reply}")
   expect key.size == 32
   key
+}
+
+// Signs a datagram and sends it. Returns the reply, which is empty if there wasn't one.
+fn send(key: Str, text: Str, gateway: Str = "gateway") -> Text {
+  udp_connect_to(gateway, 8091)
+  datagram = "{codec.hex(sha256.hmac_bytes(key, text))} {text}"
+  write_bytes(gateway, datagram, 10s).bytes().utf8_lossy().trim_end()
 }
 
 // ## Advisers
@@ -84,5 +106,82 @@ test "a shutdown doesn't wait for an idle adviser" {
     since = checkpoint()
     send_sigterm()
     expect since.exit_codes() == [0] and checkpoint().at - since.at < 1000
+  })
+}
+
+// ## Gateways
+
+test "a sample can be repeated but not changed, even after a power failure" {
+  with_server(() => {
+    key = key_in(ask("ROOF elm {two_panels}"))
+    expect send(key, "elm {now} 135 20 9000 -") == "OK {now}"
+
+    power_loss()
+    start([])
+    expect send(key, "elm {now} 135 20 9000 1") == "ERR {now} conflict"
+    expect send(key, "elm {now} 135 20 9000 -") == "OK {now}"
+  })
+}
+
+test "a datagram without its roof's current key gets no reply, and isn't saved" {
+  with_server(() => {
+    old_key = key_in(ask("ROOF elm {two_panels}"))
+    other_key = key_in(ask("ROOF oak {two_panels}"))
+    key = key_in(ask("REKEY elm"))
+    expect send(old_key, "elm {now} 135 20 1 1") == ""
+    expect send(other_key, "elm {now} 135 20 1 1") == ""
+    expect send(key, "ash {now} 135 20 1 1") == ""
+    expect write_bytes("gateway", "OK {now}\n", 1s).bytes().is_empty()
+    expect send(key, "elm {now} 135 20 2 2") == "OK {now}"
+  })
+}
+
+test "a gateway is told what's wrong with its sample" {
+  with_server(() => {
+    key = key_in(ask("ROOF elm {two_panels}"))
+    expect send(key, "elm {now} 135 -5 1 1") == "ERR {now} invalid"
+    expect send(key, "elm {now} 135 20 1") == "ERR {now} panels"
+    expect send(key, "elm {now} 135 20 1 1 1") == "ERR {now} panels"
+
+    two_years = 730 * 86_400
+    for at in [now + 900, now - two_years] {
+      expect send(key, "elm {at} 135 20 1 1") == "ERR {at} clock"
+    }
+
+    for at in [now + 600, now - two_years + 300] {
+      expect send(key, "elm {at} 135 20 1 1") == "OK {at}"
+    }
+  })
+}
+
+test "of two different samples for one interval that arrive together, only one is saved" {
+  with_server(() => {
+    key = key_in(ask("ROOF elm {two_panels}"))
+    replies = simulate(only: [], () => {
+      tasks.map_index(2, i => send(key, "elm {now} 135 20 1 {i}", gateway: "gateway-{i}"))
+    })
+
+    expect replies.sorted() == ["ERR {now} conflict", "OK {now}"]
+  })
+}
+
+test "a sample that can't be saved isn't acknowledged" {
+  with_server(() => {
+    key = key_in(ask("ROOF elm {two_panels}"))
+    set_disk_fault(:full)
+    expect send(key, "elm {now} 135 20 1 1") == "ERR {now} down"
+    set_disk_fault(:ok)
+    expect send(key, "elm {now} 135 20 2 2") == "OK {now}"
+  })
+}
+
+test "whatever fails, an acknowledged sample is kept" {
+  set_time_limit(120s)
+  with_server(() => {
+    key = key_in(ask("ROOF elm {two_panels}"))
+    reply = simulate(() => send(key, "elm {now} 135 20 1 1"))
+
+    rival = send(key, "elm {now} 135 20 2 2", gateway: "rival")
+    expect rival == "ERR {now} conflict" or (rival == "OK {now}" and reply != "OK {now}")
   })
 }

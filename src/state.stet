@@ -1,18 +1,27 @@
 // The stored data, and the ways to change it.
-import server/rules
 import server/saved_state
 import server/store
 import ./rejection { Rejection }
 import ./roofs { Layout, RoofName }
+import ./samples { Sample, StartTime }
 
 const max_roofs = 100_000
+
+// A sample outside these limits comes from a gateway whose clock is wrong.
+const max_lead = 10m
+const max_age = 24h * 730
 
 // The secret with which a roof's gateway signs its datagrams.
 pub type GatewayKey = Text where it.size == 32
 
 pub data Roof { layout: Layout, key: GatewayKey }
 
-pub type State { roofs: store.Table<RoofName, Roof> = store.Table(max_rows: max_roofs) }
+// Samples are kept as they came, and nothing is worked out until a report is asked for. So the
+// order in which they arrive doesn't matter, and correcting a layout corrects the past too.
+pub type State {
+  roofs: store.Table<RoofName, Roof> = store.Table(max_rows: max_roofs),
+  samples: store.Table<(RoofName, StartTime), Sample, store.OnDisk> = store.Table(),
+}
 
 pub State is store.Tables
 
@@ -24,15 +33,15 @@ pub State is saved_state.Stored {
     })
 
     tx.guard_rule("a roof keeps its number of panels", panels_stay)
+
+    samples_stay = after.samples.all_old_rows(before.samples, _ => false)
+    tx.guard_rule("a sample is never changed or removed", samples_stay)
   }
 }
 
 pub const database = saved_state.Database<State>.new()
 
-// Runs `apply` on a draft of the State, and waits until its edits are on disk.
-pub fn change<T: Copy + Owned>(apply: pure fn(edit State) -> T fails Rejection uses nothing) -> T {
-  database.change(rules.no_caller(), (state, _) => apply(edit state))
-}
+// ## Roofs
 
 pub fn State.roof(self, name: RoofName) -> Roof { @roofs.get(name) else fail Rejection.missing }
 
@@ -57,4 +66,19 @@ pub fn State.correct_layout(edit self, name: RoofName, layout: Layout) {
 
 pub fn State.replace_key(edit self, name: RoofName, key: GatewayKey) {
   @roofs.put(name, Roof { ..@roof(name), key })
+}
+
+// ## Samples
+
+// A repeat of a saved sample succeeds and changes nothing, since its first reply may have been
+// lost.
+pub fn State.add_sample(edit self, name: RoofName, start: StartTime, sample: Sample, now: Moment) {
+  if sample.outputs.size != @roof(name).layout.panels.size { fail Rejection.panels }
+  if @samples.get((name, start)) is some(saved) {
+    if saved != sample { fail Rejection.conflict }
+    return
+  }
+
+  if not now - max_age <= Moment.from_seconds(start) <= now + max_lead { fail Rejection.clock }
+  @samples.insert((name, start), sample)
 }
