@@ -1,0 +1,112 @@
+// Compares the panels in one plane with the brightest of them, at one moment.
+import ./roofs { Plane, Watts }
+import ./samples { Output, Sun }
+import ./sky { Cell, Daylight }
+
+// Levels are in thousandths of a panel's rating, so they're on the same scale as Daylight.
+const max_credible_level = 1_500
+const min_useful_level = 30
+
+const min_direct_light = 100  // With less than this, a shadow hardly shows.
+const min_sunny_percent = 65  // of the clear sky's light. Heat alone can cost a fifth.
+const min_panels_to_skip_brightest = 4
+
+// `panel` is a position in the roof's layout.
+pub data Reading { panel: Size, rating: Watts, output: Output }
+
+pub type Light =
+  | sunny     // An obstacle would cast a shadow.
+  | cloudy    // Even the brightest panels are well short of a clear day's output.
+  | indirect  // The sun is behind the plane, or only grazes it.
+  | faint     // It's too dark to tell one cause from another.
+
+// `expected` is what the panel would have made if it were as bright as its brightest neighbors, or
+// its own output if that's more. Both are in milliwatt-hours.
+pub data Comparison { panel: Size, cell: Cell, light: Light, output: Output, expected: Expected }
+  where output <= expected
+
+pub type Expected = Int where 0 <= it <= 999_999_000
+
+pub fn Comparison.lost(self) -> Expected { @expected - @output }
+
+// An hour has twelve intervals.
+pub fn Reading.level(self) -> Int { @output * 12 / @rating }
+
+pub fn Reading.is_credible(self) -> Bool { @level() <= max_credible_level }
+
+pub fn Reading.outshines(self, other: Reading) -> Bool {
+  @output * other.rating > other.output * @rating
+}
+
+// Returns a comparison for each reading, or none at all if a panel has no neighbor.
+pub fn compare(readings: [Reading], sun: Sun, plane: Plane) -> List<Comparison> {
+  if readings.size < 2 { return [] }
+  compare_in(readings, sky.cell_of(sun), sky.clear_daylight(sun, plane))
+}
+
+fn compare_in(readings: [Reading], cell: Cell, clear: Daylight) -> List<Comparison> {
+  require readings.size >= 2
+
+  claim result.size == readings.size
+  claim every i, comparison in result {
+    comparison.panel == readings[i].panel and comparison.output == readings[i].output
+  }
+
+  // **Even cloud.** If the panels are all dimmed alike, by however much, none has lost anything.
+  claim if every a in readings {
+    every b in readings { not a.outshines(b) }
+  } {
+    every comparison in result { comparison.lost() == 0 }
+  }
+
+  // **Uneven cloud.** If every panel is well short of a clear day, the moment isn't sunny.
+  claim if every reading in readings {
+    reading.level() * 100 < 65 * (clear.direct + clear.scattered)
+  } {
+    every comparison in result { comparison.light is not :sunny }
+  }
+
+  best = reference(readings)
+  light = light_at(best.level(), clear)
+  readings.map(reading => Comparison {
+    panel: reading.panel,
+    cell,
+    light,
+    output: reading.output,
+    expected: expected_output(reading, best),
+  })
+}
+
+fn expected_output(reading: Reading, best: Reading) -> Expected {
+  claim result >= reading.output
+  claim if not best.outshines(reading) { result == reading.output }
+
+  max(reading.output, best.output * reading.rating / best.rating)
+}
+
+// Returns the reading that the others are measured against. Where there are enough panels, that's
+// the second brightest, so that one sensor that reads high can't put all the others in shade.
+fn reference(readings: [Reading]) -> Reading {
+  require readings.size >= 2
+
+  claim readings.has(result)
+
+  var first = readings[0], second = readings[1]
+  if second.outshines(first) { swap(edit first, edit second) }
+  for reading in readings[2..] {
+    if reading.outshines(first) {
+      second = first
+      first = reading
+    } else if reading.outshines(second) {
+      second = reading
+    }
+  }
+
+  if readings.size >= min_panels_to_skip_brightest { second } else { first }
+}
+
+fn light_at(level: Int, clear: Daylight) -> Light {
+  if level < min_useful_level { return :faint }
+  if clear.direct < min_direct_light { return :indirect }
+  if level * 100 < min_sunny_percent * (clear.direct + clear.scattered) { :cloudy } else { :sunny }
+}

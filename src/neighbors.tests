@@ -1,0 +1,48 @@
+// A clear sky makes about 33,000 mWh in a 400 W panel here.
+const noon = Sun { azimuth: 1_800, height: 600 }
+const south = Plane(180, 30)
+
+fn of_400_watts(outputs: [Output]) -> List<Reading> {
+  List.filled_by(outputs.size, panel => Reading { panel, rating: 400, output: outputs[panel] })
+}
+
+fn losses(readings: [Reading]) -> List<Int> {
+  compare(readings, noon, south).map(comparison => Int(comparison.lost()))
+}
+
+fn light(outputs: [Output], sun: Sun = noon) -> Light {
+  compare(of_400_watts(outputs), sun, south)[0].light
+}
+
+test "a few panels are measured against the brightest" {
+  expect losses(of_400_watts([10_000, 30_000, 29_000])) == [20_000, 0, 1_000]
+}
+
+test "among four panels or more, one that reads high costs the others nothing" {
+  expect losses(of_400_watts([30_000, 45_000, 10_000, 30_000])) == [0, 0, 20_000, 0]
+}
+
+test "panels are compared per rated watt" {
+  small = Reading { panel: 0, rating: 200, output: 15_000 }
+  expect losses([small, Reading { panel: 1, rating: 400, output: 30_000 }]) == [0, 0]
+  expect losses([small, Reading { panel: 1, rating: 400, output: 20_000 }]) == [0, 10_000]
+}
+
+test "a panel on its own isn't compared" { expect losses(of_400_watts([10_000])).is_empty() }
+
+test "the brightest panels and the sun's position say what the light is" {
+  expect light([30_000, 5_000]) is :sunny
+  expect light([15_000, 5_000]) is :cloudy
+  expect light([900, 0]) is :faint
+  expect light([3_000, 3_000], sun: Sun { azimuth: 0, height: 200 }) is :indirect
+}
+
+test "a panel can't make more than one and a half times its rating" {
+  expect of_400_watts([50_000, 50_100]).map(reading => reading.is_credible()) == [true, false]
+}
+
+test "the reference is the one that sorting finds" (outputs: List<Output>) {
+  if outputs.size < 2 { return }
+  rank = if outputs.size >= 4 { 1 } else { 0 }
+  expect reference(of_400_watts(outputs)).output == outputs.sorted().reversed()[rank]
+}
