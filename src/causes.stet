@@ -1,0 +1,130 @@
+// Explains one panel's losses over one day. Whether a dip is shade can't be known from one day, so
+// that's left to history.stet.
+import ./neighbors { Comparison, Expected }
+import ./sky { Cell }
+
+// Even in deep shade a panel gets scattered light, so one that makes less than this isn't working.
+const dead_percent = 2
+const min_dip_percent = 15
+
+// A shortfall has to last for three hours of samples before it's called steady.
+const min_steady_samples = 36
+
+// How far a panel is behind its neighbors, in thousandths.
+type Shortfall = Int where 0 <= it <= 1_000
+
+type Condition = healthy | dirty | faulty | doubtful
+
+// What the panel falls short by even at its best times of the day.
+data Baseline { shortfall: Shortfall, condition: Condition }
+
+// What a moment says about whether something stands between the panel and the sun.
+pub type Sighting = blocked | clear | unknown
+
+// One comparison's loss, split by cause. A `dip` is a loss in sunshine that may turn out to be
+// shade.
+pub data Verdict {
+  cell: Cell,
+  sighting: Sighting = :unknown,
+  dip: Expected = 0,
+  cloud: Expected = 0,
+  dirt: Expected = 0,
+  fault: Expected = 0,
+  unexplained: Expected = 0,
+}
+
+pub fn Verdict.total(self) -> Size { @dip + @cloud + @dirt + @fault + @unexplained }
+
+// Whether the panel, though working, was behind its neighbors in sunshine.
+pub spec fn could_be_shade(comparison: Comparison) -> Bool {
+  comparison.light is :sunny
+    and comparison.output < comparison.expected
+    and comparison.output * 100 >= 2 * comparison.expected
+}
+
+// The comparisons are one panel's, in order of time.
+pub fn judge_day(day: [Comparison]) -> List<Verdict> {
+  claim result.size == day.size
+  claim every i, verdict in result {
+    verdict.cell == day[i].cell and verdict.total() == day[i].expected - day[i].output
+  }
+
+  claim every i, verdict in result {
+    if verdict.dip > 0 or verdict.sighting is :blocked { could_be_shade(day[i]) }
+  }
+
+  baseline = baseline_of(day)
+  verdicts = day.map(comparison => judge(comparison, baseline))
+
+  // A shadow takes a while to cross a panel. A dip in just one sample is more likely a bird or the
+  // edge of a cloud.
+  List.filled_by(verdicts.size, i => {
+    lasts =
+      (i > 0 and verdicts[i - 1].dip > 0) or (i + 1 < verdicts.size and verdicts[i + 1].dip > 0)
+    Verdict {
+      ..verdicts[i],
+      sighting: if verdicts[i].dip > 0 and lasts { :blocked } else { verdicts[i].sighting },
+    }
+  })
+}
+
+fn judge(comparison: Comparison, baseline: Baseline) -> Verdict {
+  claim result.cell == comparison.cell and result.sighting is not :blocked
+  claim result.total() == comparison.expected - comparison.output
+  claim if result.dip > 0 { could_be_shade(comparison) }
+
+  cell = comparison.cell
+  lost = comparison.lost()
+  if comparison.light is :faint { return Verdict { cell, unexplained: lost } }
+  if is_dead(comparison) { return Verdict { cell, fault: lost } }
+
+  steady = min(lost, comparison.expected * baseline.shortfall / 1_000)
+  var verdict = match baseline.condition {
+    :healthy => Verdict { cell, unexplained: steady }
+    :dirty => Verdict { cell, dirt: steady }
+    :faulty => Verdict { cell, fault: steady }
+    :doubtful => return Verdict { cell, unexplained: lost }
+  }
+
+  extra = lost - steady
+  is_dip = extra * 100 >= min_dip_percent * (comparison.expected - steady)
+  match comparison.light {
+    :sunny if is_dip => verdict.dip = extra
+    :sunny => {
+      verdict.unexplained += extra
+      verdict.sighting = :clear
+    }
+    :cloudy if is_dip => verdict.cloud = extra
+    :cloudy | :indirect | :faint => verdict.unexplained += extra
+  }
+
+  verdict
+}
+
+fn is_dead(comparison: Comparison) -> Bool {
+  comparison.output * 100 < dead_percent * comparison.expected
+}
+
+// Dirt and faults last all day, and a shadow moves on. So the baseline is the shortfall that nine
+// tenths of the day's samples reach.
+fn baseline_of(day: [Comparison]) -> Baseline {
+  var shortfalls = List<Shortfall>()
+  for comparison in day {
+    if comparison.light is :faint or comparison.expected == 0 or is_dead(comparison) { continue }
+    shortfalls.push(comparison.lost() * 1_000 / comparison.expected)
+  }
+
+  if shortfalls.is_empty() { return Baseline { shortfall: 0, condition: :doubtful } }
+  shortfalls.sort()
+  shortfall = shortfalls[shortfalls.size / 10]
+  Baseline { shortfall, condition: condition_of(shortfall, shortfalls.size >= min_steady_samples) }
+}
+
+// A failed bypass diode costs a third of a panel. A steady loss of over half could as well be snow,
+// or a shadow that lasts a whole winter's day.
+table condition_of(shortfall: Shortfall, is_steady: Bool) -> Condition {
+  0..=39    | _    => :healthy
+  40..=249  | true => :dirty
+  250..=500 | true => :faulty
+  _         | _    => :doubtful
+}
