@@ -1,0 +1,113 @@
+// One panel's losses over many days, and the cells of the sky in which they recur.
+import ./causes { could_be_shade, Verdict }
+import ./neighbors { Comparison }
+import ./sky { Cell }
+
+// With only two, a single shadow could qualify by lasting past midnight.
+const days_to_declare = 3
+
+pub type Day = Int  // in the roof's own time, counted from 1970
+
+// All amounts of energy are in milliwatt-hours.
+pub data Losses {
+  shade: Size = 0,
+  cloud: Size = 0,
+  dirt: Size = 0,
+  fault: Size = 0,
+  unexplained: Size = 0,
+}
+
+pub fn Losses.total(self) -> Int { @shade + @cloud + @dirt + @fault + @unexplained }
+
+// What one panel has seen in one cell. `streak` is the days on which the sun was blocked, since it
+// was last seen to be clear. Once that's long enough, it stays.
+pub type Spot { pub readonly streak: List<Day> = [], pub readonly dipped: Size = 0 }
+  claim every i in 1..@streak.size { @streak[i - 1] < @streak[i] }
+
+pub fn Spot.is_shade(self) -> Bool {
+  // **Recurrence.** Shade takes three different days.
+  claim result == (@streak.size >= 3 and @streak[0] < @streak[1] < @streak[2])
+
+  @streak.size >= days_to_declare
+}
+
+fn Spot.see_blocked(edit self, day: Day) {
+  if not @is_shade() and @streak.all(earlier => earlier < day) { @streak.push(day) }
+}
+
+fn Spot.see_clear(edit self) {
+  if not @is_shade() { @streak.clear() }
+}
+
+// `spots` has each cell in which the panel has been seen in sunshine.
+pub type History {
+  pub readonly produced: Size = 0,
+  pub readonly lost: Size = 0,
+  pub readonly spots: Map<Cell, Spot> = Map(),
+  cloud: Size = 0,
+  dirt: Size = 0,
+  fault: Size = 0,
+  unexplained: Size = 0,
+}
+  claim @lost == @spots.values().sum(spot => spot.dipped) + @cloud + @dirt + @fault + @unexplained
+
+pub fn History.new() -> History { History {} }
+
+pub spec fn History.counts(self, cell: Cell, day: Day) -> Bool {
+  @spots.get(cell) is some(spot) and spot.streak.has(day)
+}
+
+// Days have to be added in order, each with all of its comparisons.
+pub fn History.add_day(edit self, day: Day, comparisons: [Comparison]) {
+  claim @lost == old @lost + comparisons.sum(each => each.expected - each.output)
+
+  // A day counts toward shade in a cell only if the panel was working, and fell behind its
+  // neighbors there in sunshine.
+  claim every cell: Cell, counted: Day {
+    if @counts(cell, counted) and not (old self).counts(cell, counted) {
+      counted == day and any each in comparisons { each.cell == cell and could_be_shade(each) }
+    }
+  }
+
+  verdicts = causes.judge_day(comparisons)
+  blocked =
+    Set.of(verdicts.filter(verdict => verdict.sighting is :blocked).map(verdict => verdict.cell))
+  for verdict in verdicts { @add_verdict(day, verdict, blocked.has(verdict.cell)) }
+  @produced += comparisons.sum(comparison => Int(comparison.output))
+}
+
+// A shadow may fill only part of a cell, so a clear sighting doesn't count on a day when the cell
+// was blocked too.
+fn History.add_verdict(edit self, day: Day, verdict: Verdict, is_blocked_today: Bool) {
+  @lost += verdict.total()
+  @cloud += verdict.cloud
+  @dirt += verdict.dirt
+  @fault += verdict.fault
+  @unexplained += verdict.unexplained
+  if verdict.sighting is :unknown and verdict.dip == 0 { return }
+
+  edit spot = @spots.get_or_insert(verdict.cell, Spot {})
+  spot.dipped += verdict.dip
+  match verdict.sighting {
+    :blocked => spot.see_blocked(day)
+    :clear => if not is_blocked_today { spot.see_clear() }
+    :unknown => {}
+  }
+}
+
+// Once a spot is shade, all of its dips are, including those from before it was declared. Dips
+// anywhere else are unexplained.
+pub fn History.losses(self) -> Losses {
+  claim result.total() == @lost
+  claim result.shade == @spots.values().sum(spot => if spot.is_shade() { spot.dipped } else { 0 })
+
+  var losses = Losses { cloud: @cloud, dirt: @dirt, fault: @fault, unexplained: @unexplained }
+  spots = @spots.values()
+  for done, spot in spots {
+    invariant losses.shade + losses.unexplained == @unexplained + spots[..done].sum(it => it.dipped)
+
+    if spot.is_shade() { losses.shade += spot.dipped } else { losses.unexplained += spot.dipped }
+  }
+
+  losses
+}

@@ -1,0 +1,62 @@
+import ./neighbors { Light }
+
+const open_sky = Cell { sector: 36, band: 8 }
+const tree = Cell { sector: 50, band: 3 }
+
+fn run(count: Size, cell: Cell, output: Int, light: Light = :sunny) -> List<Comparison> {
+  List.filled(count, Comparison { panel: 0, cell, light, output, expected: 1_000 })
+}
+
+// What happens as the sun crosses the tree's cell. A shadow costs 1,600 mWh.
+type Pass = shadow | sunshine | overcast | no_samples
+
+fn day_with(pass: Pass) -> List<Comparison> {
+  run(40, open_sky, 1_000) + match pass {
+    :shadow => run(1, tree, 1_000) + run(2, tree, 200) + run(1, tree, 1_000)
+    :sunshine => run(4, tree, 1_000)
+    :overcast => run(4, tree, 1_000, :cloudy)
+    :no_samples => []
+  }
+}
+
+fn losses_after(passes: [Pass]) -> Losses {
+  var history = History()
+  for day, pass in passes { history.add_day(day, day_with(pass)) }
+
+  history.losses()
+}
+
+test "dips are unexplained for two days, and all become shade on the third" {
+  expect losses_after([:shadow, :shadow]) == Losses { unexplained: 3_200 }
+  expect losses_after([:shadow, :shadow, :shadow]) == Losses { shade: 4_800 }
+}
+
+test "a day without sunshine doesn't break a streak, and a day without the shadow does" {
+  expect losses_after([:shadow, :overcast, :shadow, :no_samples, :shadow]).shade == 4_800
+  expect losses_after([:shadow, :shadow, :sunshine, :shadow]).shade == 0
+}
+
+test "trimming a tree doesn't undo what it cost" {
+  expect losses_after([:shadow, :shadow, :shadow, :sunshine, :sunshine]).shade == 4_800
+}
+
+test "one day counts once, however often it's added" {
+  var history = History()
+  for _ in 0..5 { history.add_day(7, day_with(:shadow)) }
+
+  expect history.losses().shade == 0
+}
+
+test "dips on three days in different cells aren't shade" {
+  var history = History()
+  for day in 0..3 {
+    history.add_day(day, run(40, open_sky, 1_000) + run(2, Cell { sector: day, band: 3 }, 200))
+  }
+
+  expect history.losses() == Losses { unexplained: 4_800 }
+}
+
+test "shade is declared just when three sunny passes in a row had the shadow" (passes: List<Pass>) {
+  sunny = passes.filter(pass => pass is :shadow | :sunshine).map(pass => pass.name).join(" ")
+  expect (losses_after(passes).shade > 0) == sunny.contains("shadow shadow shadow")
+}
