@@ -1,6 +1,7 @@
 // One panel's losses over many days, and the cells of the sky in which they recur.
 import ./causes { could_be_shade, Verdict }
 import ./neighbors { Comparison }
+import ./obstacles { Patch }
 import ./sky { Cell }
 
 // With only two, a single shadow could qualify by lasting past midnight.
@@ -57,6 +58,14 @@ pub spec fn History.counts(self, cell: Cell, day: Day) -> Bool {
   @spots.get(cell) is some(spot) and spot.streak.has(day)
 }
 
+pub spec fn History.declares(self, cell: Cell) -> Bool {
+  @spots.get(cell) is some(spot) and spot.is_shade()
+}
+
+pub spec fn History.shade(self) -> Int {
+  @spots.values().sum(spot => if spot.is_shade() { spot.dipped } else { 0 })
+}
+
 // Days have to be added in order, each with all of its comparisons.
 pub fn History.add_day(edit self, day: Day, comparisons: [Comparison]) {
   claim @lost == old @lost + comparisons.sum(each => each.expected - each.output)
@@ -99,7 +108,7 @@ fn History.add_verdict(edit self, day: Day, verdict: Verdict, is_blocked_today: 
 // anywhere else are unexplained.
 pub fn History.losses(self) -> Losses {
   claim result.total() == @lost
-  claim result.shade == @spots.values().sum(spot => if spot.is_shade() { spot.dipped } else { 0 })
+  claim result.shade == @shade()
 
   var losses = Losses { cloud: @cloud, dirt: @dirt, fault: @fault, unexplained: @unexplained }
   spots = @spots.values()
@@ -110,4 +119,16 @@ pub fn History.losses(self) -> Losses {
   }
 
   losses
+}
+
+pub fn History.patches(self, panel: Size) -> List<Patch> {
+  claim result.sum(patch => patch.lost) == @shade()
+  claim every patch in result { @declares(patch.cell) }
+
+  var patches = List<Patch>()
+  for cell, spot in @spots {
+    if spot.is_shade() { patches.push(Patch { cell, panel, lost: spot.dipped }) }
+  }
+
+  patches
 }

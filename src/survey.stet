@@ -1,0 +1,137 @@
+// Turns a roof's samples into its findings. It takes a day at a time, so that a long survey needs
+// no more memory than a short one.
+import ./history { Day, History, Losses }
+import ./neighbors { Comparison, Reading }
+import ./obstacles { Obstacle, Patch }
+import ./roofs { Panel, Plane }
+import ./samples { Sample }
+import ./sky { Cell }
+
+// A panel, and its position in the layout.
+data Member { position: Size, panel: Panel }
+
+pub type Survey {
+  planes: Map<Plane, List<Member>>,
+  histories: List<History>,  // one for each panel
+  coverage: Coverage = Coverage {},
+}
+
+// `compared` leaves out the readings that were missing, weren't credible or had no neighbor.
+pub data Coverage { days: Size = 0, readings: Size = 0, compared: Size = 0 }
+
+// The energy that a panel or a roof produced and lost, in milliwatt-hours.
+pub data Account { produced: Size, lost: Size, losses: Losses }
+
+pub data Findings {
+  coverage: Coverage,
+  roof: Account,
+  panels: List<Account>,
+  obstacles: List<Obstacle>,
+  seen: Set<Cell>,  // The sun has shone on the roof from these.
+  // These were blocked when a panel last saw them, but not yet for long enough.
+  suspected: Set<Cell>,
+}
+
+pub fn Survey.new(panels: [Panel]) -> Survey {
+  members = List.filled_by(panels.size, position => Member { position, panel: panels[position] })
+  Survey {
+    planes: members.group_by(member => member.panel.plane),
+    histories: List.filled(panels.size, History()),
+  }
+}
+
+// Days have to be added in order, each with all of its samples in order.
+pub fn Survey.add_day(edit self, day: Day, samples: [Sample]) {
+  var by_panel = List.filled(@histories.size, List<Comparison>())
+  for sample in samples {
+    for plane, members in @planes {
+      for comparison in neighbors.compare(readings_of(members, sample), sample.sun, plane) {
+        by_panel[comparison.panel].push(comparison)
+      }
+    }
+  }
+
+  for panel, comparisons in by_panel { @histories[panel].add_day(day, comparisons) }
+
+  @coverage.days += 1
+  @coverage.readings += samples.size * @histories.size
+  @coverage.compared += by_panel.sum(comparisons => comparisons.size)
+}
+
+fn readings_of(members: [Member], sample: Sample) -> List<Reading> {
+  members.filter_map(member => {
+    output = try sample.outputs[member.position]
+    reading = Reading { panel: member.position, rating: member.panel.rating, output }
+    if reading.is_credible() { some(reading) } else { none }
+  })
+}
+
+pub fn Survey.findings(self) -> Findings {
+  // **Accounting.** The roof's loss is its panels', and it's shared out in full among the
+  // obstacles, the other causes and the unexplained.
+  claim result.roof.lost == @histories.sum(history => history.lost)
+  claim result.roof.lost == result.roof.losses.total()
+  claim result.roof.losses.shade == result.obstacles.sum(obstacle => obstacle.lost)
+  claim every account in result.panels { account.lost == account.losses.total() }
+
+  // **Recurrence.** An obstacle is only made of cells that some panel has declared to be shade.
+  claim every obstacle in result.obstacles {
+    every cell in obstacle.cells { is_declared(@histories, cell) }
+  }
+
+  var seen = Set<Cell>(), suspected = Set<Cell>()
+  for history in @histories {
+    for cell, spot in history.spots {
+      seen.add(cell)
+      if not spot.streak.is_empty() and not spot.is_shade() { suspected.add(cell) }
+    }
+  }
+
+  panels = @histories.map(history => account_of(history))
+  obstacles_found = obstacles.find(patches_of(@histories))
+  Findings {
+    coverage: @coverage,
+    roof: total_of(panels),
+    panels,
+    obstacles: obstacles_found,
+    seen,
+    suspected,
+  }
+}
+
+spec fn is_declared(histories: [History], cell: Cell) -> Bool {
+  any history in histories { history.declares(cell) }
+}
+
+fn account_of(history: History) -> Account {
+  Account { produced: history.produced, lost: history.lost, losses: history.losses() }
+}
+
+fn total_of(accounts: [Account]) -> Account {
+  Account {
+    produced: accounts.sum(account => account.produced),
+    lost: accounts.sum(account => account.lost),
+    losses: Losses {
+      shade: accounts.sum(account => account.losses.shade),
+      cloud: accounts.sum(account => account.losses.cloud),
+      dirt: accounts.sum(account => account.losses.dirt),
+      fault: accounts.sum(account => account.losses.fault),
+      unexplained: accounts.sum(account => account.losses.unexplained),
+    },
+  }
+}
+
+fn patches_of(histories: [History]) -> List<Patch> {
+  claim result.sum(patch => patch.lost) == histories.sum(history => history.shade())
+  claim every patch in result { is_declared(histories, patch.cell) }
+
+  var patches = List<Patch>()
+  for panel, history in histories {
+    invariant patches.sum(patch => patch.lost) == histories[..panel].sum(each => each.shade())
+    invariant every patch in patches { is_declared(histories, patch.cell) }
+
+    patches.append(history.patches(panel))
+  }
+
+  patches
+}

@@ -1,0 +1,136 @@
+import random
+import ./samples { Output, Sun }
+
+const south = Panel { plane: Plane(180, 30), rating: 400 }
+const six_panels: List<Panel> = List.filled(6, south)
+const samples_per_day = 96
+
+// The sun moves from south-east to south-west, and is 50 degrees high at noon.
+fn sun_at(step: Size) -> Sun {
+  from_noon = step - samples_per_day / 2
+  Sun { azimuth: 1_800 + from_noon * 14, height: 500 - from_noon * from_noon / 8 }
+}
+
+fn clear_output(panel: Panel, sun: Sun) -> Output {
+  light = sky.clear_daylight(sun, panel.plane)
+  (light.direct + light.scattered) * panel.rating / 14
+}
+
+// `percent` is given the day, the panel and the sun, and says how much of its clear output is made.
+fn survey(days: Size, panels: [Panel], percent: fn(Int, Int, Sun) -> Int) -> Findings {
+  var surveyed = Survey(panels)
+  for day in 0..days {
+    surveyed.add_day(day, List.filled_by(samples_per_day, step => {
+      sun = sun_at(step)
+      outputs: List<Output?> = List.filled_by(
+        panels.size,
+        i => Output.of(clear_output(panels[i], sun) * percent(day, i, sun) / 100),
+      )
+      Sample { sun, outputs }
+    }))
+  }
+
+  surveyed.findings()
+}
+
+// A tree shades the first two panels from the south-west.
+fn tree_percent(panel: Int, sun: Sun) -> Int {
+  if panel < 2 and 2_100 <= sun.azimuth < 2_300 { 25 } else { 100 }
+}
+
+fn daily_cost_of_tree() -> Int {
+  2 * List.filled_by(samples_per_day, step => sun_at(step)).sum(sun => {
+    clear = clear_output(south, sun)
+    clear - clear * tree_percent(0, sun) / 100
+  })
+}
+
+test "a tree is found where it stands, with all that it cost" {
+  found = survey(3, six_panels, (_, panel, sun) => tree_percent(panel, sun))
+  [tree] = found.obstacles[..] else panic("there's one obstacle")
+  expect tree.azimuths() == (210, 230) and tree.panels.keys() == [0, 1]
+  expect tree.lost == 3 * daily_cost_of_tree()
+  expect found.roof.losses == Losses { shade: tree.lost }
+}
+
+test "after two days a tree is only suspected" {
+  found = survey(2, six_panels, (_, panel, sun) => tree_percent(panel, sun))
+  expect found.obstacles.is_empty() and not found.suspected.is_empty()
+  expect found.roof.losses == Losses { unexplained: 2 * daily_cost_of_tree() }
+}
+
+test "a cloud over the whole roof at the same time every day is no obstacle, and no loss" {
+  dimmed = each(0, 5, 30, 60, 90)
+  found = survey(7, six_panels, (_, _, sun) => if sun.azimuth > 2_000 { dimmed } else { 100 })
+  expect found.obstacles.is_empty() and found.roof.lost == 0
+}
+
+test "a daily cloud that dims one end of the roof more than the other is cloud" {
+  found = survey(7, six_panels, (_, panel, sun) => {
+    if sun.azimuth <= 2_000 { 100 } else if panel < 3 { 20 } else { 60 }
+  })
+
+  expect found.obstacles.is_empty() and found.roof.lost > 0
+  expect found.roof.losses == Losses { cloud: found.roof.lost }
+}
+
+test "no pattern of cloud over the whole roof makes an obstacle" (seed: u64) {
+  var rng = random.new(seed)
+  pattern = List.filled_by(6 * 72, _ => rng.below(70))
+  found = survey(3, six_panels, (_, panel, sun) => {
+    if sun.azimuth > 1_500 { pattern[panel * 72 + sun.azimuth / 50] } else { 100 }
+  })
+
+  expect found.obstacles.is_empty()
+}
+
+test "a tree, dirt and faults on one roof are told apart" {
+  found = survey(3, six_panels, (_, panel, sun) => match panel {
+    1 => 0
+    2 => 90
+    3 => 67
+    else => tree_percent(panel, sun)
+  })
+
+  expect found.obstacles.map(obstacle => obstacle.panels.keys()) == [[0]]
+  expect found.panels[0].losses == Losses { shade: 3 * daily_cost_of_tree() / 2 }
+  expect found.panels[1].losses == Losses { fault: found.panels[1].lost }
+  expect found.panels[2].losses.dirt * 100 > found.panels[2].lost * 98
+  expect found.panels[3].losses.fault * 100 > found.panels[3].lost * 98
+}
+
+test "an inverter that trips every noon isn't an obstacle" {
+  found =
+    survey(7, six_panels, (_, panel, sun) => if panel == 0 and sun.height > 480 { 0 } else { 100 })
+  expect found.obstacles.is_empty() and found.roof.losses.fault == found.roof.lost > 0
+}
+
+test "panels that face different ways aren't compared" {
+  east = Panel { plane: Plane(90, 30), rating: 400 }
+  found = survey(3, [south, east, south, east], (_, _, _) => 100)
+  expect found.roof.lost == 0 and found.coverage.compared == found.coverage.readings
+}
+
+test "a reading that's missing or incredible is neither a loss nor a reference" {
+  var surveyed = Survey(six_panels[..4])
+  surveyed.add_day(0, [Sample { sun: sun_at(48), outputs: [none, 999_999, 30_000, 30_000] }])
+  found = surveyed.findings()
+  expect found.roof == Account { produced: 60_000, lost: 0, losses: Losses {} }
+  expect found.coverage == Coverage { days: 1, readings: 4, compared: 2 }
+}
+
+test "the loss is what a plain count gives" (days: List<List<(Sun, [u16; 3])>>) {
+  var surveyed = Survey(six_panels[..3]), lost = 0
+  for day, moments in days {
+    surveyed.add_day(day, moments.map(((sun, outputs)) => {
+      Sample { sun, outputs: outputs.map(output => some(Output(output / 2))) }
+    }))
+
+    for (_, outputs) in moments {
+      halves = outputs.map(output => Int(output / 2)).sorted()
+      lost += 2 * halves[2] - halves[1] - halves[0]
+    }
+  }
+
+  expect surveyed.findings().roof.losses.total() == lost
+}
