@@ -6,9 +6,13 @@ import server/auth_throttle
 import server/config
 import server/listener
 import server/rules { no_caller }
-import ./commands { Command }
+import server/store
+import ./commands { Command, Period }
 import ./rejection { Rejection }
+import ./report
+import ./roofs { RoofName }
 import ./state { database, GatewayKey }
+import ./survey { Findings, Survey }
 
 const max_line_size = 4_096
 
@@ -63,7 +67,24 @@ fn run(command: Command) -> Text {
       database.change(no_caller(), (state, _) => state.replace_key(name, key))
       "OK {key}"
     }
+    :report(name, period) => {
+      lines = report.lines(survey_roof(name, period))
+      "OK {lines.size}\n{lines.join("\n")}"
+    }
   }
+}
+
+// Reads one version of the store, a day at a time, while samples go on arriving.
+fn survey_roof(name: RoofName, period: Period) -> Findings {
+  snapshot = database.state()
+  var survey = Survey(snapshot.roof(name).layout.panels), next = period.first
+  while store.read_state(copy snapshot, state => state.earliest_day(name, next, period.last))
+      is some(found) {
+    survey.add_day(found.day, found.samples)
+    next = found.day + 1
+  }
+
+  survey.findings()
 }
 
 fn new_key() -> GatewayKey { codec.hex(Random.bytes(16)) }

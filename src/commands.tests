@@ -20,6 +20,9 @@ test "a field that's missing or out of range is refused" {
     "ROOF elm 0 180/30/1001",
     "ROOF elm 0 180/30",
     "REKEY elm oak",
+    "REPORT elm 2027-01-01",
+    "REPORT elm 2027-01-02 2027-01-01",
+    "REPORT elm 2027-02-29 2027-03-01",
   )
   expect parse(line) fails :invalid
 }
@@ -27,6 +30,10 @@ test "a field that's missing or out of range is refused" {
 test "a roof may have 128 panels, and no more" {
   expect parse("ROOF elm 0{" 180/30/400".repeat(128)}") is :add_roof(_, _)
   expect parse("ROOF elm 0{" 180/30/400".repeat(129)}") fails :invalid
+}
+
+test "a report without dates covers every date" {
+  expect parse("REPORT elm") == parse("REPORT elm 0000-01-01 9999-12-31")
 }
 
 test "no line makes the parser panic" (line: [u8]) {

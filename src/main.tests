@@ -185,3 +185,90 @@ test "whatever fails, an acknowledged sample is kept" {
     expect rival == "ERR {now} conflict" or (rival == "OK {now}" and reply != "OK {now}")
   })
 }
+
+// ## Reports
+
+const yesterday = now - 86_400
+
+// A morning in which the second panel loses 15 Wh to a shadow, in each of two samples.
+fn shaded_morning(start: Int) -> List<Text> {
+  [
+    "elm {start} 140 36 20000 20000",
+    "elm {start + 300} 151 41 22000 7000",
+    "elm {start + 600} 152 42 22000 7000",
+  ]
+}
+
+fn send_all(key: Str, datagrams: [Text]) {
+  for datagram in datagrams { expect send(key, datagram).starts_with("OK ") }
+}
+
+fn obstacles_in(report: Str) -> List<Str> {
+  report.lines().filter(line => line.starts_with("obstacle "))
+}
+
+fn three_shaded_mornings() -> List<Text> {
+  [2, 1, 0].flat_map(days_ago => shaded_morning(yesterday - days_ago * 86_400))
+}
+
+test "a shadow is reported once it has been seen on a third day" {
+  with_server(() => {
+    key = key_in(ask("ROOF elm {two_panels}"))
+    send_all(key, three_shaded_mornings()[..6])
+    expect obstacles_in(ask("REPORT elm")).is_empty()
+
+    send_all(key, three_shaded_mornings()[6..])
+    expect ask("REPORT elm").lines().first_items(4).join("\n") == """
+      OK 15
+      days 3 readings 18 compared 18
+      roof produced 294.000 lost 90.000 shade 90.000 cloud 0.000 dirt 0.000 fault 0.000 unexplained 0.000
+      obstacle A lost 90.000 gain 30.6% azimuth 150-155 height 40-45 panels 2
+      """
+  })
+}
+
+test "samples that come late, backwards, twice and all at once give the same report" {
+  with_server(() => {
+    send_all(key_in(ask("ROOF elm {two_panels}")), three_shaded_mornings())
+    expected = ask("REPORT elm")
+
+    key = key_in(ask("ROOF elm-2 {two_panels}"))
+    datagrams = three_shaded_mornings().reversed().map(text => text.replace("elm", "elm-2"))
+    _ = tasks.map_index(18, i => send(key, datagrams[i % 9], gateway: "gateway-{i}"))
+    power_loss()
+    start([])
+    expect ask("REPORT elm-2") == expected and ask("REPORT elm") == expected
+  })
+}
+
+test "days and periods go by the roof's own midnight" {
+  with_server(() => {
+    // Ten hours ahead of UTC, 2027-02-28 begins at 14:00 UTC the day before.
+    midnight = yesterday - 19 * 3_600
+    key = key_in(ask("ROOF elm 600 180/30/400 180/30/400"))
+    times = [midnight - 300, midnight, midnight + 86_100, midnight + 86_400]
+    send_all(key, times.map(at => "elm {at} 180 45 1 1"))
+
+    coverage_of = [
+      "",
+      "2027-02-28 2027-02-28",
+      "2027-02-27 2027-02-27",
+      "2027-03-02 2027-03-09",
+    ].map(period => copy ask("REPORT elm {period}").lines()[1])
+    expect coverage_of == [
+      "days 3 readings 8 compared 8",
+      "days 1 readings 4 compared 4",
+      "days 1 readings 2 compared 2",
+      "days 0 readings 0 compared 0",
+    ]
+    expect ask("REPORT oak") == "ERR missing"
+  })
+}
+
+test "correcting a layout corrects the days that are past" {
+  with_server(() => {
+    send_all(key_in(ask("ROOF elm {two_panels}")), three_shaded_mornings())
+    expect ask("CORRECT elm 0 180/30/400 270/30/400") == "OK"
+    expect ask("REPORT elm").contains("readings 18 compared 0\nroof produced 0.000 lost 0.000 ")
+  })
+}

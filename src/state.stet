@@ -1,10 +1,12 @@
 // The stored data, and the ways to change it.
 import server/saved_state
 import server/store
+import ./history { Day }
 import ./rejection { Rejection }
 import ./roofs { Layout, RoofName }
 import ./samples { Sample, StartTime }
 
+const seconds_per_day = 86_400
 const max_roofs = 100_000
 
 // A sample outside these limits comes from a gateway whose clock is wrong.
@@ -20,7 +22,7 @@ pub data Roof { layout: Layout, key: GatewayKey }
 // order in which they arrive doesn't matter, and correcting a layout corrects the past too.
 pub type State {
   roofs: store.Table<RoofName, Roof> = store.Table(max_rows: max_roofs),
-  samples: store.Table<(RoofName, StartTime), Sample, store.OnDisk> = store.Table(),
+  samples: store.Table<(RoofName, Int), Sample, store.OnDisk> = store.Table(),
 }
 
 pub State is store.Tables
@@ -81,4 +83,24 @@ pub fn State.add_sample(edit self, name: RoofName, start: StartTime, sample: Sam
 
   if not now - max_age <= Moment.from_seconds(start) <= now + max_lead { fail Rejection.clock }
   @samples.insert((name, start), sample)
+}
+
+pub data DayOfSamples { day: Day, samples: List<Sample> }
+
+// Returns the earliest of the roof's own days, from `first` through `last`, that has any samples.
+pub fn State.earliest_day(self, name: RoofName, first: Day, last: Day) -> DayOfSamples? {
+  offset = @roof(name).layout.utc_offset * 60
+  var found: DayOfSamples? = none
+  for row in @samples.all().under(name).from((name, first * seconds_per_day - offset)) {
+    (_, start) = row.key()
+    day = (start + offset).floor_div(seconds_per_day)
+    if day > (found?.day else last) { break }
+    if edit found is some(so_far) {
+      so_far.samples.push(row.value())
+    } else {
+      found = DayOfSamples { day, samples: [row.value()] }
+    }
+  }
+
+  found
 }
