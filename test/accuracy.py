@@ -1,0 +1,47 @@
+#!/usr/bin/env python3
+"""Sends a year of the demo's house, and compares the report with what each cause really cost."""
+import time
+
+from serving import ADDRESS, TOKEN, figures, server
+from client import Adviser, Gateway
+import house
+
+
+def report_on(adviser, roof, samples):
+    # The simulated year is always the same one, and is only dated so as to end today.
+    shift = (int(time.time()) // 86400 - 365) * 86400
+    gateway = Gateway(ADDRESS, roof, adviser.ask(f"ROOF {roof} {house.LAYOUT}"))
+    gateway.send([(start + shift, *rest) for start, *rest in samples])
+    return adviser.report(roof)
+
+
+def obstacles_in(report):
+    return [line.split() for line in report if line.startswith("obstacle")]
+
+
+def assert_close(watt_hours, truth):
+    assert abs(watt_hours - truth) < 0.05 * truth, (watt_hours, truth)
+
+
+with server():
+    adviser = Adviser(ADDRESS, TOKEN)
+    samples, costs = house.simulate(0, 365)
+    report = report_on(adviser, "shaded", samples)
+
+    oak, chimney = obstacles_in(report)
+    assert oak[6:] == "azimuth 210-265 height 5-55 panels 1,2,3,4,5".split(), oak
+    assert chimney[6:] == "azimuth 130-150 height 10-65 panels 7,8".split(), chimney
+    assert_close(float(oak[3]), costs["oak"])
+    assert_close(float(chimney[3]), costs["chimney"])
+
+    roof = figures(report[1])
+    assert_close(roof["dirt"] / 1000, costs["dirt"])
+    assert_close(roof["fault"] / 1000, costs["fault"])
+    assert roof["lost"] == sum(roof[cause] for cause in "shade cloud dirt fault unexplained".split())
+    assert roof["shade"] == sum(int(obstacle[3].replace(".", "")) for obstacle in (oak, chimney))
+
+    samples, _ = house.simulate(0, 365, obstacle_at=lambda *_: None)
+    assert obstacles_in(report_on(adviser, "open", samples)) == []
+
+with server():
+    assert Adviser(ADDRESS, TOKEN).report("shaded") == report

@@ -1,0 +1,34 @@
+"""Runs the built server for the scripts beside this file."""
+import contextlib
+import os
+import pathlib
+import subprocess
+import sys
+
+sys.path.append(str(pathlib.Path(__file__).resolve().parent.parent / "demo"))
+
+TOKEN = "a-token-for-the-adviser"
+ADDRESS = ("127.0.0.1", int(os.environ["PORT"]))
+
+
+@contextlib.contextmanager
+def server():
+    address = "%s:%d" % ADDRESS
+    process = subprocess.Popen(
+        [os.environ["PROGRAM"], "--gateways", address, "--advisers", address],
+        env={**os.environ, "ADVISER_TOKEN": TOKEN, "DATA": "data"},
+        stdout=subprocess.PIPE,
+    )
+    try:
+        assert process.stdout.readline().startswith(b"listening")
+        yield process
+        process.terminate()
+        assert process.wait(20) == 0
+    finally:
+        process.kill()
+
+
+def figures(line):
+    """Reads a report's `roof` line as exact milliwatt-hours."""
+    words = line.split()[1:]
+    return {name: int(value.replace(".", "")) for name, value in zip(words[::2], words[1::2])}
