@@ -84,7 +84,7 @@ fn expected_output(reading: Reading, best: Reading) -> Expected {
   max(reading.output, best.output * reading.rating / best.rating)
 }
 
-// Returns the reading that the others are measured against. Where there are enough panels, that's
+// Returns the reading that the others are measured against. Where enough panels are working, that's
 // the second brightest, so that one sensor that reads high can't put all the others in shade.
 fn reference(readings: [Reading]) -> Reading {
   require readings.size >= 2
@@ -102,7 +102,8 @@ fn reference(readings: [Reading]) -> Reading {
     }
   }
 
-  if readings.size >= min_panels_to_skip_brightest { second } else { first }
+  working = readings.count(reading => reading.output > 0)
+  if working >= min_panels_to_skip_brightest { second } else { first }
 }
 
 fn light_at(level: Int, clear: Daylight) -> Light {

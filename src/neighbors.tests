@@ -22,6 +22,10 @@ test "among four panels or more, one that reads high costs the others nothing" {
   expect losses(of_400_watts([30_000, 45_000, 10_000, 30_000])) == [0, 0, 20_000, 0]
 }
 
+test "the last working panel shows what the dead ones have lost" {
+  expect losses(of_400_watts([0, 0, 30_000, 0])) == [30_000, 30_000, 0, 30_000]
+}
+
 test "panels are compared per rated watt" {
   small = Reading { panel: 0, rating: 200, output: 15_000 }
   expect losses([small, Reading { panel: 1, rating: 400, output: 30_000 }]) == [0, 0]
@@ -43,6 +47,6 @@ test "a panel can't make more than one and a half times its rating" {
 
 test "the reference is the one that sorting finds" (outputs: List<Output>) {
   if outputs.size < 2 { return }
-  rank = if outputs.size >= 4 { 1 } else { 0 }
+  rank = if outputs.count(output => output > 0) >= 4 { 1 } else { 0 }
   expect reference(of_400_watts(outputs)).output == outputs.sorted().reversed()[rank]
 }
