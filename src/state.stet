@@ -75,6 +75,12 @@ pub fn State.replace_key(edit self, name: RoofName, key: GatewayKey) {
 // A repeat of a saved sample succeeds and changes nothing, since its first reply may have been
 // lost.
 pub fn State.add_sample(edit self, name: RoofName, start: StartTime, sample: Sample, now: Moment) {
+  // **Counted once.** A sample that's accepted is the one that's stored for its interval, and it
+  // never replaces another.
+  claim if succeeds { @samples.row((name, start)) == sample }
+  claim @samples.differs_only_at(old @samples, (name, start))
+  claim if (old @samples).row((name, start)) is some(saved) { @samples.row((name, start)) == saved }
+
   if sample.outputs.size != @roof(name).layout.panels.size { fail Rejection.panels }
   if @samples.get((name, start)) is some(saved) {
     if saved != sample { fail Rejection.conflict }
