@@ -1,2 +1,87 @@
 # Shade
-A server that maps the shade on a roof from its solar panels' output. SPEC.md has the brief.
+A server that tells a solar adviser what each tree or chimney costs a roof. Gateways send every panel's output over UDP. The server compares each panel with its brightest neighbors, maps the losses that recur at the same place in the sky, and tells them apart from clouds, dirt and faults.
+
+    stet build
+    export ADVISER_TOKEN=$(openssl rand -hex 16)
+    tmp/main --gateways 127.0.0.1:7070 --advisers 127.0.0.1:7070 &
+
+It keeps its data in the folder that DATA names, or in ./data. Once it's listening, `demo/house.py 7070` sends it the last four months of a made-up house, and prints a report like this:
+
+    days 120 readings 179748 compared 179748
+    roof produced 1759512.266 lost 390985.452 shade 169184.824 cloud 4126.808 dirt 20594.282 fault 178834.972 unexplained 18244.566
+    obstacle A lost 131080.971 gain 7.4% azimuth 210-265 height 5-50 panels 1,2,3,4,5
+    obstacle B lost 38103.853 gain 2.2% azimuth 130-150 height 10-50 panels 7,8
+    panel 1 produced 146944.382 lost 32301.435 shade 30031.915 cloud 714.939 dirt 0.000 fault 0.000 unexplained 1554.581
+    …
+    map 55 |                                ........                                |
+    map 50 |                            ?...............                            |
+    map 45 |                          BBBB...........?..AA                          |
+    map 40 |                        ..BBBB.............AAAAA                        |
+    map 35 |                       ...BBBB............AAAAAAA                       |
+    map 30 |                      ....BBBB............AAAAAAAA                      |
+    map 25 |                     .....BBBB............AAAAAAAAA                     |
+    map 20 |                    ......BBBB..        ..AAAAAAAAAA                    |
+    map 15 |                   .......BBB              AAAAAAAAAA                   |
+    map 10 |                  ........BB                AAAAAAAAA.                  |
+    map 05 |                    ......                    AAAAAA                    |
+    map 00 |                                                                        |
+    map     N        NE       E        SE       S        SW       W        NW
+
+Energy is in watt-hours, and covers the readings that could be compared. So removing obstacle A would have yielded 131 kWh, or 7.4% more. Shade changes with the seasons, so judge a tree by a whole year.
+
+Each character of the map is 5° by 5° of sky. A letter is an obstacle, `.` is open sky, `?` is a shadow that hasn't recurred enough yet, and a blank hasn't been seen in sunshine. Obstacles after Z are #27 and so on, and are drawn as `#`.
+
+## The adviser's protocol
+It's lines of text over TCP. The first must be `LOGIN token`, which gets `OK`, or `ERR denied` and a close. Nothing is encrypted, so keep this port on a private network or behind a tunnel.
+
+| Request | Reply | |
+|-|-|-|
+| `ROOF name offset panel…` | `OK key` | Adds a roof, and gives its gateway's key. Repeating it gives the same key. |
+| `CORRECT name offset panel…` | `OK` | Corrects a roof's description, for past days too. The number of panels can't change. |
+| `REKEY name` | `OK key` | Replaces the gateway's key. |
+| `REPORT name [first last]` | `OK n` and n lines | Reports on all days, or on those between two dates such as 2027-01-31, inclusive. |
+
+A name is up to 32 of `a-z`, `0-9` and `-`. The offset is the roof's minutes ahead of UTC. There are up to 128 panels, each written `facing/tilt/watts`, so `180/30/400` is a 400 W panel that faces south at 30°. A refusal is `ERR word`, and src/rejection.stet explains each word but `down`, which means that the store failed and the request should be tried again.
+
+## The gateway's protocol
+For each five minutes of daylight, a gateway sends one datagram of at most 1,232 bytes:
+
+    SIGNATURE ROOF TIME AZIMUTH HEIGHT OUTPUT…
+
+- SIGNATURE is the HMAC-SHA-256, in hex, of the text from ROOF to the last OUTPUT. The key is its 32 characters as they were given.
+- TIME is the interval's start in Unix seconds, and is a multiple of 300. It may be from 730 days ago to 10 minutes ahead.
+- AZIMUTH (0 to 360, clockwise from north) and HEIGHT (0 to 90) are the sun's, in degrees, in the middle of the interval.
+- Each panel has an OUTPUT, in the order that ROOF listed them. It's the whole milliwatt-hours made in the interval, up to 999999, or `-` if it couldn't be read.
+
+The reply is `OK TIME` once the sample is on disk, or `ERR TIME word`. Send it again after silence or `down`. Order and repeats don't matter. A datagram gets no reply unless its signature, roof and TIME are valid. demo/client.py has both protocols in Python, and here they are in bash:
+
+    exec 3<>/dev/tcp/127.0.0.1/7070 4<>/dev/udp/127.0.0.1/7070
+    printf 'LOGIN %s\nROOF elm-12 -480 180/30/400 180/30/400\n' "$ADVISER_TOKEN" >&3
+    read -r <&3; read -r _ key <&3
+    text="elm-12 $(( $(date +%s) / 300 * 300 )) 205.3 38.1 29400 7100"
+    echo "$(printf %s "$text" | openssl dgst -sha256 -hmac "$key" -r | cut -c1-64) $text" >&4
+    head -n1 <&4
+
+## How a loss gets its cause
+A panel's loss is how far it falls behind the brightest panels with the same facing and tilt, per rated watt.
+
+| Cause | What the panel did |
+|-|-|
+| fault | It made under 2% of what its neighbors did, or was 25% to 50% behind all day. |
+| dirt | It was 4% to 25% behind all day. |
+| shade | It dipped a further 15% or more in sunshine, at a place in the sky where it has done so on three sunny days in a row. |
+| cloud | It dipped as much while its neighbors were dimmed too. |
+| unexplained | Anything else. |
+
+NOTES.md has the finer rules, and what comparing neighbors can't see.
+
+## What's proved
+- **Clouds.** When comparable panels are all dimmed alike, none is found to have lost anything. When they all make under 65% of a clear day's output, however unevenly, the moment doesn't count as sunny. The estimate of a clear day is only tested.
+- **Recurrence.** An obstacle is made only of cells that some panel has counted on three different days. A day counts only if the panel was behind its neighbors in that cell, at a sunny moment, and wasn't dead.
+- **Accounting.** Each loss that's found is shared out in full among the causes and the unexplained, for each panel and for the roof, and the roof's shade is exactly the sum of its obstacles'.
+- **Samples.** An accepted sample is put in the store under its roof and time, and never replaces another. That no sample is changed or removed is also checked on every write.
+
+The rest is only tested. That includes the size of a loss, the sorting of samples into days and panels, that real shade is found, that dirt isn't taken for shade, the joining of cells, the report's text, logins and signatures, and that an acknowledged sample survives a crash. On a simulated year, the figures for both obstacles, dirt and faults are within 5% of the truth. It hasn't been tried on a real roof.
+
+## The code
+Requests go through adviser.stet and commands.stet, and datagrams through gateway.stet and datagrams.stet, to state.stet. For a report, survey.stet takes each day's samples through neighbors.stet (how much was lost), causes.stet (why, judged by one day), history.stet (what recurs) and obstacles.stet (what's joined), and report.stet writes the result.
