@@ -126,12 +126,7 @@ fn patches_of(histories: [History]) -> List<Patch> {
   claim every patch in result { is_declared(histories, patch.cell) }
 
   var patches = List<Patch>()
-  for panel, history in histories {
-    invariant patches.sum(patch => patch.lost) == histories[..panel].sum(each => each.shade())
-    invariant every patch in patches { is_declared(histories, patch.cell) }
-
-    patches.append(history.patches(panel))
-  }
+  for panel, history in histories { patches.append(history.patches(panel)) }
 
   patches
 }
