@@ -54,14 +54,14 @@ fn compare_in(readings: [Reading], cell: Cell, clear: Daylight) -> List<Comparis
 
   // **Even cloud.** If the panels are all dimmed alike, by however much, none has lost anything.
   claim if every a in readings {
-    every b in readings { not a.outshines(b) }
+    every b in readings { a.output * b.rating == b.output * a.rating }
   } {
-    every comparison in result { comparison.lost() == 0 }
+    every comparison in result { comparison.expected == comparison.output }
   }
 
   // **Uneven cloud.** If every panel is well short of a clear day, the moment isn't sunny.
   claim if every reading in readings {
-    reading.level() * 100 < 65 * (clear.direct + clear.scattered)
+    reading.output * 12 * 100 < 65 * (clear.direct + clear.scattered) * reading.rating
   } {
     every comparison in result { comparison.light is not :sunny }
   }
