@@ -4,6 +4,7 @@
 - **What is a "comparable neighbor"?** Taken to be any panel on the same roof with the same facing and tilt, scaled by its rating. Distance doesn't count, since a tree's shadow covers the nearest panels too.
 - **Which is "brightest"?** Where four or more comparable panels are working, the second brightest is used, so that one sensor that reads high can't condemn a tree. The price is that a shadow over all but one of them goes unseen. With two or three panels the brightest is used, and such a sensor can make a false obstacle.
 - **Is a cloud over the whole roof a loss?** Taken not to be, since the spec measures loss against neighbors. So a shadow that covers all the comparable panels at once isn't a loss either, and an obstacle's figure errs low.
+- **When has a cloud dimmed the whole roof?** Taken to be when the brightest panels make under 65% of a clear sky's estimate, or are over 8% dimmer against it than in the hour before or after. A thinner cloud, or one that gathers and clears more slowly, looks like noise or heat. So does one that stays even for an hour on both sides of its uneven part. If such a cloud put the same panel 15% behind, at the same sun position, on three sunny days in a row, it would be mapped.
 - **How often must shade recur?** Taken to be three days, so that one shadow can't qualify by lasting past midnight.
 - **Should the server say whether trimming pays?** It gives the energy lost in the period asked for. Prices, and guesses about seasons that it hasn't seen, are left to the adviser.
 - **Are the thresholds right?** The spec gives none. They're chosen from how panels usually behave, and need checking against real roofs.
@@ -20,10 +21,10 @@
 - A reading that's missing, is over 150% of the panel's rating, or has no comparable neighbor is left out of both `produced` and `lost`. All flat panels are comparable.
 - A moment is sunny if the brightest panels make 65% of a clear sky's estimate, and at least 100 W/m² of direct sun could reach them. With less direct sun, a dip is unexplained. If they make under 3% of their rating, every loss is.
 - "All day" means in nine tenths of a day's samples, of which there must be 36. A shortfall of 4% or more in fewer samples is unexplained. So is one of over 50% all day, which could be snow or a winter's shadow. A lighter shadow that lasts all day is taken for dirt or a fault.
-- A dip counts toward shade only if the panel's previous or next sample dips too.
+- A dip counts toward shade only if the panel's previous or next sample could count too.
 - A day on which a cell wasn't seen in sunshine neither adds to its three days nor interrupts them.
 - Once a cell is shade for a panel, all of that panel's sunny dips there are shade, throughout the report's period. So a trimmed tree stays on the map until the period begins after the trimming.
-- What a shadow costs under thin cloud is counted as cloud.
+- A dip under thin cloud doesn't count toward the three days. It's shade in a cell that's shade for that panel, and cloud anywhere else. What a shadow costs when it isn't sunny is counted as cloud.
 - Each report is worked out from its own period alone, and letters its obstacles from the costliest down.
 - Shaded cells that touch are one obstacle, even if they shade different panels.
 - The first sample for an interval stands. Samples and roofs are never removed, and there's room for 100,000 roofs. A roof that gains or loses panels needs a new name.

@@ -69,7 +69,7 @@ A panel's loss is how far it falls behind the brightest panels with the same fac
 |-|-|
 | fault | It made under 2% of what its neighbors did, or was 25% to 50% behind all day. |
 | dirt | It was 4% to 25% behind all day. |
-| shade | It dipped a further 15% or more in sunshine, at a place in the sky where it has done so on three sunny days in a row. |
+| shade | It dipped a further 15% or more in sunshine, at a place in the sky where it has done so on three sunny days in a row while its neighbors held steady. |
 | cloud | It dipped as much while its neighbors were dimmed too. |
 | unexplained | Anything else. |
 
@@ -84,4 +84,4 @@ NOTES.md has the finer rules, and what comparing neighbors can't see.
 The rest is only tested. That includes the size of a loss, the sorting of samples into days and panels, that real shade is found, that dirt isn't taken for shade, the joining of cells, the report's text, logins and signatures, and that an acknowledged sample survives a crash. On a simulated year, the figures for both obstacles, dirt and faults are within 5% of the truth. It hasn't been tried on a real roof.
 
 ## The code
-Requests go through adviser.stet and commands.stet, and datagrams through gateway.stet and datagrams.stet, to state.stet. For a report, survey.stet takes each day's samples through neighbors.stet (how much was lost), causes.stet (why, judged by one day), history.stet (what recurs) and obstacles.stet (what's joined), and report.stet writes the result.
+Requests go through adviser.stet and commands.stet, and datagrams through gateway.stet and datagrams.stet, to state.stet. For a report, survey.stet takes each day's samples through neighbors.stet (how much was lost), causes.stet and dimming.stet (why, judged by one day), history.stet (what recurs) and obstacles.stet (what's joined), and report.stet writes the result.

@@ -1,11 +1,15 @@
 // Explains one panel's losses over one day. Whether a dip is shade can't be known from one day, so
 // that's left to history.stet.
+import ./dimming
 import ./neighbors { Comparison, Expected }
 import ./sky { Cell }
 
 // Even in deep shade a panel gets scattered light, so one that makes less than this isn't working.
 const dead_percent = 2
 const min_dip_percent = 15
+
+// A shadow leaves the brightest panels alone, so if they dim by more than this, there's a cloud.
+const thin_cloud_percent = 8
 
 // A shortfall has to last for three hours of samples before it's called steady.
 const min_steady_samples = 36
@@ -22,18 +26,19 @@ data Baseline { shortfall: Shortfall, condition: Condition }
 pub type Sighting = blocked | clear | unknown
 
 // One comparison's loss, split by cause. A `dip` is a loss in sunshine that may turn out to be
-// shade.
+// shade. A `hazy_dip` is one under thin cloud, which may have fallen unevenly.
 pub data Verdict {
   cell: Cell,
   sighting: Sighting = :unknown,
   dip: Expected = 0,
+  hazy_dip: Expected = 0,
   cloud: Expected = 0,
   dirt: Expected = 0,
   fault: Expected = 0,
   unexplained: Expected = 0,
 }
 
-pub fn Verdict.total(self) -> Size { @dip + @cloud + @dirt + @fault + @unexplained }
+pub fn Verdict.total(self) -> Size { @dip + @hazy_dip + @cloud + @dirt + @fault + @unexplained }
 
 // Whether the panel, though working, was behind its neighbors in sunshine.
 pub spec fn could_be_shade(comparison: Comparison) -> Bool {
@@ -50,26 +55,32 @@ pub fn judge_day(day: [Comparison]) -> List<Verdict> {
   }
 
   claim every i, verdict in result {
-    if verdict.dip > 0 or verdict.sighting is :blocked { could_be_shade(day[i]) }
+    if verdict.dip > 0 or verdict.hazy_dip > 0 or verdict.sighting is :blocked {
+      could_be_shade(day[i])
+    }
   }
 
   baseline = baseline_of(day)
-  verdicts = day.map(comparison => judge(comparison, baseline))
+  var verdicts = day.map(comparison => judge(comparison, baseline))
+  if verdicts.all(verdict => verdict.dip == 0) { return verdicts }
 
-  // A shadow takes a while to cross a panel. A dip in just one sample is more likely a bird or the
-  // edge of a cloud.
-  List.filled_by(verdicts.size, i => {
-    lasts =
-      (i > 0 and verdicts[i - 1].dip > 0) or (i + 1 < verdicts.size and verdicts[i + 1].dip > 0)
-    Verdict {
-      ..verdicts[i],
-      sighting: if verdicts[i].dip > 0 and lasts { :blocked } else { verdicts[i].sighting },
-    }
-  })
+  is_clear = verdicts.map(verdict => verdict.sighting is :clear)
+  is_hazy = dimming.find(day.map(each => each.neighbors_clearness), is_clear, thin_cloud_percent)
+  is_shadow = List.filled_by(day.size, i => verdicts[i].dip > 0 and not is_hazy[i])
+  for i, edit verdict in verdicts {
+    if is_hazy[i] { swap(edit verdict.dip, edit verdict.hazy_dip) }
+
+    // A shadow takes a while to cross a panel. A dip in just one sample is more likely a bird or
+    // the edge of a cloud.
+    lasts = (i > 0 and is_shadow[i - 1]) or (i + 1 < day.size and is_shadow[i + 1])
+    if is_shadow[i] and lasts { verdict.sighting = :blocked }
+  }
+
+  verdicts
 }
 
 fn judge(comparison: Comparison, baseline: Baseline) -> Verdict {
-  claim result.cell == comparison.cell and result.sighting is not :blocked
+  claim result.cell == comparison.cell and result.sighting is not :blocked and result.hazy_dip == 0
   claim result.total() == comparison.expected - comparison.output
   claim if result.dip > 0 { could_be_shade(comparison) }
 

@@ -1,9 +1,16 @@
 import ./neighbors { Light }
 
-// `count` samples in which the neighbors make 1,000 mWh.
-fn run(count: Size, output: Int, light: Light = :sunny) -> List<Comparison> {
+// `count` samples in which the neighbors make `expected` mWh, and a clear sky would give 1,000.
+fn run(count: Size, output: Int, light: Light = :sunny, expected: Int = 1_000) -> List<Comparison> {
   cell = Cell { sector: 36, band: 8 }
-  List.filled(count, Comparison { panel: 0, cell, light, output, expected: 1_000 })
+  List.filled(count, Comparison {
+    panel: 0,
+    cell,
+    light,
+    output,
+    expected,
+    neighbors_clearness: expected,
+  })
 }
 
 // Lists the causes that were given any of the day's loss.
@@ -11,6 +18,7 @@ fn explain(day: [Comparison]) -> Text {
   verdicts = judge_day(day)
   totals: List<(Str, Int)> = [
     ("dip", verdicts.sum(verdict => Int(verdict.dip))),
+    ("hazy dip", verdicts.sum(verdict => Int(verdict.hazy_dip))),
     ("cloud", verdicts.sum(verdict => Int(verdict.cloud))),
     ("dirt", verdicts.sum(verdict => Int(verdict.dirt))),
     ("fault", verdicts.sum(verdict => Int(verdict.fault))),
@@ -62,6 +70,23 @@ test "a shadow that lasts most of the day isn't a fault" {
 test "only a dip that lasts two samples is a sighting" {
   expect sightings(run(1, 200) + run(1, 1_000) + run(2, 200) + run(1, 1_000, :cloudy))
     == [:unknown, :clear, :blocked, :blocked, :unknown]
+}
+
+test "a dip is hazy, and no sighting, if the neighbors dim by over 8% too" {
+  expect explain(run(50, 1_000) + run(2, 600, expected: 920)) == "dip 640"
+
+  day = run(50, 1_000) + run(2, 600, expected: 919)
+  expect explain(day) == "hazy dip 638" and not sightings(day).has(:blocked)
+}
+
+test "a dip as a thin cloud arrives isn't a sighting" {
+  day = run(50, 1_000) + run(1, 750, expected: 950) + run(5, 600, expected: 800)
+  expect not sightings(day).has(:blocked)
+}
+
+test "a thin cloud is still one after hours of thick cloud" {
+  day = run(30, 1_000) + run(30, 300, :cloudy, 300) + run(30, 600, expected: 800)
+  expect not sightings(day).has(:blocked)
 }
 
 test "no steady shortfall is ever a dip" (output: u16, count: u8) {

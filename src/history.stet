@@ -22,8 +22,13 @@ pub fn Losses.total(self) -> Int { @shade + @cloud + @dirt + @fault + @unexplain
 
 // What one panel has seen in one cell. `streak` is the days on which the sun was blocked, since it
 // was last seen to be clear. Once that's long enough, it stays.
-pub type Spot { pub readonly streak: List<Day> = [], pub readonly dipped: Size = 0 }
+pub type Spot {
+  pub readonly streak: List<Day> = [],
+  pub readonly dipped: Size = 0,
+  hazy: Size = 0,  // the part of `dipped` that was under thin cloud
+}
   claim every i in 1..@streak.size { @streak[i - 1] < @streak[i] }
+  claim @hazy <= @dipped
 
 pub fn Spot.is_shade(self) -> Bool {
   // **Recurrence.** Shade takes three different days.
@@ -93,10 +98,12 @@ fn History.add_verdict(edit self, day: Day, verdict: Verdict, is_blocked_today: 
   @dirt += verdict.dirt
   @fault += verdict.fault
   @unexplained += verdict.unexplained
-  if verdict.sighting is :unknown and verdict.dip == 0 { return }
+  dip = verdict.dip + verdict.hazy_dip
+  if verdict.sighting is :unknown and dip == 0 { return }
 
   edit spot = @spots.get_or_insert(verdict.cell, Spot {})
-  spot.dipped += verdict.dip
+  spot.dipped += dip
+  spot.hazy += verdict.hazy_dip
   match verdict.sighting {
     :blocked => spot.see_blocked(day)
     :clear => if not is_blocked_today { spot.see_clear() }
@@ -105,7 +112,7 @@ fn History.add_verdict(edit self, day: Day, verdict: Verdict, is_blocked_today: 
 }
 
 // Once a spot is shade, all of its dips are, including those from before it was declared. Dips
-// anywhere else are unexplained.
+// anywhere else are cloud if they were hazy, and otherwise unexplained.
 pub fn History.losses(self) -> Losses {
   claim result.total() == @lost
   claim result.shade == @shade()
@@ -113,9 +120,15 @@ pub fn History.losses(self) -> Losses {
   var losses = Losses { cloud: @cloud, dirt: @dirt, fault: @fault, unexplained: @unexplained }
   spots = @spots.values()
   for done, spot in spots {
-    invariant losses.shade + losses.unexplained == @unexplained + spots[..done].sum(it => it.dipped)
+    invariant losses.shade + losses.cloud + losses.unexplained
+      == @cloud + @unexplained + spots[..done].sum(it => it.dipped)
 
-    if spot.is_shade() { losses.shade += spot.dipped } else { losses.unexplained += spot.dipped }
+    if spot.is_shade() {
+      losses.shade += spot.dipped
+    } else {
+      losses.cloud += spot.hazy
+      losses.unexplained += spot.dipped - spot.hazy
+    }
   }
 
   losses

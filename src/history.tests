@@ -4,7 +4,14 @@ const open_sky = Cell { sector: 36, band: 8 }
 const tree = Cell { sector: 50, band: 3 }
 
 fn run(count: Size, cell: Cell, output: Int, light: Light = :sunny) -> List<Comparison> {
-  List.filled(count, Comparison { panel: 0, cell, light, output, expected: 1_000 })
+  List.filled(count, Comparison {
+    panel: 0,
+    cell,
+    light,
+    output,
+    expected: 1_000,
+    neighbors_clearness: 1_000,
+  })
 }
 
 // What happens as the sun crosses the tree's cell. A shadow costs 1,600 mWh.

@@ -1,4 +1,5 @@
 // Compares the panels in one plane with the brightest of them, at one moment.
+import ./dimming { Clearness }
 import ./roofs { Plane, Watts }
 import ./samples { Output, Sun }
 import ./sky { Cell, Daylight }
@@ -22,8 +23,14 @@ pub type Light =
 
 // `expected` is what the panel would have made if it were as bright as its brightest neighbors, or
 // its own output if that's more. Both are in milliwatt-hours.
-pub data Comparison { panel: Size, cell: Cell, light: Light, output: Output, expected: Expected }
-  where output <= expected
+pub data Comparison {
+  panel: Size,
+  cell: Cell,
+  light: Light,
+  output: Output,
+  expected: Expected,
+  neighbors_clearness: Clearness,
+} where output <= expected
 
 pub type Expected = Int where 0 <= it <= 999_999_000
 
@@ -68,12 +75,14 @@ fn compare_in(readings: [Reading], cell: Cell, clear: Daylight) -> List<Comparis
 
   best = reference(readings)
   light = light_at(best.level(), clear)
+  neighbors_clearness = clearness(best, clear)
   readings.map(reading => Comparison {
     panel: reading.panel,
     cell,
     light,
     output: reading.output,
     expected: expected_output(reading, best),
+    neighbors_clearness,
   })
 }
 
@@ -104,6 +113,12 @@ fn reference(readings: [Reading]) -> Reading {
 
   working = readings.count(reading => reading.output > 0)
   if working >= min_panels_to_skip_brightest { second } else { first }
+}
+
+// Without direct sun the estimate is too poor to measure against, so the clearness is 0.
+fn clearness(reading: Reading, clear: Daylight) -> Clearness {
+  if clear.direct < min_direct_light { return 0 }
+  reading.level() * 1_000 / (clear.direct + clear.scattered)
 }
 
 fn light_at(level: Int, clear: Daylight) -> Light {

@@ -84,6 +84,53 @@ test "no pattern of cloud over the whole roof makes an obstacle" (seed: u64) {
   expect found.obstacles.is_empty()
 }
 
+// Says whether the sun is between two steps of the day.
+fn is_during(sun: Sun, steps: (Size, Size)) -> Bool {
+  sun_at(steps.0).azimuth <= sun.azimuth < sun_at(steps.1).azimuth
+}
+
+test "a thin, uneven cloud at the same time every day is cloud, however long it stays" {
+  steps: (Size, Size) = each((48, 56), (0, 70), (26, 96), (14, 82))
+  percents = each([80, 80, 70, 60], [90, 90, 70, 40])
+  found = survey(3, six_panels[..4], (_, panel, sun) => {
+    if is_during(sun, steps) { percents[panel] } else { 100 }
+  })
+
+  expect found.obstacles.is_empty() and found.suspected.is_empty()
+  expect found.panels[3].losses == Losses { cloud: found.panels[3].lost }
+}
+
+test "no pattern of thin cloud for up to two hours makes an obstacle" (seed: u64) {
+  var rng = random.new(seed)
+  pattern = List.filled_by(6 * 72, _ => 50 + rng.below(42))
+  first = 1 + rng.below(70)
+  steps: (Size, Size) = (first, first + 1 + rng.below(24))
+  found = survey(3, six_panels, (_, panel, sun) => {
+    if is_during(sun, steps) { pattern[panel * 72 + sun.azimuth / 50] } else { 100 }
+  })
+
+  expect found.obstacles.is_empty()
+}
+
+test "a tree's shadow under thin cloud adds to its cost, but not to its three days" {
+  clear_days = each(2, 3)
+  found = survey(5, six_panels, (day, panel, sun) => {
+    is_hazy = day >= clear_days and sun.azimuth >= 2_050
+    tree_percent(panel, sun) * (if is_hazy { 80 } else { 100 }) / 100
+  })
+
+  expect found.roof.losses.shade == if clear_days == 3 { found.roof.lost } else { 0 }
+}
+
+test "heat that costs a fifth by noon isn't taken for a cloud" {
+  found = survey(3, six_panels, (_, panel, sun) => {
+    heat = 20 - (sun.azimuth - 1_800).abs() * 20 / 672
+    (100 - heat) * (if panel == 0 and is_during(sun, (10, 55)) { 25 } else { 100 }) / 100
+  })
+
+  expect found.roof.losses.shade == found.roof.lost > 0
+}
+
 test "a tree, dirt and faults on one roof are told apart" {
   found = survey(3, six_panels, (_, panel, sun) => match panel {
     1 => 0
