@@ -84,4 +84,4 @@ NOTES.md has the finer rules, and what comparing neighbors can't see.
 The rest is only tested. That includes the size of a loss, the sorting of samples into days and panels, that real shade is found, that dirt isn't taken for shade, the joining of cells, the report's text, logins and signatures, and that an acknowledged sample survives a crash. On a simulated year, the figures for both obstacles, dirt and faults are within 5% of the truth. It hasn't been tried on a real roof.
 
 ## The code
-Requests go through adviser.stet and commands.stet, and datagrams through gateway.stet and datagrams.stet, to state.stet. For a report, survey.stet takes each day's samples through neighbors.stet (how much was lost), causes.stet and dimming.stet (why, judged by one day), history.stet (what recurs) and obstacles.stet (what's joined), and report.stet writes the result.
+Requests go through adviser.stet and commands.stet, and datagrams through gateway.stet and datagrams.stet, to state.stet. For a report, survey.stet takes each day's samples through planes.stet and neighbors.stet (how much was lost), causes.stet and dimming.stet (why, judged by one day), history.stet (what recurs) and obstacles.stet (what's joined), and report.stet writes the result.

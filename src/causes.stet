@@ -1,6 +1,6 @@
 // Explains one panel's losses over one day. Whether a dip is shade can't be known from one day, so
 // that's left to history.stet.
-import ./dimming
+import ./dimming { Glimpse }
 import ./neighbors { Comparison, Expected }
 import ./sky { Cell }
 
@@ -64,8 +64,13 @@ pub fn judge_day(day: [Comparison]) -> List<Verdict> {
   var verdicts = day.map(comparison => judge(comparison, baseline))
   if verdicts.all(verdict => verdict.dip == 0) { return verdicts }
 
-  is_clear = verdicts.map(verdict => verdict.sighting is :clear)
-  is_hazy = dimming.find(day.map(each => each.neighbors_clearness), is_clear, thin_cloud_percent)
+  of_neighbors = List.filled_by(day.size, i => Glimpse {
+    level: day[i].neighbors_clearness,
+    best: day[i].neighbors_best,
+    is_clear: verdicts[i].sighting is :clear,
+  })
+
+  is_hazy = dimming.find(of_neighbors, thin_cloud_percent)
   is_shadow = List.filled_by(day.size, i => verdicts[i].dip > 0 and not is_hazy[i])
   for i, edit verdict in verdicts {
     if is_hazy[i] { swap(edit verdict.dip, edit verdict.hazy_dip) }

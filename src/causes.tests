@@ -10,6 +10,7 @@ fn run(count: Size, output: Int, light: Light = :sunny, expected: Int = 1_000) -
     output,
     expected,
     neighbors_clearness: expected,
+    neighbors_best: expected,
   })
 }
 
@@ -25,6 +26,11 @@ fn explain(day: [Comparison]) -> Text {
     ("unexplained", verdicts.sum(verdict => Int(verdict.unexplained))),
   ]
   totals.filter(((_, lost)) => lost > 0).map(((cause, lost)) => "{cause} {lost}").join(", ")
+}
+
+// Like `run`, within an hour of a clear sky.
+fn dimmed(count: Size, output: Int, expected: Int, light: Light = :sunny) -> List<Comparison> {
+  run(count, output, light, expected).map(each => Comparison { ..each, neighbors_best: 1_000 })
 }
 
 fn sightings(day: [Comparison]) -> List<Sighting> {
@@ -73,19 +79,22 @@ test "only a dip that lasts two samples is a sighting" {
 }
 
 test "a dip is hazy, and no sighting, if the neighbors dim by over 8% too" {
-  expect explain(run(50, 1_000) + run(2, 600, expected: 920)) == "dip 640"
+  expect explain(run(50, 1_000) + dimmed(2, 600, 920)) == "dip 640"
 
-  day = run(50, 1_000) + run(2, 600, expected: 919)
+  day = run(50, 1_000) + dimmed(2, 600, 919)
   expect explain(day) == "hazy dip 638" and not sightings(day).has(:blocked)
 }
 
 test "a dip as a thin cloud arrives isn't a sighting" {
-  day = run(50, 1_000) + run(1, 750, expected: 950) + run(5, 600, expected: 800)
+  day = run(50, 1_000) + dimmed(1, 750, 950) + dimmed(5, 600, 800)
   expect not sightings(day).has(:blocked)
 }
 
 test "a thin cloud is still one after hours of thick cloud" {
-  day = run(30, 1_000) + run(30, 300, :cloudy, 300) + run(30, 600, expected: 800)
+  day = run(30, 1_000)
+    + dimmed(12, 300, 300, :cloudy)
+    + run(18, 300, :cloudy, 300)
+    + run(30, 600, expected: 800)
   expect not sightings(day).has(:blocked)
 }
 

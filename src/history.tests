@@ -11,6 +11,7 @@ fn run(count: Size, cell: Cell, output: Int, light: Light = :sunny) -> List<Comp
     output,
     expected: 1_000,
     neighbors_clearness: 1_000,
+    neighbors_best: 1_000,
   })
 }
 

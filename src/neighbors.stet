@@ -1,7 +1,7 @@
 // Compares the panels in one plane with the brightest of them, at one moment.
 import ./dimming { Clearness }
-import ./roofs { Plane, Watts }
-import ./samples { Output, Sun }
+import ./roofs { Watts }
+import ./samples { Output }
 import ./sky { Cell, Daylight }
 
 // Levels are in thousandths of a panel's rating, so they're on the same scale as Daylight.
@@ -30,6 +30,7 @@ pub data Comparison {
   output: Output,
   expected: Expected,
   neighbors_clearness: Clearness,
+  neighbors_best: Clearness,
 } where output <= expected
 
 pub type Expected = Int where 0 <= it <= 999_999_000
@@ -45,45 +46,61 @@ pub fn Reading.outshines(self, other: Reading) -> Bool {
   @output * other.rating > other.output * @rating
 }
 
-// Returns a comparison for each reading, or none at all if a panel has no neighbor.
-pub fn compare(readings: [Reading], sun: Sun, plane: Plane) -> List<Comparison> {
-  if readings.size < 2 { return [] }
-  compare_in(readings, sky.cell_of(sun), sky.clear_daylight(sun, plane))
+// What the panels in a plane are measured against at one moment. `best` is the reference's own best
+// clearness within the hour. Another panel's wouldn't do, since when a shadow covers the clean
+// panels and leaves a dirty one as the reference, the roof hasn't dimmed.
+pub data Benchmark {
+  reference: Reading,
+  cell: Cell,
+  light: Light,
+  clearness: Clearness,
+  best: Clearness,
 }
 
-fn compare_in(readings: [Reading], cell: Cell, clear: Daylight) -> List<Comparison> {
-  require readings.size >= 2
+pub fn Benchmark.new(
+  reference: Reading,
+  cell: Cell,
+  clear: Daylight,
+  best: Clearness,
+) -> Benchmark {
+  light = light_at(reference.level(), clear)
+  Benchmark { reference, cell, light, clearness: reference.clearness(clear), best }
+}
 
-  claim result.size == readings.size
-  claim every i, comparison in result {
-    comparison.panel == readings[i].panel and comparison.output == readings[i].output
+pub fn Benchmark.compare(self, reading: Reading) -> Comparison {
+  claim result.panel == reading.panel and result.output == reading.output
+
+  Comparison {
+    panel: reading.panel,
+    cell: @cell,
+    light: @light,
+    output: reading.output,
+    expected: expected_output(reading, @reference),
+    neighbors_clearness: @clearness,
+    neighbors_best: @best,
   }
+}
+
+pub proof fn clouds_over(readings: [Reading], cell: Cell, clear: Daylight, best: Clearness) {
+  require readings.size >= 2
 
   // **Even cloud.** If the panels are all dimmed alike, by however much, none has lost anything.
   claim if every a in readings {
     every b in readings { a.output * b.rating == b.output * a.rating }
   } {
-    every comparison in result { comparison.expected == comparison.output }
+    every reading in readings {
+      Benchmark(reference(readings), cell, clear, best).compare(reading).expected == reading.output
+    }
   }
 
   // **Uneven cloud.** If every panel is well short of a clear day, the moment isn't sunny.
   claim if every reading in readings {
     reading.output * 12 * 100 < 65 * (clear.direct + clear.scattered) * reading.rating
   } {
-    every comparison in result { comparison.light is not :sunny }
+    every reading in readings {
+      Benchmark(reference(readings), cell, clear, best).compare(reading).light is not :sunny
+    }
   }
-
-  best = reference(readings)
-  light = light_at(best.level(), clear)
-  neighbors_clearness = clearness(best, clear)
-  readings.map(reading => Comparison {
-    panel: reading.panel,
-    cell,
-    light,
-    output: reading.output,
-    expected: expected_output(reading, best),
-    neighbors_clearness,
-  })
 }
 
 fn expected_output(reading: Reading, best: Reading) -> Expected {
@@ -95,7 +112,7 @@ fn expected_output(reading: Reading, best: Reading) -> Expected {
 
 // Returns the reading that the others are measured against. Where enough panels are working, that's
 // the second brightest, so that one sensor that reads high can't put all the others in shade.
-fn reference(readings: [Reading]) -> Reading {
+pub fn reference(readings: [Reading]) -> Reading {
   require readings.size >= 2
 
   claim readings.has(result)
@@ -116,9 +133,9 @@ fn reference(readings: [Reading]) -> Reading {
 }
 
 // Without direct sun the estimate is too poor to measure against, so the clearness is 0.
-fn clearness(reading: Reading, clear: Daylight) -> Clearness {
+pub fn Reading.clearness(self, clear: Daylight) -> Clearness {
   if clear.direct < min_direct_light { return 0 }
-  reading.level() * 1_000 / (clear.direct + clear.scattered)
+  @level() * 1_000 / (clear.direct + clear.scattered)
 }
 
 fn light_at(level: Int, clear: Daylight) -> Light {

@@ -1,9 +1,17 @@
+import ./roofs { Plane }
+import ./samples { Sun }
+
 // A clear sky makes about 33,000 mWh in a 400 W panel here.
 const noon = Sun { azimuth: 1_800, height: 600 }
 const south = Plane(180, 30)
 
 fn of_400_watts(outputs: [Output]) -> List<Reading> {
   List.filled_by(outputs.size, panel => Reading { panel, rating: 400, output: outputs[panel] })
+}
+
+fn compare(readings: [Reading], sun: Sun, plane: Plane) -> List<Comparison> {
+  benchmark = Benchmark(reference(readings), sky.cell_of(sun), sky.clear_daylight(sun, plane), 0)
+  readings.map(reading => benchmark.compare(reading))
 }
 
 fn losses(readings: [Reading]) -> List<Int> {
@@ -31,8 +39,6 @@ test "panels are compared per rated watt" {
   expect losses([small, Reading { panel: 1, rating: 400, output: 30_000 }]) == [0, 0]
   expect losses([small, Reading { panel: 1, rating: 400, output: 20_000 }]) == [0, 10_000]
 }
-
-test "a panel on its own isn't compared" { expect losses(of_400_watts([10_000])).is_empty() }
 
 test "the brightest panels and the sun's position say what the light is" {
   expect light([30_000, 5_000]) is :sunny

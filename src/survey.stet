@@ -1,17 +1,15 @@
 // Turns a roof's samples into its findings. It takes a day at a time, so that a long survey needs
 // no more memory than a short one.
 import ./history { Day, History, Losses }
-import ./neighbors { Comparison, Reading }
+import ./neighbors { Benchmark }
 import ./obstacles { Obstacle, Patch }
+import ./planes
 import ./roofs { Panel, Plane }
 import ./samples { Sample }
 import ./sky { Cell }
 
-// A panel, and its position in the layout.
-data Member { position: Size, panel: Panel }
-
 pub type Survey {
-  planes: Map<Plane, List<Member>>,
+  panels: List<Panel>,
   histories: List<History>,  // one for each panel
   coverage: Coverage = Coverage {},
 }
@@ -33,37 +31,24 @@ pub data Findings {
 }
 
 pub fn Survey.new(panels: [Panel]) -> Survey {
-  members = List.filled_by(panels.size, position => Member { position, panel: panels[position] })
-  Survey {
-    planes: members.group_by(member => member.panel.plane),
-    histories: List.filled(panels.size, History()),
-  }
+  Survey { panels: copy panels, histories: List.filled(panels.size, History()) }
 }
 
 // Days have to be added in order, each with all of its samples in order.
 pub fn Survey.add_day(edit self, day: Day, samples: [Sample]) {
-  var by_panel = List.filled(@histories.size, List<Comparison>())
-  for sample in samples {
-    for plane, members in @planes {
-      for comparison in neighbors.compare(readings_of(members, sample), sample.sun, plane) {
-        by_panel[comparison.panel].push(comparison)
-      }
+  var by_plane = Map<Plane, List<Benchmark?>>()
+  for position, panel in @panels {
+    if not by_plane.has(panel.plane) {
+      by_plane[panel.plane] = planes.benchmarks(@panels, panel.plane, samples)
     }
+
+    comparisons = planes.compare(@panels, position, samples, by_plane[panel.plane])
+    @histories[position].add_day(day, comparisons)
+    @coverage.compared += comparisons.size
   }
 
-  for panel, comparisons in by_panel { @histories[panel].add_day(day, comparisons) }
-
   @coverage.days += 1
-  @coverage.readings += samples.size * @histories.size
-  @coverage.compared += by_panel.sum(comparisons => comparisons.size)
-}
-
-fn readings_of(members: [Member], sample: Sample) -> List<Reading> {
-  members.filter_map(member => {
-    output = try sample.outputs[member.position]
-    reading = Reading { panel: member.position, rating: member.panel.rating, output }
-    if reading.is_credible() { some(reading) } else { none }
-  })
+  @coverage.readings += samples.size * @panels.size
 }
 
 pub fn Survey.findings(self) -> Findings {

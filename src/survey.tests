@@ -122,6 +122,15 @@ test "a tree's shadow under thin cloud adds to its cost, but not to its three da
   expect found.roof.losses.shade == if clear_days == 3 { found.roof.lost } else { 0 }
 }
 
+test "a shadow that leaves only a dirty panel in the sun isn't taken for a cloud" {
+  found = survey(3, six_panels[..3], (_, panel, sun) => {
+    if panel == 2 { 88 } else { tree_percent(panel, sun) }
+  })
+
+  expect found.obstacles.map(obstacle => obstacle.panels.keys()) == [[0, 1]]
+  expect found.obstacles[0].azimuths() == (210, 230)
+}
+
 test "heat that costs a fifth by noon isn't taken for a cloud" {
   found = survey(3, six_panels, (_, panel, sun) => {
     heat = 20 - (sun.azimuth - 1_800).abs() * 20 / 672
