@@ -1,6 +1,6 @@
 // Explains one panel's losses over one day. Whether a dip is shade can't be known from one day, so
 // that's left to history.stet.
-import ./dimming { Glimpse }
+import ./dimming { Clearness, Glimpse }
 import ./neighbors { Comparison, Expected }
 import ./sky { Cell }
 
@@ -64,14 +64,10 @@ pub fn judge_day(day: [Comparison]) -> List<Verdict> {
   var verdicts = day.map(comparison => judge(comparison, baseline))
   if verdicts.all(verdict => verdict.dip == 0) { return verdicts }
 
-  of_neighbors = List.filled_by(day.size, i => Glimpse {
-    level: day[i].neighbors_clearness,
-    best: day[i].neighbors_best,
-    is_clear: verdicts[i].sighting is :clear,
-  })
-
-  is_hazy = dimming.find(of_neighbors, thin_cloud_percent)
-  is_shadow = List.filled_by(day.size, i => verdicts[i].dip > 0 and not is_hazy[i])
+  is_hazy = hazy_moments(day, verdicts)
+  has_fallen = fallen_moments(day, verdicts)
+  is_shadow =
+    List.filled_by(day.size, i => verdicts[i].dip > 0 and has_fallen[i] and not is_hazy[i])
   for i, edit verdict in verdicts {
     if is_hazy[i] { swap(edit verdict.dip, edit verdict.hazy_dip) }
 
@@ -82,6 +78,38 @@ pub fn judge_day(day: [Comparison]) -> List<Verdict> {
   }
 
   verdicts
+}
+
+// Says for each moment whether the neighbors were dimmed too.
+fn hazy_moments(day: [Comparison], verdicts: [Verdict]) -> List<Bool> {
+  glimpses = List.filled_by(day.size, i => Glimpse {
+    level: day[i].neighbors_clearness,
+    best: day[i].neighbors_best,
+    is_clear: verdicts[i].sighting is :clear,
+  })
+
+  dimming.find(glimpses, thin_cloud_percent)
+}
+
+// Says for each moment whether the panel itself was dimmed. It can also fall behind because its
+// neighbors brighten, as a dirty one does when a shadow leaves them.
+fn fallen_moments(day: [Comparison], verdicts: [Verdict]) -> List<Bool> {
+  levels = day.map(comparison => comparison.clearness)
+  glimpses = List.filled_by(day.size, i => {
+    is_clear = verdicts[i].sighting is :clear
+    Glimpse { level: levels[i], best: if is_clear { 0 } else { best_near(levels, i) }, is_clear }
+  })
+
+  dimming.find(glimpses, min_dip_percent)
+}
+
+fn best_near(levels: [Clearness], at: Size) -> Clearness {
+  var best: Clearness = 0
+  for level in levels[max(at - dimming.reach, 0)..min(at + dimming.reach + 1, levels.size)] {
+    best = max(best, level)
+  }
+
+  best
 }
 
 fn judge(comparison: Comparison, baseline: Baseline) -> Verdict {

@@ -9,6 +9,7 @@ fn run(count: Size, output: Int, light: Light = :sunny, expected: Int = 1_000) -
     light,
     output,
     expected,
+    clearness: output,
     neighbors_clearness: expected,
     neighbors_best: expected,
   })
@@ -95,6 +96,11 @@ test "a thin cloud is still one after hours of thick cloud" {
     + dimmed(12, 300, 300, :cloudy)
     + run(18, 300, :cloudy, 300)
     + run(30, 600, expected: 800)
+  expect not sightings(day).has(:blocked)
+}
+
+test "a panel that only falls behind because its neighbors brighten sees no shadow" {
+  day = run(20, 800, expected: 800) + run(60, 800)
   expect not sightings(day).has(:blocked)
 }
 

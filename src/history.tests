@@ -10,6 +10,7 @@ fn run(count: Size, cell: Cell, output: Int, light: Light = :sunny) -> List<Comp
     light,
     output,
     expected: 1_000,
+    clearness: output,
     neighbors_clearness: 1_000,
     neighbors_best: 1_000,
   })

@@ -29,6 +29,7 @@ pub data Comparison {
   light: Light,
   output: Output,
   expected: Expected,
+  clearness: Clearness,
   neighbors_clearness: Clearness,
   neighbors_best: Clearness,
 } where output <= expected
@@ -52,6 +53,7 @@ pub fn Reading.outshines(self, other: Reading) -> Bool {
 pub data Benchmark {
   reference: Reading,
   cell: Cell,
+  clear: Daylight,
   light: Light,
   clearness: Clearness,
   best: Clearness,
@@ -64,7 +66,7 @@ pub fn Benchmark.new(
   best: Clearness,
 ) -> Benchmark {
   light = light_at(reference.level(), clear)
-  Benchmark { reference, cell, light, clearness: reference.clearness(clear), best }
+  Benchmark { reference, cell, clear, light, clearness: reference.clearness(clear), best }
 }
 
 pub fn Benchmark.compare(self, reading: Reading) -> Comparison {
@@ -76,6 +78,7 @@ pub fn Benchmark.compare(self, reading: Reading) -> Comparison {
     light: @light,
     output: reading.output,
     expected: expected_output(reading, @reference),
+    clearness: reading.clearness(@clear),
     neighbors_clearness: @clearness,
     neighbors_best: @best,
   }

@@ -155,6 +155,36 @@ test "a tree, dirt and faults on one roof are told apart" {
   expect found.panels[3].losses.fault * 100 > found.panels[3].lost * 98
 }
 
+test "a dirty panel gets no obstacle from being the brightest while its neighbors are shaded" {
+  dirty = each(84, 80, 60)
+  found = survey(3, six_panels[..3], (_, panel, sun) => {
+    if panel == 2 { dirty } else { tree_percent(panel, sun) }
+  })
+
+  // At 60% the moment isn't sunny, so the tree goes unseen too.
+  expect found.obstacles.map(obstacle => (obstacle.panels.keys(), obstacle.azimuths()))
+    == if dirty == 60 { [] } else { [([0, 1], (210, 230))] }
+}
+
+test "a dirty panel gets no obstacle from catching up while the inverters limit its neighbors" {
+  limit = clear_output(south, sun_at(samples_per_day / 2)) * 80 / 100
+  found = survey(3, six_panels, (_, panel, sun) => {
+    min(if panel == 0 { 80 } else { 100 }, limit * 100 / clear_output(south, sun))
+  })
+
+  expect found.obstacles.is_empty() and found.panels[0].lost > 0
+}
+
+test "a dirty panel gets no obstacle from passing clouds that favor it" (seed: u64) {
+  var rng = random.new(seed)
+  is_cloudy = List.filled_by(72, _ => rng.below(3) == 0)
+  found = survey(3, six_panels, (_, panel, sun) => {
+    if is_cloudy[sun.azimuth / 50] { 40 } else if panel == 0 { 78 } else { 100 }
+  })
+
+  expect found.obstacles.is_empty()
+}
+
 test "an inverter that trips every noon isn't an obstacle" {
   found =
     survey(7, six_panels, (_, panel, sun) => if panel == 0 and sun.height > 480 { 0 } else { 100 })
