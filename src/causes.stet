@@ -66,8 +66,10 @@ pub fn judge_day(day: [Comparison]) -> List<Verdict> {
 
   is_hazy = hazy_moments(day, verdicts)
   has_fallen = fallen_moments(day, verdicts)
-  is_shadow =
-    List.filled_by(day.size, i => verdicts[i].dip > 0 and has_fallen[i] and not is_hazy[i])
+  is_shadow = List.filled_by(day.size, i => {
+    verdicts[i].dip > 0 and has_fallen[i] and not is_hazy[i] and is_beyond_dirt(day[i], baseline)
+  })
+
   for i, edit verdict in verdicts {
     if is_hazy[i] { swap(edit verdict.dip, edit verdict.hazy_dip) }
 
@@ -110,6 +112,13 @@ fn best_near(levels: [Clearness], at: Size) -> Clearness {
   }
 
   best
+}
+
+// Slanting light takes a longer path through dirt, so a dirty panel falls further behind at the
+// same hours each day. At worst, its shortfall grows in proportion to that path.
+fn is_beyond_dirt(comparison: Comparison, baseline: Baseline) -> Bool {
+  left_by_dirt = comparison.expected * (comparison.incidence - baseline.shortfall)
+  comparison.output * comparison.incidence * 100 <= left_by_dirt * (100 - min_dip_percent)
 }
 
 fn judge(comparison: Comparison, baseline: Baseline) -> Verdict {

@@ -7,6 +7,7 @@ fn run(count: Size, output: Int, light: Light = :sunny, expected: Int = 1_000) -
     panel: 0,
     cell,
     light,
+    incidence: 1_000,
     output,
     expected,
     clearness: output,
@@ -102,6 +103,13 @@ test "a thin cloud is still one after hours of thick cloud" {
 test "a panel that only falls behind because its neighbors brighten sees no shadow" {
   day = run(20, 800, expected: 800) + run(60, 800)
   expect not sightings(day).has(:blocked)
+}
+
+test "in slanting light, a shadow has to be 15% deeper than dirt could be" {
+  // At 60 degrees, dirt that costs a tenth can cost a fifth.
+  output = each(680, 681)
+  slanting = run(2, output).map(comparison => Comparison { ..comparison, incidence: 500 })
+  expect sightings(run(50, 900) + slanting).has(:blocked) == (output == 680)
 }
 
 test "no steady shortfall is ever a dip" (output: u16, count: u8) {

@@ -8,6 +8,7 @@ fn run(count: Size, cell: Cell, output: Int, light: Light = :sunny) -> List<Comp
     panel: 0,
     cell,
     light,
+    incidence: 1_000,
     output,
     expected: 1_000,
     clearness: output,

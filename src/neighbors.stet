@@ -2,7 +2,7 @@
 import ./dimming { Clearness }
 import ./roofs { Watts }
 import ./samples { Output }
-import ./sky { Cell, Daylight }
+import ./sky { Cell, Daylight, Incidence }
 
 // Levels are in thousandths of a panel's rating, so they're on the same scale as Daylight.
 const max_credible_level = 1_500
@@ -27,6 +27,7 @@ pub data Comparison {
   panel: Size,
   cell: Cell,
   light: Light,
+  incidence: Incidence,
   output: Output,
   expected: Expected,
   clearness: Clearness,
@@ -76,6 +77,7 @@ pub fn Benchmark.compare(self, reading: Reading) -> Comparison {
     panel: reading.panel,
     cell: @cell,
     light: @light,
+    incidence: @clear.incidence,
     output: reading.output,
     expected: expected_output(reading, @reference),
     clearness: reading.clearness(@clear),

@@ -12,8 +12,11 @@ pub type Band = Int where 0 <= it < bands      // up from the horizon
 pub data Cell { sector: Sector, band: Band }
 
 // The light on a plane, in watts per square meter. A panel is rated at 1,000.
-pub data Daylight { direct: Irradiance, scattered: Irradiance }
+pub data Daylight { direct: Irradiance, scattered: Irradiance, incidence: Incidence }
 pub type Irradiance = Int where 0 <= it <= 1_353
+
+// How squarely the sun meets a plane. It's the cosine of the angle, in thousandths.
+pub type Incidence = Int where 0 <= it <= 1_000
 
 pub fn cell_of(sun: Sun) -> Cell {
   tenths = cell_degrees * 10
@@ -49,6 +52,7 @@ pub fn clear_daylight(sun: Sun, plane: Plane) -> Daylight {
   Daylight {
     direct: irradiance(if incidence > 0.0 { beam * incidence } else { 0.0 }),
     scattered: irradiance(0.1 * beam * (1.0 + tilt.cos()) / 2.0),
+    incidence: (incidence * 1_000.0).to_int_clamped(0, 1_000),  // It's 0 from behind.
   }
 }
 

@@ -18,13 +18,15 @@ test "touching goes both ways" (a: Cell, b: Cell) { expect a.touches(b) == b.tou
 
 test "a flat panel under an overhead sun gets about its rated light" {
   expect clear_daylight(Sun { azimuth: 0, height: 900 }, Plane(0, 0))
-    == Daylight { direct: 947, scattered: 94 }
+    == Daylight { direct: 947, scattered: 94, incidence: 1_000 }
 }
 
 test "a low sun lights the plane that faces it, and not the one that faces away" {
   morning = Sun { azimuth: 900, height: 200 }
   expect 500 < clear_daylight(morning, Plane(90, 40)).direct < 600
   expect clear_daylight(morning, Plane(270, 40)).direct == 0
+  expect clear_daylight(morning, Plane(90, 40)).incidence == 866
+  expect clear_daylight(morning, Plane(270, 40)).incidence == 0
 }
 
 test "every sun gives every plane some light" (sun: Sun, plane: Plane) {

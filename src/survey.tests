@@ -185,6 +185,31 @@ test "a dirty panel gets no obstacle from passing clouds that favor it" (seed: u
   expect found.obstacles.is_empty()
 }
 
+// What's left by dirt that costs `percent` when the sun is square on, and more as it slants.
+fn dirt_percent(percent: Int, panel: Panel, sun: Sun) -> Int {
+  incidence = sky.clear_daylight(sun, panel.plane).incidence
+  if incidence > percent * 10 { 100 - percent * 1_000 / incidence } else { 0 }
+}
+
+test "dirt that costs more in slanting light is no obstacle" {
+  percent = each(2, 3, 8, 15, 24, 40)
+  panel = Panel { plane: Plane(each(90, 180, 270), 30), rating: 400 }
+  found = survey(3, List.filled(4, panel), (_, position, sun) => {
+    if position == 0 { dirt_percent(percent, panel, sun) } else { 100 }
+  })
+
+  expect found.obstacles.is_empty() and found.suspected.is_empty()
+}
+
+test "a tree is still found behind such dirt" {
+  found = survey(3, six_panels, (_, panel, sun) => {
+    tree_percent(panel, sun) * (if panel == 0 { dirt_percent(15, south, sun) } else { 100 }) / 100
+  })
+
+  [tree] = found.obstacles[..] else panic("there's one obstacle")
+  expect tree.azimuths() == (210, 230) and tree.panels.keys() == [0, 1]
+}
+
 test "an inverter that trips every noon isn't an obstacle" {
   found =
     survey(7, six_panels, (_, panel, sun) => if panel == 0 and sun.height > 480 { 0 } else { 100 })
