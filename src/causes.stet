@@ -47,6 +47,42 @@ pub spec fn could_be_shade(comparison: Comparison) -> Bool {
     and comparison.output * 100 >= 2 * comparison.expected
 }
 
+// Whether a moment of the day is a dip that neither cloud nor dirt could account for.
+pub spec fn shows_shadow(day: [Comparison], moment: Comparison) -> Bool {
+  could_be_shade(moment)
+    and moment.output * 100 <= 85 * moment.expected
+    and moment.neighbors_clearness * 100 >= 92 * moment.neighbors_best
+    and (any other in day { moment.clearness * 100 < 85 * other.clearness })
+    and (any other in day { is_too_clean_for(other, moment) })
+}
+
+// Whether the panel was so close to its neighbors at the moment `clean` that dirt can't come within
+// 15% of explaining `dip`.
+pub spec fn is_too_clean_for(clean: Comparison, dip: Comparison) -> Bool {
+  clean.light is not :faint and clean.expected > 0 and {
+    shortfall = (clean.expected - clean.output) * 1_000 / clean.expected
+    dip.output * dip.incidence * 100 <= dip.expected * (dip.incidence - shortfall) * 85
+  }
+}
+
+// Whether, from one moment through another, the neighbors stay over 8% below a level, and the
+// panel is never seen to keep up with them in sunshine.
+spec fn stays_hazy(
+  day: [Comparison],
+  verdicts: [Verdict],
+  first: Int,
+  last: Int,
+  level: Int,
+) -> Bool {
+  every at, moment in day {
+    if first <= at <= last {
+      moment.neighbors_clearness * 100 < 92 * level
+        and at < verdicts.size
+        and verdicts[at].sighting is not :clear
+    }
+  }
+}
+
 // The comparisons are one panel's, in order of time.
 pub fn judge_day(day: [Comparison]) -> List<Verdict> {
   claim result.size == day.size
@@ -57,6 +93,23 @@ pub fn judge_day(day: [Comparison]) -> List<Verdict> {
   claim every i, verdict in result {
     if verdict.dip > 0 or verdict.hazy_dip > 0 or verdict.sighting is :blocked {
       could_be_shade(day[i])
+    }
+  }
+
+  claim every i, verdict in result {
+    if verdict.sighting is :blocked { shows_shadow(day, day[i]) }
+  }
+
+  // **Long cloud.** A thin cloud that was seen to come or to go is no sighting, however long it
+  // stays.
+  claim every last in 0..day.size {
+    every first in 0..=last {
+      (if stays_hazy(day, result, first, last, day[first].neighbors_best) {
+        result[last].sighting is not :blocked
+      })
+        and (if stays_hazy(day, result, first, last, day[last].neighbors_best) {
+          result[first].sighting is not :blocked
+        })
     }
   }
 
@@ -84,6 +137,22 @@ pub fn judge_day(day: [Comparison]) -> List<Verdict> {
 
 // Says for each moment whether the neighbors were dimmed too.
 fn hazy_moments(day: [Comparison], verdicts: [Verdict]) -> List<Bool> {
+  require verdicts.size == day.size
+
+  claim result.size == day.size
+  claim every last in 0..day.size {
+    every first in 0..=last {
+      (if stays_hazy(day, verdicts, first, last, day[first].neighbors_best) { result[last] })
+        and (if stays_hazy(day, verdicts, first, last, day[last].neighbors_best) { result[first] })
+    }
+  }
+
+  claim every i, moment in day {
+    if verdicts[i].sighting is not :clear and not result[i] {
+      moment.neighbors_clearness * 100 >= 92 * moment.neighbors_best
+    }
+  }
+
   glimpses = List.filled_by(day.size, i => Glimpse {
     level: day[i].neighbors_clearness,
     best: day[i].neighbors_best,
@@ -96,6 +165,15 @@ fn hazy_moments(day: [Comparison], verdicts: [Verdict]) -> List<Bool> {
 // Says for each moment whether the panel itself was dimmed. It can also fall behind because its
 // neighbors brighten, as a dirty one does when a shadow leaves them.
 fn fallen_moments(day: [Comparison], verdicts: [Verdict]) -> List<Bool> {
+  require verdicts.size == day.size
+
+  claim result.size == day.size
+  claim every i, moment in day {
+    if result[i] {
+      any other in day { moment.clearness * 100 < 85 * other.clearness }
+    }
+  }
+
   levels = day.map(comparison => comparison.clearness)
   glimpses = List.filled_by(day.size, i => {
     is_clear = verdicts[i].sighting is :clear
@@ -106,6 +184,8 @@ fn fallen_moments(day: [Comparison], verdicts: [Verdict]) -> List<Bool> {
 }
 
 fn best_near(levels: [Clearness], at: Size) -> Clearness {
+  claim result == 0 or levels.has(result)
+
   var best: Clearness = 0
   for level in levels[max(at - dimming.reach, 0)..min(at + dimming.reach + 1, levels.size)] {
     best = max(best, level)
@@ -124,7 +204,12 @@ fn is_beyond_dirt(comparison: Comparison, baseline: Baseline) -> Bool {
 fn judge(comparison: Comparison, baseline: Baseline) -> Verdict {
   claim result.cell == comparison.cell and result.sighting is not :blocked and result.hazy_dip == 0
   claim result.total() == comparison.expected - comparison.output
-  claim if result.dip > 0 { could_be_shade(comparison) }
+  claim if result.dip > 0 {
+    could_be_shade(comparison)
+      and comparison.output * 100 <= 85 * comparison.expected
+      and result.sighting is :unknown
+      and baseline.condition is not :doubtful
+  }
 
   cell = comparison.cell
   lost = comparison.lost()
@@ -161,6 +246,12 @@ fn is_dead(comparison: Comparison) -> Bool {
 // Dirt and faults last all day, and a shadow moves on. So the baseline is the shortfall that nine
 // tenths of the day's samples reach.
 fn baseline_of(day: [Comparison]) -> Baseline {
+  claim result.condition is :doubtful or any moment in day {
+    moment.light is not :faint
+      and moment.expected > 0
+      and result.shortfall == (moment.expected - moment.output) * 1_000 / moment.expected
+  }
+
   var shortfalls = List<Shortfall>()
   for comparison in day {
     if comparison.light is :faint or comparison.expected == 0 or is_dead(comparison) { continue }

@@ -1,5 +1,5 @@
 // One panel's losses over many days, and the cells of the sky in which they recur.
-import ./causes { could_be_shade, Verdict }
+import ./causes { shows_shadow, Verdict }
 import ./neighbors { Comparison }
 import ./obstacles { Patch }
 import ./sky { Cell }
@@ -76,10 +76,11 @@ pub fn History.add_day(edit self, day: Day, comparisons: [Comparison]) {
   claim @lost == old @lost + comparisons.sum(each => each.expected - each.output)
 
   // A day counts toward shade in a cell only if the panel was working, and fell behind its
-  // neighbors there in sunshine.
+  // neighbors there in sunshine, in a way that cloud and dirt can't account for.
   claim every cell: Cell, counted: Day {
     if @counts(cell, counted) and not (old self).counts(cell, counted) {
-      counted == day and any each in comparisons { each.cell == cell and could_be_shade(each) }
+      counted == day
+        and any each in comparisons { each.cell == cell and shows_shadow(comparisons, each) }
     }
   }
 
