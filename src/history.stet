@@ -74,6 +74,7 @@ pub spec fn History.shade(self) -> Int {
 // Days have to be added in order, each with all of its comparisons.
 pub fn History.add_day(edit self, day: Day, comparisons: [Comparison]) {
   claim @lost == old @lost + comparisons.sum(each => each.expected - each.output)
+  claim @produced == old @produced + comparisons.sum(each => each.output)
 
   // A day counts toward shade in a cell only if the panel was working, and fell behind its
   // neighbors there in sunshine, in a way that cloud and dirt can't account for.

@@ -121,20 +121,46 @@ pub fn reference(readings: [Reading]) -> Reading {
   require readings.size >= 2
 
   claim readings.has(result)
+  claim any at, reading in readings { reading == result and is_believed(readings, at) }
+  claim every at, reading in readings {
+    if is_believed(readings, at) { not is_brighter(reading, result) }
+  }
 
-  var first = readings[0], second = readings[1]
-  if second.outshines(first) { swap(edit first, edit second) }
-  for reading in readings[2..] {
-    if reading.outshines(first) {
+  var first = 0, second = 1
+  if readings[second].outshines(readings[first]) { swap(edit first, edit second) }
+  for at in 2..readings.size {
+    invariant 0 <= first < at and 0 <= second < at and first != second
+    invariant every done in 0..at { not is_brighter(readings[done], readings[first]) }
+    invariant every done in 0..at {
+      done == first or not is_brighter(readings[done], readings[second])
+    }
+
+    if readings[at].outshines(readings[first]) {
       second = first
-      first = reading
-    } else if reading.outshines(second) {
-      second = reading
+      first = at
+    } else if readings[at].outshines(readings[second]) {
+      second = at
     }
   }
 
   working = readings.count(reading => reading.output > 0)
-  if working >= min_panels_to_skip_brightest { second } else { first }
+  readings[if working >= min_panels_to_skip_brightest { second } else { first }]
+}
+
+pub spec fn is_brighter(reading: Reading, other: Reading) -> Bool {
+  reading.output * other.rating > other.output * reading.rating
+}
+
+proof fn brightness_is_ordered(a: Reading, b: Reading, c: Reading) {
+  about is_brighter(a, b), is_brighter(b, c)
+  claim if not is_brighter(a, b) and not is_brighter(b, c) { not is_brighter(a, c) }
+}
+
+pub spec fn is_believed(readings: [Reading], at: Int) -> Bool {
+  readings.get(at) is some(reading)
+    and (readings.count(each => each.output > 0) < 4 or any other in 0..readings.size {
+      other != at and not is_brighter(reading, readings[other])
+    })
 }
 
 // Without direct sun the estimate is too poor to measure against, so the clearness is 0.

@@ -1,22 +1,26 @@
 // Compares each panel's readings over one day with those of the panels in its plane.
+part proofs/planes
+
 import ./dimming { Clearness }
 import ./neighbors { Benchmark, Comparison, Reading }
 import ./roofs { Panel, Plane }
 import ./samples { Sample }
+import ./scenes { Scene }
 import ./sky { Daylight }
 
 // Returns a benchmark for each sample, which is none if under two of the plane's panels were read.
 pub fn benchmarks(panels: [Panel], plane: Plane, samples: [Sample]) -> List<Benchmark?> {
+  claim are_benchmarks(result, panels, plane, samples)
+
   members = List
-    .filled_by(panels.size, position => Size(position))
+    .filled_by(panels.size, position => Int(position))
     .filter(position => panels[position].plane == plane)
+  prove are_members(members, panels, plane)
   if members.size < 2 { return List.filled(samples.size, none) }
 
   daylights = samples.map(sample => sky.clear_daylight(sample.sun, plane))
   List.filled_by(samples.size, at => {
-    readings = members.filter_map(position => reading_of(panels, position, samples[at]))
-    if readings.size < 2 { return none }
-    reference = neighbors.reference(readings)
+    reference = try reference_of(panels, plane, members, samples[at])
     best = best_clearness(panels, reference.panel, samples, daylights, at)
     some(Benchmark(reference, sky.cell_of(samples[at].sun), daylights[at], best))
   })
@@ -29,15 +33,104 @@ pub fn compare(
   samples: [Sample],
   by_sample: [Benchmark?],
 ) -> List<Comparison> {
+  proved require position < panels.size
+    and are_benchmarks(by_sample, panels, panels[position].plane, samples)
+
+  claim result.size
+    == samples.count(sample => scenes.of(panels, position, sample).is_compared(position))
+  claim result.sum(each => each.output)
+    == samples.sum(sample => scenes.of(panels, position, sample).produced(position))
+  claim result.sum(each => each.expected - each.output)
+    == samples.sum(sample => scenes.of(panels, position, sample).lost(position))
+
   var comparisons = List<Comparison>()
   comparisons.reserve(samples.size)
   for at, sample in samples {
+    invariant comparisons.size
+      == samples[..at].count(done => scenes.of(panels, position, done).is_compared(position))
+    invariant comparisons.sum(each => each.output)
+      == samples[..at].sum(done => scenes.of(panels, position, done).produced(position))
+    invariant comparisons.sum(each => each.expected - each.output)
+      == samples[..at].sum(done => scenes.of(panels, position, done).lost(position))
+
+    proof if by_sample[at] is some(benchmark) {
+      scenes.any_reference_will_do(
+        scenes.of(panels, position, sample),
+        position,
+        benchmark.reference.panel,
+      )
+    }
+
     if by_sample[at] is some(benchmark) and reading_of(panels, position, sample) is some(reading) {
       comparisons.push(benchmark.compare(reading))
     }
   }
 
   comparisons
+}
+
+fn readings_of(panels: [Panel], plane: Plane, members: [Int], sample: Sample) -> List<Reading> {
+  proved require are_members(members, panels, plane)
+
+  spec scene = Scene { panels, plane, sample }
+  claim are_readings_of(scene, result)
+
+  prove every later in 0..members.size {
+    every at in 0..later { members[at] < members[later] }
+  }
+
+  prove members.count(panel => scene.is_read(panel) and scene.output(panel) > 0) == scene.working()
+  var readings = List<Reading>()
+  readings.reserve(members.size)
+  for done, position in members {
+    invariant every reading in readings { is_reading_of(scene, reading) }
+    invariant every reading in readings {
+      every later in done..members.size { reading.panel < members[later] }
+    }
+
+    invariant every at in 0..done {
+      if scene.is_read(members[at]) {
+        any reading in readings { reading.panel == members[at] }
+      }
+    }
+
+    invariant every later in 0..readings.size {
+      every at in 0..later { readings[at].panel < readings[later].panel }
+    }
+
+    invariant readings.count(reading => reading.output > 0)
+      == members[..done].count(panel => scene.is_read(panel) and scene.output(panel) > 0)
+
+    if reading_of(panels, position, sample) is some(reading) { readings.push(reading) }
+  }
+
+  readings
+}
+
+fn reference_of(panels: [Panel], plane: Plane, members: [Int], sample: Sample) -> Reading? {
+  proved require are_members(members, panels, plane)
+
+  spec scene = Scene { panels, plane, sample }
+  claim is_reference_of(scene, result)
+
+  readings = readings_of(panels, plane, members, sample)
+  if readings.size < 2 { return none }
+  reference = neighbors.reference(readings)
+  prove every at, reading in readings {
+    scene.is_believed(reading.panel) == neighbors.is_believed(readings, at)
+  } by {
+    believed_alike(scene, readings, at)
+  }
+
+  prove scene.is_believed(reference.panel)
+  prove scene.is_read(readings[0].panel)
+    and scene.is_read(readings[1].panel)
+    and readings[0].panel != readings[1].panel
+  prove every reading in readings {
+    if scene.is_believed(reading.panel) { not scene.outshines(reading.panel, reference.panel) }
+  }
+
+  reference
 }
 
 fn reading_of(panels: [Panel], position: Size, sample: Sample) -> Reading? {

@@ -6,13 +6,19 @@ import ./obstacles { Obstacle, Patch }
 import ./planes
 import ./roofs { Panel, Plane }
 import ./samples { Sample }
+import ./scenes
 import ./sky { Cell }
 
 pub type Survey {
   panels: List<Panel>,
   histories: List<History>,  // one for each panel
   coverage: Coverage = Coverage {},
+  added: ProofOnly<List<AddedDay>> = proof_only([]),
 }
+  claim @histories.size == @panels.size
+  claim every position, history in @histories { is_tally(history, @panels, position, @added) }
+
+spec data AddedDay { day: Day, samples: List<Sample> }
 
 // `compared` leaves out the readings that were missing, weren't credible or had no neighbor.
 pub data Coverage { days: Size = 0, readings: Size = 0, compared: Size = 0 }
@@ -31,13 +37,27 @@ pub data Findings {
 }
 
 pub fn Survey.new(panels: [Panel]) -> Survey {
+  claim result.panels == panels and result.added.is_empty()
+
   Survey { panels: copy panels, histories: List.filled(panels.size, History()) }
 }
 
 // Days have to be added in order, each with all of its samples in order.
 pub fn Survey.add_day(edit self, day: Day, samples: [Sample]) {
+  claim @panels == old @panels and @added == old @added + [AddedDay { day, samples }]
+
+  spec with_today = @added + [AddedDay { day, samples }]
   var by_plane = Map<Plane, List<Benchmark?>>()
   for position, panel in @panels {
+    invariant @histories.size == @panels.size
+    invariant every at, history in @histories {
+      is_tally(history, @panels, at, if at < position { with_today } else { @added })
+    }
+
+    invariant every plane, found in by_plane {
+      planes.are_benchmarks(found, @panels, plane, samples)
+    }
+
     if not by_plane.has(panel.plane) {
       by_plane[panel.plane] = planes.benchmarks(@panels, panel.plane, samples)
     }
@@ -49,9 +69,17 @@ pub fn Survey.add_day(edit self, day: Day, samples: [Sample]) {
 
   @coverage.days += 1
   @coverage.readings += samples.size * @panels.size
+  @added = proof_only(with_today)
 }
 
 pub fn Survey.findings(self) -> Findings {
+  // **Size of a loss.** Each of a panel's readings is counted once, and on its own account.
+  claim result.panels.size == @panels.size
+  claim every position, account in result.panels {
+    account.produced == produced_by(@panels, position, @added)
+      and account.lost == lost_by(@panels, position, @added)
+  }
+
   // **Accounting.** The roof's loss is its panels', and it's shared out in full among the
   // obstacles, the other causes and the unexplained.
   claim result.roof.lost == @histories.sum(history => history.lost)
@@ -82,6 +110,21 @@ pub fn Survey.findings(self) -> Findings {
     seen,
     suspected,
   }
+}
+
+spec fn produced_by(panels: [Panel], position: Int, days: [AddedDay]) -> Int {
+  days.sum(
+    added => added.samples.sum(sample => scenes.of(panels, position, sample).produced(position))
+  )
+}
+
+spec fn lost_by(panels: [Panel], position: Int, days: [AddedDay]) -> Int {
+  days.sum(added => added.samples.sum(sample => scenes.of(panels, position, sample).lost(position)))
+}
+
+spec fn is_tally(history: History, panels: [Panel], position: Int, days: [AddedDay]) -> Bool {
+  history.produced == produced_by(panels, position, days)
+    and history.lost == lost_by(panels, position, days)
 }
 
 spec fn is_declared(histories: [History], cell: Cell) -> Bool {
