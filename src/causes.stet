@@ -100,6 +100,17 @@ pub fn judge_day(day: [Comparison]) -> List<Verdict> {
     if verdict.sighting is :blocked { shows_shadow(day, day[i]) }
   }
 
+  // Cloud is only blamed if the neighbors were dimmed, and a dead panel's loss is all a fault.
+  claim every i, verdict in result {
+    if verdict.cloud > 0 { day[i].light is :cloudy }
+  }
+
+  claim every i, verdict in result {
+    if day[i].light is not :faint and day[i].output * 100 < 2 * day[i].expected {
+      verdict.fault == verdict.total()
+    }
+  }
+
   // **Long cloud.** A thin cloud that was seen to come or to go is no sighting, however long it
   // stays.
   claim every last in 0..day.size {

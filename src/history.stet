@@ -76,6 +76,14 @@ pub fn History.add_day(edit self, day: Day, comparisons: [Comparison]) {
   claim @lost == old @lost + comparisons.sum(each => each.expected - each.output)
   claim @produced == old @produced + comparisons.sum(each => each.output)
 
+  // Each loss stays under the cause that it was given.
+  claim if causes.judge_day(comparisons) returns judged {
+    @cloud == old @cloud + judged.sum(verdict => verdict.cloud)
+      and @dirt == old @dirt + judged.sum(verdict => verdict.dirt)
+      and @fault == old @fault + judged.sum(verdict => verdict.fault)
+      and @unexplained == old @unexplained + judged.sum(verdict => verdict.unexplained)
+  }
+
   // A day counts toward shade in a cell only if the panel was working, and fell behind its
   // neighbors there in sunshine, in a way that cloud and dirt can't account for.
   claim every cell: Cell, counted: Day {
@@ -118,6 +126,9 @@ fn History.add_verdict(edit self, day: Day, verdict: Verdict, is_blocked_today: 
 pub fn History.losses(self) -> Losses {
   claim result.total() == @lost
   claim result.shade == @shade()
+  claim result.dirt == @dirt and result.fault == @fault
+  claim result.cloud
+    == @cloud + @spots.values().sum(spot => if spot.is_shade() { 0 } else { spot.hazy })
 
   var losses = Losses { cloud: @cloud, dirt: @dirt, fault: @fault, unexplained: @unexplained }
   spots = @spots.values()

@@ -6,11 +6,33 @@ pub data Patch { cell: Cell, panel: Size, lost: Size }
 
 pub data Obstacle { cells: Set<Cell> = Set(), panels: Set<Size> = Set(), lost: Size = 0 }
 
+// Whether the obstacle has a cell, and each of its cells and panels comes from a patch in it.
+pub spec fn is_made_of(obstacle: Obstacle, patches: [Patch]) -> Bool {
+  (any patch in patches { obstacle.includes(patch) })
+    and (every cell in obstacle.cells {
+      any patch in patches { patch.cell == cell and obstacle.includes(patch) }
+    })
+    and (every panel in obstacle.panels {
+      any patch in patches { patch.panel == panel and obstacle.includes(patch) }
+    })
+}
+
+pub spec fn Obstacle.includes(self, patch: Patch) -> Bool {
+  @cells.has(patch.cell) and @panels.has(patch.panel)
+}
+
 // Returns the costliest first.
 pub fn find(patches: [Patch]) -> List<Obstacle> {
   claim result.sum(obstacle => obstacle.lost) == patches.sum(patch => patch.lost)
   claim every obstacle in result {
     every cell in obstacle.cells { patches.any(patch => patch.cell == cell) }
+  }
+
+  // An obstacle is charged with the shade in its own cells, and names the panels shaded there.
+  claim every obstacle in result { is_made_of(obstacle, patches) }
+  claim every obstacle in result {
+    obstacle.lost
+      == patches.sum(patch => if obstacle.cells.has(patch.cell) { patch.lost } else { 0 })
   }
 
   regions = regions_of(Set.of(patches.map(patch => patch.cell)))
@@ -21,10 +43,36 @@ pub fn find(patches: [Patch]) -> List<Obstacle> {
       every cell in found.cells { patches.any(each => each.cell == cell) }
     }
 
+    invariant every _, found in by_region { is_made_of(found, patches) }
+    invariant every region, found in by_region {
+      every cell in found.cells { regions.get(cell) == region }
+    }
+
+    invariant every each in patches[..done] {
+      regions.get(each.cell) is some(region)
+        and by_region.get(region) is some(found)
+        and found.cells.has(each.cell)
+    }
+
+    invariant every region: Cell {
+      (by_region.get(region)?.lost else 0)
+        == patches[..done].sum(each => if regions.get(each.cell) == region { each.lost } else { 0 })
+    }
+
     edit obstacle = by_region.get_or_insert(regions[patch.cell], Obstacle {})
     obstacle.cells.add(patch.cell)
     obstacle.panels.add(patch.panel)
     obstacle.lost += patch.lost
+  }
+
+  prove every region, found in by_region {
+    found.lost == patches.sum(each => if found.cells.has(each.cell) { each.lost } else { 0 })
+  } by {
+    sum_same(
+      patches,
+      each => if found.cells.has(each.cell) { each.lost } else { 0 },
+      each => if regions.get(each.cell) == region { each.lost } else { 0 },
+    )
   }
 
   by_region.values().sorted_by(obstacle => -obstacle.lost)

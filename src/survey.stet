@@ -86,6 +86,8 @@ pub fn Survey.findings(self) -> Findings {
   claim result.roof.lost == result.roof.losses.total()
   claim result.roof.losses.shade == result.obstacles.sum(obstacle => obstacle.lost)
   claim every account in result.panels { account.lost == account.losses.total() }
+  claim every position, account in result.panels { account.losses == @histories[position].losses() }
+  claim is_total_of(result.roof, result.panels)
 
   // **Recurrence.** An obstacle is only made of cells that some panel has declared to be shade.
   claim every obstacle in result.obstacles {
@@ -125,6 +127,16 @@ spec fn lost_by(panels: [Panel], position: Int, days: [AddedDay]) -> Int {
 spec fn is_tally(history: History, panels: [Panel], position: Int, days: [AddedDay]) -> Bool {
   history.produced == produced_by(panels, position, days)
     and history.lost == lost_by(panels, position, days)
+}
+
+spec fn is_total_of(roof: Account, panels: [Account]) -> Bool {
+  roof.produced == panels.sum(panel => panel.produced)
+    and roof.lost == panels.sum(panel => panel.lost)
+    and roof.losses.shade == panels.sum(panel => panel.losses.shade)
+    and roof.losses.cloud == panels.sum(panel => panel.losses.cloud)
+    and roof.losses.dirt == panels.sum(panel => panel.losses.dirt)
+    and roof.losses.fault == panels.sum(panel => panel.losses.fault)
+    and roof.losses.unexplained == panels.sum(panel => panel.losses.unexplained)
 }
 
 spec fn is_declared(histories: [History], cell: Cell) -> Bool {
