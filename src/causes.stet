@@ -61,7 +61,7 @@ pub spec fn shows_shadow(day: [Comparison], moment: Comparison) -> Bool {
 pub spec fn is_too_clean_for(clean: Comparison, dip: Comparison) -> Bool {
   clean.light is not :faint and clean.expected > 0 and {
     shortfall = (clean.expected - clean.output) * 1_000 / clean.expected
-    dip.output * dip.incidence * 100 <= dip.expected * (dip.incidence - shortfall) * 85
+    dip.output * dip.incidence * 100 < dip.expected * (dip.incidence - shortfall) * 85
   }
 }
 
@@ -209,7 +209,7 @@ fn best_near(levels: [Clearness], at: Size) -> Clearness {
 // same hours each day. At worst, its shortfall grows in proportion to that path.
 fn is_beyond_dirt(comparison: Comparison, baseline: Baseline) -> Bool {
   left_by_dirt = comparison.expected * (comparison.incidence - baseline.shortfall)
-  comparison.output * comparison.incidence * 100 <= left_by_dirt * (100 - min_dip_percent)
+  comparison.output * comparison.incidence * 100 < left_by_dirt * (100 - min_dip_percent)
 }
 
 fn judge(comparison: Comparison, baseline: Baseline) -> Verdict {

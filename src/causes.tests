@@ -105,11 +105,11 @@ test "a panel that only falls behind because its neighbors brighten sees no shad
   expect not sightings(day).has(:blocked)
 }
 
-test "in slanting light, a shadow has to be 15% deeper than dirt could be" {
+test "in slanting light, a shadow has to be over 15% deeper than dirt could be" {
   // At 60 degrees, dirt that costs a tenth can cost a fifth.
-  output = each(680, 681)
+  output = each(679, 680)
   slanting = run(2, output).map(comparison => Comparison { ..comparison, incidence: 500 })
-  expect sightings(run(50, 900) + slanting).has(:blocked) == (output == 680)
+  expect sightings(run(50, 900) + slanting).has(:blocked) == (output == 679)
 }
 
 test "no steady shortfall is ever a dip" (output: u16, count: u8) {

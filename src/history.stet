@@ -149,7 +149,7 @@ pub fn History.losses(self) -> Losses {
 
 pub fn History.patches(self, panel: Size) -> List<Patch> {
   claim result.sum(patch => patch.lost) == @shade()
-  claim every patch in result { @declares(patch.cell) }
+  claim every patch in result { patch.panel == panel and @declares(patch.cell) }
 
   var patches = List<Patch>()
   for cell, spot in @spots {

@@ -1,11 +1,13 @@
 // Compares each panel's readings over one day with those of the panels in its plane.
 part proofs/planes
 
+import ./causes
 import ./dimming { Clearness }
 import ./neighbors { Benchmark, Comparison, Reading }
 import ./roofs { Panel, Plane }
 import ./samples { Sample }
 import ./scenes { Scene }
+import ./shadows { PanelDay }
 import ./sky { Daylight }
 
 // Returns a benchmark for each sample, which is none if under two of the plane's panels were read.
@@ -43,9 +45,17 @@ pub fn compare(
   claim result.sum(each => each.expected - each.output)
     == samples.sum(sample => scenes.of(panels, position, sample).lost(position))
 
+  spec day = PanelDay { panels, panel: position, samples }
+  claim every moment in result {
+    if causes.shows_shadow(result, moment) {
+      shadows.shows_shadow(panels, position, samples, moment.cell)
+    }
+  }
+
   var comparisons = List<Comparison>()
   comparisons.reserve(samples.size)
   for at, sample in samples {
+    invariant are_from(comparisons, day)
     invariant comparisons.size
       == samples[..at].count(done => scenes.of(panels, position, done).is_compared(position))
     invariant comparisons.sum(each => each.output)
@@ -62,8 +72,22 @@ pub fn compare(
     }
 
     if by_sample[at] is some(benchmark) and reading_of(panels, position, sample) is some(reading) {
-      comparisons.push(benchmark.compare(reading))
+      comparison = benchmark.compare(reading)
+      prove if comparison.neighbors_clearness * 100 >= 92 * comparison.neighbors_best {
+        not day.has_dimmed(benchmark.reference.panel, at)
+      }
+
+      prove is_comparison_at(comparison, day, at)
+      comparisons.push(comparison)
     }
+  }
+
+  prove every moment in comparisons {
+    if causes.shows_shadow(comparisons, moment) {
+      shadows.shows_shadow(panels, position, samples, moment.cell)
+    }
+  } by {
+    shadow_is_in_the_samples(comparisons, moment, panels, position, samples)
   }
 
   comparisons
@@ -147,8 +171,21 @@ fn best_clearness(
   daylights: [Daylight],
   at: Size,
 ) -> Clearness {
+  proved require position < panels.size
+    and daylights.size == samples.size
+    and every near, sample in samples {
+      sky.estimate_daylight(sample.sun, panels[position].plane) == daylights[near]
+    }
+
+  spec plane = panels[position].plane
+  claim is_best_near(result, panels, plane, position, samples, at)
+
   var best: Clearness = 0
   for near in max(at - dimming.reach, 0)..min(at + dimming.reach + 1, samples.size) {
+    invariant every done, sample in samples {
+      if at - 12 <= done < near { Scene { panels, plane, sample }.clearness(position) <= best }
+    }
+
     if reading_of(panels, position, samples[near]) is some(reading) {
       best = max(best, reading.clearness(daylights[near]))
     }

@@ -4,6 +4,7 @@ part proofs/scenes
 
 import ./roofs { Panel, Plane }
 import ./samples { Sample }
+import ./sky
 
 // One sample, as far as it concerns the panels in one plane. A panel is given by its position.
 pub spec data Scene { panels: List<Panel>, plane: Plane, sample: Sample }
@@ -76,6 +77,43 @@ pub spec fn Scene.lost(self, panel: Int) -> Int {
   if not @is_compared(panel) { return 0 }
   reference = range_list(0, @panels.size).find_where(other => @is_reference(other)) else return 0
   max(@if_as_bright(panel, reference) - @output(panel), 0)
+}
+
+pub spec fn Scene.expected(self, panel: Int) -> Int { @output(panel) + @lost(panel) }
+
+pub spec fn Scene.clear(self) -> sky.Daylight {
+  sky.estimate_daylight(@sample.sun, @plane)
+    else sky.Daylight { direct: 0, scattered: 0, incidence: 0 }
+}
+
+// Whether any panel makes 3% of its rating.
+pub spec fn Scene.is_lit(self) -> Bool {
+  any panel in 0..@panels.size { @is_read(panel) and @level(panel) >= 30 }
+}
+
+pub spec fn Scene.is_in_sunshine(self, panel: Int) -> Bool {
+  @is_read(panel) and @level(panel) * 100 >= 65 * (@clear().direct + @clear().scattered)
+}
+
+// In thousandths of a clear sky's estimate. It's 0 without a reading, or without direct sun.
+pub spec fn Scene.clearness(self, panel: Int) -> Int {
+  light = @clear().direct + @clear().scattered
+  if @is_read(panel) and @clear().direct >= 100 and light > 0 {
+    @level(panel) * 1_000 / light
+  } else {
+    0
+  }
+}
+
+// One call of Survey.add_day.
+pub spec data AddedDay { day: Int, samples: List<Sample> }
+
+pub spec fn produced_by(panels: [Panel], position: Int, days: [AddedDay]) -> Int {
+  days.sum(added => added.samples.sum(sample => of(panels, position, sample).produced(position)))
+}
+
+pub spec fn lost_by(panels: [Panel], position: Int, days: [AddedDay]) -> Int {
+  days.sum(added => added.samples.sum(sample => of(panels, position, sample).lost(position)))
 }
 
 // **Size of a loss.** A panel is never said to have lost more than a neighbor shows it could have

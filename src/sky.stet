@@ -19,6 +19,10 @@ pub type Irradiance = Int where 0 <= it <= 1_353
 pub type Incidence = Int where 0 <= it <= 1_000
 
 pub fn cell_of(sun: Sun) -> Cell {
+  claim result.sector * 50 <= sun.azimuth < result.sector * 50 + 50
+  claim result.band * 50 <= sun.height < result.band * 50 + 50
+    or (sun.height == 900 and result.band == 17)
+
   tenths = cell_degrees * 10
   Cell { sector: sun.azimuth / tenths, band: min(sun.height / tenths, bands - 1) }
 }
@@ -38,9 +42,14 @@ pub fn Cell.touches(self, other: Cell) -> Bool {
     and min(apart, sectors - apart) <= sectors_in_reach(max(@band, other.band))
 }
 
+pub fn clear_daylight(sun: Sun, plane: Plane) -> Daylight {
+  estimate_daylight(sun, plane) else panic("the air only takes light away")
+}
+
 // Uses Meinel's model of the beam at sea level, with Kasten and Young's air mass, and adds a tenth
 // for scattered light. It only has to tell sunshine from cloud, and no loss is measured against it.
-pub fn clear_daylight(sun: Sun, plane: Plane) -> Daylight {
+// Claims call this, so it returns none where it would otherwise panic.
+pub fn estimate_daylight(sun: Sun, plane: Plane) -> Daylight? {
   degrees_up = F64(sun.height) / 10.0
   height = degrees_up.to_radians()
   tilt = F64(plane.tilt).to_radians()
@@ -50,12 +59,10 @@ pub fn clear_daylight(sun: Sun, plane: Plane) -> Daylight {
   beam = 1353.0 * F64(0.7).pow(air_mass.pow(0.678))
   incidence = height.sin() * tilt.cos() + height.cos() * tilt.sin() * off_facing.cos()
   Daylight {
-    direct: irradiance(if incidence > 0.0 { beam * incidence } else { 0.0 }),
-    scattered: irradiance(0.1 * beam * (1.0 + tilt.cos()) / 2.0),
+    direct: try irradiance(if incidence > 0.0 { beam * incidence } else { 0.0 }),
+    scattered: try irradiance(0.1 * beam * (1.0 + tilt.cos()) / 2.0),
     incidence: (incidence * 1_000.0).to_int_clamped(0, 1_000),  // It's 0 from behind.
   }
 }
 
-fn irradiance(watts: F64) -> Irradiance {
-  watts.to_int(0, 1_353) else panic("the air only takes light away")
-}
+fn irradiance(watts: F64) -> Irradiance? { Irradiance.of(try watts.to_int()) }

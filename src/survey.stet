@@ -1,12 +1,15 @@
 // Turns a roof's samples into its findings. It takes a day at a time, so that a long survey needs
 // no more memory than a short one.
+part proofs/survey
+
 import ./history { Day, History, Losses }
 import ./neighbors { Benchmark }
 import ./obstacles { Obstacle, Patch }
 import ./planes
 import ./roofs { Panel, Plane }
 import ./samples { Sample }
-import ./scenes
+import ./scenes { AddedDay, lost_by, produced_by }
+import ./shadows { has_recurred, never_shows_shadow, only_dips_under_cloud, PanelDay, recurs }
 import ./sky { Cell }
 
 pub type Survey {
@@ -17,8 +20,7 @@ pub type Survey {
 }
   claim @histories.size == @panels.size
   claim every position, history in @histories { is_tally(history, @panels, position, @added) }
-
-spec data AddedDay { day: Day, samples: List<Sample> }
+  claim every position, history in @histories { is_witnessed(history, @panels, position, @added) }
 
 // `compared` leaves out the readings that were missing, weren't credible or had no neighbor.
 pub data Coverage { days: Size = 0, readings: Size = 0, compared: Size = 0 }
@@ -46,14 +48,14 @@ pub fn Survey.new(panels: [Panel]) -> Survey {
 pub fn Survey.add_day(edit self, day: Day, samples: [Sample]) {
   claim @panels == old @panels and @added == old @added + [AddedDay { day, samples }]
 
-  spec with_today = @added + [AddedDay { day, samples }]
+  spec today = AddedDay { day, samples }
+  spec with_today = @added + [today]
   var by_plane = Map<Plane, List<Benchmark?>>()
   for position, panel in @panels {
     invariant @histories.size == @panels.size
-    invariant every at, history in @histories {
-      is_tally(history, @panels, at, if at < position { with_today } else { @added })
-    }
-
+    invariant every at in position..@panels.size { identical(@histories[at], (old @histories)[at]) }
+    invariant every at in 0..position { is_tally(@histories[at], @panels, at, with_today) }
+    invariant every at in 0..position { is_witnessed(@histories[at], @panels, at, with_today) }
     invariant every plane, found in by_plane {
       planes.are_benchmarks(found, @panels, plane, samples)
     }
@@ -63,7 +65,9 @@ pub fn Survey.add_day(edit self, day: Day, samples: [Sample]) {
     }
 
     comparisons = planes.compare(@panels, position, samples, by_plane[panel.plane])
+    spec before = @histories[position]
     @histories[position].add_day(day, comparisons)
+    proof stays_witnessed(before, @histories[position], @panels, position, @added, today)
     @coverage.compared += comparisons.size
   }
 
@@ -94,6 +98,25 @@ pub fn Survey.findings(self) -> Findings {
     every cell in obstacle.cells { is_declared(@histories, cell) }
   }
 
+  // **Recurrence.** Each of an obstacle's cells and panels has shown a shadow in the samples of
+  // three different days.
+  claim every obstacle in result.obstacles { has_recurred(obstacle, @panels, @added) }
+
+  // **Clouds.** If no panel ever dips except under a cloud that dims its whole plane, there's no
+  // obstacle.
+  claim if every added in @added { only_dips_under_cloud(@panels, added.samples) } {
+    result.obstacles.is_empty()
+  }
+
+  // **Dirt and faults.** A panel whose samples never show a shadow has no shade, and no obstacle
+  // names it. shadows.stet says which samples don't.
+  claim every position, account in result.panels {
+    if never_shows_shadow(@panels, position, @added) {
+      account.losses.shade == 0
+        and every obstacle in result.obstacles { not obstacle.panels.has(position) }
+    }
+  }
+
   var seen = Set<Cell>(), suspected = Set<Cell>()
   for history in @histories {
     for cell, spot in history.spots {
@@ -102,8 +125,36 @@ pub fn Survey.findings(self) -> Findings {
     }
   }
 
+  prove every position, history in @histories {
+    if never_shows_shadow(@panels, position, @added) { history.shade() == 0 }
+  } by {
+    no_shadow_no_shade(history, @panels, position, @added)
+  }
+
   panels = @histories.map(history => account_of(history))
-  obstacles_found = obstacles.find(patches_of(@histories))
+  prove panels.sum(account => account.losses.shade) == @histories.sum(history => history.shade())
+  patches = patches_of(@histories)
+  prove every patch in patches { recurs(@panels, patch.panel, patch.cell, @added) } by {
+    declared_shade_recurs(@histories[patch.panel], @panels, patch.panel, patch.cell, @added)
+  }
+
+  obstacles_found = obstacles.find(patches)
+  prove every obstacle in obstacles_found { has_recurred(obstacle, @panels, @added) } by {
+    made_of_recurring(obstacle, patches, @panels, @added)
+  }
+
+  prove every position in 0..@panels.size {
+    every obstacle in obstacles_found {
+      if never_shows_shadow(@panels, position, @added) { not obstacle.panels.has(position) }
+    }
+  } by {
+    no_shadow_no_obstacle(obstacle, @panels, @added, position)
+  }
+
+  proof if obstacles_found.first() is some(obstacle) {
+    obstacle_has_a_shadow(obstacle, @panels, @added)
+  }
+
   Findings {
     coverage: @coverage,
     roof: total_of(panels),
@@ -112,21 +163,6 @@ pub fn Survey.findings(self) -> Findings {
     seen,
     suspected,
   }
-}
-
-spec fn produced_by(panels: [Panel], position: Int, days: [AddedDay]) -> Int {
-  days.sum(
-    added => added.samples.sum(sample => scenes.of(panels, position, sample).produced(position))
-  )
-}
-
-spec fn lost_by(panels: [Panel], position: Int, days: [AddedDay]) -> Int {
-  days.sum(added => added.samples.sum(sample => scenes.of(panels, position, sample).lost(position)))
-}
-
-spec fn is_tally(history: History, panels: [Panel], position: Int, days: [AddedDay]) -> Bool {
-  history.produced == produced_by(panels, position, days)
-    and history.lost == lost_by(panels, position, days)
 }
 
 spec fn is_total_of(roof: Account, panels: [Account]) -> Bool {
@@ -144,6 +180,8 @@ spec fn is_declared(histories: [History], cell: Cell) -> Bool {
 }
 
 fn account_of(history: History) -> Account {
+  claim result.losses.shade == history.shade()
+
   Account { produced: history.produced, lost: history.lost, losses: history.losses() }
 }
 
@@ -163,7 +201,9 @@ fn total_of(accounts: [Account]) -> Account {
 
 fn patches_of(histories: [History]) -> List<Patch> {
   claim result.sum(patch => patch.lost) == histories.sum(history => history.shade())
-  claim every patch in result { is_declared(histories, patch.cell) }
+  claim every patch in result {
+    patch.panel < histories.size and histories[patch.panel].declares(patch.cell)
+  }
 
   var patches = List<Patch>()
   for panel, history in histories { patches.append(history.patches(panel)) }

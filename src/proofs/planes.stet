@@ -10,7 +10,131 @@ pub spec fn are_benchmarks(
   by_sample.size == samples.size and every at, sample in samples {
     scene = Scene { panels, plane, sample }
     is_reference_of(scene, by_sample[at]?.reference)
+      and if by_sample[at] is some(benchmark) {
+        is_benchmark_at(benchmark, panels, plane, samples, at)
+      }
   }
+}
+
+spec fn is_benchmark_at(
+  benchmark: Benchmark,
+  panels: [Panel],
+  plane: Plane,
+  samples: [Sample],
+  at: Int,
+) -> Bool {
+  sample = samples.get(at) else return false
+  scene = Scene { panels, plane, sample }
+  panel = benchmark.reference.panel
+  benchmark.cell == sky.cell_of(sample.sun)
+    and benchmark.clear == scene.clear()
+    and benchmark.clearness == scene.clearness(panel)
+    and (benchmark.light is :faint or scene.level(panel) >= 30)
+    and (benchmark.light is not :sunny
+      or (scene.clear().direct >= 100 and scene.is_in_sunshine(panel)))
+    and is_best_near(benchmark.best, panels, plane, panel, samples, at)
+}
+
+spec fn is_best_near(
+  best: Int,
+  panels: [Panel],
+  plane: Plane,
+  panel: Int,
+  samples: [Sample],
+  at: Int,
+) -> Bool {
+  every near, sample in samples {
+    if at - 12 <= near <= at + 12 { Scene { panels, plane, sample }.clearness(panel) <= best }
+  }
+}
+
+spec fn is_comparison_at(comparison: Comparison, day: PanelDay, at: Int) -> Bool {
+  scene = day.scene(at) else return false
+  scene.is_compared(day.panel)
+    and comparison.cell == sky.cell_of(scene.sample.sun)
+    and comparison.output == scene.output(day.panel)
+    and comparison.expected == scene.expected(day.panel)
+    and comparison.incidence == scene.clear().incidence
+    and comparison.clearness == day.clearness(day.panel, at)
+    and (comparison.light is :faint or scene.is_lit())
+    and if comparison.light is :sunny
+        and comparison.neighbors_clearness * 100 >= 92 * comparison.neighbors_best {
+          scene.clear().direct >= 100 and not day.is_under_cloud(at)
+        }
+}
+
+spec fn are_from(comparisons: [Comparison], day: PanelDay) -> Bool {
+  every comparison in comparisons {
+    any at in 0..day.samples.size { is_comparison_at(comparison, day, at) }
+  }
+}
+
+proof fn shadow_is_in_the_samples(
+  comparisons: [Comparison],
+  moment: Comparison,
+  panels: [Panel],
+  panel: Int,
+  samples: [Sample],
+) {
+  spec day = PanelDay { panels, panel, samples }
+
+  require are_from(comparisons, day),
+    comparisons.has(moment),
+    causes.shows_shadow(comparisons, moment)
+
+  claim shadows.shows_shadow(panels, panel, samples, moment.cell)
+
+  prove every at in 0..samples.size {
+    if is_comparison_at(moment, day, at) {
+      shadows.shows_shadow(panels, panel, samples, moment.cell)
+    }
+  } by {
+    shadow_is_at(comparisons, moment, day, at)
+    shadows.one_shadow_shows(panels, panel, samples, at)
+  }
+}
+
+proof fn shadow_is_at(comparisons: [Comparison], moment: Comparison, day: PanelDay, at: Int) {
+  require are_from(comparisons, day),
+    is_comparison_at(moment, day, at),
+    causes.shows_shadow(comparisons, moment)
+
+  claim day.is_shadow(at)
+
+  prove day.is_dip(at)
+  prove not day.is_under_cloud(at)
+  prove day.has_fallen(at)
+  prove every clean in comparisons {
+    every other in 0..day.samples.size {
+      if causes.is_too_clean_for(clean, moment) and is_comparison_at(clean, day, other) {
+        day.shortfall(other) is some(dirt) and day.is_deeper_than(dirt, at)
+      }
+    }
+  } by {
+    cleanness_is_at(clean, other, moment, at, day)
+  }
+
+  prove day.is_beyond_dirt(at)
+
+  unfold day.is_shadow(at) 1
+}
+
+proof fn cleanness_is_at(
+  clean: Comparison,
+  other: Int,
+  moment: Comparison,
+  at: Int,
+  day: PanelDay,
+) {
+  require is_comparison_at(clean, day, other),
+    is_comparison_at(moment, day, at),
+    causes.is_too_clean_for(clean, moment)
+
+  claim day.shortfall(other) is some(dirt) and day.is_deeper_than(dirt, at)
+
+  dirt = (clean.expected - clean.output) * 1_000 / clean.expected
+  prove day.shortfall(other) is some(behind) and behind == dirt
+  prove day.is_deeper_than(dirt, at)
 }
 
 spec fn is_reference_of(scene: Scene, reference: Reading?) -> Bool {
