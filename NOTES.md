@@ -31,4 +31,4 @@
 - Shaded cells that touch are one obstacle, even if they shade different panels.
 - The first sample for an interval stands. Samples and roofs are never removed, and there's room for 100,000 roofs. A roof that gains or loses panels needs a new name.
 - There's one adviser's token, which covers every roof. A connection is closed after five idle minutes, or a line that isn't a command.
-- Replies to gateways aren't signed.
+- Replies to gateways aren't signed. A datagram gets none if its key is replaced while it waits to be saved.

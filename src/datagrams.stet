@@ -14,9 +14,23 @@ pub type Envelope {
   signed: Str,
   measurements: Str,
 }
+  // The roof, the time and the measurements all come from the text that the signature covers.
+  claim is_made_of(@signed, @roof, @start, @measurements)
 
-// The part of a datagram that's left to parse, once its signature has been checked.
-pub check Signed { measurements: Str }
+spec fn is_made_of(text: [u8], roof: [u8], start: Int, measurements: [u8]) -> Bool {
+  (first, after_first) = text.cut(' ')
+  others = after_first else return false
+  (second, rest) = others.cut(' ')
+  first == roof and parsed_int(second) == start and measurements == (rest else [])
+}
+
+pub spec fn Envelope.is_signed_with(self, key: [u8]) -> Bool {
+  sha256.hmac_of(key, @signed) == @signature
+}
+
+// A datagram whose signature has been checked.
+pub type Signed { pub readonly envelope: Envelope, pub readonly key: Text }
+  claim @envelope.is_signed_with(@key)
 
 pub fn parse(datagram: [u8]) -> Envelope? {
   (hex, after_signature) = (try datagram.utf8()).trim_end().cut(' ')
@@ -32,16 +46,16 @@ pub fn parse(datagram: [u8]) -> Envelope? {
   }
 }
 
-pub fn Envelope.open(self, key: Str) -> Signed? {
-  if sha256.verify(key, @signed, @signature) {
-    Signed { measurements: @measurements }
-  } else {
-    none
+pub fn Envelope.open(take self, take key: Text) -> Signed? {
+  claim if old key.size > 0 and (old self).is_signed_with(old key) {
+    result is some(signed) and signed.key == old key
   }
+
+  if sha256.verify(key, @signed, @signature) { Signed { envelope: self, key } } else { none }
 }
 
 pub fn Signed.sample(self) -> Sample? {
-  words = @measurements.words().list()
+  words = @envelope.measurements.words().list()
   [azimuth, height, ..] = words[..] else return none
   sun = Sun {
     azimuth: (try parse_tenths(azimuth, max_degrees: 360.0)) % 3_600,

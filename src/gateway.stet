@@ -3,9 +3,10 @@ import error
 import net
 import tasks
 import server/rules { no_caller }
-import ./datagrams { Envelope, Signed }
+import server/saved_state
+import ./datagrams { Signed }
 import ./rejection { Rejection }
-import ./state { database }
+import ./state { database, StaleKey }
 
 // Beyond this many, datagrams wait in the socket's buffer or are lost, and gateways send them
 // again.
@@ -39,29 +40,39 @@ fn next_datagram(socket: net.Socket) -> tasks.Next<Datagram> {
 // A sender's address can be forged. So only a signed datagram gets a reply, and that's always
 // shorter than the signature.
 fn handle_datagram(socket: net.Socket, datagram: Datagram) {
-  envelope = datagrams.parse(datagram.bytes) else return
-  roof = database.state().roof(envelope.roof) catch Rejection(_) { return }
-  signed = envelope.open(roof.key) else return
-  _ = Udp.reply(socket, datagram.sender, "{respond(envelope, signed)}\n")
+  claim before Udp.reply(_, sender, _) {
+    sender == datagram.sender
+      and state.State.authenticate(datagram: datagram.bytes) returned some(_)
+  }
+
+  signed = database.state().authenticate(datagram.bytes) else return
+  reply = respond(signed) else return
+  _ = Udp.reply(socket, datagram.sender, "{reply}\n")
 }
 
-fn respond(envelope: Envelope, signed: Signed) -> Text {
-  save(envelope, signed) catch e {
+fn respond(signed: Signed) -> Text? {
+  // **Acknowledged.** A gateway is only told OK once the store has said that its sample is on disk.
+  claim if result is some(reply) and not reply.starts_with("ERR ") { save returned _ }
+
+  start = signed.envelope.start
+  save(signed) catch e {
     match e {
-      Rejection(reason) => return "ERR {envelope.start} {reason.name}"
+      StaleKey(_) => return none
+      Rejection(reason) => return "ERR {start} {reason.name}"
       error.Error(failure) => {
         Log.line("can't save a sample: {failure}")
-        return "ERR {envelope.start} down"
+        return "ERR {start} down"
       }
     }
   }
 
-  "OK {envelope.start}"
+  "OK {start}"
 }
 
-fn save(envelope: Envelope, signed: Signed) {
-  sample = signed.sample() else fail Rejection.invalid
-  database.change(no_caller(), (state, tx) => {
-    state.add_sample(envelope.roof, envelope.start, sample, tx.now)
-  })
+fn save(signed: Signed) {
+  claim if succeeds {
+    saved_state.Database.change returned _ and state.State.add_sample returned _
+  }
+
+  database.change(no_caller(), (stored, tx) => stored.add_sample(signed, tx.now))
 }

@@ -3,7 +3,7 @@ import codec
 import sha256
 import tasks
 import server/scenarios {
-  checkpoint, power_loss, send_sigterm, set_disk_fault, start, udp_connect_to, write_bytes,
+  checkpoint, power_loss, send_sigterm, set_disk_fault, start, udp_connect_to, wait, write_bytes,
 }
 
 with scenarios
@@ -133,6 +133,22 @@ test "a datagram without its roof's current key gets no reply, and isn't saved" 
     expect send(key, "ash {now} 135 20 1 1") == ""
     expect write_bytes("gateway", "OK {now}\n", 1s).bytes().is_empty()
     expect send(key, "elm {now} 135 20 2 2") == "OK {now}"
+  })
+}
+
+test "a datagram isn't saved if its key is replaced while it waits for the store" {
+  with_server(() => {
+    old_key = key_in(ask("ROOF elm {two_panels}"))
+    set_disk_fault(:slow(2s))
+    replies = tasks.map_index(2, i => {
+      if i == 0 { return ask("REKEY elm") }
+      wait(1s)
+      send(old_key, "elm {now} 135 20 1 1")
+    })
+
+    set_disk_fault(:ok)
+    expect replies[1] == ""
+    expect send(key_in(ask("ROOF elm {two_panels}")), "elm {now} 135 20 2 2") == "OK {now}"
   })
 }
 

@@ -1,10 +1,11 @@
 // The stored data, and the ways to change it.
 import server/saved_state
 import server/store
+import ./datagrams { Signed }
 import ./history { Day }
 import ./rejection { Rejection }
 import ./roofs { Layout, RoofName }
-import ./samples { Sample, StartTime }
+import ./samples { Sample }
 
 const seconds_per_day = 86_400
 const max_roofs = 100_000
@@ -72,16 +73,53 @@ pub fn State.replace_key(edit self, name: RoofName, key: GatewayKey) {
 
 // ## Samples
 
+// The roof's key was replaced after the datagram's signature was checked.
+pub data StaleKey {}
+
+// Returns none unless the datagram is signed with the key of the roof that it names.
+pub fn State.authenticate(self, datagram: [u8]) -> Signed? {
+  envelope = try datagrams.parse(datagram)
+  envelope.open((try @roofs.get(envelope.roof)).key)
+}
+
 // A repeat of a saved sample succeeds and changes nothing, since its first reply may have been
 // lost.
-pub fn State.add_sample(edit self, name: RoofName, start: StartTime, sample: Sample, now: Moment) {
+pub fn State.add_sample(edit self, signed: Signed, now: Moment) {
+  spec interval = (signed.envelope.roof, Int(signed.envelope.start))
+
+  // **Own gateway.** A sample is only accepted if it's signed with the key that its roof has now.
+  claim if succeeds {
+    @roofs.row(signed.envelope.roof) is some(roof) and signed.envelope.is_signed_with(roof.key)
+  }
+
+  claim if fails { identical(self, old self) }
+  claim identical(@roofs, old @roofs)
+
   // **Counted once.** A sample that's accepted is the one that's stored for its interval, and it
   // never replaces another.
-  claim if succeeds { @samples.row((name, start)) == sample }
-  claim @samples.differs_only_at(old @samples, (name, start))
-  claim if (old @samples).row((name, start)) is some(saved) { @samples.row((name, start)) == saved }
+  claim if succeeds {
+    signed.sample() is some(sent) and @samples.row(interval) == sent
+  }
 
-  if sample.outputs.size != @roof(name).layout.panels.size { fail Rejection.panels }
+  claim @samples.differs_only_at(old @samples, interval)
+  claim if (old @samples).row(interval) is some(saved) { @samples.row(interval) == saved }
+
+  // A new sample that's signed, on time and the right size is never refused.
+  claim if (old @roofs).row(signed.envelope.roof) is some(roof)
+      and roof.key == signed.key
+      and signed.sample()?.outputs.size == roof.layout.panels.size
+      and (old @samples).row(interval) is none
+      and now - 24h * 730 <= Moment.from_seconds(signed.envelope.start) <= now + 10m {
+    succeeds
+  }
+
+  name = signed.envelope.roof
+  start = signed.envelope.start
+  roof = @roof(name)
+  if roof.key != signed.key { fail StaleKey {} }
+
+  sample = signed.sample() else fail Rejection.invalid
+  if sample.outputs.size != roof.layout.panels.size { fail Rejection.panels }
   if @samples.get((name, start)) is some(saved) {
     if saved != sample { fail Rejection.conflict }
     return
