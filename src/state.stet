@@ -35,10 +35,20 @@ pub State is saved_state.Stored {
       old_roof is none or old_roof?.layout.panels.size == new_roof?.layout.panels.size
     })
 
-    tx.guard_rule("a roof keeps its number of panels", panels_stay)
+    kept_panels_stay = tx.keeps_rule("a roof keeps its number of panels", panels_stay)
+    proved require kept_panels_stay
 
     samples_stay = after.samples.all_old_rows(before.samples, _ => false)
-    tx.guard_rule("a sample is never changed or removed", samples_stay)
+    kept_samples_stay = tx.keeps_rule("a sample is never changed or removed", samples_stay)
+    proved require kept_samples_stay
+
+    samples_fit = after.samples.all_changes(before.samples, ((name, _), _, sample) => {
+      after.roofs.get(name)?.layout.panels.size == sample?.outputs.size
+    })
+
+    kept_samples_fit =
+      tx.keeps_rule("a sample has an output for each of its roof's panels", samples_fit)
+    proved require kept_samples_fit
   }
 }
 

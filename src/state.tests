@@ -1,0 +1,40 @@
+// The server never breaks a rule in `State.rules`, so only these would notice if one were weakened.
+import ./roofs { Panel, Plane }
+import ./samples { Output, Sun }
+
+fn roof_of(panels: Size) -> Roof {
+  panel = Panel { plane: Plane(180, 30), rating: 400 }
+  Roof { layout: Layout { utc_offset: 0, panels: List.filled(panels, panel) }, key: "0".repeat(32) }
+}
+
+fn sample_of(outputs: [Output?]) -> Sample {
+  Sample { sun: Sun { azimuth: 1_800, height: 450 }, outputs: copy outputs }
+}
+
+// Returns whether the rules allow an edit to a State in which elm has two panels and one sample.
+fn is_allowed(make_edit: fn(edit State)) -> Bool {
+  var before = State {}
+  before.roofs.put("elm", roof_of(2))
+  before.samples.put(("elm", 0), sample_of([1, 1]))
+  var after = copy before, tx = saved_state.fake_tx("", Moment.epoch())
+  make_edit(edit after)
+  saved_state.run_rules(before, after, edit tx)
+  tx.broken_rule is none
+}
+
+test "a roof can't gain panels, lose them or be removed" {
+  expect is_allowed(state => state.roofs.put("elm", Roof { ..roof_of(2), key: "1".repeat(32) }))
+  expect not is_allowed(state => state.roofs.put("elm", roof_of(each(1, 3))))
+  expect not is_allowed(state => state.roofs.remove("elm"))
+}
+
+test "a sample can't be changed or removed" {
+  expect not is_allowed(state => state.samples.put(("elm", 0), sample_of([1, 2])))
+  expect not is_allowed(state => state.samples.remove(("elm", 0)))
+}
+
+test "a new sample has to fit a roof" {
+  expect is_allowed(state => state.samples.put(("elm", 300), sample_of([1, none])))
+  expect not is_allowed(state => state.samples.put(("elm", 300), sample_of([1])))
+  expect not is_allowed(state => state.samples.put(("oak", 300), sample_of([1, 1])))
+}
