@@ -8,10 +8,11 @@ import server/listener
 import server/rules { no_caller }
 import server/store
 import ./commands { Command, Period }
+import ./history { Day }
 import ./rejection { Rejection }
 import ./report
 import ./roofs { RoofName }
-import ./state { database, GatewayKey }
+import ./state { database, DayOfSamples, GatewayKey, State }
 import ./survey { Findings, Survey }
 
 const max_line_size = 4_096
@@ -76,15 +77,54 @@ fn run(command: Command) -> Text {
 
 // Reads one version of the store, a day at a time, while samples go on arriving.
 fn survey_roof(name: RoofName, period: Period) -> Findings {
+  // The survey is only given days that were read for this roof and period, and none of them twice.
+  claim before read_day(_, asked, first, last) {
+    asked == name and first >= period.first and last == period.last
+  }
+
+  claim before Survey.add_day(_, day, samples) {
+    last read_day returned some(stored) and stored.day == day and stored.samples == samples
+  }
+
+  claim before Survey.add_day(_, day, _) {
+    every Survey.add_day(_, earlier, _) returned _ { earlier < day }
+  }
+
+  // No day is left out.
+  claim before read_day(_, _, first, _) {
+    (read_day never called and first == period.first)
+      or (last Survey.add_day(_, day, _) returned _ and first == day + 1)
+  }
+
+  claim if succeeds {
+    last read_day returned none and read_day.calls.size == Survey.add_day.calls.size + 1
+  }
+
   snapshot = database.state()
   var survey = Survey(snapshot.roof(name).layout.panels), next = period.first
-  while store.read_state(copy snapshot, state => state.earliest_day(name, next, period.last))
-      is some(found) {
+  while read_day(snapshot, name, next, period.last) is some(found) {
+    invariant next >= period.first
+      and every Survey.add_day(_, earlier, _) returned _ { earlier < next }
+
     survey.add_day(found.day, found.samples)
     next = found.day + 1
   }
 
   survey.findings()
+}
+
+fn read_day(snapshot: Frozen<State>, name: RoofName, first: Day, last: Day) -> DayOfSamples? {
+  claim if succeeds and result is some(found) {
+    first <= found.day <= last and snapshot.is_whole_day(name, found)
+  }
+
+  claim every start: Int {
+    if succeeds and snapshot.has_sample_in(name, start, first, last) {
+      result is some(found) and found.day <= snapshot.day_of(name, start)
+    }
+  }
+
+  store.read_state(copy snapshot, state => state.earliest_day(name, first, last))
 }
 
 fn new_key() -> GatewayKey { codec.hex(Random.bytes(16)) }

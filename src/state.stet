@@ -139,22 +139,91 @@ pub fn State.add_sample(edit self, signed: Signed, now: Moment) {
   @samples.insert((name, start), sample)
 }
 
-pub data DayOfSamples { day: Day, samples: List<Sample> }
+// `starts` has the time of each sample.
+pub data DayOfSamples { day: Day, samples: List<Sample>, starts: ProofOnly<List<Int>> }
+
+// The roof's own day on which an interval starts.
+pub spec fn State.day_of(self, name: RoofName, start: Int) -> Int {
+  offset = @roofs.row(name)?.layout.utc_offset else 0
+  (start + offset * 60).floor_div(86_400)
+}
+
+pub spec fn State.has_sample_in(self, name: RoofName, start: Int, first: Int, last: Int) -> Bool {
+  @samples.row((name, start)) is not none and first <= @day_of(name, start) <= last
+}
+
+// Whether these are the roof's samples for their day, all of them, once each and in order of time.
+pub spec fn State.is_whole_day(self, name: RoofName, found: DayOfSamples) -> Bool {
+  found.starts.size == found.samples.size
+    and (every at in 1..found.starts.size { found.starts[at - 1] < found.starts[at] })
+    and (every at, start in found.starts {
+      @day_of(name, start) == found.day and @samples.row((name, start)) == found.samples[at]
+    })
+    and (every start: Int {
+      if @samples.row((name, start)) is not none and @day_of(name, start) == found.day {
+        found.starts.has(start)
+      }
+    })
+}
 
 // Returns the earliest of the roof's own days, from `first` through `last`, that has any samples.
 pub fn State.earliest_day(self, name: RoofName, first: Day, last: Day) -> DayOfSamples? {
-  offset = @roof(name).layout.utc_offset * 60
-  var found: DayOfSamples? = none
-  for row in @samples.all().under(name).from((name, first * seconds_per_day - offset)) {
-    (_, start) = row.key()
-    day = (start + offset).floor_div(seconds_per_day)
-    if day > (found?.day else last) { break }
-    if edit found is some(so_far) {
-      so_far.samples.push(row.value())
-    } else {
-      found = DayOfSamples { day, samples: [row.value()] }
+  claim fails == (@roofs.row(name) is none)
+
+  // **Counted once.** A day has all of that roof's samples for it, and no others.
+  claim if succeeds and result is some(found) {
+    first <= found.day <= last and @is_whole_day(name, found)
+  }
+
+  // No day that has a sample is skipped.
+  claim every start: Int {
+    if succeeds and @has_sample_in(name, start, first, last) {
+      result is some(found) and found.day <= @day_of(name, start)
     }
   }
 
-  found
+  offset = @roof(name).layout.utc_offset * 60
+  earliest = try @first_start(name, first * seconds_per_day - offset)
+  day = (earliest + offset).floor_div(seconds_per_day)
+  if day > last { return none }
+
+  midnight = day * seconds_per_day - offset
+  rows = @rows_between(name, midnight, midnight + seconds_per_day)
+  DayOfSamples {
+    day,
+    samples: rows.map(row => row.1),
+    starts: proof_only(rows.map(row => row.0.1)),
+  }
+}
+
+fn State.first_start(self, name: RoofName, from: Int) -> Int? {
+  claim if result is some(found) { found >= from and @samples.row((name, found)) is not none }
+  claim every start: Int {
+    if start >= from and @samples.row((name, start)) is not none {
+      result is some(found) and found <= start
+    }
+  }
+
+  for row in @samples.all().under(name).from((name, from)) { return row.key().1 }
+  none
+}
+
+fn State.rows_between(
+  self,
+  name: RoofName,
+  from: Int,
+  end: Int,
+) -> List<((RoofName, Int), Sample)> {
+  claim every row in result {
+    row.0.0 == name and from <= row.0.1 < end and @samples.row(row.0) == row.1
+  }
+
+  claim every at in 1..result.size { result[at - 1].0 < result[at].0 }
+  claim every start: Int {
+    if from <= start < end and @samples.row((name, start)) is not none {
+      any row in result { row.0 == (name, start) }
+    }
+  }
+
+  @samples.all().under(name).from((name, from)).before((name, end)).to_list()
 }
