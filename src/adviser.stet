@@ -20,6 +20,11 @@ const max_line_size = 4_096
 pub const options: listener.Options = listener.Options { idle_timeout: 5m, shutdown_timeout: 4s }
 
 pub fn handle_connection(edit connection: listener.Connection, tokens: config.Tokens) {
+  claim before log_in(_, known) { identical(known, tokens) }
+  claim before listener.Connection.send(_, bytes) {
+    log_in returned true or bytes == "ERR denied\n"
+  }
+
   connection.mark_idle()
   if not log_in(edit connection, tokens) { return connection.send("ERR denied\n") }
   connection.send("OK\n")
@@ -47,6 +52,10 @@ pub fn handle_connection(edit connection: listener.Connection, tokens: config.To
 pub fn send_goodbye(_socket: net.Conn, _reason: listener.EndReason) {}
 
 fn log_in(edit connection: listener.Connection, tokens: config.Tokens) -> Bool {
+  claim if succeeds and result {
+    any auth_throttle.verify_token_text(_, _, known) returned :valid(_) { identical(known, tokens) }
+  }
+
   line = connection.read_line(max_line_size)
   token = line.utf8()?.strip_prefix("LOGIN ") else return false
   auth_throttle.verify_token_text(connection.socket, token, tokens) is :valid(_)

@@ -40,19 +40,29 @@ fn next_datagram(socket: net.Socket) -> tasks.Next<Datagram> {
 // A sender's address can be forged. So only a signed datagram gets a reply, and that's always
 // shorter than the signature.
 fn handle_datagram(socket: net.Socket, datagram: Datagram) {
+  claim before Udp.reply(_, _, bytes) { last respond returned some(text) and bytes == "{text}\n" }
   claim before Udp.reply(_, sender, _) {
-    sender == datagram.sender
-      and state.State.authenticate(datagram: datagram.bytes) returned some(_)
+    sender == datagram.sender and authenticate(bytes: datagram.bytes) returned some(_)
   }
 
-  signed = database.state().authenticate(datagram.bytes) else return
+  signed = authenticate(datagram.bytes) else return
   reply = respond(signed) else return
   _ = Udp.reply(socket, datagram.sender, "{reply}\n")
 }
 
+fn authenticate(bytes: [u8]) -> Signed? { database.state().authenticate(bytes) }
+
 fn respond(signed: Signed) -> Text? {
   // **Acknowledged.** A gateway is only told OK once the store has said that its sample is on disk.
   claim if result is some(reply) and not reply.starts_with("ERR ") { save returned _ }
+
+  // A reply has the sample's own time and a fixed word, so it can't carry a reading or a key.
+  spec sent = signed.envelope.start
+  claim if result is some(reply) {
+    reply == "OK {sent}"
+      or reply == "ERR {sent} down"
+      or any reason: Rejection { reply == "ERR {sent} {reason.name}" }
+  }
 
   start = signed.envelope.start
   save(signed) catch e {

@@ -13,6 +13,18 @@ import ./adviser
 import ./gateway
 import ./state { database }
 
+// **Only the adviser.** The store is only reached by a command, which follows a login, and by a
+// gateway's datagram. That can only add a sample, and gets no reading back.
+claim before adviser.run(_) inside adviser.handle_connection { adviser.log_in returned true }
+claim never uses saved_state.Database.change except [adviser.run, gateway.save]
+claim never uses saved_state.Database.state except [adviser.run, gateway.authenticate]
+claim never uses Udp.reply except [gateway.handle_datagram]
+claim never uses Udp.send
+claim never uses state.State.earliest_day except [adviser.run]
+claim never uses state.State.add_roof except [adviser.run]
+claim never uses state.State.correct_layout except [adviser.run]
+claim never uses state.State.replace_key except [adviser.run]
+
 data Options is cli.Cli {
   gateways: net.Address,  // where gateways send their samples, by UDP
   advisers: net.Address,  // where advisers connect, by TCP

@@ -88,6 +88,8 @@ pub data StaleKey {}
 
 // Returns none unless the datagram is signed with the key of the roof that it names.
 pub fn State.authenticate(self, datagram: [u8]) -> Signed? {
+  from datagram
+
   envelope = try datagrams.parse(datagram)
   envelope.open((try @roofs.get(envelope.roof)).key)
 }
