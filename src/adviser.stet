@@ -123,15 +123,7 @@ fn survey_roof(name: RoofName, period: Period) -> Findings {
 }
 
 fn read_day(snapshot: Frozen<State>, name: RoofName, first: Day, last: Day) -> DayOfSamples? {
-  claim if succeeds and result is some(found) {
-    first <= found.day <= last and snapshot.is_whole_day(name, found)
-  }
-
-  claim every start: Int {
-    if succeeds and snapshot.has_sample_in(name, start, first, last) {
-      result is some(found) and found.day <= snapshot.day_of(name, start)
-    }
-  }
+  claim if succeeds { snapshot.is_earliest_day(name, first, last, result) }
 
   store.read_state(copy snapshot, state => state.earliest_day(name, first, last))
 }

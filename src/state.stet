@@ -1,4 +1,6 @@
 // The stored data, and the ways to change it.
+part proofs/state
+
 import server/saved_state
 import server/store
 import ./datagrams { Signed }
@@ -168,21 +170,29 @@ pub spec fn State.is_whole_day(self, name: RoofName, found: DayOfSamples) -> Boo
     })
 }
 
+// **Counted once.** The day is whole, and no earlier one that has a sample was skipped.
+pub spec fn State.is_earliest_day(
+  self,
+  name: RoofName,
+  first: Int,
+  last: Int,
+  answer: DayOfSamples?,
+) -> Bool {
+  (if answer is some(found) {
+    first <= found.day <= last and found.starts.size > 0 and @is_whole_day(name, found)
+  })
+    and every start: Int {
+      if @has_sample_in(name, start, first, last) {
+        answer is some(found) and found.day <= @day_of(name, start)
+      }
+    }
+}
+
 // Returns the earliest of the roof's own days, from `first` through `last`, that has any samples.
 pub fn State.earliest_day(self, name: RoofName, first: Day, last: Day) -> DayOfSamples? {
   claim fails == (@roofs.row(name) is none)
 
-  // **Counted once.** A day has all of that roof's samples for it, and no others.
-  claim if succeeds and result is some(found) {
-    first <= found.day <= last and @is_whole_day(name, found)
-  }
-
-  // No day that has a sample is skipped.
-  claim every start: Int {
-    if succeeds and @has_sample_in(name, start, first, last) {
-      result is some(found) and found.day <= @day_of(name, start)
-    }
-  }
+  claim if succeeds { @is_earliest_day(name, first, last, result) }
 
   offset = @roof(name).layout.utc_offset * 60
   earliest = try @first_start(name, first * seconds_per_day - offset)
