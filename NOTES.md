@@ -23,7 +23,7 @@
 - "All day" means in nine tenths of a day's samples, of which there must be 36. A shortfall of 4% or more in fewer samples is unexplained. So is one of over 50% all day, which could be snow or a winter's shadow. A lighter shadow that lasts all day is taken for dirt or a fault.
 - A dip counts toward shade only if the panel's previous or next sample could count too.
 - A dip counts toward shade only if the panel itself is over 15% dimmer, against a clear sky's estimate, than in the hour before or after, or has stayed so since. So a shadow that takes hours both to come and to go is missed.
-- A dip counts toward shade only if it's over 15% deeper than dirt could make it. Dirt is taken to cost at most the day's steady shortfall, divided by the cosine of the sun's angle to the panel. What it costs beyond the steady shortfall is unexplained, or shade in a cell that's shade for that panel.
+- A dip counts toward shade only if it's over 15% deeper than dirt could make it. Dirt is taken to cost at most the day's steady shortfall, or the gap between the panel's best and its neighbors' best if that's more, divided by the cosine of the sun's angle to the panel. What it costs beyond the steady shortfall is unexplained, or shade in a cell that's shade for that panel.
 - A day on which a cell wasn't seen in sunshine neither adds to its three days nor interrupts them.
 - Once a cell is shade for a panel, all of that panel's sunny dips there are shade, throughout the report's period. So a trimmed tree stays on the map until the period begins after the trimming.
 - A dip under thin cloud doesn't count toward the three days. It's shade in a cell that's shade for that panel, and cloud anywhere else. What a shadow costs when it isn't sunny is counted as cloud.

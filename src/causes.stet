@@ -130,8 +130,9 @@ pub fn judge_day(day: [Comparison]) -> List<Verdict> {
 
   is_hazy = hazy_moments(day, verdicts)
   has_fallen = fallen_moments(day, verdicts)
+  dirt = max(baseline.shortfall, shortfall_at_best(day))
   is_shadow = List.filled_by(day.size, i => {
-    verdicts[i].dip > 0 and has_fallen[i] and not is_hazy[i] and is_beyond_dirt(day[i], baseline)
+    verdicts[i].dip > 0 and has_fallen[i] and not is_hazy[i] and is_beyond_dirt(day[i], dirt)
   })
 
   for i, edit verdict in verdicts {
@@ -205,10 +206,22 @@ fn best_near(levels: [Clearness], at: Size) -> Clearness {
   best
 }
 
+// How far the panel's best of the day is behind its neighbors' best. This shows dirt that the
+// baseline misses, when a shadow holds the neighbors back for hours.
+fn shortfall_at_best(day: [Comparison]) -> Shortfall {
+  var own: Clearness = 0, theirs: Clearness = 0
+  for comparison in day {
+    own = max(own, comparison.clearness)
+    theirs = max(theirs, comparison.neighbors_clearness)
+  }
+
+  if own >= theirs { 0 } else { (theirs - own) * 1_000 / theirs }
+}
+
 // Slanting light takes a longer path through dirt, so a dirty panel falls further behind at the
 // same hours each day. At worst, its shortfall grows in proportion to that path.
-fn is_beyond_dirt(comparison: Comparison, baseline: Baseline) -> Bool {
-  left_by_dirt = comparison.expected * (comparison.incidence - baseline.shortfall)
+fn is_beyond_dirt(comparison: Comparison, dirt: Shortfall) -> Bool {
+  left_by_dirt = comparison.expected * (comparison.incidence - dirt)
   comparison.output * comparison.incidence * 100 < left_by_dirt * (100 - min_dip_percent)
 }
 

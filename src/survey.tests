@@ -201,6 +201,16 @@ test "dirt that costs more in slanting light is no obstacle" {
   expect found.obstacles.is_empty() and found.suspected.is_empty()
 }
 
+test "such dirt is no obstacle when a tree shades the panel's only neighbor" {
+  west = Panel { plane: Plane(240, 30), rating: 400 }
+  percent = each(10, 15)
+  found = survey(3, [west, west], (_, panel, sun) => {
+    if panel == 0 { tree_percent(panel, sun) } else { dirt_percent(percent, west, sun) }
+  })
+
+  expect found.obstacles.map(obstacle => obstacle.panels.keys()) == [[0]]
+}
+
 test "a tree is still found behind such dirt" {
   found = survey(3, six_panels, (_, panel, sun) => {
     tree_percent(panel, sun) * (if panel == 0 { dirt_percent(15, south, sun) } else { 100 }) / 100
