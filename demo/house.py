@@ -41,15 +41,16 @@ def obstacle_at(panel, azimuth, height):
 
 
 def clear_light(azimuth, height):
-    """Returns the direct and the scattered light on the roof, in watts per square meter."""
+    """Returns the direct and the scattered light on the roof, in watts per square meter, and the
+    cosine of the sun's angle to it."""
     up = math.radians(height)
     beam = 1100 * math.exp(-0.17 / max(math.sin(up), 0.02))
     toward = math.cos(math.radians(azimuth - 180))
     incidence = math.sin(up) * math.cos(TILT) + math.cos(up) * math.sin(TILT) * toward
-    return beam * max(incidence, 0), 0.11 * beam
+    return beam * max(incidence, 0), 0.11 * beam, incidence
 
 
-def simulate(first_day, days, seed=1, obstacle_at=obstacle_at):
+def simulate(first_day, days, seed=1, obstacle_at=obstacle_at, dirt_at=lambda incidence: 0.12):
     """Returns the samples, and the watt-hours that each cause really cost."""
     rng = random.Random(seed)
     samples, costs = [], Counter()
@@ -59,7 +60,7 @@ def simulate(first_day, days, seed=1, obstacle_at=obstacle_at):
             azimuth, height = sun_at(start + 150)
             if height < 0:
                 continue
-            direct, scattered = clear_light(azimuth, height)
+            direct, scattered, incidence = clear_light(azimuth, height)
             is_cloudy = rng.random() < cloudiness
             passing = rng.uniform(0, 0.9) if is_cloudy and cloudiness < 1 else int(not is_cloudy)
             edge = rng.uniform(-0.6, 0.6) if is_cloudy else 0  # One end of the roof is darker.
@@ -72,7 +73,7 @@ def simulate(first_day, days, seed=1, obstacle_at=obstacle_at):
                 if panel == DEAD:
                     cause, lost = "fault", light
                 elif panel == DIRTY:
-                    cause, lost = "dirt", 0.12 * light
+                    cause, lost = "dirt", dirt_at(incidence) * light
                 else:
                     cause = obstacle_at(panel, azimuth, height)
                     lost = beam if cause else 0

@@ -43,5 +43,10 @@ with server():
     samples, _ = house.simulate(0, 365, obstacle_at=lambda *_: None)
     assert obstacles_in(report_on(adviser, "open", samples)) == []
 
+    # Dirt that costs more in slanting light adds nothing to the map.
+    samples, _ = house.simulate(0, 365, dirt_at=lambda incidence: 0.15 / max(incidence, 0.2))
+    dusty = obstacles_in(report_on(adviser, "dusty", samples))
+    assert [obstacle[6:] for obstacle in dusty] == [oak[6:], chimney[6:]], dusty
+
 with server():
     assert Adviser(ADDRESS, TOKEN).report("shaded") == report
