@@ -53,12 +53,6 @@ pub fn find(day: [Glimpse], percent: Percent) -> List<Bool> {
       if stays_below(day, first, at - 1, day[first].best, percent) { fell_from >= day[first].best }
     }
 
-    invariant every last in 0..at {
-      every first in 0..=last {
-        if stays_below(day, first, last, day[first].best, percent) { dimmed[last] }
-      }
-    }
-
     fell_from = glimpse.dimmed_from(fell_from, percent)
     if fell_from > 0 { dimmed[at] = true }
   }

@@ -96,13 +96,29 @@ pub fn History.add_day(edit self, day: Day, comparisons: [Comparison]) {
   verdicts = causes.judge_day(comparisons)
   blocked =
     Set.of(verdicts.filter(verdict => verdict.sighting is :blocked).map(verdict => verdict.cell))
-  for verdict in verdicts { @add_verdict(day, verdict, blocked.has(verdict.cell)) }
+  for verdict in verdicts {
+    invariant every cell: Cell, counted: Day {
+      if @counts(cell, counted) and not (old self).counts(cell, counted) {
+        counted == day
+          and any each in comparisons { each.cell == cell and shows_shadow(comparisons, each) }
+      }
+    }
+
+    @add_verdict(day, verdict, blocked.has(verdict.cell))
+  }
+
   @produced += comparisons.sum(comparison => Int(comparison.output))
 }
 
 // A shadow may fill only part of a cell, so a clear sighting doesn't count on a day when the cell
 // was blocked too.
 fn History.add_verdict(edit self, day: Day, verdict: Verdict, is_blocked_today: Bool) {
+  claim every cell: Cell, counted: Day {
+    if @counts(cell, counted) and not (old self).counts(cell, counted) {
+      counted == day and cell == verdict.cell and verdict.sighting is :blocked
+    }
+  }
+
   @lost += verdict.total()
   @cloud += verdict.cloud
   @dirt += verdict.dirt

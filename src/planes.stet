@@ -150,9 +150,6 @@ fn reference_of(panels: [Panel], plane: Plane, members: [Int], sample: Sample) -
   prove scene.is_read(readings[0].panel)
     and scene.is_read(readings[1].panel)
     and readings[0].panel != readings[1].panel
-  prove every reading in readings {
-    if scene.is_believed(reading.panel) { not scene.outshines(reading.panel, reference.panel) }
-  }
 
   reference
 }
@@ -182,10 +179,6 @@ fn best_clearness(
 
   var best: Clearness = 0
   for near in max(at - dimming.reach, 0)..min(at + dimming.reach + 1, samples.size) {
-    invariant every done, sample in samples {
-      if at - 12 <= done < near { Scene { panels, plane, sample }.clearness(position) <= best }
-    }
-
     if reading_of(panels, position, samples[near]) is some(reading) {
       best = max(best, reading.clearness(daylights[near]))
     }

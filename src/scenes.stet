@@ -129,7 +129,6 @@ pub proof fn loss_is_limited(scene: Scene, panel: Int) {
 
   if range_list(0, scene.panels.size).find_where(other => scene.is_reference(other))
       is some(other) {
-    prove could_have_made * scene.rating(other) <= scene.output(other) * scene.rating(panel)
     shares_are_ordered(
       could_have_made,
       scene.rating(panel),

@@ -188,19 +188,4 @@ pub proof fn dirt_is_no_shadow(day: PanelDay, dirt: Int, at: Int) {
   claim not day.is_shadow(at)
 
   unfold day.is_shadow(at) 1
-  if day.is_dip(at) and day.scene(at) is some(scene) {
-    prove every other in 0..day.samples.size {
-      if day.shortfall(other) is some(behind) { not day.is_deeper_than(behind, at) }
-    } by {
-      if day.shortfall(other) is some(behind) {
-        dirt_explains(
-          scene.output(day.panel),
-          scene.lost(day.panel),
-          scene.clear().incidence,
-          dirt,
-          behind,
-        )
-      }
-    }
-  }
 }

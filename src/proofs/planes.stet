@@ -115,8 +115,6 @@ proof fn shadow_is_at(comparisons: [Comparison], moment: Comparison, day: PanelD
   }
 
   prove day.is_beyond_dirt(at)
-
-  unfold day.is_shadow(at) 1
 }
 
 proof fn cleanness_is_at(
@@ -134,7 +132,6 @@ proof fn cleanness_is_at(
 
   dirt = (clean.expected - clean.output) * 1_000 / clean.expected
   prove day.shortfall(other) is some(behind) and behind == dirt
-  prove day.is_deeper_than(dirt, at)
 }
 
 spec fn is_reference_of(scene: Scene, reference: Reading?) -> Bool {
@@ -175,10 +172,4 @@ proof fn believed_alike(scene: Scene, readings: [Reading], at: Int) {
   require are_readings_of(scene, readings), 0 <= at < readings.size
 
   claim scene.is_believed(readings[at].panel) == neighbors.is_believed(readings, at)
-
-  prove every other in 0..readings.size {
-    (other == at) == (readings[other].panel == readings[at].panel)
-      and scene.outshines(readings[at].panel, readings[other].panel)
-        == neighbors.is_brighter(readings[at], readings[other])
-  }
 }

@@ -9,7 +9,6 @@ pub proof fn any_reference_will_do(scene: Scene, panel: Int, reference: Int) {
   if scene.is_reference(reference)
       and range_list(0, scene.panels.size).find_where(other => scene.is_reference(other))
         is some(first) {
-    prove not scene.outshines(first, reference) and not scene.outshines(reference, first)
     shares_are_ordered(
       scene.output(first),
       scene.rating(first),
@@ -35,5 +34,4 @@ proof fn shares_are_ordered(a: Int, b: Int, c: Int, d: Int, scale: Int) {
 
   share = a * scale / b
   prove share * b * d <= a * d * scale <= c * b * scale
-  prove share * d <= c * scale
 }

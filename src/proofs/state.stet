@@ -30,9 +30,7 @@ pub proof fn earliest_days_agree(
   if b is some(y) { prove one.has_sample_in(name, y.starts[0], first, last) }
   if a is some(x) and b is some(y) {
     prove x.day == y.day
-    prove every start in x.starts { y.starts.has(start) }
     prove every start in y.starts { x.starts.has(start) }
     same_members_sorted(x.starts, y.starts, (p, q) => p < q)
-    prove every at in 0..x.samples.size { x.samples[at] == y.samples[at] }
   }
 }

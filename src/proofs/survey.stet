@@ -29,9 +29,6 @@ proof fn stays_witnessed(
   }
 
   claim is_witnessed(after, panels, panel, days + [today])
-
-  prove (days + [today]).has(today)
-  prove every added in days { (days + [today]).has(added) }
 }
 
 proof fn declared_shade_recurs(
@@ -71,17 +68,6 @@ proof fn made_of_recurring(
   require every patch in patches { recurs(panels, patch.panel, patch.cell, days) }
 
   claim has_recurred(obstacle, panels, days)
-
-  prove every panel in obstacle.panels {
-    any cell: Cell {
-      obstacle.cells.has(cell) and recurs(panels, panel, cell, days)
-    }
-  } by {
-    if patches.first_where(patch => patch.panel == panel and obstacle.includes(patch))
-        is some(patch) {
-      prove obstacle.cells.has(patch.cell) and recurs(panels, panel, patch.cell, days)
-    }
-  }
 }
 
 proof fn no_shadow_no_shade(history: History, panels: [Panel], panel: Int, days: [AddedDay]) {
@@ -100,9 +86,7 @@ proof fn no_shadow_no_obstacle(obstacle: Obstacle, panels: [Panel], days: [Added
 
   claim every named in obstacle.panels { named != panel }
 
-  prove every cell: Cell { not recurs(panels, panel, cell, days) } by {
-    shadows.is_never_seen(panels, panel, cell, days)
-  }
+  prove every cell: Cell { not recurs(panels, panel, cell, days) }
 }
 
 proof fn obstacle_has_a_shadow(obstacle: Obstacle, panels: [Panel], days: [AddedDay]) {
@@ -111,13 +95,6 @@ proof fn obstacle_has_a_shadow(obstacle: Obstacle, panels: [Panel], days: [Added
   claim not every added in days { only_dips_under_cloud(panels, added.samples) }
 
   if every added in days { only_dips_under_cloud(panels, added.samples) } {
-    prove every panel: Size, cell: Cell { not recurs(panels, panel, cell, days) } by {
-      if panel < panels.size {
-        shadows.cloud_is_no_shadow(panels, panel, days)
-        shadows.is_never_seen(panels, panel, cell, days)
-      }
-    }
-
-    prove every cell in obstacle.cells { false }
+    prove every panel: Size, cell: Cell { not recurs(panels, panel, cell, days) }
   }
 }
