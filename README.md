@@ -76,12 +76,20 @@ A panel's loss is how far it falls behind the brightest panels with the same fac
 NOTES.md has the finer rules, and what comparing neighbors can't see.
 
 ## What's proved
-- **Clouds.** When comparable panels are all dimmed alike, none is found to have lost anything. When they all make under 65% of a clear day's output, however unevenly, the moment doesn't count as sunny. The estimate of a clear day is only tested.
-- **Recurrence.** An obstacle is made only of cells that some panel has counted on three different days. A day counts only if the panel was behind its neighbors in that cell, at a sunny moment, and wasn't dead.
-- **Accounting.** Each loss that's found is shared out in full among the causes and the unexplained, for each panel and for the roof, and the roof's shade is exactly the sum of its obstacles'.
-- **Samples.** An accepted sample is put in the store under its roof and time, and never replaces another. That no sample is changed or removed is also checked on every write.
+These hold for any samples. They're stated in src/scenes.stet and src/shadows.stet, apart from the code, and the main claims are on `Survey.findings`. "An hour" is twelve samples, and "dimmer" is measured against the estimate of a clear sky.
 
-The rest is only tested. That includes the size of a loss, the sorting of samples into days and panels, that real shade is found, that dirt isn't taken for shade, the joining of cells, the report's text, logins and signatures, and that an acknowledged sample survives a crash. On a simulated year, the figures for both obstacles, dirt and faults are within 5% of the truth. It hasn't been tried on a real roof.
+- **Recurrence.** Each cell of an obstacle, and each panel that it names, has shown a shadow in the samples of three different days. A sample only shows one if the sun is on the panel, the panel is at least 15% behind its neighbors, and none of the next two points applies.
+- **Clouds.** A sample shows no shadow if each comparable panel makes under 65% of a clear day's output, or is over 8% dimmer than it was itself in the hour before or after, however unevenly. If every dip is of that kind, there's no obstacle. Panels that are all dimmed alike have lost nothing. A thin cloud that stays longer is ruled out too, but that's only proved from a panel's comparisons, and is tested from the samples. NOTES.md says which clouds are too thin or too slow to tell.
+- **Dirt and faults.** A sample shows no shadow on a panel that's dead, or that's within 15% of its own best of the day. Nor does it on one that's behind by some fraction all day, and never by more than that over the cosine of the sun's angle. A panel that never shows a shadow has no shade, and no obstacle names it.
+- **The size of a loss.** A panel's `lost` is exactly how far each of its readings fell behind the brightest comparable one, or the second brightest where four are working, added up once. That's never more than a neighbor shows it could have made, or more than would take it past 150% of its rating.
+- **Accounting.** Each loss is shared out in full among the causes and the unexplained. Each of the roof's figures is the sum of its panels', and its shade is also the sum of its obstacles'. An obstacle is charged with just the shade in its own cells.
+- **Samples.** A gateway is only told OK after the store has accepted its sample, under its roof and time. A new sample that's signed, on time and the right size is never refused, unless the store fails. No change can alter or remove a sample, which is also checked on every write. A report is given each of its roof's days in the period once, with all of that day's samples and no others.
+- **Access.** A sample is only saved if its roof, time and readings are signed with that roof's current key. A datagram gets no reply unless it's signed, and then only its own time and a fixed word. No command runs, and nothing but `ERR denied` is sent, before the adviser's token has been accepted.
+- **Privacy.** What the store answers to a datagram, a command or a report's reads doesn't depend on any other roof's key, layout or readings, apart from whether there's room for another roof. That the whole reply doesn't either is tested. Timing isn't covered.
+
+The proofs take the store, SHA-256 and the token check on trust, and use the same estimate of a clear sky as the code does.
+
+The rest is only tested. That includes that estimate, that real shade is found at all, which of dirt, fault and unexplained a working panel's loss goes to, that a report uses its roof's layout, the joining of cells, the reading of numbers and commands, the report's text, and that an acknowledged sample survives a crash. On a simulated year, the figures for both obstacles, dirt and faults are within 5% of the truth. It hasn't been tried on a real roof.
 
 ## The code
-Requests go through adviser.stet and commands.stet, and datagrams through gateway.stet and datagrams.stet, to state.stet. For a report, survey.stet takes each day's samples through planes.stet and neighbors.stet (how much was lost), causes.stet and dimming.stet (why, judged by one day), history.stet (what recurs) and obstacles.stet (what's joined), and report.stet writes the result.
+Requests go through adviser.stet and commands.stet, and datagrams through gateway.stet and datagrams.stet, to state.stet. For a report, survey.stet takes each day's samples through planes.stet and neighbors.stet (how much was lost), causes.stet and dimming.stet (why, judged by one day), history.stet (what recurs) and obstacles.stet (what's joined), and report.stet writes the result. Only proofs use scenes.stet, shadows.stet, privacy.stet and src/proofs/.
