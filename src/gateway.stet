@@ -54,7 +54,9 @@ fn authenticate(bytes: [u8]) -> Signed? { database.state().authenticate(bytes) }
 
 fn respond(signed: Signed) -> Text? {
   // **Acknowledged.** A gateway is only told OK once the store has said that its sample is on disk.
-  claim if result is some(reply) and not reply.starts_with("ERR ") { save returned _ }
+  claim if result is some(reply) and not reply.starts_with("ERR ") {
+    any save(saved) returned _ { identical(saved, signed) }
+  }
 
   // A reply has the sample's own time and a fixed word, so it can't carry a reading or a key.
   spec sent = signed.envelope.start
@@ -81,7 +83,8 @@ fn respond(signed: Signed) -> Text? {
 
 fn save(signed: Signed) {
   claim if succeeds {
-    saved_state.Database.change returned _ and state.State.add_sample returned _
+    saved_state.Database.change returned _
+      and any state.State.add_sample(_, added, _) returned _ { identical(added, signed) }
   }
 
   database.change(no_caller(), (stored, tx) => stored.add_sample(signed, tx.now))

@@ -166,6 +166,7 @@ pub fn History.losses(self) -> Losses {
 pub fn History.patches(self, panel: Size) -> List<Patch> {
   claim result.sum(patch => patch.lost) == @shade()
   claim every patch in result { patch.panel == panel and @declares(patch.cell) }
+  claim every patch in result { @spots.get(patch.cell)?.dipped == patch.lost }
 
   var patches = List<Patch>()
   for cell, spot in @spots {

@@ -92,6 +92,8 @@ pub data StaleKey {}
 pub fn State.authenticate(self, datagram: [u8]) -> Signed? {
   from datagram
 
+  claim if result is some(signed) { @roofs.row(signed.envelope.roof)?.key == signed.key }
+
   envelope = try datagrams.parse(datagram)
   envelope.open((try @roofs.get(envelope.roof)).key)
 }

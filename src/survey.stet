@@ -205,6 +205,10 @@ fn patches_of(histories: [History]) -> List<Patch> {
     patch.panel < histories.size and histories[patch.panel].declares(patch.cell)
   }
 
+  claim every patch in result {
+    histories.get(patch.panel)?.spots.get(patch.cell)?.dipped == patch.lost
+  }
+
   var patches = List<Patch>()
   for panel, history in histories { patches.append(history.patches(panel)) }
 
