@@ -226,6 +226,19 @@ test "an inverter that trips every noon isn't an obstacle" {
   expect found.obstacles.is_empty() and found.roof.losses.fault == found.roof.lost > 0
 }
 
+// What's left of a south-facing panel's output, if it can't pass `cap` percent of its best.
+fn capped_percent(cap: Int, sun: Sun) -> Int {
+  min(100, clear_output(south, sun_at(samples_per_day / 2)) * cap / clear_output(south, sun))
+}
+
+test "an inverter that can't pass 60% of its panel's best isn't an obstacle" {
+  found = survey(3, six_panels, (_, panel, sun) => {
+    if panel == 0 { capped_percent(60, sun) } else { 100 }
+  })
+
+  expect found.obstacles.is_empty() and found.suspected.is_empty() and found.panels[0].lost > 0
+}
+
 test "panels that face different ways aren't compared" {
   east = Panel { plane: Plane(90, 30), rating: 400 }
   found = survey(3, [south, east, south, east], (_, _, _) => 100)
