@@ -36,7 +36,11 @@ pub spec fn PanelDay.is_shadow(self, at: Int) -> Bool {
 
   claim if result { 0 <= at < @samples.size }
 
-  @is_dip(at) and not @is_under_cloud(at) and @has_fallen(at) and @is_beyond_dirt(at)
+  @is_dip(at)
+    and not @is_under_cloud(at)
+    and @has_fallen(at)
+    and @is_beyond_dirt(at)
+    and @is_below_its_peak(at)
 }
 
 // The sun is on the plane, and the panel is at least 15% behind its neighbors, but isn't dead.
@@ -67,6 +71,18 @@ pub spec fn PanelDay.has_fallen(self, at: Int) -> Bool {
   opaque
   any other in 0..@samples.size {
     @clearness(@panel, at) * 100 < 85 * @clearness(@panel, other)
+  }
+}
+
+// A shadow takes light away. A panel that's within 5% of the most that it made all day may just be
+// unable to make more.
+pub spec fn PanelDay.is_below_its_peak(self, at: Int) -> Bool {
+  opaque
+  scene = @scene(at) else return false
+  any other in 0..@samples.size {
+    @scene(other) is some(peak)
+      and peak.is_read(@panel)
+      and scene.output(@panel) * 100 < 95 * peak.output(@panel)
   }
 }
 

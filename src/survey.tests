@@ -239,6 +239,19 @@ test "an inverter that can't pass 60% of its panel's best isn't an obstacle" {
   expect found.obstacles.is_empty() and found.suspected.is_empty() and found.panels[0].lost > 0
 }
 
+test "no cap makes an obstacle, or hides a tree on the same panel" (seed: u64) {
+  var rng = random.new(seed)
+  cap = 45 + rng.below(55)
+  jitter = List.filled_by(72, _ => 100 - rng.below(3))
+  found = survey(3, six_panels, (_, panel, sun) => {
+    limit = if panel < 3 { capped_percent(cap, sun) * jitter[sun.azimuth / 50] / 100 } else { 100 }
+    min(limit, tree_percent(panel, sun))
+  })
+
+  expect found.obstacles.map(obstacle => (obstacle.panels.keys(), obstacle.azimuths()))
+    == [([0, 1], (210, 230))]
+}
+
 test "panels that face different ways aren't compared" {
   east = Panel { plane: Plane(90, 30), rating: 400 }
   found = survey(3, [south, east, south, east], (_, _, _) => 100)
