@@ -15,7 +15,7 @@
 1. A cloud that dims the whole roof is never mapped as an obstacle.
 2. Shade is declared only after it recurs on separate days.
 3. Each lost watt-hour is assigned to exactly one cause, or left as unexplained.
-4. Nobody is told to trim a tree because a panel is dirty or dead.
+4. Nobody is told to trim a tree because a panel is dirty, dead or held to a limit.
 5. A reading that was acknowledged is kept, and counts once, however often or late it arrives.
 6. Only a roof's own gateway can add to its readings, and only the adviser can see them.
 
@@ -26,6 +26,7 @@
 - A dip counts toward shade only if the panel's previous or next sample could count too.
 - A dip counts toward shade only if the panel itself is over 15% dimmer, against a clear sky's estimate, than in the hour before or after, or has stayed so since. So a shadow that takes hours both to come and to go is missed.
 - A dip counts toward shade only if it's over 15% deeper than dirt could make it. Dirt is taken to cost at most the day's steady shortfall, or the gap between the panel's best and its neighbors' best if that's more, divided by the cosine of the sun's angle to the panel. What it costs beyond the steady shortfall is unexplained, or shade in a cell that's shade for that panel.
+- A dip counts toward shade only if the panel makes over 8% less than its most of that day. What a panel loses to its inverter's limit is unexplained.
 - A day on which a cell wasn't seen in sunshine neither adds to its three days nor interrupts them.
 - Once a cell is shade for a panel, all of that panel's sunny dips there are shade, throughout the report's period. So a trimmed tree stays on the map until the period begins after the trimming.
 - A dip under thin cloud doesn't count toward the three days. It's shade in a cell that's shade for that panel, and cloud anywhere else. What a shadow costs when it isn't sunny is counted as cloud.

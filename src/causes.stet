@@ -2,6 +2,7 @@
 // that's left to history.stet.
 import ./dimming { Clearness, Glimpse }
 import ./neighbors { Comparison, Expected }
+import ./samples { Output }
 import ./sky { Cell }
 
 // Even in deep shade a panel gets scattered light, so one that makes less than this isn't working.
@@ -10,6 +11,9 @@ const min_dip_percent = 15
 
 // A shadow leaves the brightest panels alone, so if they dim by more than this, there's a cloud.
 const thin_cloud_percent = 8
+
+// An inverter at its limit may wander by this much.
+const near_peak_percent = 8
 
 // A shortfall has to last for three hours of samples before it's called steady.
 const min_steady_samples = 36
@@ -47,12 +51,13 @@ pub spec fn could_be_shade(comparison: Comparison) -> Bool {
     and comparison.output * 100 >= 2 * comparison.expected
 }
 
-// Whether a moment of the day is a dip that neither cloud nor dirt could account for.
+// Whether a moment of the day is a dip that no cloud, dirt or limit could account for.
 pub spec fn shows_shadow(day: [Comparison], moment: Comparison) -> Bool {
   could_be_shade(moment)
     and moment.output * 100 <= 85 * moment.expected
     and moment.neighbors_clearness * 100 >= 92 * moment.neighbors_best
     and (any other in day { moment.clearness * 100 < 85 * other.clearness })
+    and (any other in day { moment.output * 100 < 92 * other.output })
     and (any other in day { is_too_clean_for(other, moment) })
 }
 
@@ -131,8 +136,13 @@ pub fn judge_day(day: [Comparison]) -> List<Verdict> {
   is_hazy = hazy_moments(day, verdicts)
   has_fallen = fallen_moments(day, verdicts)
   dirt = max(baseline.shortfall, shortfall_at_best(day))
+  peak = peak_of(day)
   is_shadow = List.filled_by(day.size, i => {
-    verdicts[i].dip > 0 and has_fallen[i] and not is_hazy[i] and is_beyond_dirt(day[i], dirt)
+    verdicts[i].dip > 0
+      and has_fallen[i]
+      and not is_hazy[i]
+      and is_beyond_dirt(day[i], dirt)
+      and is_below_peak(day[i], peak)
   })
 
   for i, edit verdict in verdicts {
@@ -223,6 +233,21 @@ fn shortfall_at_best(day: [Comparison]) -> Shortfall {
 fn is_beyond_dirt(comparison: Comparison, dirt: Shortfall) -> Bool {
   left_by_dirt = comparison.expected * (comparison.incidence - dirt)
   comparison.output * comparison.incidence * 100 < left_by_dirt * (100 - min_dip_percent)
+}
+
+fn peak_of(day: [Comparison]) -> Output {
+  claim result == 0 or any moment in day { moment.output == result }
+
+  var peak: Output = 0
+  for comparison in day { peak = max(peak, comparison.output) }
+
+  peak
+}
+
+// A panel that's held to a limit falls behind at the same hours each day, but it's then making the
+// most that it ever does.
+fn is_below_peak(comparison: Comparison, peak: Output) -> Bool {
+  comparison.output * 100 < peak * (100 - near_peak_percent)
 }
 
 fn judge(comparison: Comparison, baseline: Baseline) -> Verdict {

@@ -74,7 +74,7 @@ pub spec fn PanelDay.has_fallen(self, at: Int) -> Bool {
   }
 }
 
-// A shadow takes light away. A panel that's within 5% of the most that it made all day may just be
+// A shadow takes light away. A panel that's within 8% of the most that it made all day may just be
 // unable to make more.
 pub spec fn PanelDay.is_below_its_peak(self, at: Int) -> Bool {
   opaque
@@ -82,7 +82,7 @@ pub spec fn PanelDay.is_below_its_peak(self, at: Int) -> Bool {
   any other in 0..@samples.size {
     @scene(other) is some(peak)
       and peak.is_read(@panel)
-      and scene.output(@panel) * 100 < 95 * peak.output(@panel)
+      and scene.output(@panel) * 100 < 92 * peak.output(@panel)
   }
 }
 

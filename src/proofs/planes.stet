@@ -104,6 +104,7 @@ proof fn shadow_is_at(comparisons: [Comparison], moment: Comparison, day: PanelD
   prove day.is_dip(at)
   prove not day.is_under_cloud(at)
   prove day.has_fallen(at)
+  prove day.is_below_its_peak(at)
   prove every clean in comparisons {
     every other in 0..day.samples.size {
       if causes.is_too_clean_for(clean, moment) and is_comparison_at(clean, day, other) {
