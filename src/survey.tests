@@ -140,6 +140,20 @@ test "heat that costs a fifth by noon isn't taken for a cloud" {
   expect found.roof.losses.shade == found.roof.lost > 0
 }
 
+// In clean air, or on a roof that faces a little off its description, a cloudless sky gives more
+// and more above the estimate as the sun sinks. This adds `extra` percent at each end of the day.
+fn clean_air_percent(extra: Int, sun: Sun) -> Int {
+  100 + extra * (sun.azimuth - 1_800).pow(2) / (672 * 672)
+}
+
+test "in clean air, a shadow that lasts until sunset is shade and not cloud" {
+  found = survey(3, six_panels, (_, panel, sun) => {
+    clean_air_percent(40, sun) * (if panel < 2 and sun.azimuth >= 2_000 { 25 } else { 100 }) / 100
+  })
+
+  expect found.roof.losses == Losses { shade: found.roof.lost } and found.roof.lost > 0
+}
+
 test "a tree, dirt and faults on one roof are told apart" {
   found = survey(3, six_panels, (_, panel, sun) => match panel {
     1 => 0
