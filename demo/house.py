@@ -40,17 +40,24 @@ def obstacle_at(panel, azimuth, height):
     return None
 
 
-def clear_light(azimuth, height):
+def clear_light(azimuth, height, haze=0.17, facing=180):
     """Returns the direct and the scattered light on the roof, in watts per square meter, and the
     cosine of the sun's angle to it."""
     up = math.radians(height)
-    beam = 1100 * math.exp(-0.17 / max(math.sin(up), 0.02))
-    toward = math.cos(math.radians(azimuth - 180))
+    beam = 1100 * math.exp(-haze / max(math.sin(up), 0.02))
+    toward = math.cos(math.radians(azimuth - facing))
     incidence = math.sin(up) * math.cos(TILT) + math.cos(up) * math.sin(TILT) * toward
     return beam * max(incidence, 0), 0.11 * beam, incidence
 
 
-def simulate(first_day, days, seed=1, obstacle_at=obstacle_at, dirt_at=lambda incidence: 0.12):
+def simulate(
+    first_day,
+    days,
+    seed=1,
+    obstacle_at=obstacle_at,
+    dirt_at=lambda incidence: 0.12,
+    light_at=clear_light,
+):
     """Returns the samples, and the watt-hours that each cause really cost."""
     rng = random.Random(seed)
     samples, costs = [], Counter()
@@ -60,7 +67,7 @@ def simulate(first_day, days, seed=1, obstacle_at=obstacle_at, dirt_at=lambda in
             azimuth, height = sun_at(start + 150)
             if height < 0:
                 continue
-            direct, scattered, incidence = clear_light(azimuth, height)
+            direct, scattered, incidence = light_at(azimuth, height)
             is_cloudy = rng.random() < cloudiness
             passing = rng.uniform(0, 0.9) if is_cloudy and cloudiness < 1 else int(not is_cloudy)
             edge = rng.uniform(-0.6, 0.6) if is_cloudy else 0  # One end of the roof is darker.

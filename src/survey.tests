@@ -154,6 +154,19 @@ test "in clean air, a shadow that lasts until sunset is shade and not cloud" {
   expect found.roof.losses == Losses { shade: found.roof.lost } and found.roof.lost > 0
 }
 
+test "under any cloudless sky, all that a shadow costs is shade" (seed: u64) {
+  var rng = random.new(seed)
+  (at_dawn, at_dusk) = (rng.below(60), rng.below(60))
+  edge = 1_500 + 50 * rng.below(13)
+  is_in_the_east = rng.below(2) == 0
+  found = survey(3, six_panels, (_, panel, sun) => {
+    air = clean_air_percent(if sun.azimuth < 1_800 { at_dawn } else { at_dusk }, sun)
+    if panel < 2 and (sun.azimuth < edge) == is_in_the_east { air / 4 } else { air }
+  })
+
+  expect found.roof.losses == Losses { shade: found.roof.lost } and found.roof.lost > 0
+}
+
 test "a tree, dirt and faults on one roof are told apart" {
   found = survey(3, six_panels, (_, panel, sun) => match panel {
     1 => 0

@@ -1,5 +1,6 @@
 #!/usr/bin/env python3
 """Sends a year of the demo's house, and compares the report with what each cause really cost."""
+import functools
 import time
 
 from serving import ADDRESS, TOKEN, figures, server
@@ -19,8 +20,8 @@ def obstacles_in(report):
     return [line.split() for line in report if line.startswith("obstacle")]
 
 
-def assert_close(watt_hours, truth):
-    assert abs(watt_hours - truth) < 0.05 * truth, (watt_hours, truth)
+def assert_close(watt_hours, truth, share=0.05):
+    assert abs(watt_hours - truth) < share * truth, (watt_hours, truth)
 
 
 with server():
@@ -47,6 +48,17 @@ with server():
     samples, _ = house.simulate(0, 365, dirt_at=lambda incidence: 0.15 / max(incidence, 0.2))
     dusty = obstacles_in(report_on(adviser, "dusty", samples))
     assert [obstacle[6:] for obstacle in dusty] == [oak[6:], chimney[6:]], dusty
+
+    # Neither clean air nor a roof that faces a little off its description hides a tree.
+    def hedge_at(panel, azimuth, _):
+        return "hedge" if panel < 5 and azimuth > 235 else None
+
+    # On the second, the evening sun is thought to graze the roof, so more is unexplained.
+    for roof, changes, share in ("clean", {"haze": 0.09}, 0.05), ("askew", {"facing": 188}, 0.1):
+        light = functools.partial(house.clear_light, **changes)
+        samples, costs = house.simulate(0, 365, obstacle_at=hedge_at, light_at=light)
+        [hedge] = obstacles_in(report_on(adviser, roof, samples))
+        assert_close(float(hedge[3]), costs["hedge"], share)
 
 with server():
     assert Adviser(ADDRESS, TOKEN).report("shaded") == report
