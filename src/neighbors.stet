@@ -49,8 +49,8 @@ pub fn Reading.outshines(self, other: Reading) -> Bool {
 }
 
 // What the panels in a plane are measured against at one moment. `best` is the reference's own best
-// clearness within the hour. Another panel's wouldn't do, since when a shadow covers the clean
-// panels and leaves a dirty one as the reference, the roof hasn't dimmed.
+// clearness within the hour, when it was making more. Another panel's wouldn't do, since when a
+// shadow covers the clean panels and leaves a dirty one as the reference, the roof hasn't dimmed.
 pub data Benchmark {
   reference: Reading,
   cell: Cell,
@@ -67,7 +67,8 @@ pub fn Benchmark.new(
   best: Clearness,
 ) -> Benchmark {
   light = light_at(reference.level(), clear)
-  Benchmark { reference, cell, clear, light, clearness: reference.clearness(clear), best }
+  clearness = reference.clearness(clear)
+  Benchmark { reference, cell, clear, light, clearness, best: max(best, clearness) }
 }
 
 pub fn Benchmark.compare(self, reading: Reading) -> Comparison {

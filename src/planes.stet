@@ -10,6 +10,9 @@ import ./scenes { Scene }
 import ./shadows { PanelDay }
 import ./sky { Daylight }
 
+// A smaller difference between two of a panel's outputs could be noise.
+const min_change_percent = 4
+
 // Returns a benchmark for each sample, which is none if under two of the plane's panels were read.
 pub fn benchmarks(panels: [Panel], plane: Plane, samples: [Sample]) -> List<Benchmark?> {
   claim are_benchmarks(result, panels, plane, samples)
@@ -23,7 +26,7 @@ pub fn benchmarks(panels: [Panel], plane: Plane, samples: [Sample]) -> List<Benc
   daylights = samples.map(sample => sky.clear_daylight(sample.sun, plane))
   List.filled_by(samples.size, at => {
     reference = try reference_of(panels, plane, members, samples[at])
-    best = best_clearness(panels, reference.panel, samples, daylights, at)
+    best = best_clearness(panels, reference, samples, daylights, at)
     some(Benchmark(reference, sky.cell_of(samples[at].sun), daylights[at], best))
   })
 }
@@ -160,26 +163,29 @@ fn reading_of(panels: [Panel], position: Size, sample: Sample) -> Reading? {
   if reading.is_credible() { reading } else { none }
 }
 
-// The best that a panel did in the hour on either side of a sample.
+// The best that a sample's reference did in the hour on either side of it, at the times when it was
+// really making more. A cloudless sky can gain on the estimate as the sun sinks, so a time when it
+// made less says nothing of a cloud.
 fn best_clearness(
   panels: [Panel],
-  position: Size,
+  reference: Reading,
   samples: [Sample],
   daylights: [Daylight],
   at: Size,
 ) -> Clearness {
-  proved require position < panels.size
+  proved require reference.panel < panels.size
     and daylights.size == samples.size
     and every near, sample in samples {
-      sky.estimate_daylight(sample.sun, panels[position].plane) == daylights[near]
+      sky.estimate_daylight(sample.sun, panels[reference.panel].plane) == daylights[near]
     }
 
-  spec plane = panels[position].plane
-  claim is_best_near(result, panels, plane, position, samples, at)
+  spec plane = panels[reference.panel].plane
+  claim is_best_near(result, panels, plane, reference, samples, at)
 
   var best: Clearness = 0
   for near in max(at - dimming.reach, 0)..min(at + dimming.reach + 1, samples.size) {
-    if reading_of(panels, position, samples[near]) is some(reading) {
+    if reading_of(panels, reference.panel, samples[near]) is some(reading)
+        and reference.output * 100 < reading.output * (100 - min_change_percent) {
       best = max(best, reading.clearness(daylights[near]))
     }
   }

@@ -53,7 +53,8 @@ pub spec fn PanelDay.is_dip(self, at: Int) -> Bool {
 }
 
 // Each panel in the plane makes under 65% of a clear sky's estimate, or is over 8% dimmer than it
-// was itself in the hour before or after. They needn't be dimmed alike.
+// was itself at a time, in the hour before or after, when it made over 4% more. They needn't be
+// dimmed alike.
 pub spec fn PanelDay.is_under_cloud(self, at: Int) -> Bool {
   opaque
   scene = @scene(at) else return false
@@ -63,7 +64,10 @@ pub spec fn PanelDay.is_under_cloud(self, at: Int) -> Bool {
 }
 
 pub spec fn PanelDay.has_dimmed(self, each: Int, at: Int) -> Bool {
-  any near in at - 12..=at + 12 { @clearness(each, at) * 100 < 92 * @clearness(each, near) }
+  any near in at - 12..=at + 12 {
+    @clearness(each, at) * 100 < 92 * @clearness(each, near)
+      and @output(each, at) * 100 < 96 * @output(each, near)
+  }
 }
 
 // The panel is over 15% dimmer than it is itself at another time of the day.
@@ -114,6 +118,10 @@ pub spec fn PanelDay.shortfall(self, at: Int) -> Int? {
 
 pub spec fn PanelDay.clearness(self, each: Int, at: Int) -> Int {
   if @scene(at) is some(scene) { scene.clearness(each) } else { 0 }
+}
+
+pub spec fn PanelDay.output(self, each: Int, at: Int) -> Int {
+  if @scene(at) is some(scene) { scene.output(each) } else { 0 }
 }
 
 pub spec fn PanelDay.scene(self, at: Int) -> Scene? {

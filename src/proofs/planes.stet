@@ -32,19 +32,22 @@ spec fn is_benchmark_at(
     and (benchmark.light is :faint or scene.level(panel) >= 30)
     and (benchmark.light is not :sunny
       or (scene.clear().direct >= 100 and scene.is_in_sunshine(panel)))
-    and is_best_near(benchmark.best, panels, plane, panel, samples, at)
+    and is_best_near(benchmark.best, panels, plane, benchmark.reference, samples, at)
 }
 
 spec fn is_best_near(
   best: Int,
   panels: [Panel],
   plane: Plane,
-  panel: Int,
+  reference: Reading,
   samples: [Sample],
   at: Int,
 ) -> Bool {
   every near, sample in samples {
-    if at - 12 <= near <= at + 12 { Scene { panels, plane, sample }.clearness(panel) <= best }
+    scene = Scene { panels, plane, sample }
+    if at - 12 <= near <= at + 12 and reference.output * 100 < 96 * scene.output(reference.panel) {
+      scene.clearness(reference.panel) <= best
+    }
   }
 }
 
