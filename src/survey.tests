@@ -112,6 +112,16 @@ test "no pattern of thin cloud for up to two hours makes an obstacle" (seed: u64
   expect found.obstacles.is_empty()
 }
 
+test "a cloud that's even for over an hour on both sides of its uneven part is cloud" {
+  found = survey(3, six_panels[..4], (_, panel, sun) => {
+    if not is_during(sun, (24, 72)) { return 100 }
+    if panel == 0 and is_during(sun, (45, 51)) { 55 } else { 80 }
+  })
+
+  expect found.obstacles.is_empty() and found.suspected.is_empty()
+  expect found.roof.losses == Losses { cloud: found.roof.lost } and found.roof.lost > 0
+}
+
 test "a tree's shadow under thin cloud adds to its cost, but not to its three days" {
   clear_days = each(2, 3)
   found = survey(5, six_panels, (day, panel, sun) => {
