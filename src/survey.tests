@@ -122,6 +122,31 @@ test "a cloud that's even for over an hour on both sides of its uneven part is c
   expect found.roof.losses == Losses { cloud: found.roof.lost } and found.roof.lost > 0
 }
 
+test "no cloud that's seen to come or go makes an obstacle, wherever it's uneven" (seed: u64) {
+  var rng = random.new(seed)
+  (comes, goes) = (10 + rng.below(20), 66 + rng.below(20))
+  steps: (Size, Size) = [(comes, goes), (0, goes), (comes, samples_per_day)][rng.below(3)]
+  left = 76 + rng.below(12)
+  uneven_from = 30 + rng.below(30)
+  uneven: (Size, Size) = (uneven_from, uneven_from + 2 + rng.below(5))
+  pattern = List.filled_by(6, _ => if rng.below(2) == 0 { left } else { 10 + rng.below(left - 10) })
+  found = survey(3, six_panels, (_, panel, sun) => {
+    if is_during(sun, uneven) { pattern[panel] } else if is_during(sun, steps) { left } else { 100 }
+  })
+
+  expect found.obstacles.is_empty() and found.suspected.is_empty()
+}
+
+test "a cloud that has gone, or the glare at its edges, doesn't hide a later shadow" {
+  glare = each(100, 125)
+  found = survey(3, six_panels, (_, panel, sun) => {
+    if is_during(sun, (20, 26)) { return 40 }
+    if is_during(sun, (19, 28)) { glare } else { tree_percent(panel, sun) }
+  })
+
+  expect found.roof.losses == Losses { shade: 3 * daily_cost_of_tree() }
+}
+
 test "a tree's shadow under thin cloud adds to its cost, but not to its three days" {
   clear_days = each(2, 3)
   found = survey(5, six_panels, (day, panel, sun) => {
