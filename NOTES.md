@@ -4,7 +4,7 @@
 - **What is a "comparable neighbor"?** Taken to be any panel on the same roof with the same facing and tilt, scaled by its rating. Distance doesn't count, since a tree's shadow covers the nearest panels too.
 - **Which is "brightest"?** Where four or more comparable panels are working, the second brightest is used, so that one sensor that reads high can't condemn a tree. The price is that a shadow over all but one of them goes unseen. With two or three panels the brightest is used, and such a sensor can make a false obstacle.
 - **Is a cloud over the whole roof a loss?** Taken not to be, since the spec measures loss against neighbors. So a shadow that covers all the comparable panels at once isn't a loss either, and an obstacle's figure errs low. It also errs low where the only panels left in the sun are dirty.
-- **When has a cloud dimmed the whole roof?** Taken to be when the brightest panels make under 65% of a clear sky's estimate, or the one that the others are measured against is over 8% dimmer, against that estimate, than it was itself at a time, in the hour before or after, when it really made over 4% more. A thinner cloud, or one that gathers and clears more slowly, looks like noise or heat. So does one that stays even for an hour on both sides of its uneven part. If such a cloud put the same panel 15% behind, at the same sun position, on three sunny days in a row, it would be mapped.
+- **When has a cloud dimmed the whole roof?** Taken to be when the brightest panels make under 65% of a clear sky's estimate, or the one that the others are measured against is over 8% dimmer, against that estimate, than it was itself at a time, in the hour before or after, when it really made over 4% more. A thinner cloud, or one that gathers and clears more slowly, looks like noise or heat. So does one that stays all day, or what's left of one after it has partly lifted and then been even for an hour. If such a cloud put the same panel 15% behind, at the same sun position, on three sunny days in a row, it would be mapped.
 - **How much can dirt vary in a day?** Taken to cost more as the light slants, at worst in proportion to the light's path through it. Anything that dims one panel more sharply than that, at the same sun position on three sunny days in a row, would be mapped. Frost that melts each morning could.
 - **May a gateway learn anything of its own roof's readings?** `conflict` tells whoever has the roof's key that a different sample is stored for that time, so they could check a guess at one. It's kept, since a gateway has to know that its sample wasn't saved.
 - **How often must shade recur?** Taken to be three days, so that one shadow can't qualify by lasting past midnight.
@@ -29,6 +29,7 @@
 - A dip counts toward shade only if the panel makes over 8% less than its most of that day. What a panel loses to its inverter's limit is unexplained.
 - A day on which a cell wasn't seen in sunshine neither adds to its three days nor interrupts them.
 - Once a cell is shade for a panel, all of that panel's sunny dips there are shade, throughout the report's period. So a trimmed tree stays on the map until the period begins after the trimming.
+- A cloud that follows or gives way to 25 minutes of brighter sky is taken to last until the light is back, or has risen by 8%, even if it dims all the panels alike.
 - A dip under thin cloud doesn't count toward the three days. It's shade in a cell that's shade for that panel, and cloud anywhere else. What a shadow costs when it isn't sunny is counted as cloud.
 - Each report is worked out from its own period alone, and letters its obstacles from the costliest down.
 - Shaded cells that touch are one obstacle, even if they shade different panels.

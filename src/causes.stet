@@ -181,7 +181,9 @@ fn hazy_moments(day: [Comparison], verdicts: [Verdict]) -> List<Bool> {
     is_clear: verdicts[i].sighting is :clear,
   })
 
-  dimming.find(glimpses, thin_cloud_percent)
+  is_dimmed = dimming.find(glimpses, thin_cloud_percent)
+  is_lingering = dimming.find_lingering(glimpses, thin_cloud_percent)
+  List.filled_by(day.size, i => is_dimmed[i] or is_lingering[i])
 }
 
 // Says for each moment whether the panel itself was dimmed. It can also fall behind because its
@@ -199,21 +201,14 @@ fn fallen_moments(day: [Comparison], verdicts: [Verdict]) -> List<Bool> {
   levels = day.map(comparison => comparison.clearness)
   glimpses = List.filled_by(day.size, i => {
     is_clear = verdicts[i].sighting is :clear
-    Glimpse { level: levels[i], best: if is_clear { 0 } else { best_near(levels, i) }, is_clear }
+    Glimpse {
+      level: levels[i],
+      best: if is_clear { 0 } else { dimming.best_near(levels, i) },
+      is_clear,
+    }
   })
 
   dimming.find(glimpses, min_dip_percent)
-}
-
-fn best_near(levels: [Clearness], at: Size) -> Clearness {
-  claim result == 0 or levels.has(result)
-
-  var best: Clearness = 0
-  for level in levels[max(at - dimming.reach, 0)..min(at + dimming.reach + 1, levels.size)] {
-    best = max(best, level)
-  }
-
-  best
 }
 
 // How far the panel's best of the day is behind its neighbors' best. This shows dirt that the

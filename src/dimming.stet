@@ -5,6 +5,10 @@
 // samples, or an hour, on either side of it.
 pub const reach = 12
 
+// A level is settled once it has lasted for this many samples on either side. The glare at a
+// cloud's edge is briefer.
+const settling = 2
+
 // A panel's output, in thousandths of the clear sky's estimate.
 pub type Clearness = Int where 0 <= it <= 120_000_000
 
@@ -85,5 +89,65 @@ pub fn find(day: [Glimpse], percent: Percent) -> List<Bool> {
 // moment next to this one.
 fn Glimpse.dimmed_from(self, held: Clearness, percent: Percent) -> Clearness {
   from = max(held, @best)
-  if not @is_clear and @level * 100 < from * (100 - percent) { from } else { 0 }
+  if not @is_clear and is_dimmer(@level, from, percent) { from } else { 0 }
+}
+
+// Says for each moment whether the light has dimmed from a settled level and hasn't lifted since,
+// or the same looking back from later in the day. A clear moment doesn't end this, since all the
+// panels keep up under an even cloud.
+pub fn find_lingering(day: [Glimpse], percent: Percent) -> List<Bool> {
+  claim result.size == day.size
+
+  levels = day.map(glimpse => glimpse.level)
+  settled = List.filled_by(day.size, at => lowest_near(levels, at))
+  bests: List<Clearness> = List.filled_by(day.size, at => min(day[at].best, best_near(settled, at)))
+  since_it_came = until_lifted(levels, bests, percent)
+  until_it_goes = until_lifted(levels.reversed(), bests.reversed(), percent).reversed()
+  List.filled_by(day.size, at => since_it_came[at] or until_it_goes[at])
+}
+
+// A dimming starts at a level that's over `percent` below its best. It ends when the light is back,
+// or has risen by as much from its lowest, since heat may keep it from coming all the way back.
+fn until_lifted(levels: [Clearness], bests: [Clearness], percent: Percent) -> List<Bool> {
+  claim result.size == levels.size
+
+  var dimmed = List<Bool>(), fell_from: Clearness = 0, lowest: Clearness = 0
+  for at, level in levels {
+    if is_dimmer(level, bests[at], percent) {
+      fell_from = max(fell_from, bests[at])
+      lowest = level
+    } else if is_dimmer(level, fell_from, percent) and not is_dimmer(lowest, level, percent) {
+      lowest = min(lowest, level)
+    } else {
+      fell_from = 0
+    }
+
+    dimmed.push(fell_from > 0)
+  }
+
+  dimmed
+}
+
+fn is_dimmer(level: Clearness, other: Clearness, percent: Percent) -> Bool {
+  level * 100 < other * (100 - percent)
+}
+
+pub fn best_near(levels: [Clearness], at: Size) -> Clearness {
+  claim result == 0 or levels.has(result)
+
+  var best: Clearness = 0
+  for level in levels[max(at - reach, 0)..min(at + reach + 1, levels.size)] {
+    best = max(best, level)
+  }
+
+  best
+}
+
+fn lowest_near(levels: [Clearness], at: Size) -> Clearness {
+  var lowest = levels[at]
+  for level in levels[max(at - settling, 0)..min(at + settling + 1, levels.size)] {
+    lowest = min(lowest, level)
+  }
+
+  lowest
 }
