@@ -328,6 +328,29 @@ test "a reading that's missing or incredible is neither a loss nor a reference" 
   expect found.coverage == Coverage { days: 1, readings: 4, compared: 2 }
 }
 
+// Three days on which the sensor of the last of `count` panels repeats one output.
+fn survey_with_stuck(count: Size, output: Output, percent: fn(Int, Sun) -> Int) -> Findings {
+  var surveyed = Survey(six_panels[..count])
+  for day in 0..3 {
+    surveyed.add_day(day, List.filled_by(samples_per_day, step => {
+      sun = sun_at(step)
+      clear = clear_output(south, sun)
+      var outputs: List<Output?> =
+        List.filled_by(count - 1, panel => Output.of(clear * percent(panel, sun) / 100))
+      outputs.push(output)
+      Sample { sun, outputs }
+    }))
+  }
+
+  surveyed.findings()
+}
+
+test "a stuck sensor doesn't make a cloud over the whole roof an obstacle" {
+  at_noon = clear_output(south, sun_at(samples_per_day / 2))
+  found = survey_with_stuck(3, at_noon, (_, sun) => if is_during(sun, (45, 51)) { 20 } else { 100 })
+  expect found.obstacles.is_empty() and found.roof.lost == 0
+}
+
 test "the loss is what a plain count gives" (days: List<List<(Sun, [u16; 3])>>) {
   var surveyed = Survey(six_panels[..3]), lost = 0
   for day, moments in days {
