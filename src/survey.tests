@@ -351,6 +351,22 @@ test "a stuck sensor doesn't make a cloud over the whole roof an obstacle" {
   expect found.obstacles.is_empty() and found.roof.lost == 0
 }
 
+test "a stuck sensor changes nothing that's found about the other panels" (seed: u64) {
+  var rng = random.new(seed)
+  working = 2 + rng.below(4)
+  clouds = List.filled_by(72, _ => if rng.below(4) == 0 { 10 + rng.below(80) } else { 100 })
+  without = survey(3, six_panels[..working], (_, panel, sun) => {
+    min(clouds[sun.azimuth / 50], tree_percent(panel + 1, sun))
+  })
+
+  found = survey_with_stuck(working + 1, 1_000 + rng.below(49_000), (panel, sun) => {
+    min(clouds[sun.azimuth / 50], tree_percent(panel + 1, sun))
+  })
+
+  expect found.obstacles == without.obstacles and found.panels[..working] == without.panels
+  expect found.roof == without.roof
+}
+
 test "the loss is what a plain count gives" (days: List<List<(Sun, [u16; 3])>>) {
   var surveyed = Survey(six_panels[..3]), lost = 0
   for day, moments in days {
