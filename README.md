@@ -76,7 +76,7 @@ A panel's loss is how far it falls behind the brightest panels with the same fac
 NOTES.md has the finer rules, and what comparing neighbors can't see.
 
 ## What's proved
-These hold for any samples. They're stated in src/scenes.stet and src/shadows.stet, apart from the code, and the main claims are on `Survey.findings`. "An hour" is twelve samples, and "dimmer" is measured against the estimate of a clear sky.
+These hold for any samples. A stuck sensor's readings are left out first, which is proved to touch only a panel that gave one reading all day, apart from faint ones. The rules are stated in src/scenes.stet and src/shadows.stet, apart from the code, and the main claims are on `Survey.findings`. "An hour" is twelve samples, and "dimmer" is measured against the estimate of a clear sky.
 
 - **Recurrence.** Each cell of an obstacle, and each panel that it names, has shown a shadow in the samples of three different days. A sample only shows one if the sun is on the panel, the panel is at least 15% behind its neighbors, and none of the next two points applies.
 - **Clouds.** A sample shows no shadow if each comparable panel makes under 65% of a clear day's output, or is over 8% dimmer than it was itself at a time, in the hour before or after, when it made over 4% more, however unevenly. If every dip is of that kind, there's no obstacle. Panels that are all dimmed alike have lost nothing. A thin cloud that stays longer is ruled out too if it's seen to come or to go. That's tested from the samples. It's only proved from a panel's comparisons, and only for as long as the panel stays behind. NOTES.md says which clouds are too thin or too slow to tell.
@@ -89,7 +89,7 @@ These hold for any samples. They're stated in src/scenes.stet and src/shadows.st
 
 The proofs take the store, SHA-256 and the token check on trust, and use the same estimate of a clear sky as the code does.
 
-The rest is only tested. That includes that estimate, that real shade is found at all, which cause a working panel's other losses are given, that a report uses its roof's layout, the joining of cells, the reading of numbers and commands, the report's text, and that an acknowledged sample survives a crash. On a simulated year, the figures for both obstacles, dirt and faults are within 5% of the truth. It hasn't been tried on a real roof.
+The rest is only tested. That includes that estimate, that real shade is found at all, that a stuck sensor is, which cause a working panel's other losses are given, that a report uses its roof's layout, the joining of cells, the reading of numbers and commands, the report's text, and that an acknowledged sample survives a crash. On a simulated year, the figures for both obstacles, dirt and faults are within 5% of the truth. It hasn't been tried on a real roof.
 
 ## The code
-Requests go through adviser.stet and commands.stet, and datagrams through gateway.stet and datagrams.stet, to state.stet. For a report, survey.stet takes each day's samples through planes.stet and neighbors.stet (how much was lost), causes.stet and dimming.stet (why, judged by one day), history.stet (what recurs) and obstacles.stet (what's joined), and report.stet writes the result. Only proofs use scenes.stet, shadows.stet, privacy.stet and src/proofs/.
+Requests go through adviser.stet and commands.stet, and datagrams through gateway.stet and datagrams.stet, to state.stet. For a report, survey.stet takes each day's samples through sensors.stet (what's stuck), planes.stet and neighbors.stet (how much was lost), causes.stet and dimming.stet (why, judged by one day), history.stet (what recurs) and obstacles.stet (what's joined), and report.stet writes the result. Only proofs use scenes.stet, shadows.stet, privacy.stet and src/proofs/.

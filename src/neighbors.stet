@@ -44,6 +44,8 @@ pub fn Reading.level(self) -> Int { @output * 12 / @rating }
 
 pub fn Reading.is_credible(self) -> Bool { @level() <= max_credible_level }
 
+pub fn Reading.is_faint(self) -> Bool { @level() < min_useful_level }
+
 pub fn Reading.outshines(self, other: Reading) -> Bool {
   @output * other.rating > other.output * @rating
 }

@@ -9,6 +9,7 @@ import ./planes
 import ./roofs { Panel, Plane }
 import ./samples { Sample }
 import ./scenes { AddedDay, lost_by, produced_by }
+import ./sensors
 import ./shadows { has_recurred, never_shows_shadow, only_dips_under_cloud, PanelDay, recurs }
 import ./sky { Cell }
 
@@ -45,9 +46,11 @@ pub fn Survey.new(panels: [Panel]) -> Survey {
 }
 
 // Days have to be added in order, each with all of its samples in order.
-pub fn Survey.add_day(edit self, day: Day, samples: [Sample]) {
-  claim @panels == old @panels and @added == old @added + [AddedDay { day, samples }]
+pub fn Survey.add_day(edit self, day: Day, sent: [Sample]) {
+  claim @panels == old @panels
+  claim @added == old @added + [AddedDay { day, samples: sensors.without_stuck(@panels, sent) }]
 
+  samples = sensors.without_stuck(@panels, sent)
   spec today = AddedDay { day, samples }
   spec with_today = @added + [today]
   var by_plane = Map<Plane, List<Benchmark?>>()

@@ -374,9 +374,14 @@ test "the loss is what a plain count gives" (days: List<List<(Sun, [u16; 3])>>) 
       Sample { sun, outputs: outputs.map(output => some(Output(output / 2))) }
     }))
 
+    unstuck = [0, 1, 2].filter(panel => {
+      lit = moments.map(((_, outputs)) => outputs[panel] / 2).filter(output => output >= 1_000)
+      lit.size < 36 or Set.of(lit).size > 1
+    })
+
     for (_, outputs) in moments {
-      halves = outputs.map(output => Int(output / 2)).sorted()
-      lost += 2 * halves[2] - halves[1] - halves[0]
+      halves = unstuck.map(panel => Int(outputs[panel] / 2))
+      lost += halves.size * (halves.max() else 0) - halves.sum()
     }
   }
 
