@@ -53,6 +53,17 @@ test "a tree is found where it stands, with all that it cost" {
   expect found.roof.losses == Losses { shade: tree.lost }
 }
 
+test "a tree that shades three panels of four is found" {
+  found = survey(3, six_panels[..4], (_, panel, sun) => tree_percent(panel - 1, sun))
+  expect found.obstacles.map(obstacle => obstacle.panels.keys()) == [[0, 1, 2]]
+  expect found.roof.losses == Losses { shade: 3 * daily_cost_of_tree() * 3 / 2 }
+}
+
+test "three dead panels of four are faults, even if they show a trickle" {
+  found = survey(3, six_panels[..4], (_, panel, _) => if panel == 0 { 100 } else { 1 })
+  expect found.roof.losses == Losses { fault: found.roof.lost } and found.roof.lost > 0
+}
+
 test "after two days a tree is only suspected" {
   found = survey(2, six_panels, (_, panel, sun) => tree_percent(panel, sun))
   expect found.obstacles.is_empty() and not found.suspected.is_empty()
