@@ -53,12 +53,24 @@ pub spec fn Scene.working(self) -> Int {
   range_list(0, @panels.size).count(panel => @is_read(panel) and @output(panel) > 0)
 }
 
-// Where four panels are working, a reading is only believed if another is at least as bright.
+// Where four panels are working, a reading is only believed if another is at least as bright, or if
+// it stands out.
 pub spec fn Scene.is_believed(self, panel: Int) -> Bool {
   @is_read(panel)
-    and (@working() < 4 or any other in 0..@panels.size {
+    and (@working() < 4 or @stands_out(panel) or any other in 0..@panels.size {
       other != panel and @is_read(other) and not @outshines(panel, other)
     })
+}
+
+// Whether the panel is over half as bright again as every other, and no more than that above a
+// clear sky's estimate. It's then the others that are shaded or dead.
+pub spec fn Scene.stands_out(self, panel: Int) -> Bool {
+  @level(panel) * 2 <= 3 * (@clear().direct + @clear().scattered)
+    and every other in 0..@panels.size {
+      if other != panel and @is_read(other) {
+        @output(panel) * @rating(other) * 2 > 3 * @output(other) * @rating(panel)
+      }
+    }
 }
 
 pub spec fn Scene.is_reference(self, panel: Int) -> Bool {

@@ -64,6 +64,37 @@ test "three dead panels of four are faults, even if they show a trickle" {
   expect found.roof.losses == Losses { fault: found.roof.lost } and found.roof.lost > 0
 }
 
+test "one panel in the sun shows what all the others lose to a tree or a fault" (seed: u64) {
+  var rng = random.new(seed)
+  count = 2 + rng.below(5)
+  shaded = 1 + rng.below(count - 1)
+  (in_shade, trickle) = (5 + rng.below(60), rng.below(2))
+  found = survey(3, six_panels[..count], (_, panel, sun) => {
+    if panel == count - 1 { return 100 }
+    if panel >= shaded { trickle } else if tree_percent(0, sun) < 100 { in_shade } else { 100 }
+  })
+
+  expect found.obstacles.map(obstacle => (obstacle.panels.size, obstacle.azimuths()))
+    == [(shaded, (210, 230))]
+  for panel, account in found.panels {
+    expect account.produced + account.lost == found.panels[count - 1].produced
+    expect account.lost == if panel < shaded { account.losses.shade } else { account.losses.fault }
+  }
+}
+
+test "a sensor that reads high by any amount makes no cloud an obstacle" (seed: u64) {
+  var rng = random.new(seed)
+  count = 2 + rng.below(5)
+  (gain, left) = (100 + rng.below(200), 20 + rng.below(70))
+  first = 1 + rng.below(70)
+  steps: (Size, Size) = (first, first + 1 + rng.below(24))
+  found = survey(3, six_panels[..count], (_, panel, sun) => {
+    (if panel == 0 { gain } else { 100 }) * (if is_during(sun, steps) { left } else { 100 }) / 100
+  })
+
+  expect found.obstacles.is_empty()
+}
+
 test "after two days a tree is only suspected" {
   found = survey(2, six_panels, (_, panel, sun) => tree_percent(panel, sun))
   expect found.obstacles.is_empty() and not found.suspected.is_empty()
