@@ -97,7 +97,8 @@ pub proof fn clouds_over(readings: [Reading], cell: Cell, clear: Daylight, best:
     every b in readings { a.output * b.rating == b.output * a.rating }
   } {
     every reading in readings {
-      Benchmark(reference(readings), cell, clear, best).compare(reading).expected == reading.output
+      Benchmark(reference(readings, clear), cell, clear, best).compare(reading).expected
+        == reading.output
     }
   }
 
@@ -106,7 +107,7 @@ pub proof fn clouds_over(readings: [Reading], cell: Cell, clear: Daylight, best:
     reading.output * 12 * 100 < 65 * (clear.direct + clear.scattered) * reading.rating
   } {
     every reading in readings {
-      Benchmark(reference(readings), cell, clear, best).compare(reading).light is not :sunny
+      Benchmark(reference(readings, clear), cell, clear, best).compare(reading).light is not :sunny
     }
   }
 }
@@ -119,14 +120,15 @@ fn expected_output(reading: Reading, best: Reading) -> Expected {
 }
 
 // Returns the reading that the others are measured against. Where enough panels are working, that's
-// the second brightest, so that one sensor that reads high can't put all the others in shade.
-pub fn reference(readings: [Reading]) -> Reading {
+// the second brightest, so that one sensor that reads high can't put all the others in shade. But
+// if the brightest is far ahead, and a clear sky could explain it, it's the only one in the sun.
+pub fn reference(readings: [Reading], clear: Daylight) -> Reading {
   require readings.size >= 2
 
   claim readings.has(result)
-  claim any at, reading in readings { reading == result and is_believed(readings, at) }
+  claim any at, reading in readings { reading == result and is_believed(readings, at, clear) }
   claim every at, reading in readings {
-    if is_believed(readings, at) { not is_brighter(reading, result) }
+    if is_believed(readings, at, clear) { not is_brighter(reading, result) }
   }
 
   var first = 0, second = 1
@@ -147,7 +149,15 @@ pub fn reference(readings: [Reading]) -> Reading {
   }
 
   working = readings.count(reading => reading.output > 0)
-  readings[if working >= min_panels_to_skip_brightest { second } else { first }]
+  is_believed_alone = working < min_panels_to_skip_brightest
+    or readings[first].stands_out_from(readings[second], clear)
+  readings[if is_believed_alone { first } else { second }]
+}
+
+// A sensor's error, or a real sky's lead over the estimate, is taken to be a half at most.
+fn Reading.stands_out_from(self, other: Reading, clear: Daylight) -> Bool {
+  @output * other.rating * 2 > 3 * other.output * @rating
+    and @level() * 2 <= 3 * (clear.direct + clear.scattered)
 }
 
 pub spec fn is_brighter(reading: Reading, other: Reading) -> Bool {
@@ -159,11 +169,28 @@ proof fn brightness_is_ordered(a: Reading, b: Reading, c: Reading) {
   claim if not is_brighter(a, b) and not is_brighter(b, c) { not is_brighter(a, c) }
 }
 
-pub spec fn is_believed(readings: [Reading], at: Int) -> Bool {
+spec fn is_far_brighter(reading: Reading, other: Reading) -> Bool {
+  reading.output * other.rating * 2 > 3 * other.output * reading.rating
+}
+
+proof fn lead_is_ordered(a: Reading, b: Reading, c: Reading) {
+  about is_far_brighter(a, b), is_brighter(c, b)
+  claim if is_far_brighter(a, b) and not is_brighter(c, b) { is_far_brighter(a, c) }
+}
+
+spec fn stands_out(readings: [Reading], at: Int, clear: Daylight) -> Bool {
   readings.get(at) is some(reading)
-    and (readings.count(each => each.output > 0) < 4 or any other in 0..readings.size {
-      other != at and not is_brighter(reading, readings[other])
-    })
+    and reading.output * 12 / reading.rating * 2 <= 3 * (clear.direct + clear.scattered)
+    and every other in 0..readings.size { other == at or is_far_brighter(reading, readings[other]) }
+}
+
+pub spec fn is_believed(readings: [Reading], at: Int, clear: Daylight) -> Bool {
+  readings.get(at) is some(reading)
+    and (readings.count(each => each.output > 0) < 4
+      or stands_out(readings, at, clear)
+      or any other in 0..readings.size {
+        other != at and not is_brighter(reading, readings[other])
+      })
 }
 
 // Without direct sun the estimate is too poor to measure against, so the clearness is 0.

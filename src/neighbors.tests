@@ -10,7 +10,8 @@ fn of_400_watts(outputs: [Output]) -> List<Reading> {
 }
 
 fn compare(readings: [Reading], sun: Sun, plane: Plane) -> List<Comparison> {
-  benchmark = Benchmark(reference(readings), sky.cell_of(sun), sky.clear_daylight(sun, plane), 0)
+  clear = sky.clear_daylight(sun, plane)
+  benchmark = Benchmark(reference(readings, clear), sky.cell_of(sun), clear, 0)
   readings.map(reading => benchmark.compare(reading))
 }
 
@@ -28,6 +29,12 @@ test "a few panels are measured against the brightest" {
 
 test "among four panels or more, one that reads high costs the others nothing" {
   expect losses(of_400_watts([30_000, 45_000, 10_000, 30_000])) == [0, 0, 20_000, 0]
+}
+
+test "one that's over half as bright again is believed, if a clear sky could explain it" {
+  expect losses(of_400_watts([20_000, 30_001, 20_000, 20_000])) == [10_001, 0, 10_001, 10_001]
+  expect losses(of_400_watts([20_000, 49_933, 20_000, 20_000])) == [29_933, 0, 29_933, 29_933]
+  expect losses(of_400_watts([20_000, 49_934, 20_000, 20_000])) == [0, 0, 0, 0]
 }
 
 test "the last working panel shows what the dead ones have lost" {
@@ -53,6 +60,9 @@ test "a panel can't make more than one and a half times its rating" {
 
 test "the reference is the one that sorting finds" (outputs: List<Output>) {
   if outputs.size < 2 { return }
-  rank = if outputs.count(output => output > 0) >= 4 { 1 } else { 0 }
-  expect reference(of_400_watts(outputs)).output == outputs.sorted().reversed()[rank]
+  ranked = outputs.sorted().reversed()
+  stands_out = 2 * ranked[0] > 3 * ranked[1] and ranked[0] < 49_934  // 150% of a clear sky
+  rank = if outputs.count(output => output > 0) >= 4 and not stands_out { 1 } else { 0 }
+  clear = sky.clear_daylight(noon, south)
+  expect reference(of_400_watts(outputs), clear).output == ranked[rank]
 }

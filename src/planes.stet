@@ -25,7 +25,7 @@ pub fn benchmarks(panels: [Panel], plane: Plane, samples: [Sample]) -> List<Benc
 
   daylights = samples.map(sample => sky.clear_daylight(sample.sun, plane))
   List.filled_by(samples.size, at => {
-    reference = try reference_of(panels, plane, members, samples[at])
+    reference = try reference_of(panels, plane, members, samples[at], daylights[at])
     best = best_clearness(panels, reference, samples, daylights, at)
     some(Benchmark(reference, sky.cell_of(samples[at].sun), daylights[at], best))
   })
@@ -134,17 +134,24 @@ fn readings_of(panels: [Panel], plane: Plane, members: [Int], sample: Sample) ->
   readings
 }
 
-fn reference_of(panels: [Panel], plane: Plane, members: [Int], sample: Sample) -> Reading? {
+fn reference_of(
+  panels: [Panel],
+  plane: Plane,
+  members: [Int],
+  sample: Sample,
+  clear: Daylight,
+) -> Reading? {
   proved require are_members(members, panels, plane)
+  proved require sky.estimate_daylight(sample.sun, plane) == clear
 
   spec scene = Scene { panels, plane, sample }
   claim is_reference_of(scene, result)
 
   readings = readings_of(panels, plane, members, sample)
   if readings.size < 2 { return none }
-  reference = neighbors.reference(readings)
+  reference = neighbors.reference(readings, clear)
   prove every at, reading in readings {
-    scene.is_believed(reading.panel) == neighbors.is_believed(readings, at)
+    scene.is_believed(reading.panel) == neighbors.is_believed(readings, at, clear)
   } by {
     believed_alike(scene, readings, at)
   }
@@ -174,6 +181,7 @@ fn best_clearness(
   at: Size,
 ) -> Clearness {
   proved require reference.panel < panels.size
+    and reference.rating == panels[reference.panel].rating
     and daylights.size == samples.size
     and every near, sample in samples {
       sky.estimate_daylight(sample.sun, panels[reference.panel].plane) == daylights[near]
@@ -184,9 +192,10 @@ fn best_clearness(
 
   var best: Clearness = 0
   for near in max(at - dimming.reach, 0)..min(at + dimming.reach + 1, samples.size) {
-    if reading_of(panels, reference.panel, samples[near]) is some(reading)
-        and reference.output * 100 < reading.output * (100 - min_change_percent) {
-      best = max(best, reading.clearness(daylights[near]))
+    // A reading that's too high to believe still shows that this sensor has dimmed.
+    if samples[near].outputs[reference.panel] is some(output)
+        and reference.output * 100 < output * (100 - min_change_percent) {
+      best = max(best, Reading { ..reference, output }.clearness(daylights[near]))
     }
   }
 

@@ -175,5 +175,5 @@ spec fn are_readings_of(scene: Scene, readings: [Reading]) -> Bool {
 proof fn believed_alike(scene: Scene, readings: [Reading], at: Int) {
   require are_readings_of(scene, readings), 0 <= at < readings.size
 
-  claim scene.is_believed(readings[at].panel) == neighbors.is_believed(readings, at)
+  claim scene.is_believed(readings[at].panel) == neighbors.is_believed(readings, at, scene.clear())
 }
