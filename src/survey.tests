@@ -142,16 +142,22 @@ test "a thin, uneven cloud at the same time every day is cloud, however long it 
   expect found.panels[3].losses == Losses { cloud: found.panels[3].lost }
 }
 
-test "no pattern of thin cloud for up to two hours makes an obstacle" (seed: u64) {
+fn survey_under_thin_cloud(seed: u64) -> Findings {
   var rng = random.new(seed)
   pattern = List.filled_by(6 * 72, _ => 50 + rng.below(42))
   first = 1 + rng.below(70)
   steps: (Size, Size) = (first, first + 1 + rng.below(24))
-  found = survey(3, six_panels, (_, panel, sun) => {
+  survey(3, six_panels, (_, panel, sun) => {
     if is_during(sun, steps) { pattern[panel * 72 + sun.azimuth / 50] } else { 100 }
   })
+}
 
-  expect found.obstacles.is_empty()
+test "no pattern of thin cloud for up to two hours makes an obstacle" (seed: u64) {
+  expect survey_under_thin_cloud(seed).obstacles.is_empty()
+}
+
+test "a patchy cloud is still one after the climbing sun has made up for it" {
+  expect survey_under_thin_cloud(16_990_253_183_246_704_768).obstacles.is_empty()
 }
 
 test "a cloud that's even for over an hour on both sides of its uneven part is cloud" {
