@@ -53,8 +53,8 @@ pub spec fn PanelDay.is_dip(self, at: Int) -> Bool {
 }
 
 // Each panel in the plane makes under 65% of a clear sky's estimate, or is over 8% dimmer than it
-// was itself at a time, in the hour before or after, when it made over 4% more. They needn't be
-// dimmed alike.
+// was itself in the hour before or after, with a real drop in between. They needn't be dimmed
+// alike.
 pub spec fn PanelDay.is_under_cloud(self, at: Int) -> Bool {
   opaque
   scene = @scene(at) else return false
@@ -65,8 +65,18 @@ pub spec fn PanelDay.is_under_cloud(self, at: Int) -> Bool {
 
 pub spec fn PanelDay.has_dimmed(self, each: Int, at: Int) -> Bool {
   any near in at - 12..=at + 12 {
-    @clearness(each, at) * 100 < 92 * @clearness(each, near)
-      and @output(each, at) * 100 < 96 * @output(each, near)
+    @clearness(each, at) * 100 < 92 * @clearness(each, near) and @drops_between(each, near, at)
+  }
+}
+
+// On the way from one moment to another, a panel makes over 4% less than it did at the first. Under
+// a cloudless sky it doesn't, on the way from a low sun to a higher one.
+pub spec fn PanelDay.drops_between(self, each: Int, from: Int, to: Int) -> Bool {
+  start = @scene(from) else return false
+  any at in min(from, to)..=max(from, to) {
+    @scene(at) is some(scene)
+      and scene.is_read(each)
+      and scene.output(each) * 100 < 96 * start.output(each)
   }
 }
 
@@ -118,10 +128,6 @@ pub spec fn PanelDay.shortfall(self, at: Int) -> Int? {
 
 pub spec fn PanelDay.clearness(self, each: Int, at: Int) -> Int {
   if @scene(at) is some(scene) { scene.clearness(each) } else { 0 }
-}
-
-pub spec fn PanelDay.output(self, each: Int, at: Int) -> Int {
-  if @scene(at) is some(scene) { scene.output(each) } else { 0 }
 }
 
 pub spec fn PanelDay.scene(self, at: Int) -> Scene? {
