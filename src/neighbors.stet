@@ -51,8 +51,8 @@ pub fn Reading.outshines(self, other: Reading) -> Bool {
 }
 
 // What the panels in a plane are measured against at one moment. `best` is the reference's own best
-// clearness within the hour, when it was making more. Another panel's wouldn't do, since when a
-// shadow covers the clean panels and leaves a dirty one as the reference, the roof hasn't dimmed.
+// clearness within the hour. Another panel's wouldn't do, since when a shadow covers the clean
+// panels and leaves a dirty one as the reference, the roof hasn't dimmed.
 pub data Benchmark {
   reference: Reading,
   cell: Cell,

@@ -26,7 +26,7 @@ pub fn benchmarks(panels: [Panel], plane: Plane, samples: [Sample]) -> List<Benc
   daylights = samples.map(sample => sky.clear_daylight(sample.sun, plane))
   List.filled_by(samples.size, at => {
     reference = try reference_of(panels, plane, members, samples[at], daylights[at])
-    best = best_clearness(panels, reference, samples, daylights, at)
+    best = best_clearness(panels, reference.panel, samples, daylights, at)
     some(Benchmark(reference, sky.cell_of(samples[at].sun), daylights[at], best))
   })
 }
@@ -170,34 +170,44 @@ fn reading_of(panels: [Panel], position: Size, sample: Sample) -> Reading? {
   if reading.is_credible() { reading } else { none }
 }
 
-// The best that a sample's reference did in the hour on either side of it, at the times when it was
-// really making more. A cloudless sky can gain on the estimate as the sun sinks, so a time when it
-// made less says nothing of a cloud.
+// The best that a panel did in the hour on either side of a sample. A cloudless sky can gain on the
+// estimate as the sun sinks, so a time only counts if the output really drops on the way from it.
 fn best_clearness(
   panels: [Panel],
-  reference: Reading,
+  position: Size,
   samples: [Sample],
   daylights: [Daylight],
   at: Size,
 ) -> Clearness {
-  proved require reference.panel < panels.size
-    and reference.rating == panels[reference.panel].rating
+  proved require position < panels.size
     and daylights.size == samples.size
     and every near, sample in samples {
-      sky.estimate_daylight(sample.sun, panels[reference.panel].plane) == daylights[near]
+      sky.estimate_daylight(sample.sun, panels[position].plane) == daylights[near]
     }
 
-  spec plane = panels[reference.panel].plane
-  claim is_best_near(result, panels, plane, reference, samples, at)
+  spec day = PanelDay { panels, panel: position, samples }
+  claim is_best_near(result, day, position, at)
 
   var best: Clearness = 0
   for near in max(at - dimming.reach, 0)..min(at + dimming.reach + 1, samples.size) {
-    // A reading that's too high to believe still shows that this sensor has dimmed.
-    if samples[near].outputs[reference.panel] is some(output)
-        and reference.output * 100 < output * (100 - min_change_percent) {
-      best = max(best, Reading { ..reference, output }.clearness(daylights[near]))
+    invariant every done in at - 12..near {
+      if day.drops_between(position, done, at) { day.clearness(position, done) <= best }
     }
+
+    // A reading that's too high to believe still shows that this sensor has dimmed.
+    output = samples[near].outputs[position] else continue
+    reading = Reading { panel: position, rating: panels[position].rating, output }
+    clearness = reading.clearness(daylights[near])
+    if clearness > best and drops_between(reading, samples, near, at) { best = clearness }
   }
 
   best
+}
+
+// Whether a panel ever makes clearly less than `reading`, from one sample through another.
+fn drops_between(reading: Reading, samples: [Sample], from: Size, to: Size) -> Bool {
+  samples[min(from, to)..max(from, to) + 1].any(sample => {
+    sample.outputs[reading.panel] is some(output)
+      and output * 100 < reading.output * (100 - min_change_percent)
+  })
 }

@@ -32,22 +32,12 @@ spec fn is_benchmark_at(
     and (benchmark.light is :faint or scene.level(panel) >= 30)
     and (benchmark.light is not :sunny
       or (scene.clear().direct >= 100 and scene.is_in_sunshine(panel)))
-    and is_best_near(benchmark.best, panels, plane, benchmark.reference, samples, at)
+    and is_best_near(benchmark.best, PanelDay { panels, panel, samples }, panel, at)
 }
 
-spec fn is_best_near(
-  best: Int,
-  panels: [Panel],
-  plane: Plane,
-  reference: Reading,
-  samples: [Sample],
-  at: Int,
-) -> Bool {
-  every near, sample in samples {
-    scene = Scene { panels, plane, sample }
-    if at - 12 <= near <= at + 12 and reference.output * 100 < 96 * scene.output(reference.panel) {
-      scene.clearness(reference.panel) <= best
-    }
+spec fn is_best_near(best: Int, day: PanelDay, panel: Int, at: Int) -> Bool {
+  every near in at - 12..=at + 12 {
+    if day.drops_between(panel, near, at) { day.clearness(panel, near) <= best }
   }
 }
 
