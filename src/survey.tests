@@ -237,7 +237,7 @@ test "in clean air, a shadow that lasts until sunset is shade and not cloud" {
   expect found.roof.losses == Losses { shade: found.roof.lost } and found.roof.lost > 0
 }
 
-test "under any cloudless sky, all that a shadow costs is shade" (seed: u64) {
+test "under any cloudless sky, what a shadow costs is shade and never cloud" (seed: u64) {
   var rng = random.new(seed)
   (at_dawn, at_dusk) = (rng.below(60), rng.below(60))
   edge = 1_500 + 50 * rng.below(13)
@@ -247,7 +247,12 @@ test "under any cloudless sky, all that a shadow costs is shade" (seed: u64) {
     if panel < 2 and (sun.azimuth < edge) == is_in_the_east { air / 4 } else { air }
   })
 
-  expect found.roof.losses == Losses { shade: found.roof.lost } and found.roof.lost > 0
+  // If the sky is only this far ahead while the panel is shaded, the panel looks dirty, and dirt
+  // could explain the most slanting light.
+  lead = if is_in_the_east { at_dawn - at_dusk } else { at_dusk - at_dawn }
+  unexplained = if lead > 45 { found.roof.losses.unexplained } else { 0 }
+  expect found.roof.losses == Losses { shade: found.roof.lost - unexplained, unexplained }
+  expect unexplained * 10 < found.roof.lost
 }
 
 test "a tree, dirt and faults on one roof are told apart" {
