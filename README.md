@@ -83,7 +83,7 @@ These hold for any samples. A stuck sensor's readings are left out first, which 
 - **Dirt and faults.** A sample shows no shadow on a panel that's dead, that's within 15% of its own best of the day against a clear sky, or that's within 8% of the most that it made that day, as it is at its inverter's limit. Nor does it on one that's behind by some fraction all day, and never by more than that over the cosine of the sun's angle. A panel that never shows a shadow has no shade, and no obstacle names it.
 - **The size of a loss.** A panel's `lost` is exactly how far each of its readings fell behind the brightest comparable one, or the second brightest where four are working and the brightest doesn't stand out as NOTES.md says, added up once. That's never more than a neighbor shows it could have made, or more than would take it past 150% of its rating.
 - **Accounting.** Each loss is shared out in full among the causes and the unexplained. Each of the roof's figures is the sum of its panels', and its shade is also the sum of its obstacles'. An obstacle is charged with just the shade in its own cells.
-- **Samples.** A gateway is only told OK after the store has accepted its sample, under its roof and time. A new sample that's signed, on time and the right size is never refused, unless the store fails. No change can alter or remove a sample, which is also checked on every write. A report is given each of its roof's days in the period once, with all of that day's samples and no others.
+- **Samples.** A gateway is only told OK after the store has accepted its sample, under its roof and time. A datagram that's signed with its roof's key always passes the signature check, and a new sample that's on time and the right size is never refused, unless the store fails. That each one is then answered is only tested. No change can alter or remove a sample, which is also checked on every write. A report is given each of its roof's days in the period once, with all of that day's samples and no others.
 - **Access.** A sample is only saved if its roof, time and readings are signed with that roof's current key. A datagram gets no reply unless it's signed, and then only its own time and a fixed word. No command runs, and nothing but `ERR denied` is sent, before the adviser's token has been accepted.
 - **Privacy.** What the store answers to a datagram, a command or a report's reads doesn't depend on any other roof's key, layout or readings, apart from whether there's room for another roof. That the whole reply doesn't either is tested. Timing isn't covered.
 

@@ -94,6 +94,13 @@ pub fn State.authenticate(self, datagram: [u8]) -> Signed? {
 
   claim if result is some(signed) { @roofs.row(signed.envelope.roof)?.key == signed.key }
 
+  // A datagram that's signed with its roof's key is never ignored.
+  claim if datagrams.parse(datagram) is some(sent)
+      and @roofs.row(sent.roof) is some(roof)
+      and sent.is_signed_with(roof.key) {
+    result is some(signed) and identical(signed.envelope, sent)
+  }
+
   envelope = try datagrams.parse(datagram)
   envelope.open((try @roofs.get(envelope.roof)).key)
 }
