@@ -89,7 +89,7 @@ These hold for any samples. A stuck sensor's readings are left out first, which 
 
 The proofs take the store, SHA-256 and the token check on trust, and use the same estimate of a clear sky as the code does.
 
-The rest is only tested. That includes that estimate, that real shade is found at all, that a stuck sensor is, which cause a working panel's other losses are given, that a report uses its roof's layout, the joining of cells, the reading of numbers and commands, the report's text, and that an acknowledged sample survives a crash. On a simulated year, the figures for both obstacles, dirt and faults are within 5% of the truth. It hasn't been tried on a real roof.
+The rest is only tested. That includes that estimate, that real shade is found at all, that a stuck sensor is, which cause a working panel's other losses are given, that a report uses its roof's layout, the joining of cells, the reading of numbers and commands, the report's text, and that an acknowledged sample survives a crash. On a simulated year, the figures for both obstacles, dirt and faults are within 5% of the truth. So is a hedge's in very clean air, and it's within 10% on a roof whose facing is entered 8° out. It hasn't been tried on a real roof.
 
 ## The code
 Requests go through adviser.stet and commands.stet, and datagrams through gateway.stet and datagrams.stet, to state.stet. For a report, survey.stet takes each day's samples through sensors.stet (what's stuck), planes.stet and neighbors.stet (how much was lost), causes.stet and dimming.stet (why, judged by one day), history.stet (what recurs) and obstacles.stet (what's joined), and report.stet writes the result. Only proofs use scenes.stet, shadows.stet, privacy.stet and src/proofs/.
