@@ -216,6 +216,4 @@ pub proof fn dirt_is_no_shadow(day: PanelDay, dirt: Int, at: Int) {
     and scene.lost(day.panel) * scene.clear().incidence <= scene.expected(day.panel) * dirt
 
   claim not day.is_shadow(at)
-
-  unfold day.is_shadow(at) 1
 }

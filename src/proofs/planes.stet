@@ -94,6 +94,7 @@ proof fn shadow_is_at(comparisons: [Comparison], moment: Comparison, day: PanelD
 
   claim day.is_shadow(at)
 
+  // There's a step for each part of `is_shadow`.
   prove day.is_dip(at)
   prove not day.is_under_cloud(at)
   prove day.has_fallen(at)
