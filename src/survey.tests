@@ -160,6 +160,10 @@ test "a patchy cloud is still one after the climbing sun has made up for it" {
   expect survey_under_thin_cloud(16_990_253_183_246_704_768).obstacles.is_empty()
 }
 
+test "a thin cloud is seen when it comes as the sun climbs fastest" {
+  expect survey_under_thin_cloud(16_056_469_314_531_097_165).obstacles.is_empty()
+}
+
 test "a cloud that's even for over an hour on both sides of its uneven part is cloud" {
   found = survey(3, six_panels[..4], (_, panel, sun) => {
     if not is_during(sun, (24, 72)) { return 100 }
