@@ -69,15 +69,18 @@ pub spec fn PanelDay.has_dimmed(self, each: Int, at: Int) -> Bool {
   }
 }
 
-// On the way from one moment to another, a panel makes over 4% less than it did at the first. Under
-// a cloudless sky it doesn't, on the way from a low sun to a higher one.
+// On the way from one moment to another, a panel makes over 4% less than it did at the first, or is
+// over 8% dimmer at the very next. Under a cloudless sky neither happens as the sun gets higher.
 pub spec fn PanelDay.drops_between(self, each: Int, from: Int, to: Int) -> Bool {
   start = @scene(from) else return false
-  any at in min(from, to)..=max(from, to) {
-    @scene(at) is some(scene)
-      and scene.is_read(each)
-      and scene.output(each) * 100 < 96 * start.output(each)
-  }
+  (@scene(from + (to - from).sign()) is some(next)
+      and next.is_read(each)
+      and next.clearness(each) * 100 < 92 * start.clearness(each))
+    or any at in min(from, to)..=max(from, to) {
+      @scene(at) is some(scene)
+        and scene.is_read(each)
+        and scene.output(each) * 100 < 96 * start.output(each)
+    }
 }
 
 // The panel is over 15% dimmer than it is itself at another time of the day.
