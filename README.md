@@ -79,7 +79,7 @@ NOTES.md has the finer rules, and what comparing neighbors can't see.
 These hold for any samples. A stuck sensor's readings are left out first, which is proved to touch only a panel that gave one reading all day, apart from faint ones. The rules are stated in src/scenes.stet and src/shadows.stet, apart from the code, and the main claims are on `Survey.findings`. "An hour" is twelve samples, and "dimmer" is measured against the estimate of a clear sky.
 
 - **Recurrence.** Each cell of an obstacle, and each panel that it names, has shown a shadow in the samples of three different days. A sample only shows one if the sun is on the panel, the panel is at least 15% behind its neighbors, and none of the next two points applies.
-- **Clouds.** A sample shows no shadow if each comparable panel makes under 65% of a clear day's output, or is over 8% dimmer than it was itself in the hour before or after, with a real drop of over 4% in its output on the way, however unevenly. If every dip is of that kind, there's no obstacle. Panels that are all dimmed alike have lost nothing. A thin cloud that stays longer is ruled out too if it's seen to come or to go. That's tested from the samples. It's only proved from a panel's comparisons, and only for as long as the panel stays behind. NOTES.md says which clouds are too thin or too slow to tell.
+- **Clouds.** A sample shows no shadow if each comparable panel makes under 65% of a clear day's output, or is over 8% dimmer than it was itself in the hour before or after, however unevenly. In that second case the dimming has to be sudden, within one sample, or else really lower the panel's output by over 4% at some point. If every dip is of that kind, there's no obstacle. Panels that are all dimmed alike have lost nothing. A thin cloud that stays longer is ruled out too if it's seen to come or to go. That's tested from the samples. It's only proved from a panel's comparisons, and only for as long as the panel stays behind. NOTES.md says which clouds are too thin or too slow to tell.
 - **Dirt and faults.** A sample shows no shadow on a panel that's dead, that's within 15% of its own best of the day against a clear sky, or that's within 8% of the most that it made that day, as it is at its inverter's limit. Nor does it on one that's behind by some fraction all day, and never by more than that over the cosine of the sun's angle. A panel that never shows a shadow has no shade, and no obstacle names it.
 - **The size of a loss.** A panel's `lost` is exactly how far each of its readings fell behind the brightest comparable one, or the second brightest where four are working and the brightest doesn't stand out as NOTES.md says, added up once. That's never more than a neighbor shows it could have made, or more than would take it past 150% of its rating.
 - **Accounting.** Each loss is shared out in full among the causes and the unexplained. Each of the roof's figures is the sum of its panels', and its shade is also the sum of its obstacles'. An obstacle is charged with just the shade in its own cells.

@@ -13,6 +13,9 @@ import ./sky { Daylight }
 // A smaller difference between two of a panel's outputs could be noise.
 const min_change_percent = 4
 
+// A cloudless sky doesn't lose this much to the estimate from one sample to the next.
+const sudden_percent = 8
+
 // Returns a benchmark for each sample, which is none if under two of the plane's panels were read.
 pub fn benchmarks(panels: [Panel], plane: Plane, samples: [Sample]) -> List<Benchmark?> {
   claim are_benchmarks(result, panels, plane, samples)
@@ -165,13 +168,17 @@ fn reference_of(
 }
 
 fn reading_of(panels: [Panel], position: Size, sample: Sample) -> Reading? {
-  output = try sample.outputs[position]
-  reading = Reading { panel: position, rating: panels[position].rating, output }
+  reading = try sent_reading(panels, position, sample)
   if reading.is_credible() { reading } else { none }
 }
 
+fn sent_reading(panels: [Panel], position: Size, sample: Sample) -> Reading? {
+  Reading { panel: position, rating: panels[position].rating, output: try sample.outputs[position] }
+}
+
 // The best that a panel did in the hour on either side of a sample. A cloudless sky can gain on the
-// estimate as the sun sinks, so a time only counts if the output really drops on the way from it.
+// estimate as the sun sinks, so a time only counts if the light really drops on the way from it. A
+// reading that's too high to believe counts too, since it still shows that this sensor has dimmed.
 fn best_clearness(
   panels: [Panel],
   position: Size,
@@ -194,11 +201,14 @@ fn best_clearness(
       if day.drops_between(position, done, at) { day.clearness(position, done) <= best }
     }
 
-    // A reading that's too high to believe still shows that this sensor has dimmed.
-    output = samples[near].outputs[position] else continue
-    reading = Reading { panel: position, rating: panels[position].rating, output }
+    reading = sent_reading(panels, position, samples[near]) else continue
     clearness = reading.clearness(daylights[near])
-    if clearness > best and drops_between(reading, samples, near, at) { best = clearness }
+    if clearness <= best { continue }
+
+    next = near + (at - near).sign()
+    is_sudden = sent_reading(panels, position, samples[next]) is some(after)
+      and after.clearness(daylights[next]) * 100 < clearness * (100 - sudden_percent)
+    if is_sudden or drops_between(reading, samples, near, at) { best = clearness }
   }
 
   best
