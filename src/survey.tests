@@ -174,7 +174,7 @@ test "a cloud that's even for over an hour on both sides of its uneven part is c
   expect found.roof.losses == Losses { cloud: found.roof.lost } and found.roof.lost > 0
 }
 
-test "no cloud that's seen to come or go makes an obstacle, wherever it's uneven" (seed: u64) {
+fn survey_under_long_cloud(seed: u64) -> Findings {
   var rng = random.new(seed)
   (comes, goes) = (10 + rng.below(20), 66 + rng.below(20))
   steps: (Size, Size) = [(comes, goes), (0, goes), (comes, samples_per_day)][rng.below(3)]
@@ -182,8 +182,25 @@ test "no cloud that's seen to come or go makes an obstacle, wherever it's uneven
   uneven_from = 30 + rng.below(30)
   uneven: (Size, Size) = (uneven_from, uneven_from + 2 + rng.below(5))
   pattern = List.filled_by(6, _ => if rng.below(2) == 0 { left } else { 10 + rng.below(left - 10) })
-  found = survey(3, six_panels, (_, panel, sun) => {
+  survey(3, six_panels, (_, panel, sun) => {
     if is_during(sun, uneven) { pattern[panel] } else if is_during(sun, steps) { left } else { 100 }
+  })
+}
+
+test "a long cloud hasn't lifted when another panel becomes the reference" {
+  expect survey_under_long_cloud(6_457_454_648_570_080_112).obstacles.is_empty()
+}
+
+test "no cloud that's seen to come or go makes an obstacle, wherever it's uneven" (seed: u64) {
+  found = survey_under_long_cloud(seed)
+  expect found.obstacles.is_empty() and found.suspected.is_empty()
+}
+
+test "a long cloud hasn't lifted when a thicker patch of it has passed" {
+  found = survey(3, six_panels[..4], (_, panel, sun) => {
+    if not is_during(sun, (12, 84)) { return 100 }
+    if is_during(sun, (30, 33)) or is_during(sun, (63, 66)) { return 50 }
+    if panel == 0 and is_during(sun, (46, 50)) { 55 } else { 80 }
   })
 
   expect found.obstacles.is_empty() and found.suspected.is_empty()
