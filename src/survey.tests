@@ -174,7 +174,7 @@ test "a cloud that's even for over an hour on both sides of its uneven part is c
   expect found.roof.losses == Losses { cloud: found.roof.lost } and found.roof.lost > 0
 }
 
-fn survey_under_long_cloud(seed: u64) -> Findings {
+fn survey_under_long_cloud(seed: u64, patches: Size = 0) -> Findings {
   var rng = random.new(seed)
   (comes, goes) = (10 + rng.below(20), 66 + rng.below(20))
   steps: (Size, Size) = [(comes, goes), (0, goes), (comes, samples_per_day)][rng.below(3)]
@@ -182,7 +182,9 @@ fn survey_under_long_cloud(seed: u64) -> Findings {
   uneven_from = 30 + rng.below(30)
   uneven: (Size, Size) = (uneven_from, uneven_from + 2 + rng.below(5))
   pattern = List.filled_by(6, _ => if rng.below(2) == 0 { left } else { 10 + rng.below(left - 10) })
+  thicker = List.filled_by(patches, _ => sun_at(comes + 1 + rng.below(goes - comes - 2)))
   survey(3, six_panels, (_, panel, sun) => {
+    if thicker.has(sun) { return left / 2 }
     if is_during(sun, uneven) { pattern[panel] } else if is_during(sun, steps) { left } else { 100 }
   })
 }
@@ -192,7 +194,7 @@ test "a long cloud hasn't lifted when another panel becomes the reference" {
 }
 
 test "no cloud that's seen to come or go makes an obstacle, wherever it's uneven" (seed: u64) {
-  found = survey_under_long_cloud(seed)
+  found = survey_under_long_cloud(seed, patches: each(0, 3))
   expect found.obstacles.is_empty() and found.suspected.is_empty()
 }
 
