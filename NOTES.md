@@ -4,7 +4,7 @@
 - **What is a "comparable neighbor"?** Taken to be any panel on the same roof with the same facing and tilt, scaled by its rating. Distance doesn't count, since a tree's shadow covers the nearest panels too.
 - **Which is "brightest"?** Where four or more comparable panels make anything, the second brightest is used, so that one sensor that reads high costs the others nothing. But the brightest is used if it stands out, which is if it's over half as bright again as every other and within 150% of a clear sky's estimate. So a shadow over all but one goes unseen if it takes a third or less. A sensor that reads over 50% high, or high at all among two or three panels, charges the others with losses that they never had. The alternative is always to use the brightest, and trust every sensor.
 - **Is a cloud over the whole roof a loss?** Taken not to be, since the spec measures loss against neighbors. So a shadow that covers all the comparable panels at once isn't a loss either, and an obstacle's figure errs low. It also errs low where the only panels left in the sun are dirty.
-- **When has a cloud dimmed the whole roof?** Taken to be when the brightest panels make under 65% of a clear sky's estimate, or the one that the others are measured against is over 8% dimmer, against that estimate, than it was itself in the hour before or after. Unless that's from one sample to the next, its output also has to drop by over 4% on the way, since a cloudless sky can gain on the estimate as the sun sinks. A thinner cloud, or one that gathers and clears more slowly, looks like noise or heat. So does one that stays all day, or what's left of one after it has partly lifted and then been even for an hour. If such a cloud put the same panel 15% behind, at the same sun position, on three sunny days in a row, it would be mapped.
+- **When has a cloud dimmed the whole roof?** Taken to be when the brightest panels make under 65% of a clear sky's estimate, or the one that the others are measured against is over 8% dimmer, against that estimate, than it was itself in the hour before or after. Unless that's from one sample to the next, its output also has to drop by over 4% on the way, since a cloudless sky can gain on the estimate as the sun sinks. A thinner cloud, or one that gathers and clears more slowly, looks like noise or heat. So does one that stays all day, or a thin one that's left behind by a thicker one, once it has been even for an hour. If such a cloud put the same panel 15% behind, at the same sun position, on three sunny days in a row, it would be mapped.
 - **How much can dirt vary in a day?** Taken to cost more as the light slants, at worst in proportion to the light's path through it. Anything that dims one panel more sharply than that, at the same sun position on three sunny days in a row, would be mapped. Frost that melts each morning could.
 - **Is a fault that comes at the same hours each day a shadow?** One that kills the panel, or holds it to a steady limit, isn't. But an inverter that cuts in and out, or backs off, in each day's strongest sun looks just like one, and is mapped. A sensor that sticks for only part of each day, or with some noise, is taken at its word. Telling them apart would take the panel's voltage or the inverter's status.
 - **Should a shadow count in broken cloud?** It only does where the neighbors held steady, as the first rule below asks. So where hardly a day is cloudless, some of a tree's cells are never declared, and a third or more of its cost can be reported as cloud.
@@ -33,7 +33,7 @@
 - A dip counts toward shade only if the panel makes over 8% less than its most of that day. What a panel loses to its inverter's limit is unexplained.
 - A day on which a cell wasn't seen in sunshine neither adds to its three days nor interrupts them.
 - Once a cell is shade for a panel, all of that panel's sunny dips there are shade, throughout the report's period. So a trimmed tree stays on the map until the period begins after the trimming.
-- A cloud that follows or gives way to 25 minutes of brighter sky is taken to last until the light is back, or has risen by 8%, even if it dims all the panels alike.
+- A cloud that follows or gives way to 25 minutes of brighter sky is taken to last until the light is back, or is 8% above what it first fell to, even if it dims all the panels alike.
 - A dip under thin cloud doesn't count toward the three days. It's shade in a cell that's shade for that panel, and cloud anywhere else. What a shadow costs when it isn't sunny is counted as cloud.
 - Each report is worked out from its own period alone, and letters its obstacles from the costliest down.
 - Shaded cells that touch are one obstacle, even if they shade different panels.

@@ -107,19 +107,17 @@ pub fn find_lingering(day: [Glimpse], percent: Percent) -> List<Bool> {
 }
 
 // A dimming starts at a level that's over `percent` below its best. It ends when the light is back,
-// or has risen by as much from its lowest, since heat may keep it from coming all the way back.
+// or is as far above that first level, since heat may keep it from coming all the way back.
 fn until_lifted(levels: [Clearness], bests: [Clearness], percent: Percent) -> List<Bool> {
   claim result.size == levels.size
 
-  var dimmed = List<Bool>(), fell_from: Clearness = 0, lowest: Clearness = 0
+  var dimmed = List<Bool>(), fell_from: Clearness = 0, fell_to: Clearness = 0
   for at, level in levels {
-    if is_dimmer(level, bests[at], percent) {
+    if is_dimmer(level, fell_from, percent) and not is_dimmer(fell_to, level, percent) {
       fell_from = max(fell_from, bests[at])
-      lowest = level
-    } else if is_dimmer(level, fell_from, percent) and not is_dimmer(lowest, level, percent) {
-      lowest = min(lowest, level)
     } else {
-      fell_from = 0
+      fell_from = if is_dimmer(level, bests[at], percent) { bests[at] } else { 0 }
+      fell_to = level
     }
 
     dimmed.push(fell_from > 0)
