@@ -24,7 +24,7 @@
 
 ## Other rules
 - A reading that's missing, is over 150% of the panel's rating, or has no comparable neighbor is left out of both `produced` and `lost`. All flat panels are comparable.
-- So are all of a panel's readings on a day when its sensor is stuck, which is when it gives 36 or more of at least 3% of its rating, and those are all the same. The report doesn't name it, but its `produced` stops growing.
+- So are all of a panel's readings on a day when its sensor is stuck, which is when it gives 36 or more of at least 3% of its rating, and those are all the same.
 - A moment is sunny if the brightest panels make 65% of a clear sky's estimate, and at least 100 W/m² of direct sun could reach them. With less direct sun, a dip is unexplained. If they make under 3% of their rating, every loss is.
 - "All day" means in nine tenths of a day's samples, of which there must be 36. A shortfall of 4% or more in fewer samples is unexplained. So is one of over 50% all day, which could be snow or a winter's shadow. A lighter shadow that lasts all day is taken for dirt or a fault.
 - A dip counts toward shade only if the panel's previous or next sample could count too.

@@ -29,6 +29,8 @@ It keeps its data in the folder that DATA names, or in ./data. Once it's listeni
 
 Energy is in watt-hours, and covers the readings that could be compared. So removing obstacle A would have yielded 131 kWh, or 7.4% more. Shade changes with the seasons, so judge a tree by a whole year.
 
+After the last `panel` line, `sensor 3 days 12` says that panel 3's sensor was bad on 12 days of the period, so that its readings for those days were left out. There's no such line for a sensor that was never bad.
+
 Each character of the map is 5° by 5° of sky. A letter is an obstacle, `.` is open sky, `?` is a shadow that hasn't recurred enough yet, and a blank hasn't been seen in sunshine. Obstacles after Z are #27 and so on, and are drawn as `#`.
 
 ## The adviser's protocol

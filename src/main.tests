@@ -289,6 +289,39 @@ test "correcting a layout corrects the days that are past" {
   })
 }
 
+// ## Bad sensors
+
+const four_panels = "0" + " 180/30/400".repeat(4)
+
+fn in_turn(step: Int, first: Int, second: Int) -> Int {
+  if step % 2 == 0 { first } else { second }
+}
+
+fn sound(step: Int) -> Int { in_turn(step, 24_000, 24_100) }
+
+// Four hours of high sun from 10:00. `output` is given a panel's number and the step.
+fn plain_day(days_ago: Int, output: fn(Int, Int) -> Int, panels: Size = 4) -> List<Text> {
+  List.filled_by(48, step => {
+    azimuth = 1_500 + 12 * step
+    outputs = List.filled_by(panels, position => "{output(position + 1, step)}").join(" ")
+    "elm {now + 3_600 - days_ago * 86_400 + step * 300} {azimuth / 10}.{azimuth % 10} 50 {outputs}"
+  })
+}
+
+fn sensors_in(report: Str) -> List<Str> {
+  report.lines().filter(line => line.starts_with("sensor "))
+}
+
+test "a report names each stuck sensor, with its days in the period" {
+  with_server(() => {
+    key = key_in(ask("ROOF elm {four_panels}"))
+    send_all(key, plain_day(2, (panel, step) => if panel == 4 { 20_000 } else { sound(step) }))
+    send_all(key, plain_day(1, (panel, step) => if panel % 2 == 0 { 20_000 } else { sound(step) }))
+    expect sensors_in(ask("REPORT elm")) == ["sensor 2 days 1", "sensor 4 days 2"]
+    expect sensors_in(ask("REPORT elm 2027-02-27 2027-02-27")) == ["sensor 4 days 1"]
+  })
+}
+
 // ## Privacy
 
 // The replies to everything that can be asked about elm without changing it, by its gateway, by a

@@ -172,7 +172,7 @@ fn reading_of(panels: [Panel], position: Size, sample: Sample) -> Reading? {
   if reading.is_credible() { reading } else { none }
 }
 
-fn sent_reading(panels: [Panel], position: Size, sample: Sample) -> Reading? {
+pub fn sent_reading(panels: [Panel], position: Size, sample: Sample) -> Reading? {
   Reading { panel: position, rating: panels[position].rating, output: try sample.outputs[position] }
 }
 

@@ -22,6 +22,10 @@ pub fn lines(findings: Findings) -> List<Text> {
     written.push("panel {position + 1} {describe_account(account)}")
   }
 
+  for position, days in findings.bad_days {
+    if days > 0 { written.push("sensor {position + 1} days {days}") }
+  }
+
   written + draw_map(findings)
 }
 

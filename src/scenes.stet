@@ -117,8 +117,8 @@ pub spec fn Scene.clearness(self, panel: Int) -> Int {
   }
 }
 
-// One call of Survey.add_day.
-pub spec data AddedDay { day: Int, samples: List<Sample> }
+// One call of Survey.add_day. `samples` is what's left of `sent` without the bad sensors' readings.
+pub spec data AddedDay { day: Int, sent: List<Sample>, samples: List<Sample> }
 
 pub spec fn produced_by(panels: [Panel], position: Int, days: [AddedDay]) -> Int {
   days.sum(added => added.samples.sum(sample => of(panels, position, sample).produced(position)))

@@ -1,6 +1,7 @@
-// Leaves out the readings of a sensor that's stuck. It would outshine its neighbors under every
-// cloud, and fall behind them every noon.
-import ./neighbors { Reading }
+// Finds the sensors that are bad for a day, and leaves out their readings. One that's stuck would
+// outshine its neighbors under every cloud, and fall behind them every noon.
+import ./misreadings { is_producing, only_gives }
+import ./planes { sent_reading }
 import ./roofs { Panel }
 import ./samples { Output, Sample }
 
@@ -8,56 +9,48 @@ import ./samples { Output, Sample }
 // less at other times of the day.
 const min_stuck_samples = 36
 
+// `is_bad` has an entry for each panel, and `samples` has no reading from those that are.
+pub data Screened { is_bad: List<Bool>, samples: List<Sample> }
+
 // The samples are one day's.
-pub fn without_stuck(panels: [Panel], samples: [Sample]) -> List<Sample> {
-  // A reading is never changed, and it's only left out if its panel didn't follow the sun.
-  claim result.size == samples.size
-  claim every at, sample in samples {
-    result[at].sun == sample.sun
-      and result[at].outputs.size == sample.outputs.size
-      and every position, output in sample.outputs {
-        result[at].outputs[position] == output
-          or (result[at].outputs[position] is none
-            and panels.get(position) is some(panel)
-            and never_varies(panel, position, samples))
-      }
+pub fn screen(panels: [Panel], sent: [Sample]) -> Screened {
+  claim result.is_bad.size == panels.size
+  claim every position, is_bad in result.is_bad {
+    is_bad == misreadings.is_bad(panels, position, sent)
   }
 
-  stuck = List.filled_by(panels.size, position => is_stuck(panels[position], position, samples))
-  samples.map(sample => Sample {
+  claim misreadings.is_screened(result.samples, panels, sent)
+
+  is_bad = List.filled_by(panels.size, position => is_bad_sensor(panels, position, sent))
+  samples = sent.map(sample => Sample {
     sun: sample.sun,
     outputs: List.filled_by(sample.outputs.size, position => {
-      if stuck[position] { none } else { sample.outputs[position] }
+      if is_bad[position] { none } else { sample.outputs[position] }
     }),
   })
+
+  Screened { is_bad, samples }
 }
 
-// Whether all of the panel's readings of at least 3% of its rating are the same.
-spec fn never_varies(panel: Panel, position: Int, samples: [Sample]) -> Bool {
-  any same: Output { only_gives(same, panel, position, samples) }
-}
+fn is_bad_sensor(panels: [Panel], position: Size, sent: [Sample]) -> Bool {
+  claim result == misreadings.is_bad(panels, position, sent)
 
-spec fn only_gives(same: Int, panel: Panel, position: Int, samples: [Sample]) -> Bool {
-  every sample in samples {
-    if sample.outputs.get(position) is some(some(output)) {
-      output == same or output * 12 / panel.rating < 30
-    }
-  }
+  is_stuck(panels, position, sent)
 }
 
 // Faint readings don't count, since a dead panel repeats those, and so does a sleeping inverter.
-fn is_stuck(panel: Panel, position: Size, samples: [Sample]) -> Bool {
-  claim if result { never_varies(panel, position, samples) }
+fn is_stuck(panels: [Panel], position: Size, sent: [Sample]) -> Bool {
+  claim result == misreadings.is_stuck(panels, position, sent)
 
   var repeated: Output = 0, count: Size = 0
-  for done, sample in samples {
-    invariant only_gives(repeated, panel, position, samples[..done])
-    invariant count > 0 or only_gives(0, panel, position, samples[..done])
+  for done, sample in sent {
+    invariant only_gives(repeated, panels, position, sent[..done])
+    invariant count == sent[..done].count(each => is_producing(panels, position, each))
 
-    output = sample.outputs[position] else continue
-    if Reading { panel: position, rating: panel.rating, output }.is_faint() { continue }
-    if count > 0 and output != repeated { return false }
-    repeated = output
+    reading = sent_reading(panels, position, sample) else continue
+    if reading.is_faint() { continue }
+    if count > 0 and reading.output != repeated { return false }
+    repeated = reading.output
     count += 1
   }
 

@@ -9,7 +9,7 @@ fn repeat(count: Size, output: Output?) -> List<Output?> { List.filled(count, ou
 
 fn is_kept(outputs: [Output?]) -> Bool {
   panel = Panel { plane: Plane(180, 30), rating: 400 }
-  without_stuck([panel], day_of(outputs)) == day_of(outputs)
+  screen([panel], day_of(outputs)).samples == day_of(outputs)
 }
 
 test "a sensor is stuck if it gives one reading all day, for at least three hours" {

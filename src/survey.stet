@@ -3,27 +3,34 @@
 part proofs/survey
 
 import ./history { Day, History, Losses }
+import ./misreadings
 import ./neighbors { Benchmark }
 import ./obstacles { Obstacle, Patch }
 import ./planes
 import ./roofs { Panel, Plane }
 import ./samples { Sample }
 import ./scenes { AddedDay, lost_by, produced_by }
-import ./sensors
+import ./sensors { Screened }
 import ./shadows { has_recurred, never_shows_shadow, only_dips_under_cloud, PanelDay, recurs }
 import ./sky { Cell }
 
 pub type Survey {
   panels: List<Panel>,
   histories: List<History>,  // one for each panel
+  bad_days: List<Size>,      // one for each panel
   coverage: Coverage = Coverage {},
   added: ProofOnly<List<AddedDay>> = proof_only([]),
 }
-  claim @histories.size == @panels.size
+  claim @histories.size == @panels.size and @bad_days.size == @panels.size
+  claim every added in @added { misreadings.is_screened(added.samples, @panels, added.sent) }
+  claim every position, days in @bad_days {
+    days == misreadings.bad_days(@panels, position, @added)
+  }
   claim every position, history in @histories { is_tally(history, @panels, position, @added) }
   claim every position, history in @histories { is_witnessed(history, @panels, position, @added) }
 
-// `compared` leaves out the readings that were missing, weren't credible or had no neighbor.
+// `compared` leaves out the readings that were missing, weren't credible, had no neighbor or came
+// from a bad sensor.
 pub data Coverage { days: Size = 0, readings: Size = 0, compared: Size = 0 }
 
 // The energy that a panel or a roof produced and lost, in milliwatt-hours.
@@ -33,6 +40,7 @@ pub data Findings {
   coverage: Coverage,
   roof: Account,
   panels: List<Account>,
+  bad_days: List<Size>,  // For each panel, the days on which its sensor was bad and was left out.
   obstacles: List<Obstacle>,
   seen: Set<Cell>,  // The sun has shone on the roof from these.
   // These were blocked when a panel last saw them, but not yet for long enough.
@@ -42,16 +50,21 @@ pub data Findings {
 pub fn Survey.new(panels: [Panel]) -> Survey {
   claim result.panels == panels and result.added.is_empty()
 
-  Survey { panels: copy panels, histories: List.filled(panels.size, History()) }
+  Survey {
+    panels: copy panels,
+    histories: List.filled(panels.size, History()),
+    bad_days: List.filled(panels.size, 0),
+  }
 }
 
 // Days have to be added in order, each with all of its samples in order.
 pub fn Survey.add_day(edit self, day: Day, sent: [Sample]) {
   claim @panels == old @panels
-  claim @added == old @added + [AddedDay { day, samples: sensors.without_stuck(@panels, sent) }]
+  claim @added
+    == old @added + [AddedDay { day, sent, samples: sensors.screen(@panels, sent).samples }]
 
-  samples = sensors.without_stuck(@panels, sent)
-  spec today = AddedDay { day, samples }
+  Screened { is_bad, samples } = sensors.screen(@panels, sent)
+  spec today = AddedDay { day, sent, samples }
   spec with_today = @added + [today]
   var by_plane = Map<Plane, List<Benchmark?>>()
   for position, panel in @panels {
@@ -74,6 +87,10 @@ pub fn Survey.add_day(edit self, day: Day, sent: [Sample]) {
     @coverage.compared += comparisons.size
   }
 
+  for position, edit days in @bad_days {
+    if is_bad[position] { days += 1 }
+  }
+
   @coverage.days += 1
   @coverage.readings += samples.size * @panels.size
   @added = proof_only(with_today)
@@ -85,6 +102,13 @@ pub fn Survey.findings(self) -> Findings {
   claim every position, account in result.panels {
     account.produced == produced_by(@panels, position, @added)
       and account.lost == lost_by(@panels, position, @added)
+  }
+
+  // **Bad sensors.** Each day that a panel was left out is counted against its name. The other
+  // claims are about the readings that are left.
+  claim result.bad_days.size == @panels.size
+  claim every position, days in result.bad_days {
+    days == misreadings.bad_days(@panels, position, @added)
   }
 
   // **Accounting.** The roof's loss is its panels', and it's shared out in full among the
@@ -162,6 +186,7 @@ pub fn Survey.findings(self) -> Findings {
     coverage: @coverage,
     roof: total_of(panels),
     panels,
+    bad_days: @bad_days,
     obstacles: obstacles_found,
     seen,
     suspected,

@@ -441,6 +441,7 @@ test "a stuck sensor changes nothing that's found about the other panels" (seed:
 
   expect found.obstacles == without.obstacles and found.panels[..working] == without.panels
   expect found.roof == without.roof
+  expect found.bad_days == List.filled(working, 0) + [3]
 }
 
 test "the loss is what a plain count gives" (days: List<List<(Sun, [u16; 3])>>) {
