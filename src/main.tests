@@ -322,6 +322,85 @@ test "a report names each stuck sensor, with its days in the period" {
   })
 }
 
+// A plain day on which the first panel reads two outputs in turn, and the others are sound.
+fn day_with_first(first: Int, second: Int, panels: Size = 4) -> List<Text> {
+  plain_day(
+    1,
+    (panel, step) => if panel == 1 { in_turn(step, first, second) } else { sound(step) },
+    panels,
+  )
+}
+
+// Adds the roof, sends it the datagrams and returns its report.
+fn report_on(datagrams: [Text], layout: Str = four_panels) -> Text {
+  send_all(key_in(ask("ROOF elm {layout}")), datagrams)
+  ask("REPORT elm")
+}
+
+test "a sensor that reads high is left out and named, until its rating is corrected" {
+  with_server(() => {
+    report = report_on(day_with_first(38_400, 38_560))
+    expect report.contains("\ndays 1 readings 192 compared 144\nroof produced 3463.200 lost 0.000 ")
+    expect report.lines()[6].starts_with("panel 4 ") and report.lines()[7] == "sensor 1 days 1"
+
+    expect ask("CORRECT elm 0 180/30/640 180/30/400 180/30/400 180/30/400") == "OK"
+    corrected = ask("REPORT elm")
+    expect corrected.contains(" compared 192\nroof produced 5310.240 lost 0.000 ")
+    expect sensors_in(corrected).is_empty()
+  })
+}
+
+test "a sensor that's just 25% ahead isn't high" {
+  with_server(() => {
+    report = report_on(day_with_first(30_000, 30_125))
+    expect sensors_in(report).is_empty() and report.contains("roof produced 4906.200 lost 0.000 ")
+  })
+}
+
+test "a sensor that's any further ahead is high" {
+  with_server(() => {
+    expect sensors_in(report_on(day_with_first(30_001, 30_126))) == ["sensor 1 days 1"]
+  })
+}
+
+test "a sensor is only high on a day when it's ahead in 36 samples" {
+  with_server(() => {
+    datagrams = [(2, 35), (1, 36)].flat_map(
+      ((days_ago, ahead)) => plain_day(days_ago, (panel, step) => {
+        if panel == 1 and step < ahead { in_turn(step, 38_400, 38_560) } else { sound(step) }
+      })
+    )
+    expect sensors_in(report_on(datagrams)) == ["sensor 1 days 1"]
+    expect sensors_in(ask("REPORT elm 2027-02-27 2027-02-27")).is_empty()
+  })
+}
+
+test "the last panel in the sun isn't a bad sensor" {
+  with_server(() => {
+    report = report_on([3, 2, 1].flat_map(days_ago => plain_day(days_ago, (panel, step) => {
+      if panel > 1 and 20 <= step < 28 { in_turn(step, 7_200, 7_230) } else { sound(step) }
+    })))
+
+    [tree] = obstacles_in(report)[..] else panic("there's one obstacle")
+    expect tree.starts_with("obstacle A lost 1212.120 ") and tree.ends_with(" panels 2,3,4")
+    expect sensors_in(report).is_empty()
+  })
+}
+
+test "the last working panel isn't a bad sensor" {
+  with_server(() => {
+    report = report_on(plain_day(1, (panel, step) => if panel > 1 { 1 } else { sound(step) }))
+    expect report.lines()[2].contains(" fault 3463.056 ") and sensors_in(report).is_empty()
+  })
+}
+
+test "among three panels, a sensor that reads high is taken at its word" {
+  with_server(() => {
+    report = report_on(day_with_first(38_400, 38_560, panels: 3), "{two_panels} 180/30/400")
+    expect report.lines()[2].contains(" fault 1385.280 ") and sensors_in(report).is_empty()
+  })
+}
+
 // ## Privacy
 
 // The replies to everything that can be asked about elm without changing it, by its gateway, by a

@@ -1,0 +1,76 @@
+#!/usr/bin/env python3
+"""Sends years in which panel 1's sensor is bad, and checks that it spoils nothing else."""
+import datetime
+import time
+
+from serving import ADDRESS, TOKEN, figures, server
+from client import Adviser, Gateway
+import house
+
+FIRST_DAY, DAYS = int(time.time()) // 86400 - 365, 365
+
+
+def oak_at(panel, azimuth, height):
+    return "oak" if house.obstacle_at(panel, azimuth, height) == "oak" else None
+
+
+def healthy_year(obstacle_at):
+    """The simulated year is always the same one, and is only dated so as to end today."""
+    house.DIRTY = house.DEAD = None
+    samples, _ = house.simulate(0, DAYS, obstacle_at=obstacle_at)
+    return [(start + FIRST_DAY * 86400, *rest) for start, *rest in samples]
+
+
+def with_sensor(samples, sensor):
+    """`sensor` is given a sample's start and panel 1's true output, and says what's sent for it."""
+    return [
+        (start, azimuth, height, [sensor(start, outputs[0]), *outputs[1:]])
+        for start, azimuth, height, outputs in samples
+    ]
+
+
+def high(gain):
+    return lambda _, output: round(output * gain)
+
+
+def report_on(adviser, roof, samples):
+    Gateway(ADDRESS, roof, adviser.ask(f"ROOF {roof} {house.LAYOUT}")).send(samples)
+    return adviser.report(roof)
+
+
+def lines_of(kind, report):
+    return [line for line in report if line.startswith(kind)]
+
+
+def is_named_on(adviser, roof, day):
+    date = datetime.date(1970, 1, 1) + datetime.timedelta(day)
+    return "sensor 1 days 1" in adviser.report(f"{roof} {date} {date}")
+
+
+def check_like_silence(adviser, roof, samples):
+    """The report is the one that panel 1 would get by sending nothing on the days that it's named."""
+    report = report_on(adviser, roof, samples)
+    days = {day for day in range(FIRST_DAY, FIRST_DAY + DAYS) if is_named_on(adviser, roof, day)}
+    assert lines_of("sensor", report) == [f"sensor 1 days {len(days)}"], (roof, report)
+
+    silent = with_sensor(samples, lambda start, output: "-" if start // 86400 in days else output)
+    others = [line for line in report if not line.startswith("sensor")]
+    assert others == report_on(adviser, f"{roof}-silent", silent), roof
+    return report
+
+
+SENSORS = {"high": high(1.6), "double": high(2), "tenfold": high(10)}
+
+with server():
+    adviser = Adviser(ADDRESS, TOKEN)
+    unshaded, shaded = healthy_year(lambda *_: None), healthy_year(oak_at)
+    noise = figures(report_on(adviser, "open", unshaded)[1])["lost"]
+
+    for name, sensor in SENSORS.items():
+        report = report_on(adviser, f"open-{name}", with_sensor(unshaded, sensor))
+        roof = figures(report[1])
+        assert roof["lost"] <= noise and roof["fault"] == roof["dirt"] == 0, (name, report[1])
+        assert lines_of("obstacle", report) == [], (name, report)
+
+        report = check_like_silence(adviser, f"oak-{name}", with_sensor(shaded, sensor))
+        assert [line.split()[-1] for line in lines_of("obstacle", report)] == ["2,3,4,5"], report
