@@ -7,7 +7,7 @@ import ./scenes { AddedDay, Scene }
 // `sent` is one day's samples, with every reading that the gateway sent, however high.
 pub spec fn is_bad(panels: [Panel], panel: Int, sent: [Sample]) -> Bool {
   opaque
-  is_stuck(panels, panel, sent)
+  is_stuck(panels, panel, sent) or is_high(panels, panel, sent)
 }
 
 // Whether `kept` is `sent` without any of the bad sensors' readings, and with all the others.
@@ -23,6 +23,32 @@ pub spec fn is_screened(kept: [Sample], panels: [Panel], sent: [Sample]) -> Bool
 
 pub spec fn bad_days(panels: [Panel], panel: Int, days: [AddedDay]) -> Int {
   days.count(added => is_bad(panels, panel, added.sent))
+}
+
+// **Bad sensors.** A bad sensor adds nothing to `produced` or `lost`. Whatever another panel is
+// said to have lost, a neighbor with a sound sensor sent a reading that shows it.
+pub proof fn bad_sensor_costs_nothing(
+  kept: [Sample],
+  panels: [Panel],
+  sent: [Sample],
+  panel: Int,
+  at: Int,
+) {
+  require is_screened(kept, panels, sent), 0 <= at < sent.size
+
+  spec scene = scenes.of(panels, panel, kept[at])
+  spec as_sent = scenes.of(panels, panel, sent[at])
+  claim if is_bad(panels, panel, sent) { scene.produced(panel) == 0 and scene.lost(panel) == 0 }
+  claim if scene.lost(panel) != 0 {
+    any other in 0..panels.size {
+      other != panel
+        and as_sent.is_read(other)
+        and not is_bad(panels, other, sent)
+        and as_sent.output(panel) + scene.lost(panel) == as_sent.if_as_bright(panel, other)
+    }
+  }
+
+  if scene.lost(panel) != 0 { scenes.loss_is_limited(scene, panel) }
 }
 
 // Whether the panel makes at least 3% of its rating.
@@ -45,4 +71,39 @@ pub spec fn only_gives(same: Int, panels: [Panel], panel: Int, sent: [Sample]) -
       scenes.of(panels, panel, sample).output(panel) == same
     }
   }
+}
+
+// ## High
+
+// The panel is ahead in over half of the samples that can tell, and in at least 36.
+pub spec fn is_high(panels: [Panel], panel: Int, sent: [Sample]) -> Bool {
+  telling = sent.count(sample => can_tell(panels, panel, sample))
+  ahead = sent.count(sample => can_tell(panels, panel, sample) and is_ahead(panels, panel, sample))
+  ahead * 2 > telling and ahead >= 36
+}
+
+// The panel makes at least 3% of its rating, and three or more of its neighbors are working.
+pub spec fn can_tell(panels: [Panel], panel: Int, sample: Sample) -> Bool {
+  is_producing(panels, panel, sample)
+    and range_list(0, panels.size).count(other => is_working(panels, panel, other, sample)) >= 3
+}
+
+// The panel is over 25% ahead of every working neighbor.
+pub spec fn is_ahead(panels: [Panel], panel: Int, sample: Sample) -> Bool {
+  scene = scenes.of(panels, panel, sample)
+  every other in 0..panels.size {
+    if is_working(panels, panel, other, sample) {
+      scene.output(panel) * scene.rating(other) * 100
+        > 125 * scene.output(other) * scene.rating(panel)
+    }
+  }
+}
+
+// Whether `other` is comparable with the panel, and makes at least 2% as much per rated watt.
+pub spec fn is_working(panels: [Panel], panel: Int, other: Int, sample: Sample) -> Bool {
+  scene = scenes.of(panels, panel, sample)
+  other != panel
+    and panels.get(other)?.plane == scene.plane
+    and scene.output(other) * scene.rating(panel) * 100
+      >= 2 * scene.output(panel) * scene.rating(other)
 }

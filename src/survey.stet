@@ -63,6 +63,13 @@ pub fn Survey.add_day(edit self, day: Day, sent: [Sample]) {
   claim @added
     == old @added + [AddedDay { day, sent, samples: sensors.screen(@panels, sent).samples }]
 
+  // **Bad sensors.** A bad sensor's day adds nothing to its figures, or to the map.
+  claim every position in 0..@panels.size {
+    if misreadings.is_bad(@panels, position, sent) {
+      identical(@histories[position], (old @histories)[position])
+    }
+  }
+
   Screened { is_bad, samples } = sensors.screen(@panels, sent)
   spec today = AddedDay { day, sent, samples }
   spec with_today = @added + [today]

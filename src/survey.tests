@@ -404,16 +404,23 @@ test "a reading that's missing or incredible is neither a loss nor a reference" 
   expect found.coverage == Coverage { days: 1, readings: 4, compared: 2 }
 }
 
-// Three days on which the sensor of the last of `count` panels repeats one output.
-fn survey_with_stuck(count: Size, output: Output, percent: fn(Int, Sun) -> Int) -> Findings {
+// Three days on a roof of `count` panels. The last one's sensor is given the panel's true output,
+// and says what's sent for it.
+fn survey_with_sensor(
+  count: Size,
+  sensor: fn(Int) -> Int,
+  percent: fn(Int, Sun) -> Int,
+) -> Findings {
   var surveyed = Survey(six_panels[..count])
   for day in 0..3 {
     surveyed.add_day(day, List.filled_by(samples_per_day, step => {
       sun = sun_at(step)
       clear = clear_output(south, sun)
-      var outputs: List<Output?> =
-        List.filled_by(count - 1, panel => Output.of(clear * percent(panel, sun) / 100))
-      outputs.push(output)
+      outputs: List<Output?> = List.filled_by(count, panel => {
+        output = clear * percent(panel, sun) / 100
+        Output.of(if panel == count - 1 { sensor(output) } else { output })
+      })
+
       Sample { sun, outputs }
     }))
   }
@@ -423,25 +430,38 @@ fn survey_with_stuck(count: Size, output: Output, percent: fn(Int, Sun) -> Int) 
 
 test "a stuck sensor doesn't make a cloud over the whole roof an obstacle" {
   at_noon = clear_output(south, sun_at(samples_per_day / 2))
-  found = survey_with_stuck(3, at_noon, (_, sun) => if is_during(sun, (45, 51)) { 20 } else { 100 })
+  found =
+    survey_with_sensor(3, _ => at_noon, (_, sun) => if is_during(sun, (45, 51)) { 20 } else { 100 })
   expect found.obstacles.is_empty() and found.roof.lost == 0
+}
+
+// Draws the weather, and compares a roof of `sound` panels with one that also has a bad sensor.
+fn expect_harmless(edit rng: random.Rng, sound: Size, sensor: fn(Int) -> Int) {
+  clouds = List.filled_by(72, _ => if rng.below(4) == 0 { 10 + rng.below(80) } else { 100 })
+  without = survey(3, six_panels[..sound], (_, panel, sun) => {
+    min(clouds[sun.azimuth / 50], tree_percent(panel + 1, sun))
+  })
+
+  found = survey_with_sensor(sound + 1, sensor, (panel, sun) => {
+    min(clouds[sun.azimuth / 50], tree_percent(panel + 1, sun))
+  })
+
+  expect found.obstacles == without.obstacles and found.panels[..sound] == without.panels
+  expect found.roof == without.roof
+  expect found.seen == without.seen and found.suspected == without.suspected
+  expect found.bad_days == List.filled(sound, 0) + [3]
 }
 
 test "a stuck sensor changes nothing that's found about the other panels" (seed: u64) {
   var rng = random.new(seed)
-  working = 2 + rng.below(4)
-  clouds = List.filled_by(72, _ => if rng.below(4) == 0 { 10 + rng.below(80) } else { 100 })
-  without = survey(3, six_panels[..working], (_, panel, sun) => {
-    min(clouds[sun.azimuth / 50], tree_percent(panel + 1, sun))
-  })
+  (sound, output) = (2 + rng.below(4), 1_000 + rng.below(49_000))
+  expect_harmless(edit rng, sound, _ => output)
+}
 
-  found = survey_with_stuck(working + 1, 1_000 + rng.below(49_000), (panel, sun) => {
-    min(clouds[sun.azimuth / 50], tree_percent(panel + 1, sun))
-  })
-
-  expect found.obstacles == without.obstacles and found.panels[..working] == without.panels
-  expect found.roof == without.roof
-  expect found.bad_days == List.filled(working, 0) + [3]
+test "nor does one that reads high, among four panels or more" (seed: u64) {
+  var rng = random.new(seed)
+  (sound, percent) = (3 + rng.below(3), 126 + rng.below(each(100, 2_000)))
+  expect_harmless(edit rng, sound, output => output * percent / 100)
 }
 
 test "the loss is what a plain count gives" (days: List<List<(Sun, [u16; 3])>>) {
