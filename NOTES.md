@@ -2,7 +2,7 @@
 
 ## Open questions
 - **What is a "comparable neighbor"?** Taken to be any panel on the same roof with the same facing and tilt, scaled by its rating. Distance doesn't count, since a tree's shadow covers the nearest panels too.
-- **Which is "brightest"?** Where four or more comparable panels make anything, the second brightest is used, so that one sensor that reads high costs the others nothing. But the brightest is used if it stands out, which is if it's over half as bright again as every other and within 150% of a clear sky's estimate. So a shadow over all but one goes unseen if it takes a third or less. A sensor that reads over 50% high, or high at all among two or three panels, charges the others with losses that they never had. The alternative is always to use the brightest, and trust every sensor.
+- **Which is "brightest"?** Where four or more comparable panels make anything, the second brightest is used, so that one sensor that reads high costs the others nothing. But the brightest is used if it stands out, which is if it's over half as bright again as every other and within 150% of a clear sky's estimate. So a shadow over all but one goes unseen if it takes a third or less. A sensor that reads over 50% high charges the others with losses that they never had, unless it's left out that day as high. So does one that's high at all among two or three panels. The alternative is always to use the brightest, and trust every sensor.
 - **Is a cloud over the whole roof a loss?** Taken not to be, since the spec measures loss against neighbors. So a shadow that covers all the comparable panels at once isn't a loss either, and an obstacle's figure errs low. It also errs low where the only panels left in the sun are dirty.
 - **When has a cloud dimmed the whole roof?** Taken to be when the brightest panels make under 65% of a clear sky's estimate, or the one that the others are measured against is over 8% dimmer, against that estimate, than it was itself in the hour before or after. Unless that's from one sample to the next, its output also has to drop by over 4% on the way, since a cloudless sky can gain on the estimate as the sun sinks. A thinner cloud, or one that gathers and clears more slowly, looks like noise or heat. So does one that stays all day, or a thin one that's left behind by a thicker one, once it has been even for an hour. If such a cloud put the same panel 15% behind, at the same sun position, on three sunny days in a row, it would be mapped.
 - **How much can dirt vary in a day?** Taken to cost more as the light slants, at worst in proportion to the light's path through it. Anything that dims one panel more sharply than that, at the same sun position on three sunny days in a row, would be mapped. Frost that melts each morning could.
@@ -21,10 +21,11 @@
 4. Nobody is told to trim a tree because a panel is dirty, dead or held to a limit.
 5. A reading that was acknowledged is kept, and counts once, however often or late it arrives.
 6. Only a roof's own gateway can add to its readings, and only the adviser can see them.
+7. No panel is charged with a loss against a sensor that's high or stuck that day, and such a sensor adds nothing to any energy figure or to the map.
+8. A panel's readings are never left out for a day without the report naming it, and never unless one of README.md's rules for a bad sensor applies.
 
 ## Other rules
 - A reading that's missing, is over 150% of the panel's rating, or has no comparable neighbor is left out of both `produced` and `lost`. All flat panels are comparable.
-- So are all of a panel's readings on a day when its sensor is stuck, which is when it gives 36 or more of at least 3% of its rating, and those are all the same.
 - A moment is sunny if the brightest panels make 65% of a clear sky's estimate, and at least 100 W/m² of direct sun could reach them. With less direct sun, a dip is unexplained. If they make under 3% of their rating, every loss is.
 - "All day" means in nine tenths of a day's samples, of which there must be 36. A shortfall of 4% or more in fewer samples is unexplained. So is one of over 50% all day, which could be snow or a winter's shadow. A lighter shadow that lasts all day is taken for dirt or a fault.
 - A dip counts toward shade only if the panel's previous or next sample could count too.

@@ -77,6 +77,14 @@ A panel's loss is how far it falls behind the brightest panels with the same fac
 
 NOTES.md has the finer rules, and what comparing neighbors can't see.
 
+## Bad sensors
+Readings can't always tell a bad sensor from a shadow, so these simple rules decide. Each is judged for one panel and one day, from the readings as they were sent, even those over 150% of the rating.
+
+- **High.** Count the samples in which the panel makes at least 3% of its rating, and three or more comparable neighbors are working, which here means making at least 2% of what it does, per rated watt. It's over 25% ahead of every working neighbor in over half of those samples, and in at least 36.
+- **Stuck.** It gives 36 or more readings of at least 3% of its rating, and those are all the same.
+
+On such a day, all of the panel's readings are left out, and the report names it. They stay stored, so if a rating was typed too low, `CORRECT` brings them back.
+
 ## What's proved
 These hold for any samples. A stuck sensor's readings are left out first, which is proved to touch only a panel that gave one reading all day, apart from faint ones. The rules are stated in src/scenes.stet and src/shadows.stet, apart from the code, and the main claims are on `Survey.findings`. "An hour" is twelve samples, and "dimmer" is measured against the estimate of a clear sky.
 

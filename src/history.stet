@@ -75,6 +75,7 @@ pub spec fn History.shade(self) -> Int {
 pub fn History.add_day(edit self, day: Day, comparisons: [Comparison]) {
   claim @lost == old @lost + comparisons.sum(each => each.expected - each.output)
   claim @produced == old @produced + comparisons.sum(each => each.output)
+  claim if comparisons.is_empty() { identical(self, old self) }
 
   // Each loss stays under the cause that it was given.
   claim if causes.judge_day(comparisons) returns judged {

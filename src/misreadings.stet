@@ -85,13 +85,13 @@ pub spec fn is_high(panels: [Panel], panel: Int, sent: [Sample]) -> Bool {
 // The panel makes at least 3% of its rating, and three or more of its neighbors are working.
 pub spec fn can_tell(panels: [Panel], panel: Int, sample: Sample) -> Bool {
   is_producing(panels, panel, sample)
-    and range_list(0, panels.size).count(other => is_working(panels, panel, other, sample)) >= 3
+    and neighbors(panels, panel).count(other => is_working(panels, panel, other, sample)) >= 3
 }
 
 // The panel is over 25% ahead of every working neighbor.
 pub spec fn is_ahead(panels: [Panel], panel: Int, sample: Sample) -> Bool {
   scene = scenes.of(panels, panel, sample)
-  every other in 0..panels.size {
+  every other in neighbors(panels, panel) {
     if is_working(panels, panel, other, sample) {
       scene.output(panel) * scene.rating(other) * 100
         > 125 * scene.output(other) * scene.rating(panel)
@@ -99,11 +99,13 @@ pub spec fn is_ahead(panels: [Panel], panel: Int, sample: Sample) -> Bool {
   }
 }
 
-// Whether `other` is comparable with the panel, and makes at least 2% as much per rated watt.
+pub spec fn neighbors(panels: [Panel], panel: Int) -> [Int] {
+  range_list(0, panels.size)
+    .filter(other => other != panel and panels.get(other)?.plane == panels.get(panel)?.plane)
+}
+
+// Whether `other` makes at least 2% as much as the panel, per rated watt.
 pub spec fn is_working(panels: [Panel], panel: Int, other: Int, sample: Sample) -> Bool {
   scene = scenes.of(panels, panel, sample)
-  other != panel
-    and panels.get(other)?.plane == scene.plane
-    and scene.output(other) * scene.rating(panel) * 100
-      >= 2 * scene.output(panel) * scene.rating(other)
+  scene.output(other) * scene.rating(panel) * 100 >= 2 * scene.output(panel) * scene.rating(other)
 }

@@ -1,6 +1,7 @@
 // Finds the sensors that are bad for a day, and leaves out their readings. One that's stuck would
-// outshine its neighbors under every cloud, and fall behind them every noon.
+// outshine its neighbors under every cloud, and one that reads high would do so all day.
 import ./misreadings { is_producing, only_gives }
+import ./neighbors { Reading }
 import ./planes { sent_reading }
 import ./roofs { Panel }
 import ./samples { Output, Sample }
@@ -8,6 +9,12 @@ import ./samples { Output, Sample }
 // No panel makes the same for this long, unless it's at its inverter's limit, and then it makes
 // less at other times of the day.
 const min_stuck_samples = 36
+
+// The last panel in the sun is far ahead too, but seldom for this long and for most of the day.
+const min_high_samples = 36
+const high_lead_percent = 25
+const min_working_neighbors = 3
+const min_working_percent = 2  // The last working panel is far ahead of the dead ones all day.
 
 // `is_bad` has an entry for each panel, and `samples` has no reading from those that are.
 pub data Screened { is_bad: List<Bool>, samples: List<Sample> }
@@ -35,7 +42,7 @@ pub fn screen(panels: [Panel], sent: [Sample]) -> Screened {
 fn is_bad_sensor(panels: [Panel], position: Size, sent: [Sample]) -> Bool {
   claim result == misreadings.is_bad(panels, position, sent)
 
-  is_stuck(panels, position, sent)
+  is_stuck(panels, position, sent) or is_high(panels, position, sent)
 }
 
 // Faint readings don't count, since a dead panel repeats those, and so does a sleeping inverter.
@@ -55,4 +62,68 @@ fn is_stuck(panels: [Panel], position: Size, sent: [Sample]) -> Bool {
   }
 
   count >= min_stuck_samples
+}
+
+fn is_high(panels: [Panel], position: Size, sent: [Sample]) -> Bool {
+  claim result == misreadings.is_high(panels, position, sent)
+
+  neighbors = neighbors_of(panels, position)
+  if neighbors.size < min_working_neighbors { return false }
+  ahead = sent.count(sample => {
+    is_ahead(panels, position, neighbors, sample) and can_tell(panels, position, neighbors, sample)
+  })
+
+  ahead >= min_high_samples
+    and 2 * ahead > sent.count(sample => can_tell(panels, position, neighbors, sample))
+}
+
+// They start from the next panel, so that a search for one that keeps up is short, even when a
+// whole run of panels is shaded.
+fn neighbors_of(panels: [Panel], position: Size) -> List<Int> {
+  claim is_permutation(result, misreadings.neighbors(panels, position))
+
+  in_order = List
+    .filled_by(panels.size, other => Int(other))
+    .filter(other => other != position and panels[other].plane == panels[position].plane)
+  prove in_order == misreadings.neighbors(panels, position)
+  earlier = in_order.count(other => other < position)
+  in_order[earlier..] + in_order[..earlier]
+}
+
+fn can_tell(panels: [Panel], position: Size, neighbors: [Int], sample: Sample) -> Bool {
+  proved require is_permutation(neighbors, misreadings.neighbors(panels, position))
+
+  claim result == misreadings.can_tell(panels, position, sample)
+
+  reading = sent_reading(panels, position, sample) else return false
+  if reading.is_faint() { return false }
+  working = neighbors.count(other => {
+    sent_reading(panels, other, sample) is some(neighbor) and is_working(neighbor, reading)
+  })
+
+  prove working == neighbors.count(other => misreadings.is_working(panels, position, other, sample))
+  working >= min_working_neighbors
+}
+
+// A neighbor that isn't working is far behind anyway.
+fn is_ahead(panels: [Panel], position: Size, neighbors: [Int], sample: Sample) -> Bool {
+  proved require is_permutation(neighbors, misreadings.neighbors(panels, position))
+
+  claim if is_producing(panels, position, sample) {
+    result == misreadings.is_ahead(panels, position, sample)
+  }
+
+  reading = sent_reading(panels, position, sample) else return false
+  not neighbors.any(other => {
+    sent_reading(panels, other, sample) is some(neighbor) and keeps_up(neighbor, reading)
+  })
+}
+
+fn is_working(neighbor: Reading, reading: Reading) -> Bool {
+  neighbor.output * reading.rating * 100 >= min_working_percent * reading.output * neighbor.rating
+}
+
+fn keeps_up(neighbor: Reading, reading: Reading) -> Bool {
+  neighbor.output * reading.rating * (100 + high_lead_percent)
+    >= 100 * reading.output * neighbor.rating
 }

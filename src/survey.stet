@@ -79,6 +79,10 @@ pub fn Survey.add_day(edit self, day: Day, sent: [Sample]) {
     invariant every at in position..@panels.size { identical(@histories[at], (old @histories)[at]) }
     invariant every at in 0..position { is_tally(@histories[at], @panels, at, with_today) }
     invariant every at in 0..position { is_witnessed(@histories[at], @panels, at, with_today) }
+    invariant every at in 0..position {
+      if is_bad[at] { identical(@histories[at], (old @histories)[at]) }
+    }
+
     invariant every plane, found in by_plane {
       planes.are_benchmarks(found, @panels, plane, samples)
     }
@@ -88,6 +92,7 @@ pub fn Survey.add_day(edit self, day: Day, sent: [Sample]) {
     }
 
     comparisons = planes.compare(@panels, position, samples, by_plane[panel.plane])
+    prove if is_bad[position] { comparisons.is_empty() }
     spec before = @histories[position]
     @histories[position].add_day(day, comparisons)
     proof stays_witnessed(before, @histories[position], @panels, position, @added, today)
