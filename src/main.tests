@@ -401,6 +401,31 @@ test "among three panels, a sensor that reads high is taken at its word" {
   })
 }
 
+// An hour in which the sun sinks from `height` tenths of a degree, and all but the first panel
+// fade.
+fn dusk(height: Int, first: Int, second: Int) -> List<Text> {
+  List.filled_by(12, step => {
+    (sinking, fading) = (height - 10 * step, 6_000 - 500 * step)
+    outputs = "{in_turn(step, first, second)} {fading} {fading} {fading}"
+    "elm {yesterday + 8 * 3_600 + step * 300} 240 {sinking / 10}.{sinking % 10} {outputs}"
+  })
+}
+
+test "a sensor that holds within 1% as the sun sets is left out and named" {
+  with_server(() => {
+    report = report_on(dusk(159, 20_000, 20_200))
+    expect report.contains("roof produced 117.000 lost 0.000 ")
+    expect sensors_in(report) == ["sensor 1 days 1"]
+  })
+}
+
+test "a sensor isn't frozen if it varies more, or the sun stays 5 degrees high" {
+  with_server(() => {
+    (height, second) = each((159, 20_201), (160, 20_200))
+    expect sensors_in(report_on(dusk(height, 20_000, second))).is_empty()
+  })
+}
+
 // ## Privacy
 
 // The replies to everything that can be asked about elm without changing it, by its gateway, by a

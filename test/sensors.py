@@ -33,6 +33,22 @@ def high(gain):
     return lambda _, output: round(output * gain)
 
 
+def wavering(start, _):
+    return 20_000 + start // 300 % 3
+
+
+def frozen_from_nine():
+    held = None
+
+    def sensor(start, output):
+        nonlocal held
+        if start % 86400 <= 9 * 3600:
+            held = output
+        return held
+
+    return sensor
+
+
 def report_on(adviser, roof, samples):
     Gateway(ADDRESS, roof, adviser.ask(f"ROOF {roof} {house.LAYOUT}")).send(samples)
     return adviser.report(roof)
@@ -59,7 +75,13 @@ def check_like_silence(adviser, roof, samples):
     return report
 
 
-SENSORS = {"high": high(1.6), "double": high(2), "tenfold": high(10)}
+SENSORS = {
+    "high": high(1.6),
+    "double": high(2),
+    "tenfold": high(10),
+    "wavering": wavering,
+    "frozen": frozen_from_nine(),
+}
 
 with server():
     adviser = Adviser(ADDRESS, TOKEN)
