@@ -7,7 +7,7 @@ import ./scenes { AddedDay, Scene }
 // `sent` is one day's samples, with every reading that the gateway sent, however high.
 pub spec fn is_bad(panels: [Panel], panel: Int, sent: [Sample]) -> Bool {
   opaque
-  is_stuck(panels, panel, sent) or is_high(panels, panel, sent)
+  is_stuck(panels, panel, sent) or is_high(panels, panel, sent) or is_frozen(panels, panel, sent)
 }
 
 // Whether `kept` is `sent` without any of the bad sensors' readings, and with all the others.
@@ -108,4 +108,27 @@ pub spec fn neighbors(panels: [Panel], panel: Int) -> [Int] {
 pub spec fn is_working(panels: [Panel], panel: Int, other: Int, sample: Sample) -> Bool {
   scene = scenes.of(panels, panel, sample)
   scene.output(other) * scene.rating(panel) * 100 >= 2 * scene.output(panel) * scene.rating(other)
+}
+
+// ## Frozen
+
+// Some twelve of the panel's readings in a row are frozen, skipping the samples without one.
+pub spec fn is_frozen(panels: [Panel], panel: Int, sent: [Sample]) -> Bool {
+  given = with_reading(panel, sent)
+  any first in 0..given.size - 11 { is_frozen_run(panels, panel, given[first..first + 12]) }
+}
+
+pub spec fn with_reading(panel: Int, sent: [Sample]) -> [Sample] {
+  sent.filter(sample => sample.outputs.get(panel) is some(some(_)))
+}
+
+// Each reading is at least 3% of the rating, none is over 1% above another, and the sun is under
+// 5 degrees high in one.
+pub spec fn is_frozen_run(panels: [Panel], panel: Int, run: [Sample]) -> Bool {
+  (any sample in run { sample.sun.height < 50 }) and every sample in run {
+    is_producing(panels, panel, sample) and every other in run {
+      scenes.of(panels, panel, sample).output(panel) * 100
+        <= 101 * scenes.of(panels, panel, other).output(panel)
+    }
+  }
 }

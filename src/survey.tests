@@ -404,21 +404,23 @@ test "a reading that's missing or incredible is neither a loss nor a reference" 
   expect found.coverage == Coverage { days: 1, readings: 4, compared: 2 }
 }
 
-// Three days on a roof of `count` panels. The last one's sensor is given the panel's true output,
-// and says what's sent for it.
+const samples_to_sunset = 112
+
+// Three days on a roof of `count` panels, each until sunset. The last panel's sensor is given the
+// step and the true output, and says what's sent for it.
 fn survey_with_sensor(
   count: Size,
-  sensor: fn(Int) -> Int,
+  sensor: fn(Int, Int) -> Int?,
   percent: fn(Int, Sun) -> Int,
 ) -> Findings {
   var surveyed = Survey(six_panels[..count])
   for day in 0..3 {
-    surveyed.add_day(day, List.filled_by(samples_per_day, step => {
+    surveyed.add_day(day, List.filled_by(samples_to_sunset, step => {
       sun = sun_at(step)
       clear = clear_output(south, sun)
       outputs: List<Output?> = List.filled_by(count, panel => {
         output = clear * percent(panel, sun) / 100
-        Output.of(if panel == count - 1 { sensor(output) } else { output })
+        Output.of(if panel == count - 1 { try sensor(step, output) } else { output })
       })
 
       Sample { sun, outputs }
@@ -430,17 +432,22 @@ fn survey_with_sensor(
 
 test "a stuck sensor doesn't make a cloud over the whole roof an obstacle" {
   at_noon = clear_output(south, sun_at(samples_per_day / 2))
-  found =
-    survey_with_sensor(3, _ => at_noon, (_, sun) => if is_during(sun, (45, 51)) { 20 } else { 100 })
+  found = survey_with_sensor(
+    3,
+    (_, _) => at_noon,
+    (_, sun) => if is_during(sun, (45, 51)) { 20 } else { 100 },
+  )
   expect found.obstacles.is_empty() and found.roof.lost == 0
 }
 
 // Draws the weather, and compares a roof of `sound` panels with one that also has a bad sensor.
-fn expect_harmless(edit rng: random.Rng, sound: Size, sensor: fn(Int) -> Int) {
+fn expect_harmless(edit rng: random.Rng, sound: Size, sensor: fn(Int, Int) -> Int?) {
   clouds = List.filled_by(72, _ => if rng.below(4) == 0 { 10 + rng.below(80) } else { 100 })
-  without = survey(3, six_panels[..sound], (_, panel, sun) => {
-    min(clouds[sun.azimuth / 50], tree_percent(panel + 1, sun))
-  })
+  without = survey_with_sensor(
+    sound,
+    (_, output) => output,
+    (panel, sun) => { min(clouds[sun.azimuth / 50], tree_percent(panel + 1, sun)) },
+  )
 
   found = survey_with_sensor(sound + 1, sensor, (panel, sun) => {
     min(clouds[sun.azimuth / 50], tree_percent(panel + 1, sun))
@@ -454,14 +461,31 @@ fn expect_harmless(edit rng: random.Rng, sound: Size, sensor: fn(Int) -> Int) {
 
 test "a stuck sensor changes nothing that's found about the other panels" (seed: u64) {
   var rng = random.new(seed)
-  (sound, output) = (2 + rng.below(4), 1_000 + rng.below(49_000))
-  expect_harmless(edit rng, sound, _ => output)
+  (sound, stuck) = (2 + rng.below(4), 1_000 + rng.below(49_000))
+
+  // One that falls silent before sunset is stuck without being frozen.
+  silent_from = each(samples_per_day, samples_to_sunset)
+  expect_harmless(edit rng, sound, (step, _) => if step < silent_from { stuck } else { none })
 }
 
 test "nor does one that reads high, among four panels or more" (seed: u64) {
   var rng = random.new(seed)
   (sound, percent) = (3 + rng.below(3), 126 + rng.below(each(100, 2_000)))
-  expect_harmless(edit rng, sound, output => output * percent / 100)
+  expect_harmless(edit rng, sound, (_, output) => output * percent / 100)
+}
+
+test "nor does one that freezes at any time and stays so until sunset, even if it wavers" (
+  seed: u64,
+) {
+  var rng = random.new(seed)
+  (sound, frozen) = (2 + rng.below(4), 1_000 + rng.below(99_000))
+  from = rng.below(samples_to_sunset - 11)
+  wavering = List.filled_by(samples_to_sunset, _ => frozen + rng.below(frozen / 100 + 1))
+  expect_harmless(edit rng, sound, (step, output) => if step < from {
+    output
+  } else {
+    wavering[step]
+  })
 }
 
 test "the loss is what a plain count gives" (days: List<List<(Sun, [u16; 3])>>) {
