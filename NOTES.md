@@ -6,7 +6,7 @@
 - **Is a cloud over the whole roof a loss?** Taken not to be, since the spec measures loss against neighbors. So a shadow that covers all the comparable panels at once isn't a loss either, and an obstacle's figure errs low. It also errs low where the only panels left in the sun are dirty.
 - **When has a cloud dimmed the whole roof?** Taken to be when the brightest panels make under 65% of a clear sky's estimate, or the one that the others are measured against is over 8% dimmer, against that estimate, than it was itself in the hour before or after. Unless that's from one sample to the next, its output also has to drop by over 4% on the way, since a cloudless sky can gain on the estimate as the sun sinks. A thinner cloud, or one that gathers and clears more slowly, looks like noise or heat. So does one that stays all day, or a thin one that's left behind by a thicker one, once it has been even for an hour. If such a cloud put the same panel 15% behind, at the same sun position, on three sunny days in a row, it would be mapped.
 - **How much can dirt vary in a day?** Taken to cost more as the light slants, at worst in proportion to the light's path through it. Anything that dims one panel more sharply than that, at the same sun position on three sunny days in a row, would be mapped. Frost that melts each morning could.
-- **Is a fault that comes at the same hours each day a shadow?** One that kills the panel, or holds it to a steady limit, isn't. But an inverter that cuts in and out, or backs off, in each day's strongest sun looks just like one, and is mapped. A sensor that sticks for only part of each day, or with some noise, is taken at its word. Telling them apart would take the panel's voltage or the inverter's status.
+- **Is a fault that comes at the same hours each day a shadow?** One that kills the panel, or holds it to a steady limit, isn't. But an inverter that cuts in and out, or backs off, in each day's strongest sun looks just like one, and is mapped. A sensor that freezes and recovers in daylight is taken at its word. Telling them apart would take the panel's voltage or the inverter's status.
 - **Should a shadow count in broken cloud?** It only does where the neighbors held steady, as the first rule below asks. So where hardly a day is cloudless, some of a tree's cells are never declared, and a third or more of its cost can be reported as cloud.
 - **Should bad samples be removable?** None is, so whatever a stolen key or a wrong clock has sent stays in the reports, and blocks the true samples for those times.
 - **May a gateway learn anything of its own roof's readings?** `conflict` tells whoever has the roof's key that a different sample is stored for that time, so they could check a guess at one. It's kept, since a gateway has to know that its sample wasn't saved.
@@ -21,7 +21,7 @@
 4. Nobody is told to trim a tree because a panel is dirty, dead or held to a limit.
 5. A reading that was acknowledged is kept, and counts once, however often or late it arrives.
 6. Only a roof's own gateway can add to its readings, and only the adviser can see them.
-7. No panel is charged with a loss against a sensor that's high or stuck that day, and such a sensor adds nothing to any energy figure or to the map.
+7. No panel is charged with a loss against a sensor that's high, frozen or stuck that day, and such a sensor adds nothing to any energy figure or to the map.
 8. A panel's readings are never left out for a day without the report naming it, and never unless one of README.md's rules for a bad sensor applies.
 
 ## Other rules

@@ -81,6 +81,7 @@ NOTES.md has the finer rules, and what comparing neighbors can't see.
 Readings can't always tell a bad sensor from a shadow, so these simple rules decide. Each is judged for one panel and one day, from the readings as they were sent, even those over 150% of the rating.
 
 - **High.** Count the samples in which the panel makes at least 3% of its rating, and three or more comparable neighbors are working, which here means making at least 2% of what it does, per rated watt. It's over 25% ahead of every working neighbor in over half of those samples, and in at least 36.
+- **Frozen.** It gives 12 readings in a row, skipping any `-`, each at least 3% of its rating, with the largest no more than 1% above the smallest, and the sun is under 5° high in at least one of them.
 - **Stuck.** It gives 36 or more readings of at least 3% of its rating, and those are all the same.
 
 On such a day, all of the panel's readings are left out, and the report names it. They stay stored, so if a rating was typed too low, `CORRECT` brings them back.

@@ -1,10 +1,14 @@
-// Finds the sensors that are bad for a day, and leaves out their readings. One that's stuck would
-// outshine its neighbors under every cloud, and one that reads high would do so all day.
+// Finds the sensors that are bad for a day, and leaves out their readings. One that's stuck or
+// frozen would outshine its neighbors under every cloud, and one that reads high would do so all
+// day.
+part proofs/sensors
+
 import ./misreadings { is_producing, only_gives }
 import ./neighbors { Reading }
 import ./planes { sent_reading }
 import ./roofs { Panel }
-import ./samples { Output, Sample }
+import ./samples { Height, Output, Sample }
+import ./scenes
 
 // No panel makes the same for this long, unless it's at its inverter's limit, and then it makes
 // less at other times of the day.
@@ -15,6 +19,12 @@ const min_high_samples = 36
 const high_lead_percent = 25
 const min_working_neighbors = 3
 const min_working_percent = 2  // The last working panel is far ahead of the dead ones all day.
+
+// A panel can hold steady for an hour at noon, or at its inverter's limit, but not with the sun
+// at the horizon.
+const frozen_samples = 12
+const max_frozen_spread_percent = 1
+const low_sun: Height = 50
 
 // `is_bad` has an entry for each panel, and `samples` has no reading from those that are.
 pub data Screened { is_bad: List<Bool>, samples: List<Sample> }
@@ -42,7 +52,9 @@ pub fn screen(panels: [Panel], sent: [Sample]) -> Screened {
 fn is_bad_sensor(panels: [Panel], position: Size, sent: [Sample]) -> Bool {
   claim result == misreadings.is_bad(panels, position, sent)
 
-  is_stuck(panels, position, sent) or is_high(panels, position, sent)
+  is_stuck(panels, position, sent)
+    or is_high(panels, position, sent)
+    or is_frozen(panels, position, sent)
 }
 
 // Faint readings don't count, since a dead panel repeats those, and so does a sleeping inverter.
@@ -126,4 +138,43 @@ fn is_working(neighbor: Reading, reading: Reading) -> Bool {
 fn keeps_up(neighbor: Reading, reading: Reading) -> Bool {
   neighbor.output * reading.rating * (100 + high_lead_percent)
     >= 100 * reading.output * neighbor.rating
+}
+
+data SunReading { height: Height, reading: Reading }
+
+fn is_frozen(panels: [Panel], position: Size, sent: [Sample]) -> Bool {
+  claim result == misreadings.is_frozen(panels, position, sent)
+
+  given = sent.filter_map(sample => {
+    some(SunReading {
+      height: sample.sun.height,
+      reading: try sent_reading(panels, position, sample),
+    })
+  })
+
+  spec read = misreadings.with_reading(position, sent)
+  prove are_readings_of(given, panels, position, read)
+  for first in 0..given.size - frozen_samples + 1 {
+    invariant every done in 0..first {
+      not misreadings.is_frozen_run(panels, position, read[done..done + 12])
+    }
+
+    prove is_frozen_run(given[first..first + 12])
+        == misreadings.is_frozen_run(panels, position, read[first..first + 12]) by {
+      frozen_alike(given[first..first + 12], panels, position, read[first..first + 12])
+    }
+
+    if is_frozen_run(given[first..first + frozen_samples]) { return true }
+  }
+
+  false
+}
+
+fn is_frozen_run(run: [SunReading]) -> Bool {
+  if not run.any(each => each.height < low_sun) { return false }
+  smallest = run.min_by(each => each.reading.output)?.reading else panic("the run isn't empty")
+  not smallest.is_faint()
+    and run.all(
+      each => each.reading.output * 100 <= smallest.output * (100 + max_frozen_spread_percent)
+    )
 }

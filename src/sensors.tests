@@ -74,3 +74,31 @@ test "readings over 150% of the rating count, so only the higher of two high sen
   expect bad_among([(36, [10_000, 10_000, 16_000, 100_000])]) == [3]
   expect bad_among([(36, [10_000, 10_000, 100_000, 100_000])]) == []
 }
+
+// Whether a lone panel is left out, if the sun is low in just one of its samples.
+fn is_frozen_with(outputs: [Output?], low_at: Size) -> Bool {
+  var day = day_of(outputs)
+  day[low_at].sun.height = 49
+  screen([south], day).is_bad[0]
+}
+
+test "a sensor is frozen if twelve readings in a row hold, with the sun low in any of them" {
+  outputs = repeat(1, 9_000) + repeat(12, 20_000) + repeat(1, 9_000)
+  low_at = each(0..14)
+  expect is_frozen_with(outputs, low_at) == (1 <= low_at <= 12)
+  expect not is_frozen_with(repeat(11, 20_000), 10)
+}
+
+test "a missing reading neither breaks a frozen run nor adds to it" {
+  expect is_frozen_with(repeat(6, 20_000) + repeat(30, none) + repeat(6, 20_000), 0)
+  expect not is_frozen_with(repeat(6, 20_000) + repeat(1, none) + repeat(5, 20_000), 0)
+  expect not is_frozen_with(repeat(6, 20_000) + repeat(1, none) + repeat(6, 20_000), 6)
+}
+
+test "a frozen run has no faint reading, and stays within 1% of its smallest" {
+  expect is_frozen_with(repeat(12, each(1_000, 999_999)), 0)
+  expect not is_frozen_with(repeat(11, 1_000) + repeat(1, 999), 0)
+  expect not is_frozen_with(repeat(6, 20_000) + repeat(1, 0) + repeat(6, 20_000), 0)
+  expect is_frozen_with(repeat(10, 20_100) + repeat(1, 20_000) + repeat(1, 20_200), 0)
+  expect not is_frozen_with(repeat(10, 20_100) + repeat(1, 20_000) + repeat(1, 20_201), 0)
+}

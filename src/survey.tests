@@ -495,13 +495,23 @@ test "the loss is what a plain count gives" (days: List<List<(Sun, [u16; 3])>>) 
       Sample { sun, outputs: outputs.map(output => some(Output(output / 2))) }
     }))
 
-    unstuck = [0, 1, 2].filter(panel => {
-      lit = moments.map(((_, outputs)) => outputs[panel] / 2).filter(output => output >= 1_000)
-      lit.size < 36 or Set.of(lit).size > 1
+    // None of three panels can be high.
+    sound = [0, 1, 2].filter(panel => {
+      sent = moments.map(((_, outputs)) => Int(outputs[panel] / 2))
+      lit = sent.filter(output => output >= 1_000)
+      is_stuck = lit.size >= 36 and Set.of(lit).size == 1
+      is_frozen = List.filled_by(max(sent.size - 11, 0), first => Int(first)).any(first => {
+        run = sent[first..first + 12].sorted()
+        run[0] >= 1_000
+          and run[11] * 100 <= run[0] * 101
+          and moments[first..first + 12].any(((sun, _)) => sun.height < 50)
+      })
+
+      not is_stuck and not is_frozen
     })
 
     for (_, outputs) in moments {
-      halves = unstuck.map(panel => Int(outputs[panel] / 2))
+      halves = sound.map(panel => Int(outputs[panel] / 2))
       lost += halves.size * (halves.max() else 0) - halves.sum()
     }
   }

@@ -41,7 +41,11 @@ with server(), ThreadPoolExecutor() as pool:
     assert answered > 5
 
     report = pending.result()
-    readings = DAYS * 288 * PANELS
-    assert report[0] == f"days {DAYS} readings {readings} compared {readings}", report[0]
-    assert figures(report[1])["lost"] == readings // 2 * (BRIGHT - SHADED), report[1]
+    # On the days when the sun stays 2 degrees high, every sensor is frozen.
+    frozen = sum(day % 18 == 0 for day in range(today - DAYS, today))
+    readings, compared = DAYS * 288 * PANELS, (DAYS - frozen) * 288 * PANELS
+    assert report[0] == f"days {DAYS} readings {readings} compared {compared}", report[0]
+    assert figures(report[1])["lost"] == compared // 2 * (BRIGHT - SHADED), report[1]
+    sensors = [line for line in report if line.startswith("sensor")]
+    assert sensors == [f"sensor {panel + 1} days {frozen}" for panel in range(PANELS)], sensors
     assert sum(line.startswith("obstacle") for line in report) == 1

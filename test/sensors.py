@@ -1,6 +1,7 @@
 #!/usr/bin/env python3
 """Sends years in which panel 1's sensor is bad, and checks that it spoils nothing else."""
 import datetime
+import multiprocessing
 import time
 
 from serving import ADDRESS, TOKEN, figures, server
@@ -82,17 +83,20 @@ SENSORS = {
     "wavering": wavering,
     "frozen": frozen_from_nine(),
 }
+UNSHADED, SHADED = healthy_year(lambda *_: None), healthy_year(oak_at)
 
-with server():
+
+def check(name, noise):
     adviser = Adviser(ADDRESS, TOKEN)
-    unshaded, shaded = healthy_year(lambda *_: None), healthy_year(oak_at)
-    noise = figures(report_on(adviser, "open", unshaded)[1])["lost"]
+    report = report_on(adviser, f"open-{name}", with_sensor(UNSHADED, SENSORS[name]))
+    roof = figures(report[1])
+    assert roof["lost"] <= noise and roof["fault"] == roof["dirt"] == 0, (name, report[1])
+    assert lines_of("obstacle", report) == [], (name, report)
 
-    for name, sensor in SENSORS.items():
-        report = report_on(adviser, f"open-{name}", with_sensor(unshaded, sensor))
-        roof = figures(report[1])
-        assert roof["lost"] <= noise and roof["fault"] == roof["dirt"] == 0, (name, report[1])
-        assert lines_of("obstacle", report) == [], (name, report)
+    report = check_like_silence(adviser, f"oak-{name}", with_sensor(SHADED, SENSORS[name]))
+    assert [line.split()[-1] for line in lines_of("obstacle", report)] == ["2,3,4,5"], report
 
-        report = check_like_silence(adviser, f"oak-{name}", with_sensor(shaded, sensor))
-        assert [line.split()[-1] for line in lines_of("obstacle", report)] == ["2,3,4,5"], report
+
+with server(), multiprocessing.get_context("fork").Pool(len(SENSORS)) as pool:
+    noise = figures(report_on(Adviser(ADDRESS, TOKEN), "open", UNSHADED)[1])["lost"]
+    pool.starmap(check, [(name, noise) for name in SENSORS])
