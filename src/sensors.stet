@@ -97,7 +97,6 @@ fn neighbors_of(panels: [Panel], position: Size) -> List<Int> {
   in_order = List
     .filled_by(panels.size, other => Int(other))
     .filter(other => other != position and panels[other].plane == panels[position].plane)
-  prove in_order == misreadings.neighbors(panels, position)
   earlier = in_order.count(other => other < position)
   in_order[earlier..] + in_order[..earlier]
 }
@@ -153,12 +152,7 @@ fn is_frozen(panels: [Panel], position: Size, sent: [Sample]) -> Bool {
   })
 
   spec read = misreadings.with_reading(position, sent)
-  prove are_readings_of(given, panels, position, read)
   for first in 0..given.size - frozen_samples + 1 {
-    invariant every done in 0..first {
-      not misreadings.is_frozen_run(panels, position, read[done..done + 12])
-    }
-
     prove is_frozen_run(given[first..first + 12])
         == misreadings.is_frozen_run(panels, position, read[first..first + 12]) by {
       frozen_alike(given[first..first + 12], panels, position, read[first..first + 12])

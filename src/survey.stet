@@ -226,6 +226,10 @@ fn account_of(history: History) -> Account {
 }
 
 fn total_of(accounts: [Account]) -> Account {
+  claim if every account in accounts { account.lost == account.losses.total() } {
+    result.lost == result.losses.total()
+  }
+
   Account {
     produced: accounts.sum(account => account.produced),
     lost: accounts.sum(account => account.lost),
