@@ -1,18 +1,9 @@
 # Notes
 
 ## Open questions
-- **What is a "comparable neighbor"?** Taken to be any panel on the same roof with the same facing and tilt, scaled by its rating. Distance doesn't count, since a tree's shadow covers the nearest panels too.
-- **Which is "brightest"?** Where four or more comparable panels make anything, the second brightest is used, so that one sensor that reads high costs the others nothing. But the brightest is used if it stands out, which is if it's over half as bright again as every other and within 150% of a clear sky's estimate. So a shadow over all but one goes unseen if it takes a third or less. A sensor that reads over 50% high charges the others with losses that they never had, unless it's left out that day as high. So does one that's high at all among two or three panels. The alternative is always to use the brightest, and trust every sensor.
-- **Is a cloud over the whole roof a loss?** Taken not to be, since the spec measures loss against neighbors. So a shadow that covers all the comparable panels at once isn't a loss either, and an obstacle's figure errs low. It also errs low where the only panels left in the sun are dirty.
-- **When has a cloud dimmed the whole roof?** Taken to be when the brightest panels make under 65% of a clear sky's estimate, or the one that the others are measured against is over 8% dimmer, against that estimate, than it was itself in the hour before or after. Unless that's from one sample to the next, its output also has to drop by over 4% on the way, since a cloudless sky can gain on the estimate as the sun sinks. A thinner cloud, or one that gathers and clears more slowly, looks like noise or heat. So does one that stays all day, or a thin one that's left behind by a thicker one, once it has been even for an hour. If such a cloud put the same panel 15% behind, at the same sun position, on three sunny days in a row, it would be mapped.
-- **How much can dirt vary in a day?** Taken to cost more as the light slants, at worst in proportion to the light's path through it. Anything that dims one panel more sharply than that, at the same sun position on three sunny days in a row, would be mapped. Frost that melts each morning could.
-- **Is a fault that comes at the same hours each day a shadow?** One that kills the panel, or holds it to a steady limit, isn't. But an inverter that cuts in and out, or backs off, in each day's strongest sun looks just like one, and is mapped. A sensor that freezes and recovers in daylight is taken at its word. Telling them apart would take the panel's voltage or the inverter's status.
-- **Should a shadow count in broken cloud?** It only does where the neighbors held steady, as the first rule below asks. So where hardly a day is cloudless, some of a tree's cells are never declared, and a third or more of its cost can be reported as cloud.
-- **Should bad samples be removable?** None is, so whatever a stolen key or a wrong clock has sent stays in the reports, and blocks the true samples for those times.
-- **May a gateway learn anything of its own roof's readings?** `conflict` tells whoever has the roof's key that a different sample is stored for that time, so they could check a guess at one. It's kept, since a gateway has to know that its sample wasn't saved.
-- **How often must shade recur?** Taken to be three days, so that one shadow can't qualify by lasting past midnight.
-- **Should the server say whether trimming pays?** It gives the energy lost in the period asked for. Prices, and guesses about seasons that it hasn't seen, are left to the adviser.
-- **Are the thresholds right?** The spec gives none. They're chosen from how panels usually behave, and need checking against real roofs.
+- **Does rule 4 have to hold where every panel that's left is dirty?** Dirt is only seen against a cleaner neighbor. If all of a plane's panels but one are over 20% dirty, the clean one is left out as high, and a panel whose dirt costs far more than the others' in slanting light can be mapped. That's accepted for now, since the readings are just those of a high sensor beside a shaded panel, and the report has a `sensor` line.
+- **Should a second bad sensor be found too?** The rules go by the readings as they were sent, so of two unequally high sensors only the higher is left out, and a sensor that's stuck at a high reading can hide a high one. Judging again without those that were left out would find them.
+- **Should a panel be named if none of its day's readings can be compared?** Rule 8 is taken to be about bad sensors. So a panel with no comparable neighbor isn't named, and nor is one of two or three whose readings are all over 150% of its rating.
 
 ## Rules that must always hold
 1. A cloud that dims the whole roof is never mapped as an obstacle.
@@ -23,6 +14,22 @@
 6. Only a roof's own gateway can add to its readings, and only the adviser can see them.
 7. No panel is charged with a loss against a sensor that's high, frozen or stuck that day, and such a sensor adds nothing to any energy figure or to the map.
 8. A panel's readings are never left out for a day without the report naming it, and never unless one of README.md's rules for a bad sensor applies.
+
+## Decisions
+The owner has settled these.
+- **Comparable neighbors** are the panels on the same roof with the same facing and tilt, scaled by their ratings. Distance doesn't count, since a tree's shadow covers the nearest panels too.
+- **The brightest.** Where four or more comparable panels make anything, the second brightest is used, so that one sensor that reads a little high costs the others nothing. But the brightest is used if it stands out, which is if it's over half as bright again as every other and within 150% of a clear sky's estimate. So a shadow over all but one goes unseen if it takes a third or less. Bad sensors are left out first. One that reads over 50% high on a day when it isn't, or high at all among two or three panels, charges the others with losses that they never had.
+- **A cloud over the whole roof isn't a loss,** since the spec measures loss against neighbors. So a shadow that covers all the comparable panels at once isn't a loss either, and an obstacle's figure errs low. It also errs low where the only panels left in the sun are dirty.
+- **A cloud has dimmed the whole roof** when the brightest panels make under 65% of a clear sky's estimate, or the one that the others are measured against is over 8% dimmer, against that estimate, than it was itself in the hour before or after. Unless that's from one sample to the next, its output also has to drop by over 4% on the way, since a cloudless sky can gain on the estimate as the sun sinks. A thinner cloud, or one that gathers and clears more slowly, looks like noise or heat. So does one that stays all day, or a thin one that's left behind by a thicker one, once it has been even for an hour. If such a cloud puts the same panel 15% behind, at the same sun position, on three sunny days in a row, it's mapped.
+- **Dirt** costs more as the light slants, at worst in proportion to the light's path through it. Anything that dims one panel more sharply than that, at the same sun position on three sunny days in a row, is mapped. Frost that melts each morning can be.
+- **A fault that comes at the same hours each day** isn't a shadow if it kills the panel, or holds it to a steady limit. But an inverter that cuts in and out, or backs off, in each day's strongest sun looks just like one, and is mapped. A sensor that freezes and recovers in daylight is taken at its word. Telling them apart would take the panel's voltage or the inverter's status.
+- **In broken cloud,** a shadow only counts where the neighbors held steady, as rule 1 asks. So where hardly a day is cloudless, some of a tree's cells are never declared, and a third or more of its cost can be reported as cloud.
+- **Samples can't be removed.** Whatever a stolen key or a wrong clock has sent stays in the reports, and blocks the true samples for those times.
+- **`conflict` stays,** since a gateway has to know that its sample wasn't saved. It tells whoever has the roof's key that a different sample is stored for that time, so they could check a guess at one.
+- **There's no rate limit.** A flood of forged or replayed datagrams delays other gateways while it lasts.
+- **Shade has to recur on three days,** so that one shadow can't qualify by lasting past midnight.
+- **The server doesn't say whether trimming pays.** It gives the energy lost in the period asked for. Prices, and guesses about seasons that it hasn't seen, are left to the adviser.
+- **The thresholds** are chosen from how panels usually behave, since the spec gives none. They haven't been checked against real roofs.
 
 ## Other rules
 - A reading that's missing, is over 150% of the panel's rating, or has no comparable neighbor is left out of both `produced` and `lost`. All flat panels are comparable.

@@ -75,7 +75,7 @@ A panel's loss is how far it falls behind the brightest panels with the same fac
 | cloud | It dipped as much while its neighbors were dimmed too. |
 | unexplained | Anything else. |
 
-NOTES.md has the finer rules, and what comparing neighbors can't see.
+NOTES.md has the finer rules.
 
 ## Bad sensors
 Readings can't always tell a bad sensor from a shadow, so these simple rules decide. Each is judged for one panel and one day, from the readings as they were sent, even those over 150% of the rating.
@@ -86,9 +86,16 @@ Readings can't always tell a bad sensor from a shadow, so these simple rules dec
 
 On such a day, all of the panel's readings are left out, and the report names it. They stay stored, so if a rating was typed too low, `CORRECT` brings them back.
 
-## What's proved
-These hold for any samples. A stuck sensor's readings are left out first, which is proved to touch only a panel that gave one reading all day, apart from faint ones. The rules are stated in src/scenes.stet and src/shadows.stet, apart from the code, and the main claims are on `Survey.findings`. "An hour" is twelve samples, and "dimmer" is measured against the estimate of a clear sky.
+## Limits
+- A very thin or slow cloud, morning frost, or an inverter that cuts back, can be mapped if it recurs in one place. So can a sensor that freezes and recovers in daylight.
+- Two equally high sensors, or one among two or three panels, are taken at their word. So is the lower of two that are unequally high.
+- A sound panel whose neighbors are all far behind for most of a day is named as a bad sensor. They're then only compared with each other, so what they all lose that day goes unseen.
+- If every panel that's compared is dirty, dirt that costs one of them far more in slanting light can be mapped.
 
+## What's proved
+These hold for any samples. Bad sensors are left out first, and the other points are about the readings that are left. The rules are stated in src/misreadings.stet, src/scenes.stet and src/shadows.stet, apart from the code, and the main claims are on `Survey.findings`. "An hour" is twelve samples, and "dimmer" is measured against the estimate of a clear sky.
+
+- **Bad sensors.** A panel's readings are left out for a day if one of the three rules applies, and only then, and the report's count for that panel is exactly the number of such days. Such a day adds nothing to that panel's figures, or to what it puts on the map. Each loss is measured against a reading that was sent by a neighbor whose sensor wasn't bad that day. That the whole report is otherwise the same as if the bad sensor had sent `-` is only tested.
 - **Recurrence.** Each cell of an obstacle, and each panel that it names, has shown a shadow in the samples of three different days. A sample only shows one if the sun is on the panel, the panel is at least 15% behind its neighbors, and none of the next two points applies.
 - **Clouds.** A sample shows no shadow if each comparable panel makes under 65% of a clear day's output, or is over 8% dimmer than it was itself in the hour before or after, however unevenly. In that second case the dimming has to be sudden, within one sample, or else really lower the panel's output by over 4% at some point. If every dip is of that kind, there's no obstacle. Panels that are all dimmed alike have lost nothing. A thin cloud that stays longer is ruled out too if it's seen to come or to go. That's tested from the samples. It's only proved from a panel's comparisons, and only for as long as the panel stays behind. NOTES.md says which clouds are too thin or too slow to tell.
 - **Dirt and faults.** A sample shows no shadow on a panel that's dead, that's within 15% of its own best of the day against a clear sky, or that's within 8% of the most that it made that day, as it is at its inverter's limit. Nor does it on one that's behind by some fraction all day, and never by more than that over the cosine of the sun's angle. A panel that never shows a shadow has no shade, and no obstacle names it.
@@ -100,7 +107,7 @@ These hold for any samples. A stuck sensor's readings are left out first, which 
 
 The proofs take the store, SHA-256 and the token check on trust, and use the same estimate of a clear sky as the code does.
 
-The rest is only tested. That includes that estimate, that real shade is found at all, that a stuck sensor is, which cause a working panel's other losses are given, that a report uses its roof's layout, the joining of cells, the reading of numbers and commands, the report's text, and that an acknowledged sample survives a crash. On a simulated year, the figures for both obstacles, dirt and faults are within 5% of the truth. So is a hedge's in very clean air, and it's within 10% on a roof whose facing is entered 8° out. It hasn't been tried on a real roof.
+The rest is only tested. That includes that estimate, that real shade is found at all, that the three rules catch a sensor that has really gone wrong, which cause a working panel's other losses are given, that a report uses its roof's layout, the joining of cells, the reading of numbers and commands, the report's text, and that an acknowledged sample survives a crash. On a simulated year, the figures for both obstacles, dirt and faults are within 5% of the truth. So is a hedge's in very clean air, and it's within 10% on a roof whose facing is entered 8° out. It hasn't been tried on a real roof.
 
 ## The code
-Requests go through adviser.stet and commands.stet, and datagrams through gateway.stet and datagrams.stet, to state.stet. For a report, survey.stet takes each day's samples through sensors.stet (what's stuck), planes.stet and neighbors.stet (how much was lost), causes.stet and dimming.stet (why, judged by one day), history.stet (what recurs) and obstacles.stet (what's joined), and report.stet writes the result. Only proofs use scenes.stet, shadows.stet, privacy.stet and src/proofs/.
+Requests go through adviser.stet and commands.stet, and datagrams through gateway.stet and datagrams.stet, to state.stet. For a report, survey.stet takes each day's samples through sensors.stet (which sensors are bad), planes.stet and neighbors.stet (how much was lost), causes.stet and dimming.stet (why, judged by one day), history.stet (what recurs) and obstacles.stet (what's joined), and report.stet writes the result. Only proofs use misreadings.stet, scenes.stet, shadows.stet, privacy.stet and src/proofs/.
