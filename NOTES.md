@@ -1,9 +1,7 @@
 # Notes
 
 ## Open questions
-- **Does rule 4 have to hold where every panel that's left is dirty?** Dirt is only seen against a cleaner neighbor. If all of a plane's panels but one are over 20% dirty, the clean one is left out as high, and a panel whose dirt costs far more than the others' in slanting light can be mapped. That's accepted for now, since the readings are just those of a high sensor beside a shaded panel, and the report has a `sensor` line.
-- **Should a second bad sensor be found too?** The rules go by the readings as they were sent, so of two unequally high sensors only the higher is left out, and a sensor that's stuck at a high reading can hide a high one. Judging again without those that were left out would find them.
-- **Should a panel be named if none of its day's readings can be compared?** Rule 8 is taken to be about bad sensors. So a panel with no comparable neighbor isn't named, and nor is one of two or three whose readings are all over 150% of its rating.
+None.
 
 ## Rules that must always hold
 1. A cloud that dims the whole roof is never mapped as an obstacle.
@@ -14,12 +12,15 @@
 6. Only a roof's own gateway can add to its readings, and only the adviser can see them.
 7. No panel is charged with a loss against a sensor that's high, frozen or stuck that day, and such a sensor adds nothing to any energy figure or to the map.
 8. A panel's readings are never left out for a day without the report naming it, and never unless one of README.md's rules for a bad sensor applies.
+9. A cut's likely cost is never below its measured shade, and exceeds it only for covered cells that were dark on three separate days. A roof with no obstacle gets no `cut` line.
+10. Each watt-hour counts once in TRIM: cutting lower or wider never gives less, ranges that meet add up exactly, and the whole sky's measured shade is REPORT's.
+11. TRIM changes nothing, and only the adviser can use it.
 
 ## Decisions
 The owner has settled these.
 - **Comparable neighbors** are the panels on the same roof with the same facing and tilt, scaled by their ratings. Distance doesn't count, since a tree's shadow covers the nearest panels too.
 - **The brightest.** Where four or more comparable panels make anything, the second brightest is used, so that one sensor that reads a little high costs the others nothing. But the brightest is used if it stands out, which is if it's over half as bright again as every other and within 150% of a clear sky's estimate. So a shadow over all but one goes unseen if it takes a third or less. Bad sensors are left out first. One that reads over 50% high on a day when it isn't, or high at all among two or three panels, charges the others with losses that they never had.
-- **A cloud over the whole roof isn't a loss,** since the spec measures loss against neighbors. So a shadow that covers all the comparable panels at once isn't a loss either, and an obstacle's figure errs low. It also errs low where the only panels left in the sun are dirty.
+- **A cloud over the whole roof isn't a loss,** since the spec measures loss against neighbors. So a shadow that covers all the comparable panels at once isn't a loss either, and an obstacle's figure in a report errs low. Only TRIM's likely cost counts it. The figure also errs low where the only panels left in the sun are dirty.
 - **A cloud has dimmed the whole roof** when the brightest panels make under 65% of a clear sky's estimate, or the one that the others are measured against is over 8% dimmer, against that estimate, than it was itself in the hour before or after. Unless that's from one sample to the next, its output also has to drop by over 4% on the way, since a cloudless sky can gain on the estimate as the sun sinks. A thinner cloud, or one that gathers and clears more slowly, looks like noise or heat. So does one that stays all day, or a thin one that's left behind by a thicker one, once it has been even for an hour. If such a cloud puts the same panel 15% behind, at the same sun position, on three sunny days in a row, it's mapped.
 - **Dirt** costs more as the light slants, at worst in proportion to the light's path through it. Anything that dims one panel more sharply than that, at the same sun position on three sunny days in a row, is mapped. Frost that melts each morning can be.
 - **A fault that comes at the same hours each day** isn't a shadow if it kills the panel, or holds it to a steady limit. But an inverter that cuts in and out, or backs off, in each day's strongest sun looks just like one, and is mapped. A sensor that freezes and recovers in daylight is taken at its word. Telling them apart would take the panel's voltage or the inverter's status.
@@ -28,7 +29,10 @@ The owner has settled these.
 - **`conflict` stays,** since a gateway has to know that its sample wasn't saved. It tells whoever has the roof's key that a different sample is stored for that time, so they could check a guess at one.
 - **There's no rate limit.** A flood of forged or replayed datagrams delays other gateways while it lasts.
 - **Shade has to recur on three days,** so that one shadow can't qualify by lasting past midnight.
-- **The server doesn't say whether trimming pays.** It gives the energy lost in the period asked for. Prices, and guesses about seasons that it hasn't seen, are left to the adviser.
+- **The server says whether trimming pays,** at the price and cost that the adviser gives, but only from a year of samples. Nothing is scaled up for days or seasons that it hasn't seen.
+- **Rule 4 needn't hold where every panel that's left is dirty.** Dirt is only seen against a cleaner neighbor. If all of a plane's panels but one are over 20% dirty, the clean one is left out as high, and a panel whose dirt costs far more than the others' in slanting light can be mapped. The readings are just those of a high sensor beside a shaded panel, and the report has a `sensor` line.
+- **A second bad sensor can be missed.** The rules go by the readings as they were sent, so of two unequally high sensors only the higher is left out, and a sensor that's stuck at a high reading can hide a high one.
+- **Rule 8 is about bad sensors.** So a panel with no comparable neighbor isn't named, and nor is one of two or three whose readings are all over 150% of its rating.
 - **The thresholds** are chosen from how panels usually behave, since the spec gives none. They haven't been checked against real roofs.
 
 ## Other rules
@@ -45,6 +49,8 @@ The owner has settled these.
 - A dip under thin cloud doesn't count toward the three days. It's shade in a cell that's shade for that panel, and cloud anywhere else. What a shadow costs when it isn't sunny is counted as cloud.
 - Each report is worked out from its own period alone, and letters its obstacles from the costliest down.
 - Shaded cells that touch are one obstacle, even if they shade different panels.
+- TRIM's azimuths are just digits. So are its price and cost, which may go on with a point and one to three more. So `+5`, `.25`, `5.` and `0.2500` are `invalid`.
+- In a likely cost, the clear-sky estimate and the level aren't rounded before they're used. A panel's highest compared reading is the highest of them all, even one that the other rules don't use.
 - The first sample for an interval stands. Samples and roofs are never removed, and there's room for 100,000 roofs. A roof that gains or loses panels needs a new name.
 - There's one adviser's token, which covers every roof. A connection is closed after five idle minutes, or a line that isn't a command.
 - Replies to gateways aren't signed. A datagram gets none if its key is replaced while it waits to be saved.
