@@ -11,6 +11,10 @@ pub type Sector = Int where 0 <= it < sectors  // clockwise from north
 pub type Band = Int where 0 <= it < bands      // up from the horizon
 pub data Cell { sector: Sector, band: Band }
 
+// The sectors clockwise from `from`, up to but not including `to`. They may cross north.
+pub data Arc { from: Sector, to: ArcEnd } where from != to
+pub type ArcEnd = Int where 1 <= it <= sectors
+
 // The light on a plane, in watts per square meter. A panel is rated at 1,000.
 pub data Daylight { direct: Irradiance, scattered: Irradiance, incidence: Incidence }
 pub type Irradiance = Int where 0 <= it <= 1_353
@@ -25,6 +29,10 @@ pub fn cell_of(sun: Sun) -> Cell {
 
   tenths = cell_degrees * 10
   Cell { sector: sun.azimuth / tenths, band: min(sun.height / tenths, bands - 1) }
+}
+
+pub fn Arc.has(self, cell: Cell) -> Bool {
+  if @from < @to { @from <= cell.sector < @to } else { cell.sector >= @from or cell.sector < @to }
 }
 
 // Near the zenith, cells are so narrow that the sun skips some between two samples.
