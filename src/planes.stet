@@ -16,8 +16,23 @@ const min_change_percent = 4
 // A cloudless sky doesn't lose this much to the estimate from one sample to the next.
 const sudden_percent = 8
 
+pub fn benchmarks_by_plane(panels: [Panel], samples: [Sample]) -> Map<Plane, List<Benchmark?>> {
+  claim every plane, found in result { are_benchmarks(found, panels, plane, samples) }
+
+  var by_plane = Map<Plane, List<Benchmark?>>()
+  for panel in panels {
+    invariant every plane, found in by_plane { are_benchmarks(found, panels, plane, samples) }
+
+    if not by_plane.has(panel.plane) {
+      by_plane[panel.plane] = benchmarks(panels, panel.plane, samples)
+    }
+  }
+
+  by_plane
+}
+
 // Returns a benchmark for each sample, which is none if under two of the plane's panels were read.
-pub fn benchmarks(panels: [Panel], plane: Plane, samples: [Sample]) -> List<Benchmark?> {
+fn benchmarks(panels: [Panel], plane: Plane, samples: [Sample]) -> List<Benchmark?> {
   claim are_benchmarks(result, panels, plane, samples)
 
   members = List

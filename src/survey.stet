@@ -4,10 +4,9 @@ part proofs/survey
 
 import ./history { Day, History, Losses }
 import ./misreadings
-import ./neighbors { Benchmark }
 import ./obstacles { Obstacle, Patch }
 import ./planes
-import ./roofs { Panel, Plane }
+import ./roofs { Panel }
 import ./samples { Sample }
 import ./scenes { AddedDay, lost_by, produced_by }
 import ./sensors { Screened }
@@ -73,7 +72,7 @@ pub fn Survey.add_day(edit self, day: Day, sent: [Sample]) {
   Screened { is_bad, samples } = sensors.screen(@panels, sent)
   spec today = AddedDay { day, sent, samples }
   spec with_today = @added + [today]
-  var by_plane = Map<Plane, List<Benchmark?>>()
+  by_plane = planes.benchmarks_by_plane(@panels, samples)
   for position, panel in @panels {
     invariant @histories.size == @panels.size
     invariant every at in position..@panels.size { identical(@histories[at], (old @histories)[at]) }
@@ -81,14 +80,6 @@ pub fn Survey.add_day(edit self, day: Day, sent: [Sample]) {
     invariant every at in 0..position { is_witnessed(@histories[at], @panels, at, with_today) }
     invariant every at in 0..position {
       if is_bad[at] { identical(@histories[at], (old @histories)[at]) }
-    }
-
-    invariant every plane, found in by_plane {
-      planes.are_benchmarks(found, @panels, plane, samples)
-    }
-
-    if not by_plane.has(panel.plane) {
-      by_plane[panel.plane] = planes.benchmarks(@panels, panel.plane, samples)
     }
 
     comparisons = planes.compare(@panels, position, samples, by_plane[panel.plane])

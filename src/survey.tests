@@ -1,4 +1,5 @@
 import random
+import ./roofs { Plane }
 import ./samples { Output, Sun }
 
 const south = Panel { plane: Plane(180, 30), rating: 400 }
