@@ -230,7 +230,7 @@ fn is_beyond_dirt(comparison: Comparison, dirt: Shortfall) -> Bool {
   comparison.output * comparison.incidence * 100 < left_by_dirt * (100 - min_dip_percent)
 }
 
-fn peak_of(day: [Comparison]) -> Output {
+pub fn peak_of(day: [Comparison]) -> Output {
   claim result == 0 or any moment in day { moment.output == result }
 
   var peak: Output = 0
@@ -283,7 +283,7 @@ fn judge(comparison: Comparison, baseline: Baseline) -> Verdict {
   verdict
 }
 
-fn is_dead(comparison: Comparison) -> Bool {
+pub fn is_dead(comparison: Comparison) -> Bool {
   comparison.output * 100 < dead_percent * comparison.expected
 }
 

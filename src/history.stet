@@ -2,6 +2,7 @@
 import ./causes { shows_shadow, Verdict }
 import ./neighbors { Comparison }
 import ./obstacles { Patch }
+import ./samples { Output }
 import ./sky { Cell }
 
 // With only two, a single shadow could qualify by lasting past midnight.
@@ -49,6 +50,7 @@ fn Spot.see_clear(edit self) {
 pub type History {
   pub readonly produced: Size = 0,
   pub readonly lost: Size = 0,
+  pub readonly peak: Output = 0,  // the highest reading that was compared
   pub readonly spots: Map<Cell, Spot> = Map(),
   cloud: Size = 0,
   dirt: Size = 0,
@@ -69,6 +71,10 @@ pub spec fn History.declares(self, cell: Cell) -> Bool {
 
 pub spec fn History.shade(self) -> Int {
   @spots.values().sum(spot => if spot.is_shade() { spot.dipped } else { 0 })
+}
+
+pub fn History.shade_in(self, cell: Cell) -> Size {
+  if @spots.get(cell) is some(spot) and spot.is_shade() { spot.dipped } else { 0 }
 }
 
 // Days have to be added in order, each with all of its comparisons.
@@ -109,6 +115,7 @@ pub fn History.add_day(edit self, day: Day, comparisons: [Comparison]) {
   }
 
   @produced += comparisons.sum(comparison => Int(comparison.output))
+  @peak = max(@peak, causes.peak_of(comparisons))
 }
 
 // A shadow may fill only part of a cell, so a clear sighting doesn't count on a day when the cell

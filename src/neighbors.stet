@@ -8,8 +8,8 @@ import ./sky { Cell, Daylight, Incidence }
 const max_credible_level = 1_500
 const min_useful_level = 30
 
-const min_direct_light = 100  // With less than this, a shadow hardly shows.
-const min_sunny_percent = 65  // of the clear sky's light. Heat alone can cost a fifth.
+pub const min_direct_light = 100  // With less than this, a shadow hardly shows.
+const min_sunny_percent = 65      // of the clear sky's light. Heat alone can cost a fifth.
 const min_panels_to_skip_brightest = 4
 
 // `panel` is a position in the roof's layout.

@@ -3,6 +3,7 @@ part proofs/planes
 
 import ./causes
 import ./dimming { Clearness }
+import ./gaps { Sunlit }
 import ./neighbors { Benchmark, Comparison, Reading }
 import ./roofs { Panel, Plane }
 import ./samples { Sample }
@@ -112,6 +113,29 @@ pub fn compare(
   }
 
   comparisons
+}
+
+// Returns those of one panel's compared readings that can show what it makes of the sun. A dead
+// panel's can't, even if its neighbors are dead too.
+pub fn sunlit(
+  panels: [Panel],
+  position: Size,
+  samples: [Sample],
+  by_sample: [Benchmark?],
+) -> List<Sunlit> {
+  var readings = List<Sunlit>()
+  readings.reserve(samples.size)
+  for at, sample in samples {
+    benchmark = by_sample[at] else continue
+    reading = reading_of(panels, position, sample) else continue
+    if benchmark.clear.direct < neighbors.min_direct_light { continue }
+    if reading.output == 0 or causes.is_dead(benchmark.compare(reading)) { continue }
+
+    estimate = (benchmark.clear.direct + benchmark.clear.scattered) * reading.rating
+    readings.push(Sunlit { cell: benchmark.cell, output: reading.output, estimate })
+  }
+
+  readings
 }
 
 fn readings_of(panels: [Panel], plane: Plane, members: [Int], sample: Sample) -> List<Reading> {

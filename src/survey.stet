@@ -14,9 +14,9 @@ import ./shadows { has_recurred, never_shows_shadow, only_dips_under_cloud, Pane
 import ./sky { Cell }
 
 pub type Survey {
-  panels: List<Panel>,
-  histories: List<History>,  // one for each panel
-  bad_days: List<Size>,      // one for each panel
+  pub readonly panels: List<Panel>,
+  pub readonly histories: List<History>,  // one for each panel
+  bad_days: List<Size>,                   // one for each panel
   coverage: Coverage = Coverage {},
   added: ProofOnly<List<AddedDay>> = proof_only([]),
 }
