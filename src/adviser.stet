@@ -6,14 +6,19 @@ import server/auth_throttle
 import server/config
 import server/listener
 import server/rules { no_caller }
+import server/saved_state
 import server/store
+import ./appraisal { Appraisal }
 import ./commands { Command, Period }
+import ./cuts
 import ./history { Day }
+import ./payback { Quote }
 import ./rejection { Rejection }
 import ./report
 import ./roofs { RoofName }
+import ./sky { Arc }
 import ./state { database, DayOfSamples, GatewayKey, State }
-import ./survey { Findings, Survey }
+import ./survey { Survey }
 
 const max_line_size = 4_096
 
@@ -77,15 +82,23 @@ fn run(command: Command) -> Text {
       database.change(no_caller(), (state, _) => state.replace_key(name, key))
       "OK {key}"
     }
-    :report(name, period) => {
-      lines = report.lines(survey_roof(name, period))
-      "OK {lines.size}\n{lines.join("\n")}"
-    }
+    :report(name, period) =>
+      listing(report.lines(survey_roof(database.state(), name, period).findings()))
+    :trim(name, arc, quote, period) => listing(trim(name, arc, quote, period))
   }
 }
 
+fn listing(lines: [Text]) -> Text { "OK {lines.size}\n{lines.join("\n")}" }
+
+fn trim(name: RoofName, arc: Arc, quote: Quote, period: Period) -> List<Text> {
+  claim never uses saved_state.Database.change
+
+  appraisal = appraise_roof(database.state(), name, period)
+  report.trim_lines(appraisal.days, cuts.across(arc, appraisal.costs()), quote)
+}
+
 // Reads one version of the store, a day at a time, while samples go on arriving.
-fn survey_roof(name: RoofName, period: Period) -> Findings {
+fn survey_roof(snapshot: Frozen<State>, name: RoofName, period: Period) -> Survey {
   // The survey is only given days that were read for this roof and period, and none of them twice.
   claim before read_day(_, asked, first, last) {
     asked == name and first >= period.first and last == period.last
@@ -109,7 +122,6 @@ fn survey_roof(name: RoofName, period: Period) -> Findings {
     last read_day returned none and read_day.calls.size == Survey.add_day.calls.size + 1
   }
 
-  snapshot = database.state()
   var survey = Survey(snapshot.roof(name).layout.panels), next = period.first
   while read_day(snapshot, name, next, period.last) is some(found) {
     invariant next >= period.first
@@ -119,7 +131,18 @@ fn survey_roof(name: RoofName, period: Period) -> Findings {
     next = found.day + 1
   }
 
-  survey.findings()
+  survey
+}
+
+// Reads the days twice, from the same version of the store.
+fn appraise_roof(snapshot: Frozen<State>, name: RoofName, period: Period) -> Appraisal {
+  var appraisal = Appraisal(survey_roof(snapshot, name, period)), next = period.first
+  while read_day(snapshot, name, next, period.last) is some(found) {
+    appraisal.add_day(found.day, found.samples)
+    next = found.day + 1
+  }
+
+  appraisal
 }
 
 fn read_day(snapshot: Frozen<State>, name: RoofName, first: Day, last: Day) -> DayOfSamples? {

@@ -426,6 +426,192 @@ test "a sensor isn't frozen if it varies more, or the sun stays 5 degrees high" 
   })
 }
 
+// ## Trimming
+
+// 48 samples from 10:00, with four in each sector from 150 degrees on. `height` is given a sample's
+// number, and `output` a panel's too. Where that gives none, the panel's reading is sound.
+fn day_of(height: fn(Int) -> Int, output: fn(Int, Int) -> Int?) -> List<Text> {
+  List.filled_by(48, step => {
+    outputs = [1, 2, 3, 4].map(panel => "{output(panel, step + 1) else sound(step)}").join(" ")
+    "{150 + step / 4 * 5} {height(step + 1)} {outputs}"
+  })
+}
+
+fn plain() -> List<Text> { day_of(_ => 50, (_, _) => none) }
+
+fn edge() -> List<Text> {
+  day_of(_ => 55, (panel, number) => if panel == 1 and 21 <= number <= 32 { 6_000 } else { none })
+}
+
+fn is_deep(number: Int) -> Bool { 25 <= number <= 28 }
+
+fn deep(height: Int = 50, output: Int = 6_000) -> List<Text> {
+  day_of(_ => height, (_, number) => if is_deep(number) { output } else { none })
+}
+
+fn thrice(day: [Text]) -> List<List<Text>> { List.filled(3, copy day) }
+
+const first_morning = 1_767_261_600  // 2026-01-01 10:00 UTC
+
+fn send_days(key: Str, roof: Str, days: [List<Text>], first_day: Int = 0) {
+  for day, samples in days {
+    start = first_morning + (first_day + day) * 86_400
+    send_all(key, List.filled_by(samples.size, at => "{roof} {start + at * 300} {samples[at]}"))
+  }
+}
+
+// Adds a roof that has three edge days and then these, and returns its key.
+fn add_edged_roof(days: [List<Text>], roof: Str = "r") -> Text {
+  key = key_in(ask("ROOF {roof} 0{" 0/0/400".repeat(4)}"))
+  send_days(key, roof, thrice(edge()) + days)
+  key
+}
+
+fn lowest_cut(request: Str = "TRIM r 0 360 0.25 800") -> Text {
+  ask(request).lines().last() else panic("there's a reply")
+}
+
+fn unpriced(measured: Str, likely: Str) -> Text {
+  "cut 0 measured {measured} likely {likely} saves - payback -"
+}
+
+// The whole sky's cuts after three edge days and three deep ones.
+fn cuts_priced(top: Str, below: Str) -> List<Text> {
+  lower = List.filled_by(11, i => "cut {50 - 5 * i} measured 649.800 likely 1516.200 {below}")
+  ["cut 55 measured 649.800 likely 649.800 {top}"] + lower
+}
+
+fn reply_of(days: Int, cuts: [Text]) -> Text { "OK 13\ndays {days}\n{cuts.join("\n")}" }
+
+const no_price = "saves - payback -"
+
+test "a shadow over every panel, below an obstacle, is in its likely cost and not in the report" {
+  with_server(() => {
+    _ = add_edged_roof(thrice(deep()))
+    report = ask("REPORT r")
+    expect ask("TRIM r 0 360 0.25 800") == reply_of(6, cuts_priced(no_price, no_price))
+    expect report.lines()[2].contains(" shade 649.800 ") and ask("REPORT r") == report
+  })
+}
+
+test "a trim covers just its own range and period" {
+  with_server(() => {
+    _ = add_edged_roof(thrice(deep()))
+    expect lowest_cut("TRIM r 180 185 0.25 800") == unpriced("216.600", "1083.000")
+    expect lowest_cut("TRIM r 185 180 0.25 800") == unpriced("433.200", "433.200")
+    expect ask("TRIM r 190 175 0.25 800") == "OK 1\ndays 6"
+    expect ask("TRIM r 0 360 0.25 800 2026-01-04 2026-01-06") == "OK 1\ndays 3"
+    expect ask("TRIM r 0 360 0.25 800 2026-02-01 2026-02-01") == "OK 1\ndays 0"
+  })
+}
+
+test "a cell has to be dark on three bright days, and on three quarters of them" {
+  with_server(() => {
+    key = add_edged_roof([deep(), deep()])
+    expect lowest_cut() == unpriced("649.800", "649.800")
+    send_days(key, "r", [deep(), plain()], first_day: 5)
+    expect lowest_cut() == unpriced("649.800", "1516.200")
+    send_days(key, "r", [plain()], first_day: 7)
+    expect lowest_cut() == unpriced("649.800", "649.800")
+  })
+}
+
+test "a dip isn't counted above an obstacle, on dead panels, or with too little open sky" {
+  with_server(() => {
+    day = each(deep(height: 60), deep(output: 0), copy deep()[9..28])
+    _ = add_edged_roof(thrice(day))
+    expect lowest_cut() == unpriced("649.800", "649.800")
+  })
+}
+
+test "twelve readings under open sky are enough" {
+  with_server(() => {
+    _ = add_edged_roof(thrice(deep()[8..28]))
+    expect lowest_cut() == unpriced("649.800", "1516.200")
+  })
+}
+
+test "a dirty panel is measured against its own level" {
+  with_server(() => {
+    _ = add_edged_roof(
+      thrice(
+        day_of(
+          _ => 50,
+          (panel, number) => {
+            output = if is_deep(number) { 6_000 } else { sound(number - 1) }
+            if panel == 4 { output * 9 / 10 } else { output }
+          },
+        )
+      )
+    )
+
+    expect lowest_cut() == unpriced("649.800", "1494.540")
+  })
+}
+
+test "no reading would have been more than the panel's highest" {
+  with_server(() => {
+    _ = add_edged_roof(
+      thrice(
+        day_of(
+          number => if is_deep(number) { 50 } else { 45 },
+          (_, number) => if is_deep(number) { 6_000 } else { none },
+        )
+      )
+    )
+
+    expect lowest_cut() == unpriced("649.800", "1518.600")
+  })
+}
+
+test "a trim is only priced from 330 to 366 days" {
+  with_server(() => {
+    key = add_edged_roof(thrice(deep()))
+    priced = cuts_priced("saves 0.16 payback 12.3", "saves 0.38 payback 5.3")
+    var sent = 6
+    for (more, is_priced) in [(323, false), (324, true), (360, true), (361, false)] {
+      send_days(key, "r", List.filled(6 + more - sent, copy plain()[..1]), first_day: sent)
+      sent = 6 + more
+      expect ask("TRIM r 0 360 0.25 2")
+        == reply_of(sent, if is_priced { priced } else { cuts_priced(no_price, no_price) })
+    }
+  })
+}
+
+test "a trim that's refused leaves the connection open" {
+  with_server(() => {
+    _ = ask("ROOF r 0 0/0/400")
+    expect ask("TRIM nobody 0 360 0.25 800") == "ERR missing"
+    for fields in [
+      "180 180 0.25 800",
+      "182 200 0.25 800",
+      "360 5 0.25 800",
+      "180 0 0.25 800",
+      "0 360 0 800",
+      "0 360 0.2501 800",
+      "0 360 0.25 1e3",
+      "0 360 0.25",
+      "0 360 0.25 800 2027-01-02",
+    ] {
+      expect ask("TRIM r {fields}\nTRIM r 0 360 0.25 800") == "ERR invalid\nOK 1\ndays 0"
+    }
+  })
+}
+
+test "a trim that's asked for while its roof is corrected is all from before or all from after" {
+  with_server(() => {
+    _ = add_edged_roof(thrice(deep()))
+    requests = ["TRIM r 0 360 0.25 800", "CORRECT r 0 0/0/400 0/1/400 0/2/400 0/3/400"]
+    replies = simulate(only: [], () => {
+      tasks.map_index(3, i => ask(requests[i % 2], connection: "adviser-{i}"))
+    })
+
+    (before, after) = (reply_of(6, cuts_priced(no_price, no_price)), "OK 1\ndays 6")
+    expect replies[1] == "OK"
+      and [replies[0], replies[2]].all(reply => reply == before or reply == after)
+  })
+}
+
 // ## Privacy
 
 // The replies to everything that can be asked about elm without changing it, by its gateway, by a
@@ -441,6 +627,7 @@ fn replies_about_elm(key: Str, strangers_key: Str) -> List<Text> {
     ask("ROOF elm 0 90/30/400"),
     ask("REPORT elm"),
     ask("REPORT elm 2027-03-01 2027-03-09"),
+    ask("TRIM elm 0 360 0.25 800"),
   ]
 }
 
@@ -464,7 +651,8 @@ test "a roof's own key doesn't open the adviser's port" {
   with_server(() => {
     key = key_in(ask("ROOF elm {two_panels}"))
     send_all(key, three_shaded_mornings())
-    reply = write_bytes("stranger", "LOGIN {key}\nREPORT elm\n", 1s)
+    request = each("REPORT elm", "TRIM elm 0 360 0.25 800")
+    reply = write_bytes("stranger", "LOGIN {key}\n{request}\n", 1s)
     expect reply.bytes() == "ERR denied\n" and reply.is_closed()
   })
 }

@@ -8,7 +8,8 @@ const max_days_in_year = 366
 // A price's units are thousandths for each kWh, which is a million milliwatt-hours.
 const billion = 1_000_000_000
 
-pub type Money = Decimal(3) where 0 < it <= 1_000_000
+pub type Amount = Decimal(3)
+pub type Money = Amount where 0 < it <= 1_000_000
 
 // `price` is for a kWh, and `cost` is the job's.
 pub data Quote { price: Money, cost: Money }

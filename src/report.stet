@@ -1,5 +1,8 @@
-// Writes a survey's findings as the lines of a reply.
+// Writes a survey's findings, or a roof's cuts, as the lines of a reply.
+import ./cuts { Cut }
+import ./history { Day }
 import ./obstacles { Obstacle }
+import ./payback { Quote }
 import ./sky { Band, Cell }
 import ./survey { Account, Findings }
 
@@ -27,6 +30,24 @@ pub fn lines(findings: Findings) -> List<Text> {
   }
 
   written + draw_map(findings)
+}
+
+// The days are those that have samples, in order.
+pub fn trim_lines(days: [Day], cuts: [Cut], quote: Quote) -> List<Text> {
+  var written: List<Text> = ["days {days.size}"]
+  for cut in cuts {
+    energy = "measured {watt_hours(cut.measured)} likely {watt_hours(cut.likely)}"
+    money = if payback.is_year(days) { describe_payback(cut, quote) } else { "saves - payback -" }
+    written.push("cut {cut.band * sky.cell_degrees} {energy} {money}")
+  }
+
+  written
+}
+
+// Every cut takes in an obstacle's cell, so it's worth something.
+fn describe_payback(cut: Cut, quote: Quote) -> Text {
+  found = quote.payback(cut.likely)
+  "saves {found.saves} payback {found.years}"
 }
 
 // Nothing is rounded, so the figures in a report add up exactly.
