@@ -18,7 +18,13 @@ class Adviser:
         return rest
 
     def report(self, roof):
-        count = int(self.ask(f"REPORT {roof}"))
+        return self.lines(f"REPORT {roof}")
+
+    def trim(self, roof, start, end, price, cost):
+        return self.lines(f"TRIM {roof} {start} {end} {price} {cost}")
+
+    def lines(self, request):
+        count = int(self.ask(request))
         return [self.stream.readline().rstrip("\n") for _ in range(count)]
 
 

@@ -1,10 +1,12 @@
 #!/usr/bin/env python3
 """Backfills the largest roof as far as it may go, with the sun up all day in every part of the sky.
-Then checks its report, and that another gateway is answered while that's worked out."""
+Then checks its report and its cuts, and that another gateway is answered meanwhile."""
 from concurrent.futures import ThreadPoolExecutor
+import datetime
+import itertools
 import time
 
-from serving import ADDRESS, TOKEN, figures, server
+from serving import ADDRESS, TOKEN, energies, figures, server
 from client import Adviser, Gateway
 
 PANELS, DAYS = 128, 729
@@ -31,16 +33,19 @@ with server(), ThreadPoolExecutor() as pool:
         large.send(day_of_samples(day))
     print(f"saved {DAYS * 288} samples in {time.monotonic() - began:.1f} s")
 
-    began, answered = time.monotonic(), 0
-    pending = pool.submit(adviser.report, "large")
-    while not pending.done():
-        small.send([(today * 86400 - answered * 300, 180, 45, [1])])
-        answered += 1
-        time.sleep(0.01)
-    print(f"reported in {time.monotonic() - began:.1f} s, and meanwhile saved {answered} more")
-    assert answered > 5
+    def while_sending(request):
+        began, answered = time.monotonic(), 0
+        pending = pool.submit(adviser.lines, request)
+        while not pending.done():
+            small.send([(next(starts), 180, 45, [1])])
+            answered += 1
+            time.sleep(0.01)
+        print(f"{request} took {time.monotonic() - began:.1f} s, and meanwhile saved {answered}")
+        assert answered > 5
+        return pending.result()
 
-    report = pending.result()
+    starts = itertools.count(today * 86400, -300)
+    report = while_sending("REPORT large")
     # On the days when the sun stays 2 degrees high, every sensor is frozen.
     frozen = sum(day % 18 == 0 for day in range(today - DAYS, today))
     readings, compared = DAYS * 288 * PANELS, (DAYS - frozen) * 288 * PANELS
@@ -49,3 +54,15 @@ with server(), ThreadPoolExecutor() as pool:
     sensors = [line for line in report if line.startswith("sensor")]
     assert sensors == [f"sensor {panel + 1} days {frozen}" for panel in range(PANELS)], sensors
     assert sum(line.startswith("obstacle") for line in report) == 1
+
+    # Two years can't be priced, but the second of them can.
+    shade = figures(report[1])["shade"]
+    days, *cuts = while_sending("TRIM large 0 360 1000000 1000000")
+    assert days == f"days {DAYS}" and cuts[-1].endswith(" saves - payback -"), (days, cuts)
+    measured, likely = energies(cuts[-1])
+    assert likely >= measured == shade > 0, cuts[-1]
+
+    first = datetime.date(1970, 1, 1) + datetime.timedelta(today - 366)
+    days, *cuts = adviser.lines(f"TRIM large 0 360 1000000 1000000 {first} 9999-12-31")
+    _, likely = energies(cuts[-1])
+    assert days == "days 366" and cuts[-1].endswith(f" saves {likely}.00 payback 0.0"), cuts[-1]

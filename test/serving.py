@@ -32,3 +32,9 @@ def figures(line):
     """Reads a report's `roof` line as exact milliwatt-hours."""
     words = line.split()[1:]
     return {name: int(value.replace(".", "")) for name, value in zip(words[::2], words[1::2])}
+
+
+def energies(cut):
+    """Reads a `cut` line's measured and likely costs as exact milliwatt-hours."""
+    words = cut.replace(".", "").split()
+    return int(words[3]), int(words[5])
