@@ -27,6 +27,13 @@ pub fn is_year(days: [Day]) -> Bool {
 pub fn Quote.payback(self, energy: Size) -> Payback {
   require energy > 0
 
+  // Each figure is the nearest to the exact one, and a half goes up.
+  spec exact = energy * @price.units
+  claim (2 * result.saves.units - 1) * 5_000_000 <= exact < (2 * result.saves.units + 1) * 5_000_000
+  claim (2 * result.years.units - 1) * exact
+    <= 20_000_000 * @cost.units
+    < (2 * result.years.units + 1) * exact
+
   worth = i128(energy) * @price.units  // in billionths
   Payback {
     saves: Saving.units(rounded(worth * 100, billion)),
