@@ -232,6 +232,7 @@ fn is_beyond_dirt(comparison: Comparison, dirt: Shortfall) -> Bool {
 
 pub fn peak_of(day: [Comparison]) -> Output {
   claim result == 0 or any moment in day { moment.output == result }
+  claim every moment in day { moment.output <= result }
 
   var peak: Output = 0
   for comparison in day { peak = max(peak, comparison.output) }

@@ -1,5 +1,6 @@
 // Estimates what one panel lost in the covered cells of the sky. A shadow over every panel leaves
 // no neighbor to measure against, so the panel is measured against its own output under open sky.
+import ./estimates { UsedDay }
 import ./samples { Output }
 import ./sky { Cell }
 
@@ -25,17 +26,44 @@ data Crossing { made: Size = 0, would_have_made: Size = 0 }
 
 // One covered cell over the days that count. `shortfall` can be negative, so that brighter moments
 // cancel out darker ones.
-data Tally { bright_days: Size = 0, dark_days: Size = 0, shortfall: Int = 0 }
+pub data Tally { bright_days: Size = 0, dark_days: Size = 0, shortfall: Int = 0 }
 
 pub type Gaps { tallies: Map<Cell, Tally> = Map() }
 
 pub fn Gaps.new() -> Gaps { Gaps {} }
 
+pub spec fn Gaps.tally(self, cell: Cell) -> Tally { @tallies.get(cell) else Tally {} }
+
+// Whether `after` is `before` with one more day.
+spec fn has_added(before: Tally, after: Tally, day: UsedDay, cell: Cell) -> Bool {
+  after.bright_days == before.bright_days + (if day.is_bright_in(cell) { 1 } else { 0 })
+    and after.dark_days == before.dark_days + (if day.is_dark_in(cell) { 1 } else { 0 })
+    and after.shortfall == before.shortfall + day.shortfall_in(cell)
+}
+
 // The readings are one day's. `peak` is the panel's highest of the whole period, since one that's
 // held to a limit couldn't have made more.
 pub fn Gaps.add_day(edit self, readings: [Sunlit], covered: Set<Cell>, peak: Output) {
+  spec day = UsedDay { readings, covered, peak }
+  claim every cell in covered { has_added((old self).tally(cell), @tally(cell), day, cell) }
+
   level = level_of(readings.filter(reading => not covered.has(reading.cell))) else return
-  for cell, crossing in crossings(readings, covered, level, peak) {
+  by_cell = crossings(readings, covered, level, peak)
+  for cell, crossing in by_cell {
+    invariant every each in covered {
+      if _rest.has(each) {
+        @tally(each) == (old self).tally(each)
+      } else {
+        has_added((old self).tally(each), @tally(each), day, each)
+      }
+    }
+
+    prove if covered.has(cell) {
+      day.is_bright_in(cell) == level.is_bright()
+        and day.is_dark_in(cell) == (level.is_bright() and crossing.is_dark())
+        and day.shortfall_in(cell) == crossing.would_have_made - crossing.made
+    }
+
     edit tally = @tallies.get_or_insert(cell, Tally {})
     tally.shortfall += crossing.would_have_made - crossing.made
     if level.is_bright() {
@@ -70,8 +98,34 @@ fn crossings(
   level: Level,
   peak: Output,
 ) -> Map<Cell, Crossing> {
+  spec day = UsedDay { readings, covered, peak }
+  proved require level.output == day.open_output() and level.estimate == day.open_estimate()
+
+  claim every cell in covered {
+    result.has(cell) == any each in readings { each.cell == cell }
+  }
+
+  claim every cell in covered {
+    crossing = result.get(cell) else Crossing {}
+    crossing.made == day.made_in(cell) and crossing.would_have_made == day.would_have_made_in(cell)
+  }
+
   var by_cell = Map<Cell, Crossing>()
-  for reading in readings {
+  for done, reading in readings {
+    invariant every cell in covered {
+      by_cell.has(cell) == any each in readings[..done] { each.cell == cell }
+    }
+
+    invariant every cell in covered {
+      crossing = by_cell.get(cell) else Crossing {}
+      crossing.made == readings[..done].sum(each => if each.cell == cell { each.output } else { 0 })
+        and crossing.would_have_made == readings[..done].sum(each => if each.cell == cell {
+          day.would_have_been(each)
+        } else {
+          0
+        })
+    }
+
     if not covered.has(reading.cell) { continue }
     edit crossing = by_cell.get_or_insert(reading.cell, Crossing {})
     crossing.made += reading.output

@@ -81,6 +81,8 @@ pub fn History.shade_in(self, cell: Cell) -> Size {
 pub fn History.add_day(edit self, day: Day, comparisons: [Comparison]) {
   claim @lost == old @lost + comparisons.sum(each => each.expected - each.output)
   claim @produced == old @produced + comparisons.sum(each => each.output)
+  claim @peak >= old @peak and every each in comparisons { each.output <= @peak }
+  claim @peak == old @peak or any each in comparisons { each.output == @peak }
   claim if comparisons.is_empty() { identical(self, old self) }
 
   // Each loss stays under the cause that it was given.

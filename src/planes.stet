@@ -3,6 +3,7 @@ part proofs/planes
 
 import ./causes
 import ./dimming { Clearness }
+import ./estimates
 import ./gaps { Sunlit }
 import ./neighbors { Benchmark, Comparison, Reading }
 import ./roofs { Panel, Plane }
@@ -67,6 +68,8 @@ pub fn compare(
   claim result.sum(each => each.expected - each.output)
     == samples.sum(sample => scenes.of(panels, position, sample).lost(position))
 
+  claim result.map(each => Int(each.output)) == scenes.compared_outputs(panels, position, samples)
+
   spec day = PanelDay { panels, panel: position, samples }
   claim every moment in result {
     if causes.shows_shadow(result, moment) {
@@ -78,6 +81,8 @@ pub fn compare(
   comparisons.reserve(samples.size)
   for at, sample in samples {
     invariant are_from(comparisons, day)
+    invariant comparisons.map(each => Int(each.output))
+      == scenes.compared_outputs(panels, position, samples[..at])
     invariant comparisons.size
       == samples[..at].count(done => scenes.of(panels, position, done).is_compared(position))
     invariant comparisons.sum(each => each.output)
@@ -123,10 +128,22 @@ pub fn sunlit(
   samples: [Sample],
   by_sample: [Benchmark?],
 ) -> List<Sunlit> {
+  proved require position < panels.size
+    and are_benchmarks(by_sample, panels, panels[position].plane, samples)
+
+  claim result == estimates.used(panels, position, samples)
+
   var readings = List<Sunlit>()
   readings.reserve(samples.size)
   for at, sample in samples {
+    invariant readings == estimates.used(panels, position, samples[..at])
+
     benchmark = by_sample[at] else continue
+    proof scenes.any_reference_will_do(
+      scenes.of(panels, position, sample),
+      position,
+      benchmark.reference.panel,
+    )
     reading = reading_of(panels, position, sample) else continue
     if benchmark.clear.direct < neighbors.min_direct_light { continue }
     if reading.output == 0 or causes.is_dead(benchmark.compare(reading)) { continue }

@@ -128,6 +128,21 @@ pub spec fn lost_by(panels: [Panel], position: Int, days: [AddedDay]) -> Int {
   days.sum(added => added.samples.sum(sample => of(panels, position, sample).lost(position)))
 }
 
+pub spec fn compared_outputs(panels: [Panel], position: Int, samples: [Sample]) -> [Int] {
+  samples
+    .filter(sample => of(panels, position, sample).is_compared(position))
+    .map(sample => of(panels, position, sample).output(position))
+}
+
+// Whether `peak` is the panel's highest compared reading, or is 0 if it has none.
+pub spec fn is_peak(peak: Int, panels: [Panel], position: Int, days: [AddedDay]) -> Bool {
+  (every added in days {
+    every output in compared_outputs(panels, position, added.samples) { output <= peak }
+  })
+    and (peak == 0
+      or any added in days { compared_outputs(panels, position, added.samples).has(peak) })
+}
+
 // **Size of a loss.** A panel is never said to have lost more than a neighbor shows it could have
 // made, or more than would take it past 150% of its rating.
 pub proof fn loss_is_limited(scene: Scene, panel: Int) {

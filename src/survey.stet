@@ -8,7 +8,7 @@ import ./obstacles { Obstacle, Patch }
 import ./planes
 import ./roofs { Panel }
 import ./samples { Sample }
-import ./scenes { AddedDay, lost_by, produced_by }
+import ./scenes { AddedDay, is_peak, lost_by, produced_by }
 import ./sensors { Screened }
 import ./shadows { has_recurred, never_shows_shadow, only_dips_under_cloud, PanelDay, recurs }
 import ./sky { Cell }
@@ -27,6 +27,7 @@ pub type Survey {
   }
   claim every position, history in @histories { is_tally(history, @panels, position, @added) }
   claim every position, history in @histories { is_witnessed(history, @panels, position, @added) }
+  claim every position, history in @histories { is_peak(history.peak, @panels, position, @added) }
 
 // `compared` leaves out the readings that were missing, weren't credible, had no neighbor or came
 // from a bad sensor.
@@ -78,6 +79,7 @@ pub fn Survey.add_day(edit self, day: Day, sent: [Sample]) {
     invariant every at in position..@panels.size { identical(@histories[at], (old @histories)[at]) }
     invariant every at in 0..position { is_tally(@histories[at], @panels, at, with_today) }
     invariant every at in 0..position { is_witnessed(@histories[at], @panels, at, with_today) }
+    invariant every at in 0..position { is_peak(@histories[at].peak, @panels, at, with_today) }
     invariant every at in 0..position {
       if is_bad[at] { identical(@histories[at], (old @histories)[at]) }
     }
