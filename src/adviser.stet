@@ -93,7 +93,15 @@ fn listing(lines: [Text]) -> Text { "OK {lines.size}\n{lines.join("\n")}" }
 fn trim(name: RoofName, arc: Arc, quote: Quote, period: Period) -> List<Text> {
   claim never uses saved_state.Database.change
 
-  appraisal = appraise_roof(database.state(), name, period)
+  // Both passes read the same version of the store, whatever arrives in between.
+  claim before appraise_roof(_, version, asked, dates) {
+    any survey_roof(read, roof, surveyed) returned _ {
+      identical(read, version) and roof == asked and surveyed == dates
+    }
+  }
+
+  snapshot = database.state()
+  appraisal = appraise_roof(survey_roof(snapshot, name, period), snapshot, name, period)
   report.trim_lines(appraisal.days, cuts.across(arc, appraisal.costs()), quote)
 }
 
@@ -134,10 +142,34 @@ fn survey_roof(snapshot: Frozen<State>, name: RoofName, period: Period) -> Surve
   survey
 }
 
-// Reads the days twice, from the same version of the store.
-fn appraise_roof(snapshot: Frozen<State>, name: RoofName, period: Period) -> Appraisal {
-  var appraisal = Appraisal(survey_roof(snapshot, name, period)), next = period.first
+// Reads the survey's days again. The claims are those of `survey_roof`.
+fn appraise_roof(
+  take survey: Survey,
+  snapshot: Frozen<State>,
+  name: RoofName,
+  period: Period,
+) -> Appraisal {
+  claim before read_day(_, asked, first, last) {
+    asked == name and first >= period.first and last == period.last
+  }
+
+  claim before Appraisal.add_day(_, day, samples) {
+    last read_day returned some(stored) and stored.day == day and stored.samples == samples
+  }
+
+  claim before read_day(_, _, first, _) {
+    (read_day never called and first == period.first)
+      or (last Appraisal.add_day(_, day, _) returned _ and first == day + 1)
+  }
+
+  claim if succeeds {
+    last read_day returned none and read_day.calls.size == Appraisal.add_day.calls.size + 1
+  }
+
+  var appraisal = Appraisal(survey), next = period.first
   while read_day(snapshot, name, next, period.last) is some(found) {
+    invariant next >= period.first and every earlier in appraisal.days { earlier < next }
+
     appraisal.add_day(found.day, found.samples)
     next = found.day + 1
   }

@@ -1,10 +1,15 @@
 // Works out what each covered cell of the sky likely cost a roof. Which cells are covered isn't
 // known until a survey has seen the whole period, so this goes through the same days again.
+part proofs/appraisal
+
 import ./cuts { Cost }
+import ./estimates { PanelDays }
 import ./gaps { Gaps }
 import ./history { Day }
+import ./misreadings
 import ./planes
 import ./samples { Sample }
+import ./scenes { AddedDay }
 import ./sensors
 import ./sky { Cell }
 import ./survey { Survey }
@@ -14,33 +19,92 @@ pub type Appraisal {
   covered: Set<Cell>,
   gaps: List<Gaps>,  // one for each panel
   pub readonly days: List<Day> = [],
+  added: ProofOnly<List<AddedDay>> = proof_only([]),
 }
+  claim @gaps.size == @survey.panels.size
+  claim if @survey.findings() returns found {
+    every cell: Cell { @covered.has(cell) == cuts.is_covered(cell, found.obstacles) }
+  }
+  claim @days == @added.map(added => added.day)
+  claim every at in 1..@days.size { @days[at - 1] < @days[at] }
+  claim every added in @added {
+    misreadings.is_screened(added.samples, @survey.panels, added.sent)
+  }
+  claim every position, gaps in @gaps {
+    is_tally(gaps, days_of(@survey, position, @covered, @added))
+  }
 
 pub fn Appraisal.new(take survey: Survey) -> Appraisal {
+  claim identical(result.survey, old survey) and result.days.is_empty()
+
   covered = cuts.covered_by(survey.findings().obstacles)
   Appraisal { covered, gaps: List.filled(survey.panels.size, Gaps()), survey }
 }
 
 // The days have to be the survey's, in the same order.
 pub fn Appraisal.add_day(edit self, day: Day, sent: [Sample]) {
+  proved require every earlier in @days { earlier < day }
+
+  claim identical(@survey, old @survey) and @days == old @days + [day]
+  claim @added
+    == old @added + [AddedDay { day, sent, samples: sensors.screen(@survey.panels, sent).samples }]
+
   panels = @survey.panels
   samples = sensors.screen(panels, sent).samples
+  spec today = AddedDay { day, sent, samples }
+  spec with_today = @added + [today]
   by_plane = planes.benchmarks_by_plane(panels, samples)
   for position, panel in panels {
+    invariant @gaps.size == panels.size
+    invariant every at in position..panels.size { identical(@gaps[at], (old @gaps)[at]) }
+    invariant every at in 0..position {
+      is_tally(@gaps[at], days_of(@survey, at, @covered, with_today))
+    }
+
     readings = planes.sunlit(panels, position, samples, by_plane[panel.plane])
+    spec before = @gaps[position]
     @gaps[position].add_day(readings, @covered, @survey.histories[position].peak)
+    proof stays_tally(before, @gaps[position], days_of(@survey, position, @covered, @added), today)
   }
 
   @days.push(day)
+  @added = proof_only(with_today)
 }
 
 // Returns a cost for each covered cell.
-pub fn Appraisal.costs(self) -> List<Cost> { @covered.keys().map(cell => @cost_of(cell)) }
+pub fn Appraisal.costs(self) -> List<Cost> {
+  claim result.map(cost => cost.cell) == @covered.keys()
+
+  // **Likely cost.** It's just what estimates.stet says.
+  claim every cost in result {
+    cost.measured == @survey.histories.sum(history => history.shade_in(cost.cell))
+      and cost.likely
+        == range_list(0, @gaps.size).sum(position => @likely_cost(position, cost.cell))
+  }
+
+  // It's never below the shade, and is only more where a cell was dark on three separate days.
+  claim every cost in result {
+    cost.likely == cost.measured or (cost.likely > cost.measured and @was_dark(cost.cell))
+  }
+
+  @covered.keys().map(cell => @cost_of(cell))
+}
 
 // A panel's gap takes in its shade, so the two are never added together.
 fn Appraisal.cost_of(self, cell: Cell) -> Cost {
+  proved require @covered.has(cell)
+
+  claim result.cell == cell
+  claim result.measured == @survey.histories.sum(history => history.shade_in(cell))
+  claim result.likely == range_list(0, @gaps.size).sum(position => @likely_cost(position, cell))
+  claim result.likely == result.measured or (result.likely > result.measured and @was_dark(cell))
+
   var measured: Size = 0, likely: Size = 0
   for position, history in @survey.histories {
+    invariant measured == @survey.histories[..position].sum(each => each.shade_in(cell))
+    invariant likely == range_list(0, position).sum(done => @likely_cost(done, cell))
+    invariant likely == measured or (likely > measured and @was_dark(cell))
+
     shade = history.shade_in(cell)
     measured += shade
     likely += if @gaps[position].get(cell) is some(gap) { max(shade, gap) } else { shade }

@@ -63,3 +63,35 @@ pub spec fn UsedDay.is_dark_in(self, cell: Cell) -> Bool {
 pub spec fn UsedDay.shortfall_in(self, cell: Cell) -> Int {
   if @counts() { @would_have_made_in(cell) - @made_in(cell) } else { 0 }
 }
+
+// ## Many days
+
+// One panel over a period.
+pub spec data PanelDays {
+  panels: List<Panel>,
+  panel: Int,
+  days: List<AddedDay>,
+  covered: Set<Cell>,
+  peak: Int,
+}
+
+pub spec fn PanelDays.on(self, added: AddedDay) -> UsedDay {
+  UsedDay { readings: used(@panels, @panel, added.samples), covered: @covered, peak: @peak }
+}
+
+pub spec fn PanelDays.bright_days(self, cell: Cell) -> Int {
+  @days.count(added => @on(added).is_bright_in(cell))
+}
+
+pub spec fn PanelDays.dark_days(self, cell: Cell) -> Int {
+  @days.count(added => @on(added).is_dark_in(cell))
+}
+
+pub spec fn PanelDays.shortfall(self, cell: Cell) -> Int {
+  @days.sum(added => @on(added).shortfall_in(cell))
+}
+
+pub spec fn PanelDays.likely_cost(self, cell: Cell, shade: Int) -> Int {
+  has_gap = @dark_days(cell) >= 3 and 4 * @dark_days(cell) >= 3 * @bright_days(cell)
+  if has_gap { max(shade, @shortfall(cell)) } else { shade }
+}

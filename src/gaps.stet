@@ -35,7 +35,7 @@ pub fn Gaps.new() -> Gaps { Gaps {} }
 pub spec fn Gaps.tally(self, cell: Cell) -> Tally { @tallies.get(cell) else Tally {} }
 
 // Whether `after` is `before` with one more day.
-spec fn has_added(before: Tally, after: Tally, day: UsedDay, cell: Cell) -> Bool {
+pub spec fn has_added(before: Tally, after: Tally, day: UsedDay, cell: Cell) -> Bool {
   after.bright_days == before.bright_days + (if day.is_bright_in(cell) { 1 } else { 0 })
     and after.dark_days == before.dark_days + (if day.is_dark_in(cell) { 1 } else { 0 })
     and after.shortfall == before.shortfall + day.shortfall_in(cell)
