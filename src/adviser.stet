@@ -10,7 +10,6 @@ import server/saved_state
 import server/store
 import ./appraisal { Appraisal }
 import ./commands { Command, Period }
-import ./cuts
 import ./history { Day }
 import ./payback { Quote }
 import ./rejection { Rejection }
@@ -102,7 +101,7 @@ fn trim(name: RoofName, arc: Arc, quote: Quote, period: Period) -> List<Text> {
 
   snapshot = database.state()
   appraisal = appraise_roof(survey_roof(snapshot, name, period), snapshot, name, period)
-  report.trim_lines(appraisal.days, cuts.across(arc, appraisal.costs()), quote)
+  report.trim_lines(appraisal.days, appraisal.cuts_across(arc), quote)
 }
 
 // Reads one version of the store, a day at a time, while samples go on arriving.

@@ -2,7 +2,7 @@
 // known until a survey has seen the whole period, so this goes through the same days again.
 part proofs/appraisal
 
-import ./cuts { Cost }
+import ./cuts { Cost, Cut }
 import ./estimates { PanelDays }
 import ./gaps { Gaps }
 import ./history { Day }
@@ -11,20 +11,23 @@ import ./planes
 import ./samples { Sample }
 import ./scenes { AddedDay }
 import ./sensors
-import ./sky { Cell }
-import ./survey { Survey }
+import ./sky { Arc, Cell }
+import ./survey { Findings, Survey }
 
 pub type Appraisal {
   survey: Survey,
+  report: ProofOnly<Findings>,  // what the survey found
   covered: Set<Cell>,
   gaps: List<Gaps>,  // one for each panel
   pub readonly days: List<Day> = [],
   added: ProofOnly<List<AddedDay>> = proof_only([]),
 }
   claim @gaps.size == @survey.panels.size
-  claim if @survey.findings() returns found {
-    every cell: Cell { @covered.has(cell) == cuts.is_covered(cell, found.obstacles) }
+  claim every cell: Cell {
+    @covered.has(cell) == cuts.is_covered(cell, @report.obstacles)
   }
+  claim every history in @survey.histories { history.is_shaded_within(@covered) }
+  claim @report.roof.losses.shade == @survey.histories.sum(history => history.shade())
   claim @days == @added.map(added => added.day)
   claim every at in 1..@days.size { @days[at - 1] < @days[at] }
   claim every added in @added {
@@ -36,16 +39,25 @@ pub type Appraisal {
 
 pub fn Appraisal.new(take survey: Survey) -> Appraisal {
   claim identical(result.survey, old survey) and result.days.is_empty()
+  claim identical(result.report, (old survey).findings())
 
-  covered = cuts.covered_by(survey.findings().obstacles)
-  Appraisal { covered, gaps: List.filled(survey.panels.size, Gaps()), survey }
+  found = survey.findings()
+  covered = cuts.covered_by(found.obstacles)
+  Appraisal {
+    report: proof_only(found),
+    covered,
+    gaps: List.filled(survey.panels.size, Gaps()),
+    survey,
+  }
 }
 
 // The days have to be the survey's, in the same order.
 pub fn Appraisal.add_day(edit self, day: Day, sent: [Sample]) {
   proved require every earlier in @days { earlier < day }
 
-  claim identical(@survey, old @survey) and @days == old @days + [day]
+  claim identical(@survey, old @survey)
+    and identical(@report, old @report)
+    and @days == old @days + [day]
   claim @added
     == old @added + [AddedDay { day, sent, samples: sensors.screen(@survey.panels, sent).samples }]
 
@@ -71,8 +83,47 @@ pub fn Appraisal.add_day(edit self, day: Day, sent: [Sample]) {
   @added = proof_only(with_today)
 }
 
+pub fn Appraisal.cuts_across(self, arc: Arc) -> List<Cut> {
+  claim result == cuts.across(arc, @costs())
+  claim every cut in result { cut.likely >= cut.measured }
+
+  // **No obstacle, no cut.** The cuts begin at the arc's highest obstacle cell.
+  claim every obstacle in @report.obstacles {
+    every cell in obstacle.cells {
+      if cuts.is_cut(cell, arc, 0) { cell.band < result.size }
+    }
+  }
+
+  claim result.is_empty() or any obstacle in @report.obstacles {
+    any cell in obstacle.cells { cuts.is_cut(cell, arc, result.size - 1) }
+  }
+
+  // **Counted once.** The whole sky's shade is the report's.
+  claim if arc == Arc { from: 0, to: 72 } {
+    (result.last()?.measured else 0) == @report.roof.losses.shade
+  }
+
+  costs = @costs()
+  proof shade_is_covered(self)
+  prove every obstacle in @report.obstacles {
+    every cell in obstacle.cells {
+      @covered.has(cell) and any cost in costs { cost.cell == cell }
+    }
+  }
+
+  prove cuts.measured_in(Arc { from: 0, to: 72 }, 0, costs) == @report.roof.losses.shade by {
+    sum_same(
+      costs,
+      cost => if cuts.is_cut(cost.cell, Arc { from: 0, to: 72 }, 0) { cost.measured } else { 0 },
+      cost => @survey.histories.sum(each => each.shade_in(cost.cell)),
+    )
+  }
+
+  cuts.across(arc, costs)
+}
+
 // Returns a cost for each covered cell.
-pub fn Appraisal.costs(self) -> List<Cost> {
+fn Appraisal.costs(self) -> List<Cost> {
   claim result.map(cost => cost.cell) == @covered.keys()
 
   // **Likely cost.** It's just what estimates.stet says.

@@ -1,7 +1,6 @@
 import random
 import ./roofs { Panel, Plane }
 import ./samples { Output, Sun }
-import ./sky { Arc }
 
 // The last has no neighbor, so it's never compared.
 const panels: List<Panel> = [
@@ -192,6 +191,6 @@ test "the costs are what a plain reading of the rules gives" (seed: u64) {
 
   costs = appraisal.costs()
   expect costs.sorted_by(cost => (cost.cell.sector, cost.cell.band)) == plain
-  expect (cuts.across(Arc { from: 0, to: 72 }, costs).last()?.measured else 0)
+  expect (appraisal.cuts_across(Arc { from: 0, to: 72 }).last()?.measured else 0)
     == found.roof.losses.shade
 }

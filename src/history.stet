@@ -69,6 +69,12 @@ pub spec fn History.declares(self, cell: Cell) -> Bool {
   @spots.get(cell) is some(spot) and spot.is_shade()
 }
 
+pub spec fn History.is_shaded_within(self, cells: Set<Cell>) -> Bool {
+  every cell, spot in @spots {
+    if spot.is_shade() { cells.has(cell) }
+  }
+}
+
 pub spec fn History.shade(self) -> Int {
   @spots.values().sum(spot => if spot.is_shade() { spot.dipped } else { 0 })
 }
@@ -177,11 +183,42 @@ pub fn History.patches(self, panel: Size) -> List<Patch> {
   claim result.sum(patch => patch.lost) == @shade()
   claim every patch in result { patch.panel == panel and @declares(patch.cell) }
   claim every patch in result { @spots.get(patch.cell)?.dipped == patch.lost }
+  claim every patch in result { @shade_in(patch.cell) == patch.lost }
+  claim every cell: Cell {
+    if @declares(cell) {
+      any patch in result { patch.cell == cell }
+    }
+  }
 
   var patches = List<Patch>()
   for cell, spot in @spots {
+    invariant every done: Cell {
+      if @declares(done) and not _rest.has(done) {
+        any patch in patches { patch.cell == done }
+      }
+    }
+
     if spot.is_shade() { patches.push(Patch { cell, panel, lost: spot.dipped }) }
   }
 
   patches
+}
+
+// Adding up the shade a cell at a time counts all of it once.
+pub proof fn shade_adds_up(history: History, cells: Set<Cell>) {
+  require history.is_shaded_within(cells)
+
+  claim cells.keys().sum(cell => history.shade_in(cell)) == history.shade()
+
+  sum_by_rows_or_columns(
+    cells.keys(),
+    history.spots.entry_list(),
+    (cell, entry) => if entry.key == cell and entry.value.is_shade() {
+      entry.value.dipped
+    } else {
+      0
+    },
+    cell => history.shade_in(cell),
+    entry => if entry.value.is_shade() { entry.value.dipped } else { 0 },
+  )
 }

@@ -28,6 +28,10 @@ pub fn find(patches: [Patch]) -> List<Obstacle> {
     every cell in obstacle.cells { patches.any(patch => patch.cell == cell) }
   }
 
+  claim every patch in patches {
+    any obstacle in result { obstacle.cells.has(patch.cell) }
+  }
+
   // An obstacle is charged with the shade in its own cells, and names the panels shaded there.
   claim every obstacle in result { is_made_of(obstacle, patches) }
   claim every obstacle in result {

@@ -130,6 +130,14 @@ pub fn Survey.findings(self) -> Findings {
     every cell in obstacle.cells { is_declared(@histories, cell) }
   }
 
+  // **Accounting.** The roof's shade is its histories', and is all in its obstacles' cells.
+  claim result.roof.losses.shade == @histories.sum(history => history.shade())
+  claim every cell: Cell {
+    if is_declared(@histories, cell) {
+      any obstacle in result.obstacles { obstacle.cells.has(cell) }
+    }
+  }
+
   // **Recurrence.** Each of an obstacle's cells and panels has shown a shadow in the samples of
   // three different days.
   claim every obstacle in result.obstacles { has_recurred(obstacle, @panels, @added) }
@@ -244,6 +252,12 @@ fn patches_of(histories: [History]) -> List<Patch> {
 
   claim every patch in result {
     histories.get(patch.panel)?.spots.get(patch.cell)?.dipped == patch.lost
+  }
+
+  claim every cell: Cell {
+    if is_declared(histories, cell) {
+      any patch in result { patch.cell == cell }
+    }
   }
 
   var patches = List<Patch>()

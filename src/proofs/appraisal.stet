@@ -37,3 +37,21 @@ spec fn Appraisal.was_dark(self, cell: Cell) -> Bool {
     days_of(@survey, position, @covered, @added).dark_days(cell) >= 3
   }
 }
+
+proof fn shade_is_covered(appraisal: Appraisal) {
+  spec (histories, cells) = (appraisal.survey.histories, appraisal.covered.keys())
+  claim cells.sum(cell => histories.sum(each => each.shade_in(cell)))
+    == appraisal.report.roof.losses.shade
+
+  prove every each in histories { cells.sum(cell => each.shade_in(cell)) == each.shade() } by {
+    history.shade_adds_up(each, appraisal.covered)
+  }
+
+  sum_by_rows_or_columns(
+    cells,
+    histories,
+    (cell, each) => each.shade_in(cell),
+    cell => histories.sum(each => each.shade_in(cell)),
+    each => each.shade(),
+  )
+}
