@@ -67,8 +67,9 @@ pub fn Appraisal.add_day(edit self, day: Day, sent: [Sample]) {
   spec with_today = @added + [today]
   by_plane = planes.benchmarks_by_plane(panels, samples)
   for position, panel in panels {
-    invariant @gaps.size == panels.size
     invariant every at in position..panels.size { identical(@gaps[at], (old @gaps)[at]) }
+
+    // The panels that are done have today in their tallies.
     invariant every at in 0..position {
       is_tally(@gaps[at], days_of(@survey, at, @covered, with_today))
     }

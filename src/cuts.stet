@@ -16,10 +16,6 @@ pub fn covered_by(obstacles: [Obstacle]) -> Set<Cell> {
   mapped = obstacles.flat_map(obstacle => obstacle.cells.keys())
   var covered = Set<Cell>()
   for done, top in mapped {
-    invariant every cell: Cell {
-      covered.has(cell) == any above in mapped[..done] { is_at_or_below(cell, above) }
-    }
-
     for band in 0..top.band + 1 {
       invariant every cell: Cell {
         covered.has(cell)

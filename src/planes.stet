@@ -23,8 +23,6 @@ pub fn benchmarks_by_plane(panels: [Panel], samples: [Sample]) -> Map<Plane, Lis
 
   var by_plane = Map<Plane, List<Benchmark?>>()
   for panel in panels {
-    invariant every plane, found in by_plane { are_benchmarks(found, panels, plane, samples) }
-
     if not by_plane.has(panel.plane) {
       by_plane[panel.plane] = benchmarks(panels, panel.plane, samples)
     }
@@ -83,8 +81,6 @@ pub fn compare(
     invariant are_from(comparisons, day)
     invariant comparisons.map(each => Int(each.output))
       == scenes.compared_outputs(panels, position, samples[..at])
-    invariant comparisons.size
-      == samples[..at].count(done => scenes.of(panels, position, done).is_compared(position))
     invariant comparisons.sum(each => each.output)
       == samples[..at].sum(done => scenes.of(panels, position, done).produced(position))
     invariant comparisons.sum(each => each.expected - each.output)

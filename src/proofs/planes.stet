@@ -109,7 +109,7 @@ proof fn shadow_is_at(comparisons: [Comparison], moment: Comparison, day: PanelD
     cleanness_is_at(clean, other, moment, at, day)
   }
 
-  prove day.is_beyond_dirt(at)
+  prove day.is_beyond_dirt(at)  // That's the last part.
 }
 
 proof fn cleanness_is_at(
