@@ -1,7 +1,8 @@
 # Notes
 
 ## Open questions
-None.
+- **Does rule 4 forbid any dirt or limit in a real tree's likely cost?** Dirt, a dead panel or a limit makes no obstacle, and so no `cut` line. But below a real obstacle, the ticket's rules for a gap can take in dirt that costs more in slanting light, or a limit that the panel passed at some other time in the period. In simulated years, one such dirty panel added 0.4% to a large tree and 8% to a small one, and a limit that was lifted for nine days added 12%. The smaller the obstacle, the larger that share. The ticket's rules are followed for now, since a light shadow on such a panel gives the same readings.
+- **Should a gap need more than a hazy sky?** If the air is hazier than the estimate has it, the low sun is dark on most days, and that's charged to any obstacle above it. In a simulated year, it made a small tree's 8 kWh into 17. README.md gives this as a limit.
 
 ## Rules that must always hold
 1. A cloud that dims the whole roof is never mapped as an obstacle.

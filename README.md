@@ -1,5 +1,5 @@
 # Shade
-A server that tells a solar adviser what each tree or chimney costs a roof. Gateways send every panel's output over UDP. The server compares each panel with its brightest neighbors, maps the losses that recur at the same place in the sky, and tells them apart from clouds, dirt and faults.
+A server that tells a solar adviser what each tree or chimney costs a roof, and whether trimming it would pay. Gateways send every panel's output over UDP. The server compares each panel with its brightest neighbors, maps the losses that recur at the same place in the sky, and tells them apart from clouds, dirt and faults.
 
     stet build
     export ADVISER_TOKEN=$(openssl rand -hex 16)
@@ -42,8 +42,30 @@ It's lines of text over TCP. The first must be `LOGIN token`, which gets `OK`, o
 | `CORRECT name offset panel…` | `OK` | Corrects a roof's description, for past days too. The number of panels can't change. |
 | `REKEY name` | `OK key` | Replaces the gateway's key. |
 | `REPORT name [first last]` | `OK n` and n lines | Reports on all days, or on those between two dates such as 2027-01-31, inclusive. |
+| `TRIM name from to price cost [first last]` | `OK n` and n lines | Says whether trimming would pay, as described below. Its period is as for `REPORT`. |
 
 A name is up to 32 of `a-z`, `0-9` and `-`. The offset is the roof's minutes ahead of UTC. There are up to 128 panels, each written `facing/tilt/watts`, so `180/30/400` is a 400 W panel that faces south at 30°. A refusal is `ERR word`, and src/rejection.stet explains each word but `down`, which means that the store failed and the request should be tried again.
+
+## Whether trimming would pay
+`TRIM elm-12 180 270 0.25 800` asks about the sky clockwise from azimuth 180 to 270, with power at 0.25 a kWh and a job that costs 800. `from` (0 to 355) and `to` (5 to 360) are different multiples of 5, and may cross north. The price and the cost are plain decimals with up to three places, above 0 and at most 1000000.
+
+    days 365
+    cut 50 measured 10608.083 likely 10762.148 saves 2.69 payback 297.3
+    cut 45 measured 42066.016 likely 42956.604 saves 10.74 payback 74.5
+    …
+    cut 0 measured 500962.842 likely 826779.493 saves 206.69 payback 3.9
+
+There's a `cut` line for each 5° of height, from the bottom of the range's highest obstacle cell down to 0, or none if it has no such cell. `measured` is the shade in the range's cells from that height upward, and `likely` is what they likely cost, both in watt-hours. `saves` is what `likely` is worth, and `payback` is the cost over that worth, in years. Halves round up. Both are `-` unless the period has at least 330 days with samples, all within 366 consecutive days, so give dates for a roof that has more than a year. Nothing is scaled up for missing days.
+
+A report doesn't count a shadow that covers every panel at once. The likely cost is an estimate that does:
+
+- A cell is *covered* if it's any obstacle's, in the range or not, or lies anywhere straight below one that is. Other cells are *open*.
+- It only uses the compared readings that are above 0, are at least 2% of what they're measured against, and that 100 W/m² or more of direct sun could reach.
+- A panel's day counts if it has at least 12 of those in open cells. Its *level* is their total output over their total clear-sky estimate. The day is *bright* if that's at least 65%.
+- On a day that counts, a reading in a covered cell *would have been* its clear-sky estimate at that level, rounded down to a milliwatt-hour, but no more than the panel's highest compared reading of the period.
+- That cell is *dark* that day if the panel's readings there total at most 85% of what they would have been.
+- If it's dark on at least three bright days, and on at least three quarters of the bright days with readings there, its *gap* is what the readings would have been less what they were, summed with their signs over all the days that count.
+- A cell's likely cost to a panel is the larger of its shade and any gap.
 
 ## The gateway's protocol
 For each five minutes of daylight, a gateway sends one datagram of at most 1,232 bytes:
@@ -91,6 +113,8 @@ On such a day, all of the panel's readings are left out, and the report names it
 - Two equally high sensors, or one among two or three panels, are taken at their word. So is the lower of two that are unequally high.
 - A sound panel whose neighbors are all far behind for most of a day is named as a bad sensor. They're then only compared with each other, so what they all lose that day goes unseen.
 - If every panel that's compared is dirty, dirt that costs one of them far more in slanting light can be mapped.
+- A likely cost errs low where the sun never passes over the tree's top, or hardly leaves covered sky all day.
+- It errs high under an obstacle if cloud comes at the same hour on most days. It can also take in haze that dims the low sun, dirt that costs more in slanting light, or an inverter's limit that didn't hold for the whole period.
 
 ## What's proved
 These hold for any samples. Bad sensors are left out first, and the other points are about the readings that are left. The rules are stated in src/misreadings.stet, src/scenes.stet and src/shadows.stet, apart from the code, and the main claims are on `Survey.findings`. "An hour" is twelve samples, and "dimmer" is measured against the estimate of a clear sky.
@@ -101,13 +125,14 @@ These hold for any samples. Bad sensors are left out first, and the other points
 - **Dirt and faults.** A sample shows no shadow on a panel that's dead, that's within 15% of its own best of the day against a clear sky, or that's within 8% of the most that it made that day, as it is at its inverter's limit. Nor does it on one that's behind by some fraction all day, and never by more than that over the cosine of the sun's angle. A panel that never shows a shadow has no shade, and no obstacle names it.
 - **The size of a loss.** A panel's `lost` is exactly how far each of its readings fell behind the brightest comparable one, or the second brightest where four are working and the brightest doesn't stand out as NOTES.md says, added up once. That's never more than a neighbor shows it could have made, or more than would take it past 150% of its rating.
 - **Accounting.** Each loss is shared out in full among the causes and the unexplained. Each of the roof's figures is the sum of its panels', and its shade is also the sum of its obstacles'. An obstacle is charged with just the shade in its own cells.
+- **Trimming.** Each covered cell's likely cost is exactly what the rules above give, as src/estimates.stet states them. It's never below the cell's shade, and is only more if a panel found the cell dark on three separate bright days. The cuts run from the range's highest obstacle cell down to 0, so a roof with no obstacle has none, and each adds up just its own cells, once. Cutting lower or wider never gives less, ranges that meet add up exactly, and the whole sky's `measured` is the report's shade. `saves` and `payback` are rounded as described. `TRIM` changes nothing, and goes through each day of the period twice, from one version of the store. Whether the period is a year, and how near the estimate is to the truth, are only tested.
 - **Samples.** A gateway is only told OK after the store has accepted its sample, under its roof and time. A datagram that's signed with its roof's key always passes the signature check, and a new sample that's on time and the right size is never refused, unless the store fails. That each one is then answered is only tested. No change can alter or remove a sample, which is also checked on every write. A report is given each of its roof's days in the period once, with all of that day's samples and no others.
 - **Access.** A sample is only saved if its roof, time and readings are signed with that roof's current key. A datagram gets no reply unless it's signed, and then only its own time and a fixed word. No command runs, and nothing but `ERR denied` is sent, before the adviser's token has been accepted.
 - **Privacy.** What the store answers to a datagram, a command or a report's reads doesn't depend on any other roof's key, layout or readings, apart from whether there's room for another roof. That the whole reply doesn't either is tested. Timing isn't covered.
 
 The proofs take the store, SHA-256 and the token check on trust, and use the same estimate of a clear sky as the code does.
 
-The rest is only tested. That includes that estimate, that real shade is found at all, that the three rules catch a sensor that has really gone wrong, which cause a working panel's other losses are given, that a report uses its roof's layout, the joining of cells, the reading of numbers and commands, the report's text, and that an acknowledged sample survives a crash. On a simulated year, the figures for both obstacles, dirt and faults are within 5% of the truth. So is a hedge's in very clean air, and it's within 10% on a roof whose facing is entered 8° out. It hasn't been tried on a real roof.
+The rest is only tested. That includes that estimate, that real shade is found at all, that the three rules catch a sensor that has really gone wrong, which cause a working panel's other losses are given, that a report uses its roof's layout, the joining of cells, the reading of numbers and commands, the text of the replies, and that an acknowledged sample survives a crash. On a simulated year, the figures for both obstacles, dirt and faults are within 5% of the truth. So is a hedge's in very clean air, and it's within 10% on a roof whose facing is entered 8° out. The likely cost of a tree that often shades every panel at once is within 15%. It hasn't been tried on a real roof.
 
 ## The code
-Requests go through adviser.stet and commands.stet, and datagrams through gateway.stet and datagrams.stet, to state.stet. For a report, survey.stet takes each day's samples through sensors.stet (which sensors are bad), planes.stet and neighbors.stet (how much was lost), causes.stet and dimming.stet (why, judged by one day), history.stet (what recurs) and obstacles.stet (what's joined), and report.stet writes the result. Only proofs use misreadings.stet, scenes.stet, shadows.stet, privacy.stet and src/proofs/.
+Requests go through adviser.stet and commands.stet, and datagrams through gateway.stet and datagrams.stet, to state.stet. For a report, survey.stet takes each day's samples through sensors.stet (which sensors are bad), planes.stet and neighbors.stet (how much was lost), causes.stet and dimming.stet (why, judged by one day), history.stet (what recurs) and obstacles.stet (what's joined), and report.stet writes the result. For `TRIM`, appraisal.stet then takes the same days through gaps.stet (what a panel likely lost), cuts.stet adds that up by height, and payback.stet prices it. Only proofs use estimates.stet, misreadings.stet, scenes.stet, shadows.stet, privacy.stet and src/proofs/.
