@@ -600,13 +600,16 @@ test "a trim that's refused leaves the connection open" {
 
 test "a trim that's asked for while its roof is corrected is all from before or all from after" {
   with_server(() => {
-    _ = add_edged_roof(thrice(deep()))
-    requests = ["TRIM r 0 360 0.25 800", "CORRECT r 0 0/0/400 0/1/400 0/2/400 0/3/400"]
+    send_all(key_in(ask("ROOF elm {two_panels}")), three_shaded_mornings())
+    requests = ["TRIM elm 0 360 0.25 800", "CORRECT elm -545 180/30/400 270/30/400"]
+    before = ask(requests[0])
     replies = simulate(only: [], () => {
       tasks.map_index(3, i => ask(requests[i % 2], connection: "adviser-{i}"))
     })
 
-    (before, after) = (reply_of(6, cuts_priced(no_price, no_price)), "OK 1\ndays 6")
+    // The new offset puts a midnight in each morning.
+    after = "OK 1\ndays 4"
+    expect before.starts_with("OK 10\ndays 3\n") and ask(requests[0]) == after
     expect replies[1] == "OK"
       and [replies[0], replies[2]].all(reply => reply == before or reply == after)
   })
