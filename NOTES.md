@@ -1,14 +1,13 @@
 # Notes
 
 ## Open questions
-- **Does rule 4 forbid any dirt or limit in a real tree's likely cost?** Dirt, a dead panel or a limit makes no obstacle, and so no `cut` line. But below a real obstacle, the ticket's rules for a gap can take in dirt that costs more in slanting light, or a limit that the panel passed at some other time in the period. In simulated years, one such dirty panel added 0.4% to a large tree and 8% to a small one, and a limit that was lifted for nine days added 12%. The smaller the obstacle, the larger that share. The ticket's rules are followed for now, since a light shadow on such a panel gives the same readings.
-- **Should a gap need more than a hazy sky?** If the air is hazier than the estimate has it, the low sun is dark on most days, and that's charged to any obstacle above it. In a simulated year, it made a small tree's 8 kWh into 17. README.md gives this as a limit.
+- **Should a late datagram be able to change a reading that was acknowledged?** The ticket lets any datagram with the same sun position and fewer `-`s take a sample's place. After `24000 24000 - -`, that would let `24000 23000 24000 -` change panel 2's reading, and `24000 - 24000 24000` erase it. Rule 5 forbids both, so they get `conflict`, and their new readings aren't saved until they're sent beside the stored ones. If gateways have to correct readings, rules 5 and 12 have to change.
 
 ## Rules that must always hold
 1. A cloud that dims the whole roof is never mapped as an obstacle.
 2. Shade is declared only after it recurs on separate days.
 3. Each lost watt-hour is assigned to exactly one cause, or left as unexplained.
-4. Nobody is told to trim a tree because a panel is dirty, dead or held to a limit.
+4. Nobody is told to trim a tree because a panel is dirty, dead or held to a limit. None of those makes an obstacle or a `cut` line by itself, within the limits that are decided below.
 5. A reading that was acknowledged is kept, and counts once, however often or late it arrives.
 6. Only a roof's own gateway can add to its readings, and only the adviser can see them.
 7. No panel is charged with a loss against a sensor that's high, frozen or stuck that day, and such a sensor adds nothing to any energy figure or to the map.
@@ -16,6 +15,8 @@
 9. A cut's likely cost is never below its measured shade, and exceeds it only for covered cells that were dark on three separate days. A roof with no obstacle gets no `cut` line.
 10. Each watt-hour counts once in TRIM: cutting lower or wider never gives less, ranges that meet add up exactly, and the whole sky's measured shade is REPORT's.
 11. TRIM changes nothing, and only the adviser can use it.
+12. A late reading that got `OK` is in every later REPORT and TRIM, just as if it had come on time, even after a crash.
+13. A datagram that's refused changes nothing.
 
 ## Decisions
 The owner has settled these.
@@ -26,12 +27,13 @@ The owner has settled these.
 - **Dirt** costs more as the light slants, at worst in proportion to the light's path through it. Anything that dims one panel more sharply than that, at the same sun position on three sunny days in a row, is mapped. Frost that melts each morning can be.
 - **A fault that comes at the same hours each day** isn't a shadow if it kills the panel, or holds it to a steady limit. But an inverter that cuts in and out, or backs off, in each day's strongest sun looks just like one, and is mapped. A sensor that freezes and recovers in daylight is taken at its word. Telling them apart would take the panel's voltage or the inverter's status.
 - **In broken cloud,** a shadow only counts where the neighbors held steady, as rule 1 asks. So where hardly a day is cloudless, some of a tree's cells are never declared, and a third or more of its cost can be reported as cloud.
-- **Samples can't be removed.** Whatever a stolen key or a wrong clock has sent stays in the reports, and blocks the true samples for those times.
+- **Samples can't be removed.** Whatever a stolen key or a wrong clock has sent stays in the reports, and blocks the true readings for those times.
 - **`conflict` stays,** since a gateway has to know that its sample wasn't saved. It tells whoever has the roof's key that a different sample is stored for that time, so they could check a guess at one.
 - **There's no rate limit.** A flood of forged or replayed datagrams delays other gateways while it lasts.
 - **Shade has to recur on three days,** so that one shadow can't qualify by lasting past midnight.
 - **The server says whether trimming pays,** at the price and cost that the adviser gives, but only from a year of samples. Nothing is scaled up for days or seasons that it hasn't seen.
 - **Rule 4 needn't hold where every panel that's left is dirty.** Dirt is only seen against a cleaner neighbor. If all of a plane's panels but one are over 20% dirty, the clean one is left out as high, and a panel whose dirt costs far more than the others' in slanting light can be mapped. The readings are just those of a high sensor beside a shaded panel, and the report has a `sensor` line.
+- **Below a real obstacle,** a likely cost may take in dirt that costs more in slanting light, a limit that changed, or haze. README.md gives these as limits.
 - **A second bad sensor can be missed.** The rules go by the readings as they were sent, so of two unequally high sensors only the higher is left out, and a sensor that's stuck at a high reading can hide a high one.
 - **Rule 8 is about bad sensors.** So a panel with no comparable neighbor isn't named, and nor is one of two or three whose readings are all over 150% of its rating.
 - **The thresholds** are chosen from how panels usually behave, since the spec gives none. They haven't been checked against real roofs.
@@ -52,6 +54,8 @@ The owner has settled these.
 - Shaded cells that touch are one obstacle, even if they shade different panels.
 - TRIM's azimuths are just digits. So are its price and cost, which may go on with a point and one to three more. So `+5`, `.25`, `5.` and `0.2500` are `invalid`.
 - In a likely cost, the clear-sky estimate and the level aren't rounded before they're used. A panel's highest compared reading is the highest of them all, even one that the other rules don't use.
-- The first sample for an interval stands. Samples and roofs are never removed, and there's room for 100,000 roofs. A roof that gains or loses panels needs a new name.
+- A datagram with the stored sample's sun position and fewer `-`s takes its place, any number of times, if it passes a new sample's checks and repeats every stored reading. If it's over 730 days old it gets `clock`, whether it repeats them or not. Any other datagram that differs from the sample as it's stored now gets `conflict`, even if it was once the stored one.
+- Two sun positions are the same if they round to the same tenths of a degree. Azimuth 360 is 0.
+- Samples and roofs are never removed, and there's room for 100,000 roofs. A roof that gains or loses panels needs a new name.
 - There's one adviser's token, which covers every roof. A connection is closed after five idle minutes, or a line that isn't a command.
 - Replies to gateways aren't signed. A datagram gets none if its key is replaced while it waits to be saved.
