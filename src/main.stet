@@ -15,7 +15,7 @@ import ./privacy
 import ./state { database }
 
 // **Only the adviser.** The store is only reached by a command, which follows a login, and by a
-// gateway's datagram. That can only add a sample, and gets no reading back.
+// gateway's datagram. That can only add readings, and gets none back.
 claim before adviser.run(_) inside adviser.handle_connection { adviser.log_in returned true }
 claim never uses adviser.run except [adviser.handle_connection]
 claim never uses saved_state.Database.change except [adviser.run, gateway.save]

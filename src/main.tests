@@ -3,7 +3,8 @@ import codec
 import sha256
 import tasks
 import server/scenarios {
-  checkpoint, power_loss, send_sigterm, set_disk_fault, start, udp_connect_to, wait, write_bytes,
+  checkpoint, kill, move_clock, power_loss, send_sigterm, set_disk_fault, start, udp_connect_to,
+  wait, write_bytes,
 }
 
 with scenarios
@@ -118,7 +119,8 @@ test "a sample can be repeated but not changed, even after a power failure" {
 
     power_loss()
     start([])
-    expect send(key, "elm {now} 135 20 9000 1") == "ERR {now} conflict"
+    expect send(key, "elm {now} 135 20 9001 -") == "ERR {now} conflict"
+    expect send(key, "elm {now} 135 20 9001 1") == "ERR {now} conflict"
     expect send(key, "elm {now} 135 20 9000 -") == "OK {now}"
   })
 }
@@ -460,9 +462,11 @@ fn send_days(key: Str, roof: Str, days: [List<Text>], first_day: Int = 0) {
   }
 }
 
+fn add_flat_roof(roof: Str = "r") -> Text { key_in(ask("ROOF {roof} 0{" 0/0/400".repeat(4)}")) }
+
 // Adds a roof that has three edge days and then these, and returns its key.
 fn add_edged_roof(days: [List<Text>], roof: Str = "r") -> Text {
-  key = key_in(ask("ROOF {roof} 0{" 0/0/400".repeat(4)}"))
+  key = add_flat_roof(roof)
   send_days(key, roof, thrice(edge()) + days)
   key
 }
@@ -612,6 +616,131 @@ test "a trim that's asked for while its roof is corrected is all from before or 
     expect before.starts_with("OK 10\ndays 3\n") and ask(requests[0]) == after
     expect replies[1] == "OK"
       and [replies[0], replies[2]].all(reply => reply == before or reply == after)
+  })
+}
+
+// ## Late readings
+
+const at_ten = yesterday + 3_600
+const accepted = "OK {at_ten}"
+
+fn refused(word: Str) -> Text { "ERR {at_ten} {word}" }
+
+fn send_outputs(key: Str, outputs: Str, sun: Str = "180 50", gateway: Str = "gateway") -> Text {
+  send(key, "r {at_ten} {sun} {outputs}", gateway)
+}
+
+test "a late reading is reported, and its sample is then the only one that can be repeated" {
+  with_server(() => {
+    key = add_flat_roof()
+    expect send_outputs(key, "24000 24000 24000 -") == accepted
+    expect ask("REPORT r")
+      .contains("\ndays 1 readings 4 compared 3\nroof produced 72.000 lost 0.000 ")
+
+    expect send_outputs(key, "24000 24000 24000 6000") == accepted
+    report = ask("REPORT r")
+    expect report.contains("\ndays 1 readings 4 compared 4\nroof produced 78.000 lost 18.000 ")
+    expect report.lines()[2].ends_with(" unexplained 18.000")
+
+    expect send_outputs(key, "24000 24000 24000 6000") == accepted
+    expect send_outputs(key, "24000 24000 24000 -") == refused("conflict")
+    expect ask("REPORT r") == report
+
+    if each(true, false) { kill() } else { power_loss() }
+    start([])
+    expect ask("REPORT r") == report
+  })
+}
+
+test "an interval can be brought up to date more than once" {
+  with_server(() => {
+    key = add_flat_roof()
+    for outputs in ["- - - -", "24000 - - -", "24000 24000 - 0", "24000 24000 24000 0"] {
+      expect send_outputs(key, outputs) == accepted
+    }
+
+    report = ask("REPORT r")
+    expect report.contains("\ndays 1 readings 4 compared 4\nroof produced 72.000 lost 24.000 ")
+    expect report.lines()[2].contains(" fault 24.000 ")
+  })
+}
+
+test "a late reading needs the same sun, the roof's key and an output for each panel" {
+  with_server(() => {
+    key = add_flat_roof()
+    expect send_outputs(key, "24000 24000 24000 -") == accepted
+    report = ask("REPORT r")
+
+    for sun in ["181 50", "180 51"] {
+      expect send_outputs(key, "24000 24000 24000 6000", sun) == refused("conflict")
+    }
+
+    expect send_outputs(add_flat_roof("other"), "24000 24000 24000 6000") == ""
+    expect send_outputs(key, "24000 24000 23000 -") == refused("conflict")
+    expect send_outputs(key, "24000 24000 24000 6000 6000") == refused("panels")
+    expect send_outputs(key, "24000 24000 24000 1000000") == refused("invalid")
+    expect ask("REPORT r") == report
+    expect report.contains("\ndays 1 readings 4 compared 3\nroof produced 72.000 ")
+  })
+}
+
+test "a late reading can't change or erase one that was acknowledged" {
+  with_server(() => {
+    key = add_flat_roof()
+    expect send_outputs(key, "24000 24000 - -") == accepted
+    report = ask("REPORT r")
+
+    for outputs in ["24000 23000 24000 -", "24000 - 24000 24000", "0 0 0 0"] {
+      expect send_outputs(key, outputs) == refused("conflict")
+    }
+
+    expect ask("REPORT r") == report
+    expect send_outputs(key, "24000 24000 24000 24000") == accepted
+  })
+}
+
+test "a sample that's over 730 days old can be repeated, but not brought up to date" {
+  with_server(() => {
+    key = add_flat_roof()
+    expect send_outputs(key, "24000 24000 24000 -") == accepted
+    report = ask("REPORT r")
+
+    move_clock(24h * 730)
+    expect send_outputs(key, "24000 24000 24000 -") == accepted
+    expect send_outputs(key, "24000 24000 24000 6000") == refused("clock")
+    expect send_outputs(key, "24000 24000 23000 6000") == refused("clock")
+    expect send_outputs(key, "24000 24000 23000 -") == refused("conflict")
+    expect send_outputs(key, "24000 24000 24000 6000", sun: "181 50") == refused("conflict")
+    expect ask("REPORT r") == report
+  })
+}
+
+// Three edge days, with `-` in place of each shaded reading.
+fn edges_unread() -> List<List<Text>> { thrice(edge().map(text => text.replace(" 6000 ", " - "))) }
+
+test "late readings show an obstacle, just as if they had come on time" {
+  with_server(() => {
+    key = add_flat_roof()
+    send_days(key, "r", edges_unread())
+    before = ask("REPORT r")
+    expect before.lines()[1] == "days 3 readings 576 compared 540"
+      and obstacles_in(before).is_empty()
+
+    for day in 0..3 {
+      for at in 20..32 {
+        time = first_morning + day * 86_400 + at * 300
+        expect send(key, "r {time} {edge()[at]}") == "OK {time}"
+      }
+    }
+
+    (report, cuts) = (ask("REPORT r"), ask("TRIM r 0 360 0.25 800"))
+    expect report.lines()[1] == "days 3 readings 576 compared 576"
+    expect obstacles_in(report)
+      == ["obstacle A lost 649.800 gain 4.9% azimuth 175-190 height 55-60 panels 1"]
+    expect cuts.lines()[2] == "cut 55 measured 649.800 likely 649.800 saves - payback -"
+
+    _ = add_edged_roof([], roof: "prompt")
+    expect ask("REPORT prompt") == report and ask("TRIM prompt 0 360 0.25 800") == cuts
   })
 }
 

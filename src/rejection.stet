@@ -7,4 +7,4 @@ pub type Rejection =
   | panels    // The number of panels isn't the roof's.
   | full      // There's no room for another roof.
   | clock     // The sample is dated in the future, or too long ago.
-  | conflict  // A different sample was already saved for that interval.
+  | conflict  // The interval has a different sample, and this one doesn't just fill in its `-`s.

@@ -16,3 +16,31 @@ pub type Output = Int where 0 <= it <= 999_999
 
 // There's an output for each of the roof's panels, which is none if the gateway couldn't read it.
 pub data Sample { sun: Sun, outputs: List<Output?> }
+
+// Whether it has the same sun position as `earlier`, and fewer missing readings.
+pub fn Sample.is_fuller_than(self, earlier: Sample) -> Bool {
+  @sun == earlier.sun and @missing_readings() < earlier.missing_readings()
+}
+
+fn Sample.missing_readings(self) -> Int { @outputs.count(output => output is none) }
+
+// Whether it differs from `earlier` only where that has no reading.
+pub fn Sample.keeps_readings_of(self, earlier: Sample) -> Bool {
+  claim result == @has_all_of(earlier)
+
+  if @sun != earlier.sun or @outputs.size != earlier.outputs.size { return false }
+  for panel, output in earlier.outputs {
+    if output is not none and @outputs[panel] != output { return false }
+  }
+
+  true
+}
+
+// The same rule, stated apart from the code for the claims that check it.
+pub spec fn Sample.has_all_of(self, earlier: Sample) -> Bool {
+  @sun == earlier.sun
+    and @outputs.size == earlier.outputs.size
+    and every at, sent in earlier.outputs {
+      if sent is some(reading) { @outputs[at] == reading }
+    }
+}

@@ -40,9 +40,13 @@ pub State is saved_state.Stored {
     kept_panels_stay = tx.keeps_rule("a roof keeps its number of panels", panels_stay)
     proved require kept_panels_stay
 
-    samples_stay = after.samples.all_old_rows(before.samples, _ => false)
-    kept_samples_stay = tx.keeps_rule("a sample is never changed or removed", samples_stay)
-    proved require kept_samples_stay
+    readings_stay = after.samples.all_changes(before.samples, (_, old_sample, new_sample) => {
+      earlier = old_sample else return true
+      new_sample is some(later) and later.keeps_readings_of(earlier)
+    })
+
+    kept_readings_stay = tx.keeps_rule("a reading is never changed or removed", readings_stay)
+    proved require kept_readings_stay
 
     samples_fit = after.samples.all_changes(before.samples, ((name, _), _, sample) => {
       after.roofs.get(name)?.layout.panels.size == sample?.outputs.size
@@ -106,7 +110,7 @@ pub fn State.authenticate(self, datagram: [u8]) -> Signed? {
 }
 
 // A repeat of a saved sample succeeds and changes nothing, since its first reply may have been
-// lost.
+// lost. A sample that fills in some of the saved one's missing readings takes its place.
 pub fn State.add_sample(edit self, signed: Signed, now: Moment) {
   spec interval = (signed.envelope.roof, Int(signed.envelope.start))
 
@@ -118,14 +122,17 @@ pub fn State.add_sample(edit self, signed: Signed, now: Moment) {
   claim if fails { identical(self, old self) }
   claim identical(@roofs, old @roofs)
 
-  // **Counted once.** A sample that's accepted is the one that's stored for its interval, and it
-  // never replaces another.
+  // **Counted once.** A sample that's accepted is the one that's stored for its interval.
   claim if succeeds {
     signed.sample() is some(sent) and @samples.row(interval) == sent
   }
 
   claim @samples.differs_only_at(old @samples, interval)
-  claim if (old @samples).row(interval) is some(saved) { @samples.row(interval) == saved }
+
+  // **Kept.** No reading that was stored is changed or lost, and nor is its sun position.
+  claim if (old @samples).row(interval) is some(saved) {
+    @samples.row(interval) is some(stored) and stored.has_all_of(saved)
+  }
 
   // A new sample that's signed, on time and the right size is never refused.
   claim if (old @roofs).row(signed.envelope.roof) is some(roof)
@@ -143,13 +150,17 @@ pub fn State.add_sample(edit self, signed: Signed, now: Moment) {
 
   sample = signed.sample() else fail Rejection.invalid
   if sample.outputs.size != roof.layout.panels.size { fail Rejection.panels }
-  if @samples.get((name, start)) is some(saved) {
-    if saved != sample { fail Rejection.conflict }
-    return
+  earlier = @samples.get((name, start))
+  if earlier is some(saved) {
+    if saved == sample { return }
+    if not sample.is_fuller_than(saved) { fail Rejection.conflict }
   }
 
   if not now - max_age <= Moment.from_seconds(start) <= now + max_lead { fail Rejection.clock }
-  @samples.insert((name, start), sample)
+
+  // A fuller sample could still change or leave out a reading that has been acknowledged.
+  if earlier is some(saved) and not sample.keeps_readings_of(saved) { fail Rejection.conflict }
+  @samples.put((name, start), sample)
 }
 
 // `starts` has the time of each sample.

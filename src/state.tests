@@ -11,11 +11,13 @@ fn sample_of(outputs: [Output?]) -> Sample {
   Sample { sun: Sun { azimuth: 1_800, height: 450 }, outputs: copy outputs }
 }
 
-// Returns whether the rules allow an edit to a State in which elm has two panels and one sample.
+// Returns whether the rules allow an edit to a State in which elm has two panels and two samples.
+// The one at 600 is missing a reading.
 fn is_allowed(make_edit: fn(edit State)) -> Bool {
   var before = State {}
   before.roofs.put("elm", roof_of(2))
   before.samples.put(("elm", 0), sample_of([1, 1]))
+  before.samples.put(("elm", 600), sample_of([0, none]))
   var after = copy before, tx = saved_state.fake_tx("", Moment.epoch())
   make_edit(edit after)
   saved_state.run_rules(before, after, edit tx)
@@ -28,9 +30,19 @@ test "a roof can't gain panels, lose them or be removed" {
   expect not is_allowed(state => state.roofs.remove("elm"))
 }
 
-test "a sample can't be changed or removed" {
+test "a reading can't be changed or removed" {
   expect not is_allowed(state => state.samples.put(("elm", 0), sample_of([1, 2])))
+  expect not is_allowed(state => state.samples.put(("elm", 0), sample_of([1, none])))
   expect not is_allowed(state => state.samples.remove(("elm", 0)))
+}
+
+test "a missing reading can be filled in, if the rest of its sample stays" {
+  expect is_allowed(state => state.samples.put(("elm", 600), sample_of([0, 2])))
+  expect not is_allowed(state => state.samples.put(("elm", 600), sample_of([1, 2])))
+  expect not is_allowed(state => state.samples.put(("elm", 600), sample_of([none, 2])))
+
+  moved = Sample { ..sample_of([0, 2]), sun: Sun { azimuth: 1_801, height: 450 } }
+  expect not is_allowed(state => state.samples.put(("elm", 600), moved))
 }
 
 test "a new sample has to fit a roof" {
