@@ -715,6 +715,74 @@ test "a sample that's over 730 days old can be repeated, but not brought up to d
   })
 }
 
+test "of late readings that arrive together, just those that are acknowledged are kept" {
+  with_server(() => {
+    key = add_flat_roof()
+    expect send_outputs(key, "24000 24000 - -") == accepted
+    late = ["24000 24000 1000 -", "24000 24000 - 2000", "24000 24000 1000 4000"]
+    replies = simulate(only: [], () => {
+      tasks.map_index(3, i => send_outputs(key, late[i], gateway: "gateway-{i}"))
+    })
+
+    // The second rules out both of the others, and the third takes the first's place.
+    conflict = refused("conflict")
+    produced = if replies[1] == accepted { "50.000" } else { "53.000" }
+    expect [
+      [conflict, accepted, conflict],
+      [accepted, conflict, accepted],
+      [conflict, conflict, accepted],
+    ].any(outcome => replies == outcome)
+    expect ask("REPORT r").contains("\nroof produced {produced} ")
+  })
+}
+
+test "a late reading that can't be saved isn't acknowledged, and changes nothing" {
+  with_server(() => {
+    key = add_flat_roof()
+    expect send_outputs(key, "24000 24000 24000 -") == accepted
+    report = ask("REPORT r")
+
+    set_disk_fault(:full)
+    expect send_outputs(key, "24000 24000 24000 6000") == refused("down")
+    set_disk_fault(:ok)
+    expect ask("REPORT r") == report
+    expect send_outputs(key, "24000 24000 24000 7000") == accepted
+  })
+}
+
+test "whatever fails, an acknowledged late reading is kept, and so are the earlier ones" {
+  set_time_limit(120s)
+  with_server(() => {
+    key = add_flat_roof()
+    expect send_outputs(key, "24000 24000 24000 -") == accepted
+    reply = simulate(() => send_outputs(key, "24000 24000 24000 6000"))
+
+    report = ask("REPORT r")
+    expect report.contains(" compared 4\nroof produced 78.000 ")
+      or (report.contains(" compared 3\nroof produced 72.000 ") and reply != accepted)
+  })
+}
+
+test "a trim that's asked for as a late reading arrives is all from before or all from after" {
+  with_server(() => {
+    key = key_in(ask("ROOF elm {two_panels}"))
+    mornings = three_shaded_mornings()
+    send_all(key, mornings[..8] + [mornings[8].replace(" 7000", " -")])
+    request = "TRIM elm 0 360 0.25 800"
+    replies = simulate(only: [], () => {
+      tasks.map_index(3, i => if i == 1 {
+        send(key, mornings[8])
+      } else {
+        ask(request, "adviser-{i}")
+      })
+    })
+
+    after = ask(request)
+    expect replies[1] == "OK {yesterday + 600}" and after.contains("\ncut 40 measured 90.000 ")
+    expect [replies[0], replies[2]].all(reply => reply == "OK 1\ndays 3" or reply == after)
+  })
+}
+
 // Three edge days, with `-` in place of each shaded reading.
 fn edges_unread() -> List<List<Text>> { thrice(edge().map(text => text.replace(" 6000 ", " - "))) }
 
