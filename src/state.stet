@@ -134,13 +134,21 @@ pub fn State.add_sample(edit self, signed: Signed, now: Moment) {
     @samples.row(interval) is some(stored) and stored.has_all_of(saved)
   }
 
-  // A new sample that's signed, on time and the right size is never refused.
+  spec is_on_time = now - 24h * 730 <= Moment.from_seconds(signed.envelope.start) <= now + 10m
+
+  // Only a sample that's on time changes anything, whether it's new or brings late readings.
+  claim if not is_on_time { @samples.row(interval) == (old @samples).row(interval) }
+
+  // A sample that's signed and the right size is never refused if it's a repeat. Nor is it if it's
+  // on time, and is either new or has all the readings that are stored for its interval.
   claim if (old @roofs).row(signed.envelope.roof) is some(roof)
       and roof.key == signed.key
-      and signed.sample()?.outputs.size == roof.layout.panels.size
-      and (old @samples).row(interval) is none
-      and now - 24h * 730 <= Moment.from_seconds(signed.envelope.start) <= now + 10m {
-    succeeds
+      and signed.sample() is some(sent)
+      and sent.outputs.size == roof.layout.panels.size {
+    succeeds == match (old @samples).row(interval) {
+      none => is_on_time
+      some(saved) => sent == saved or (is_on_time and sent.has_all_of(saved))
+    }
   }
 
   name = signed.envelope.roof
