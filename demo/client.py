@@ -44,7 +44,11 @@ class Gateway:
         return f"{signature} {text}".encode()
 
     def send(self, samples):
-        """Sends each (start, azimuth, height, outputs) until it's acknowledged."""
+        """Sends each (start, azimuth, height, outputs) until it's acknowledged.
+
+        A reply only names its interval, so send late readings from a new Gateway, whose socket
+        can't get a reply that was meant for an earlier datagram.
+        """
         for at in range(0, len(samples), self.WINDOW):
             batch = samples[at : at + self.WINDOW]
             self.deliver({sample[0]: self.datagram(*sample) for sample in batch})

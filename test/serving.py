@@ -12,7 +12,8 @@ ADDRESS = ("127.0.0.1", int(os.environ["PORT"]))
 
 
 @contextlib.contextmanager
-def server():
+def server(crash=False):
+    """With `crash`, the server is killed at the end, and not asked to stop."""
     address = "%s:%d" % ADDRESS
     process = subprocess.Popen(
         [os.environ["PROGRAM"], "--gateways", address, "--advisers", address],
@@ -22,10 +23,12 @@ def server():
     try:
         assert process.stdout.readline().startswith(b"listening")
         yield process
-        process.terminate()
-        assert process.wait(20) == 0
+        if not crash:
+            process.terminate()
+            assert process.wait(20) == 0
     finally:
         process.kill()
+        process.wait()
 
 
 def figures(line):
