@@ -55,6 +55,7 @@ The owner has settled these.
 - TRIM's azimuths are just digits. So are its price and cost, which may go on with a point and one to three more. So `+5`, `.25`, `5.` and `0.2500` are `invalid`.
 - In a likely cost, the clear-sky estimate and the level aren't rounded before they're used. A panel's highest compared reading is the highest of them all, even one that the other rules don't use.
 - A datagram with the stored sample's sun position and fewer `-`s takes its place, any number of times, if it passes a new sample's checks and repeats every stored reading. If it's over 730 days old it gets `clock`, whether it repeats them or not. Any other datagram that differs from the sample as it's stored now gets `conflict`, even if it was once the stored one.
+- `down` isn't a refusal. It means that the store failed, and the datagram may have been saved even so.
 - Two sun positions are the same if they round to the same tenths of a degree. Azimuth 360 is 0.
 - Samples and roofs are never removed, and there's room for 100,000 roofs. A roof that gains or loses panels needs a new name.
 - There's one adviser's token, which covers every roof. A connection is closed after five idle minutes, or a line that isn't a command.

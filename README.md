@@ -77,7 +77,7 @@ For each five minutes of daylight, a gateway sends one datagram of at most 1,232
 - AZIMUTH (0 to 360, clockwise from north) and HEIGHT (0 to 90) are the sun's, in degrees, in the middle of the interval.
 - Each panel has an OUTPUT, in the order that ROOF listed them. It's the whole milliwatt-hours made in the interval, up to 999999, or `-` if it couldn't be read.
 
-The reply is `OK TIME` once the sample is on disk, or `ERR TIME word`. Send it again after silence or `down`. Order and repeats don't matter. A datagram gets no reply unless its signature, roof and TIME are valid. demo/client.py has both protocols in Python, and here they are in bash:
+The reply is `OK TIME` once the sample is on disk, or `ERR TIME word`. After silence or `down`, it may or may not have been saved, so send it again. Intervals can come in any order, and repeating the stored sample is harmless. A datagram gets no reply unless its signature, roof and TIME are valid. demo/client.py has both protocols in Python, and here they are in bash:
 
     exec 3<>/dev/tcp/127.0.0.1/7070 4<>/dev/udp/127.0.0.1/7070
     printf 'LOGIN %s\nROOF elm-12 -480 180/30/400 180/30/400\n' "$ADVISER_TOKEN" >&3
@@ -85,6 +85,19 @@ The reply is `OK TIME` once the sample is on disk, or `ERR TIME word`. Send it a
     text="elm-12 $(( $(date +%s) / 300 * 300 )) 205.3 38.1 29400 7100"
     echo "$(printf %s "$text" | openssl dgst -sha256 -hmac "$key" -r | cut -c1-64) $text" >&4
     head -n1 <&4
+
+### Readings that came late
+Send the interval on time, with `-` for each panel that hasn't answered. When a figure comes, sign and send the whole datagram again with that `-` filled in. Keep the same TIME, AZIMUTH and HEIGHT, and repeat every reading that you've already sent:
+
+    SIGNATURE elm-12 1799488800 205.3 38.1 29400 -       gets OK 1799488800
+    SIGNATURE elm-12 1799488800 205.3 38.1 29400 7100    gets OK 1799488800
+
+The second takes the first's place, and every later report and `TRIM` has it just as if it had come on time. You can do that as often as there's a `-` left to fill.
+
+- It has to pass the same checks as a new sample, so it gets `clock` once the interval is over 730 days old.
+- It gets `conflict` if it moves the sun, changes a stored reading or has `-` in place of one. A datagram that's refused changes nothing, so none of its late readings are saved.
+- Once it's stored, the earlier datagram gets `conflict` too. So only retry the newest one for each interval.
+- A reply only names the TIME, so a delayed reply to the earlier datagram looks like one to the new. Send the new one from a different UDP port, and take only a reply to that port as its answer.
 
 ## How a loss gets its cause
 A panel's loss is how far it falls behind the brightest panels with the same facing and tilt, per rated watt.
@@ -126,13 +139,13 @@ These hold for any samples. Bad sensors are left out first, and the other points
 - **The size of a loss.** A panel's `lost` is exactly how far each of its readings fell behind the brightest comparable one, or the second brightest where four are working and the brightest doesn't stand out as NOTES.md says, added up once. That's never more than a neighbor shows it could have made, or more than would take it past 150% of its rating.
 - **Accounting.** Each loss is shared out in full among the causes and the unexplained. Each of the roof's figures is the sum of its panels', and its shade is also the sum of its obstacles'. An obstacle is charged with just the shade in its own cells.
 - **Trimming.** Each covered cell's likely cost is exactly what the rules above give, as src/estimates.stet states them. It's never below the cell's shade, and is only more if a panel found the cell dark on three separate bright days. The cuts run from the range's highest obstacle cell down to 0, so a roof with no obstacle has none, and each adds up just its own cells, once. Cutting lower or wider never gives less, ranges that meet add up exactly, and the whole sky's `measured` is the report's shade. `saves` and `payback` are rounded as described. `TRIM` changes nothing, and goes through each day of the period twice, from one version of the store. Whether the period is a year, and how near the estimate is to the truth, are only tested.
-- **Samples.** A gateway is only told OK after the store has accepted its sample, under its roof and time. A datagram that's signed with its roof's key always passes the signature check, and a new sample that's on time and the right size is never refused, unless the store fails. That each one is then answered is only tested. No change can alter or remove a sample, which is also checked on every write. A report is given each of its roof's days in the period once, with all of that day's samples and no others.
+- **Samples.** A gateway is only told OK after the store has accepted its sample, under its roof and time. A datagram that's signed with its roof's key always passes the signature check, and unless the store fails, a sample of the right size is accepted in just three cases: it repeats the stored one, it's new, or it only fills in some of the stored one's `-`s. In the last two, its TIME has to be within the limits. It's then the stored sample for its interval, and one that's refused changes nothing. That each one is answered, and which word a refusal gets, are only tested. No change can alter or remove a stored reading or its sun position, which is also checked on every write. A report is given each of its roof's days in the period once, with all of that day's samples and no others.
 - **Access.** A sample is only saved if its roof, time and readings are signed with that roof's current key. A datagram gets no reply unless it's signed, and then only its own time and a fixed word. No command runs, and nothing but `ERR denied` is sent, before the adviser's token has been accepted.
 - **Privacy.** What the store answers to a datagram, a command or a report's reads doesn't depend on any other roof's key, layout or readings, apart from whether there's room for another roof. That the whole reply doesn't either is tested. Timing isn't covered.
 
 The proofs take the store, SHA-256 and the token check on trust, and use the same estimate of a clear sky as the code does.
 
-The rest is only tested. That includes that estimate, that real shade is found at all, that the three rules catch a sensor that has really gone wrong, which cause a working panel's other losses are given, that a report uses its roof's layout, the joining of cells, the reading of numbers and commands, the text of the replies, and that an acknowledged sample survives a crash. On a simulated year, the figures for both obstacles, dirt and faults are within 5% of the truth. So is a hedge's in very clean air, and it's within 10% on a roof whose facing is entered 8° out. The likely cost of a tree that often shades every panel at once is within 15%. It hasn't been tried on a real roof.
+The rest is only tested. That includes that estimate, that real shade is found at all, that the three rules catch a sensor that has really gone wrong, which cause a working panel's other losses are given, that a report uses its roof's layout, the joining of cells, the reading of numbers and commands, the text of the replies, and that an acknowledged sample or late reading survives a crash. On a simulated year, the figures for both obstacles, dirt and faults are within 5% of the truth. So is a hedge's in very clean air, and it's within 10% on a roof whose facing is entered 8° out. The likely cost of a tree that often shades every panel at once is within 15%. It hasn't been tried on a real roof.
 
 ## The code
 Requests go through adviser.stet and commands.stet, and datagrams through gateway.stet and datagrams.stet, to state.stet. For a report, survey.stet takes each day's samples through sensors.stet (which sensors are bad), planes.stet and neighbors.stet (how much was lost), causes.stet and dimming.stet (why, judged by one day), history.stet (what recurs) and obstacles.stet (what's joined), and report.stet writes the result. For `TRIM`, appraisal.stet then takes the same days through gaps.stet (what a panel likely lost), cuts.stet adds that up by height, and payback.stet prices it. Only proofs use estimates.stet, misreadings.stet, scenes.stet, shadows.stet, privacy.stet and src/proofs/.
