@@ -1,0 +1,46 @@
+# Reviews
+
+## 2027-01-09, at 49a81ec
+One bug was found. Everything here was run against the built server.
+
+### Bug: dirt makes obstacles and `cut` lines where just one of four or more panels is clean
+**Input.** `ROOF r 0` with four `180/30/400` panels, no obstacle and no cloud. Panel 1 is clean, as if it had been washed or replaced. The others are 12% dirty, over the cosine of the sun's angle, as NOTES.md allows. For each interval from 2026-07-30 through 2026-08-01 with the sun up, send this, using demo/house.py:
+
+    azimuth, height = house.sun_at(start + 150)
+    direct, scattered, cosine = house.clear_light(azimuth, height, haze=0.25)
+    clean = (direct + scattered) * 352 / 12
+    dirty = clean * (1 - 0.12 / max(cosine, 0.2))
+    outputs = [round(clean)] + [round(dirty)] * 3
+
+**Right answer.** No obstacle and no `cut` line, by rule 4. Its exception is for when the clean panel is left out and has a `sensor` line. Here every reading is compared, and there's no such line. One clean panel with two dirty ones gets the right answer, and so do two with three.
+
+**What it did.** `REPORT r`, and the last line of `TRIM r 0 360 0.25 800`:
+
+    days 3 readings 2016 compared 2016
+    roof produced 25621.935 lost 706.152 shade 344.124 cloud 0.000 dirt 0.000 fault 0.000 unexplained 362.028
+    obstacle A lost 172.248 gain 0.7% azimuth 80-85 height 15-25 panels 2,3,4
+    obstacle B lost 171.876 gain 0.7% azimuth 275-280 height 15-25 panels 2,3,4
+    cut 0 measured 344.124 likely 344.124 saves - payback -
+
+A year of it, with eleven dirty panels of twelve, gets `dirt 0.000`, two obstacles of 34 kWh each, and `saves 19.99 payback 40.0`. It also happens with 8% dirt, and on other planes. It didn't in a year with the demo's own haze of 0.17.
+
+### For the owner to decide
+These follow the rules as they're written, but could hurt a user. Unless it says otherwise, the panels are `180/30/400` and the sky is the demo's, without cloud. README.md and NOTES.md don't spell out the first three.
+
+1. **Inverters at their limit can hide a cloud, which is then mapped.** On the three days above, a cloud takes 15%, 15%, 30% and 50% of four panels' light from 11:30 to 12:30. That's reported as cloud. With a 290 W limit on every panel it's three obstacles, since the brightest still make 290 W. The spec says that such a cloud is never mapped, but these readings are just a shadow's.
+2. **A low limit turns a tree's shade into cloud.** A tree shades two of six panels from azimuth 160 to 200 for a year, and every inverter stops at 250 W, which is under 65% of a clear noon. Of the 268 kWh that the tree costs, 84 are reported as cloud, its top is at 55° and not 80°, and its payback is 16.6 years and not 11.9. At 290 W it's right.
+3. **A day of nothing but `-` counts toward TRIM's year.** With the same tree and no limit, 30 days of readings and 335 of `-` get `days 365` and `payback 90.7`. The full year gives 9.3. Nothing in TRIM's reply shows that the readings are missing.
+4. **A late datagram can't correct a reading.** After `24000 24000 - -`, `24000 23000 24000 -` gets `conflict`, though the ticket says that it takes the sample's place. This is NOTES.md's open question.
+5. **Other things that recur are mapped,** as README.md says. Three days each of frost, an inverter that backs off, a sensor that freezes in daylight, and a cloud that takes 6% from three panels and 25% from a fourth all made an obstacle and `cut` lines.
+6. **A high sensor can give sound panels faults.** One of three, or two of six, that read 40% high gave the roof a `fault` of 23% of its output, with no `sensor` line.
+7. **What all the panels but one lose can go unseen.** A shadow that takes 30% from three of four gets `lost 0.000`. So do three that are a third behind all day, and the sound one is named as a bad sensor.
+8. **Regular afternoon cloud inflates a likely cost.** With half the light gone after 16:00 each day, a western obstacle's went from 62 kWh to 117, and its payback from 51.8 years to 27.4.
+9. **A flood holds off gateways.** While two processes replayed one signed datagram, a gateway got 3 replies to 23 datagrams, waiting 0.2 s for each. It was answered again afterward.
+
+### What else was tried, and held
+- 3,500 random roofs with dirt, limits, dead panels and missing readings, but no obstacle. Nine were mapped, each with just one clean panel, as in the bug.
+- 1,800 with a daily uneven cloud. Only roofs with a limit were mapped, as in 1. Another 1,800 had a daily shadow.
+- Odd, empty and oversized datagrams, both ends of TIME's range, bad dates, prices and ranges, CRLF, lines cut short, 500 requests at once, and strangers on both ports.
+- Six kills while four gateways raced to fill in the same intervals, with the data behind a link. None of 2,139 acknowledged intervals lost a reading.
+- Store files that were cut short, removed or damaged, and a second server on the same folder. The server refused to start or answered `down`, and never gave a wrong report.
+- 128 panels for 729 days, in three layouts. REPORT took under 5 s and TRIM under 8. Twelve reports at once agreed, and took 54 s and 283 MB, while a gateway waited 1.1 s at most.
