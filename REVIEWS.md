@@ -1,9 +1,9 @@
 # Reviews
 
 ## 2027-01-09, at 49a81ec
-One bug was found. Everything here was run against the built server.
+Two bugs were found. Everything here was run against the built server.
 
-### Bug: dirt makes obstacles and `cut` lines where just one of four or more panels is clean
+### Bug 1: dirt makes obstacles and `cut` lines where just one of four or more panels is clean
 **Input.** `ROOF r 0` with four `180/30/400` panels, no obstacle and no cloud. Panel 1 is clean, as if it had been washed or replaced. The others are 12% dirty, over the cosine of the sun's angle, as NOTES.md allows. For each interval from 2026-07-30 through 2026-08-01 with the sun up, send this, using demo/house.py:
 
     azimuth, height = house.sun_at(start + 150)
@@ -24,6 +24,17 @@ One bug was found. Everything here was run against the built server.
 
 A year of it, with eleven dirty panels of twelve, gets `dirt 0.000`, two obstacles of 34 kWh each, and `saves 19.99 payback 40.0`. It also happens with 8% dirt, and on other planes. It didn't in a year with the demo's own haze of 0.17.
 
+### Bug 2: in clean air, one `-` or five minutes of cloud turns hours of a tree's shadow into cloud
+**Input.** The same roof and days, with no dirt and no cloud, and `haze=0.09`, which is test/accuracy.py's clean air. A panel reads `round((direct + scattered) * 352 / 12)`. In the intervals from 08:00 to 10:55 UTC a tree shades panels 2 to 4, which read `round(scattered * 352 / 12)`. Panel 1 is `-` at 08:00 each day.
+
+**Right answer.** One obstacle of about 6,900 Wh, and no cloud. In the other 35 samples of the shadow, panel 1 makes a cloudless sky's output, which only rises. NOTES.md says that a cloud needs that output to drop, and ends when the light is back. Without the `-`, the report has `obstacle A lost 6986.853`, and with all four panels `-` at 08:00 it has `obstacle A lost 6900.324`.
+
+**What it did.** There's no obstacle and no `cut` line:
+
+    roof produced 29983.480 lost 7044.492 shade 0.000 cloud 7044.492 dirt 0.000 fault 0.000 unexplained 0.000
+
+A `-` on just the first day also leaves no obstacle. So does a cloud that halves every reading in the 08:00 interval alone, with three of six panels shaded and none missing. Over a cloudless year, with a tree from azimuth 100 to 150 and a fifth of the readings missing at random, 45 kWh of the 440 that were lost are reported as cloud. At the demo's own haze of 0.17, none are.
+
 ### For the owner to decide
 These follow the rules as they're written, but could hurt a user. Unless it says otherwise, the panels are `180/30/400` and the sky is the demo's, without cloud. README.md and NOTES.md don't spell out the first three.
 
@@ -37,9 +48,10 @@ These follow the rules as they're written, but could hurt a user. Unless it says
 8. **Regular afternoon cloud inflates a likely cost.** With half the light gone after 16:00 each day, a western obstacle's went from 62 kWh to 117, and its payback from 51.8 years to 27.4.
 9. **A flood holds off gateways.** While two processes replayed one signed datagram, a gateway got 3 replies to 23 datagrams, waiting 0.2 s for each. It was answered again afterward.
 
-### What else was tried, and held
-- 3,500 random roofs with dirt, limits, dead panels and missing readings, but no obstacle. Nine were mapped, each with just one clean panel, as in the bug.
-- 1,800 with a daily uneven cloud. Only roofs with a limit were mapped, as in 1. Another 1,800 had a daily shadow.
+### What was tried
+- 3,500 random roofs with dirt, limits, dead panels and missing readings, but no obstacle. Nine were mapped, each with just one clean panel, as in bug 1.
+- 1,800 with a daily uneven cloud. Only roofs with a limit were mapped, as in the owner's point 1.
+- 1,800 with a daily shadow for six days. In 69, under half of its cost was reported as shade. All but two of those had a 250 W limit or missing readings, which led to the owner's point 2 and to bug 2.
 - Odd, empty and oversized datagrams, both ends of TIME's range, bad dates, prices and ranges, CRLF, lines cut short, 500 requests at once, and strangers on both ports.
 - Six kills while four gateways raced to fill in the same intervals, with the data behind a link. None of 2,139 acknowledged intervals lost a reading.
 - Store files that were cut short, removed or damaged, and a second server on the same folder. The server refused to start or answered `down`, and never gave a wrong report.
