@@ -130,22 +130,46 @@ On such a day, all of the panel's readings are left out, and the report names it
 - It errs high under an obstacle if cloud comes at the same hour on most days. It can also take in haze that dims the low sun, dirt that costs more in slanting light, or an inverter's limit that didn't hold for the whole period.
 
 ## What's proved
-These hold for any samples. Bad sensors are left out first, and the other points are about the readings that are left. The rules are stated in src/misreadings.stet, src/scenes.stet and src/shadows.stet, apart from the code, and the main claims are on `Survey.findings`. "An hour" is twelve samples, and "dimmer" is measured against the estimate of a clear sky.
+These hold for any samples. Bad sensors are left out first, and the other points are about the readings that are left. "An hour" is twelve samples, and "dimmer" is measured against the estimate of a clear sky.
 
-- **Bad sensors.** A panel's readings are left out for a day if one of the three rules applies, and only then, and the report's count for that panel is exactly the number of such days. Such a day adds nothing to that panel's figures, or to what it puts on the map. Each loss is measured against a reading that was sent by a neighbor whose sensor wasn't bad that day. That the whole report is otherwise the same as if the bad sensor had sent `-` is only tested.
-- **Recurrence.** Each cell of an obstacle, and each panel that it names, has shown a shadow in the samples of three different days. A sample only shows one if the sun is on the panel, the panel is at least 15% behind its neighbors, and none of the next two points applies.
-- **Clouds.** A sample shows no shadow if each comparable panel makes under 65% of a clear day's output, or is over 8% dimmer than it was itself in the hour before or after, however unevenly. In that second case the dimming has to be sudden, within one sample, or else really lower the panel's output by over 4% at some point. If every dip is of that kind, there's no obstacle. Panels that are all dimmed alike have lost nothing. A thin cloud that stays longer is ruled out too if it's seen to come or to go. That's tested from the samples. It's only proved from a panel's comparisons, and only for as long as the panel stays behind. NOTES.md says which clouds are too thin or too slow to tell.
-- **Dirt and faults.** A sample shows no shadow on a panel that's dead, that's within 15% of its own best of the day against a clear sky, or that's within 8% of the most that it made that day, as it is at its inverter's limit. Nor does it on one that's behind by some fraction all day, and never by more than that over the cosine of the sun's angle. A panel that never shows a shadow has no shade, and no obstacle names it.
-- **The size of a loss.** A panel's `lost` is exactly how far each of its readings fell behind the brightest comparable one, or the second brightest where four are working and the brightest doesn't stand out as NOTES.md says, added up once. That's never more than a neighbor shows it could have made, or more than would take it past 150% of its rating.
+A panel is "behind" by how far it falls short of the brightest comparable reading. Where four or more comparable panels are working, the second brightest is used, unless the brightest stands out as NOTES.md says.
+
+- **Bad sensors.** A panel's readings are left out for a day if one of the three rules applies, and only then, and the report counts exactly those days. Such a day adds nothing to that panel's figures or to the map, and no other panel's loss is measured against it. That the whole report is otherwise the same as if the bad sensor had sent `-` is only tested.
+- **Recurrence.** Each cell of an obstacle, and each panel that it names, has shown a shadow on three different days. That they're sunny days in a row is only tested. A sample only shows a shadow if the sun is on the panel, the panel is at least 15% behind, and neither of the next two points applies. A panel that never shows one has no shade.
+- **Clouds.** Panels that are all dimmed alike have lost nothing. However uneven a cloud is, a sample shows no shadow if every comparable panel is under it, in one of two ways:
+  - The panel makes under 65% of a clear sky's estimate.
+  - It's over 8% dimmer than it was in the hour before or after. That has to happen from one sample to the next, or else lower its output by over 4% on the way.
+
+  A thin cloud that stays longer is ruled out too if it's seen to come or to go, but that's only partly proved. A cloud can still be mapped if it's too thin or too slow to tell, or if it leaves a panel at its inverter's limit.
+- **Dirt and faults.** A sample shows no shadow on a panel in any of these cases:
+  - It makes under 2% of what it's measured against, as a dead one does.
+  - It's no more than 15% dimmer than at its best that day.
+  - It's within 8% of the most that it made that day, as it is at a steady limit.
+  - It's behind by at least some fraction all day, and never by more than that fraction over the cosine of the sun's angle. Dirt is like that when it's measured against a clean panel all day.
+
+  So it isn't proved that dirt is never mapped. Where just one of four or more panels is clean, the others' dirt can be, as REVIEWS.md shows.
+- **The size of a loss.** A panel's `lost` is exactly how far each of its readings was behind, added up once. That's never more than a neighbor shows it could have made, or more than would take it past 150% of its rating.
 - **Accounting.** Each loss is shared out in full among the causes and the unexplained. Each of the roof's figures is the sum of its panels', and its shade is also the sum of its obstacles'. An obstacle is charged with just the shade in its own cells.
-- **Trimming.** Each covered cell's likely cost is exactly what the rules above give, as src/estimates.stet states them. It's never below the cell's shade, and is only more if a panel found the cell dark on three separate bright days. The cuts run from the range's highest obstacle cell down to 0, so a roof with no obstacle has none, and each adds up just its own cells, once. Cutting lower or wider never gives less, ranges that meet add up exactly, and the whole sky's `measured` is the report's shade. `saves` and `payback` are rounded as described. `TRIM` changes nothing, and goes through each day of the period twice, from one version of the store. Whether the period is a year, and how near the estimate is to the truth, are only tested.
-- **Samples.** A gateway is only told OK after the store has accepted its sample, under its roof and time. A datagram that's signed with its roof's key always passes the signature check, and unless the store fails, a sample of the right size is accepted in just three cases: it repeats the stored one, it's new, or it only fills in some of the stored one's `-`s. In the last two, its TIME has to be within the limits. It's then the stored sample for its interval, and one that's refused changes nothing. That each one is answered, and which word a refusal gets, are only tested. No change can alter or remove a stored reading or its sun position, which is also checked on every write. A report is given each of its roof's days in the period once, with all of that day's samples and no others.
+- **Likely costs.** Each covered cell's likely cost is exactly what the rules above give. It's never below the cell's shade, and is only more if a panel found the cell dark on three separate bright days. How near it is to the truth is only tested.
+- **Cuts.** They run from the range's highest obstacle cell down to 0, so a roof with no obstacle has none. Each adds up just its own cells, once. Cutting lower or wider never gives less, ranges that meet add up exactly, and the whole sky's `measured` is the report's shade. `saves` and `payback` are worked out and rounded as described. That they're worked out from `likely`, and only for a year, is only tested.
+- **Periods.** `REPORT` and `TRIM` are given each of the roof's days in the period, with all of that day's samples and no others, and count each day once. `TRIM` changes nothing, and works from one version of the store.
+- **Samples.** A gateway is only told OK once its sample is the stored one for its roof and time. Unless the store fails, a well-formed sample that's signed with its roof's key is accepted in just three cases: it repeats the stored one, it's new, or it only fills in some of the stored one's `-`s. In the last two, its TIME has to be within the limits. One that's refused changes nothing, and nothing can alter or remove a stored reading or its sun position. That each datagram is answered, and which word a refusal gets, are only tested.
 - **Access.** A sample is only saved if its roof, time and readings are signed with that roof's current key. A datagram gets no reply unless it's signed, and then only its own time and a fixed word. No command runs, and nothing but `ERR denied` is sent, before the adviser's token has been accepted.
-- **Privacy.** What the store answers to a datagram, a command or a report's reads doesn't depend on any other roof's key, layout or readings, apart from whether there's room for another roof. That the whole reply doesn't either is tested. Timing isn't covered.
+- **Privacy.** What the store tells a request about one roof doesn't depend on any other roof's key, layout or readings, apart from whether there's room for another roof. That the whole reply doesn't either is only tested. Timing isn't covered.
 
-The proofs take the store, SHA-256 and the token check on trust, and use the same estimate of a clear sky as the code does.
+The proofs take the store, SHA-256 and the token check on trust, and use the same estimate of a clear sky as the code does. The rules are stated apart from the code in src/estimates.stet, src/misreadings.stet, src/scenes.stet and src/shadows.stet, and the main claims are on `Survey.findings`.
 
-The rest is only tested. That includes that estimate, that real shade is found at all, that the three rules catch a sensor that has really gone wrong, which cause a working panel's other losses are given, that a report uses its roof's layout, the joining of cells, the reading of numbers and commands, the text of the replies, and that an acknowledged sample or late reading survives a crash. On a simulated year, the figures for both obstacles, dirt and faults are within 5% of the truth. So is a hedge's in very clean air, and it's within 10% on a roof whose facing is entered 8° out. The likely cost of a tree that often shades every panel at once is within 15%. It hasn't been tried on a real roof.
+The rest is only tested. That includes:
+
+- that real shade is found at all (REVIEWS.md has cases where it's taken for cloud)
+- that touching cells are joined into one obstacle
+- which cause a working panel's other losses are given
+- that the three rules catch a sensor that has really gone wrong
+- the estimate of a clear sky, and that a report uses its roof's layout
+- the reading of datagrams and commands, and the text of the replies
+- that an acknowledged sample or late reading survives a crash
+
+On a simulated year, the figures for both obstacles, dirt and faults are within 5% of the truth. So is a hedge's in very clean air, and it's within 10% on a roof whose facing is entered 8° out. The likely cost of a tree that often shades every panel at once is within 15%. It hasn't been tried on a real roof.
 
 ## The code
 Requests go through adviser.stet and commands.stet, and datagrams through gateway.stet and datagrams.stet, to state.stet. For a report, survey.stet takes each day's samples through sensors.stet (which sensors are bad), planes.stet and neighbors.stet (how much was lost), causes.stet and dimming.stet (why, judged by one day), history.stet (what recurs) and obstacles.stet (what's joined), and report.stet writes the result. For `TRIM`, appraisal.stet then takes the same days through gaps.stet (what a panel likely lost), cuts.stet adds that up by height, and payback.stet prices it. Only proofs use estimates.stet, misreadings.stet, scenes.stet, shadows.stet, privacy.stet and src/proofs/.
