@@ -1,7 +1,7 @@
 # Notes
 
 ## Open questions
-- **Should a late datagram be able to change a reading that was acknowledged?** The ticket lets any datagram with the same sun position and fewer `-`s take a sample's place. After `24000 24000 - -`, that would let `24000 23000 24000 -` change panel 2's reading, and `24000 - 24000 24000` erase it. Rule 5 forbids both, so they get `conflict`, and their new readings aren't saved until they're sent beside the stored ones. If gateways have to correct readings, rules 5 and 12 have to change.
+There are none.
 
 ## Rules that must always hold
 1. A cloud that dims the whole roof is never mapped as an obstacle.
@@ -28,6 +28,7 @@ The owner has settled these.
 - **A fault that comes at the same hours each day** isn't a shadow if it kills the panel, or holds it to a steady limit. But an inverter that cuts in and out, or backs off, in each day's strongest sun looks just like one, and is mapped. A sensor that freezes and recovers in daylight is taken at its word. Telling them apart would take the panel's voltage or the inverter's status.
 - **In broken cloud,** a shadow only counts where the neighbors held steady, as rule 1 asks. So where hardly a day is cloudless, some of a tree's cells are never declared, and a third or more of its cost can be reported as cloud.
 - **Samples can't be removed.** Whatever a stolen key or a wrong clock has sent stays in the reports, and blocks the true readings for those times.
+- **A late datagram can't change or erase a reading that was acknowledged,** as rule 5 says. It gets `conflict`, and its new readings aren't saved until they're sent beside the stored ones.
 - **`conflict` stays,** since a gateway has to know that its sample wasn't saved. It tells whoever has the roof's key that a different sample is stored for that time, so they could check a guess at one.
 - **There's no rate limit.** A flood of forged or replayed datagrams delays other gateways while it lasts.
 - **Shade has to recur on three days,** so that one shadow can't qualify by lasting past midnight.
@@ -36,6 +37,7 @@ The owner has settled these.
 - **Below a real obstacle,** a likely cost may take in dirt that costs more in slanting light, a limit that changed, or haze. README.md gives these as limits.
 - **A second bad sensor can be missed.** The rules go by the readings as they were sent, so of two unequally high sensors only the higher is left out, and a sensor that's stuck at a high reading can hide a high one.
 - **Rule 8 is about bad sensors.** So a panel with no comparable neighbor isn't named, and nor is one of two or three whose readings are all over 150% of its rating.
+- **The reviews' points for the owner** stand as limits, apart from the third, about days of nothing but `-`. REVIEWS.md has them.
 - **The thresholds** are chosen from how panels usually behave, since the spec gives none. They haven't been checked against real roofs.
 
 ## Other rules
