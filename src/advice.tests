@@ -1,5 +1,6 @@
 // Tests what a homeowner would be told, from whole days under the demo's sky.
-import ./house { at, House, Instant }
+import random
+import ./house { at, between, House, Instant }
 
 // ## Clouds
 
@@ -39,4 +40,44 @@ test "a tree is found before such a cloud, and nothing else is" {
   })
 
   expect advice.maps_one([4], watt_hours: 1_200)
+}
+
+// The cloud comes and stays until sunset, or is there from sunrise and goes. It may be even at
+// first, and it flickers and has thicker patches. Its edge needs some settled sunshine beside it.
+test "under any sky, no cloud that's seen to come or to go is mapped" (seed: u64) {
+  var rng = random.new(seed)
+  roof = house.drawn(edit rng)
+  edge = rng.choice(roof.bright_times()) else panic("the sun reaches the roof")
+  (way, even_for) = (each(1, -1), rng.below(2) * rng.below(150))
+  thinnest = between(edit rng, 0.7, 0.82)
+  left = List.filled_by(roof.panels, i => {
+    thinnest * if i < roof.panels / 2 { 1.0 } else { between(edit rng, 0.4, 0.8) }
+  })
+
+  flicker = between(edit rng, 0.0, 0.02)
+  by_step = List.filled_by(288, _ => {
+    if rng.below(30) == 0 { 0.5 } else { between(edit rng, 1.0 - flicker, 1.0) }
+  })
+
+  advice = roof.advice(now => {
+    since = (now.time - edge) * way
+    if since < 0 { return now.clear }
+    now.clear * by_step[now.time / 5]
+      * if since < even_for { thinnest } else { left[now.panel - 1] }
+  })
+
+  expect advice.maps_nothing()
+}
+
+test "under any sky, a cloud that has come and gone doesn't hide a later tree" (seed: u64) {
+  var rng = random.new(seed)
+  roof = House { ..house.drawn(edit rng), haze: between(edit rng, 0.09, 0.17) }
+  (comes, left) = (at(11) + 5 * rng.below(12), between(edit rng, 0.2, 0.8))
+  goes = comes + 5 + 5 * rng.below(12)
+  advice = roof.advice(now => {
+    if now.panel == 1 and at(13) <= now.time < at(14) { return now.shaded }
+    now.clear * if comes <= now.time < goes { left } else { 1.0 }
+  })
+
+  expect advice.report.roof.losses.shade > 0 and advice.report.roof.losses.cloud == 0
 }

@@ -1,6 +1,7 @@
 // Makes a roof's samples from the sun and the light of demo/house.py, which differ from the
 // server's estimate as a real sky's would.
 import math { tau }
+import random
 import ./appraisal { Appraisal }
 import ./roofs { Panel, Plane }
 import ./samples { Azimuth, Height, Output, Sample, Sun }
@@ -23,6 +24,21 @@ pub data Instant { day: Int, time: Int, panel: Int, clear: F64, shaded: F64, cos
 
 pub fn at(hour: Int, minute: Int = 0) -> Int { hour * 60 + minute }
 
+// Any season and air, on a roof that faces anywhere from east to west.
+pub fn drawn(edit rng: random.Rng) -> House {
+  House {
+    first_day: rng.below(365),
+    haze: between(edit rng, 0.09, 0.25),
+    panels: 2 + rng.below(5),
+    plane: Plane(90 + rng.below(181), 10 + rng.below(31)),
+    heat: between(edit rng, 0.0, 0.12),
+  }
+}
+
+pub fn between(edit rng: random.Rng, low: F64, high: F64) -> F64 {
+  low + (high - low) * rng.float()
+}
+
 // The sun's azimuth and height in the middle of an interval, in radians.
 fn House.sun_at(self, day: Int, time: Int) -> (F64, F64) {
   latitude = F64(38).to_radians()
@@ -38,7 +54,7 @@ fn House.sun_at(self, day: Int, time: Int) -> (F64, F64) {
 }
 
 // Returns the first panel's instant, or none if the sun is down.
-pub fn House.instant(self, day: Int, time: Int) -> Instant? {
+fn House.instant(self, day: Int, time: Int) -> Instant? {
   (azimuth, height) = @sun_at(day, time)
   if height < 0.0 { return none }
 
@@ -49,6 +65,15 @@ pub fn House.instant(self, day: Int, time: Int) -> Instant? {
   light = beam * max(cosine, 0.0) + 0.11 * beam
   per_light = 352.0 / 12.0 * (1.0 - @heat * light / 1_000.0)
   Instant { day, time, panel: 1, clear: light * per_light, shaded: 0.11 * beam * per_light, cosine }
+}
+
+// The times of the first day at which the sun is neither low nor grazing the roof.
+pub fn House.bright_times(self) -> List<Int> {
+  List.filled_by(288, step => step * 5).filter(time => {
+    @instant(0, time) is some(now)
+      and now.cosine >= 0.35
+      and @sun_at(0, time).1.to_degrees() >= 20.0
+  })
 }
 
 fn whole(number: F64) -> Int { number.round().to_int() else panic("it's finite") }
