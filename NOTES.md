@@ -50,7 +50,8 @@ The owner has settled these.
 - A dip counts toward shade only if the panel makes over 8% less than its most of that day. What a panel loses to its inverter's limit is unexplained.
 - A day on which a cell wasn't seen in sunshine neither adds to its three days nor interrupts them.
 - Once a cell is shade for a panel, all of that panel's sunny dips there are shade, throughout the report's period. So a trimmed tree stays on the map until the period begins after the trimming.
-- A cloud that follows or gives way to 25 minutes of brighter sky is taken to last until the light is back, or is 8% above what it first fell to, even if it dims all the panels alike.
+- A cloud that follows or gives way to 25 minutes of brighter sky is taken to last until the light is back, or is 8% above what it first fell to, even if it dims all the panels alike. Any other lasts until the light is back, or the panel keeps up with its neighbors in sunshine. The light is back when it's within 8% of the level that it fell from. All of this goes backward too, from when a cloud is seen to go.
+- A cloud has only lifted if it would have done so without the sky's own gain as well. That gain is followed from the peak of the clear sky's estimate out to each end of the day, along the reference's highest level of each 25 minutes. It takes in each change of 5% or less from one sample to the next, but is never a loss, and never more than the estimate has fallen from its peak.
 - A dip under thin cloud doesn't count toward the three days. It's shade in a cell that's shade for that panel, and cloud anywhere else. What a shadow costs when it isn't sunny is counted as cloud.
 - Each report is worked out from its own period alone, and letters its obstacles from the costliest down.
 - Shaded cells that touch are one obstacle, even if they shade different panels.

@@ -181,9 +181,15 @@ fn hazy_moments(day: [Comparison], verdicts: [Verdict]) -> List<Bool> {
     is_clear: verdicts[i].sighting is :clear,
   })
 
-  is_dimmed = dimming.find(glimpses, thin_cloud_percent)
-  is_lingering = dimming.find_lingering(glimpses, thin_cloud_percent)
-  List.filled_by(day.size, i => is_dimmed[i] or is_lingering[i])
+  // A cloud has only lifted once it has both ways, since what's taken for a gain may not be one.
+  steadied = dimming.without_gain(glimpses, day.map(comparison => comparison.clear_light))
+  found = [
+    dimming.find(glimpses, thin_cloud_percent),
+    dimming.find(steadied, thin_cloud_percent),
+    dimming.find_lingering(glimpses, thin_cloud_percent),
+    dimming.find_lingering(steadied, thin_cloud_percent),
+  ]
+  List.filled_by(day.size, i => found.any(is_dimmed => is_dimmed[i]))
 }
 
 // Says for each moment whether the panel itself was dimmed. It can also fall behind because its

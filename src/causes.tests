@@ -8,6 +8,7 @@ fn run(count: Size, output: Int, light: Light = :sunny, expected: Int = 1_000) -
     cell,
     light,
     incidence: 1_000,
+    clear_light: 1_000,
     output,
     expected,
     clearness: output,

@@ -1,4 +1,5 @@
 // Finds the moments of a day at which a panel's light had dimmed.
+import ./sky { ClearLight }
 
 // Heat, and errors in a roof's description, move a panel away from the clear sky's estimate by as
 // much as a thin cloud does, but they take hours. So a moment is only measured against this many
@@ -8,6 +9,13 @@ pub const reach = 12
 // A level is settled once it has lasted for this many samples on either side. The glare at a
 // cloud's edge is briefer.
 const settling = 2
+
+// Against the estimate, a cloudless sky changes by no more than this from one sample to the next.
+const drift_percent = 5
+
+// What a cloudless sky has gained on the estimate since the estimate's peak, in millionths.
+const no_gain = 1_000_000
+type Gain = Int where it >= no_gain
 
 // A panel's output, in thousandths of the clear sky's estimate.
 pub type Clearness = Int where 0 <= it <= 120_000_000
@@ -126,15 +134,58 @@ fn until_lifted(levels: [Clearness], bests: [Clearness], percent: Percent) -> Li
   dimmed
 }
 
+// In clean air, or as hot panels cool, the light gains on the estimate toward each end of the day,
+// and under a cloud that looks just like its lifting. This takes that gain out.
+pub fn without_gain(day: [Glimpse], estimates: [ClearLight]) -> List<Glimpse> {
+  require estimates.size == day.size
+
+  claim result.size == day.size
+
+  // The gain is followed along the top of the levels, so that a flicker doesn't hide it.
+  seen = day.map(glimpse => glimpse.level)
+  tops = List.filled_by(day.size, at => best_near(seen, at, within: settling))
+  to_dusk = gains_since_peak(tops, estimates)
+  to_dawn = gains_since_peak(tops.reversed(), estimates.reversed()).reversed()
+  gains = List.filled_by(day.size, at => max(to_dusk[at], to_dawn[at]))
+
+  levels: List<Clearness> = List.filled_by(day.size, at => seen[at] * no_gain / gains[at])
+  List.filled_by(day.size, at => Glimpse {
+    level: levels[at],
+    best: min(day[at].best * no_gain / gains[at], best_near(levels, at)),
+    is_clear: day[at].is_clear,
+  })
+}
+
+// Adds up the slow changes. A sky can't gain more than the estimate has fallen from its peak, since
+// the light itself would then have risen.
+fn gains_since_peak(levels: [Clearness], estimates: [ClearLight]) -> List<Gain> {
+  claim result.size == levels.size
+
+  var gains = List<Gain>(), gain: Gain = no_gain, before: Clearness = 0, peak: ClearLight = 0
+  for at, level in levels {
+    peak = max(peak, estimates[at])
+    is_slow =
+      not is_dimmer(level, before, drift_percent) and not is_dimmer(before, level, drift_percent)
+    if is_slow and before > 0 and estimates[at] > 0 {
+      gain = (gain * level / before).clamp(no_gain, no_gain * peak / estimates[at])
+    }
+
+    gains.push(gain)
+    before = level
+  }
+
+  gains
+}
+
 fn is_dimmer(level: Clearness, other: Clearness, percent: Percent) -> Bool {
   level * 100 < other * (100 - percent)
 }
 
-pub fn best_near(levels: [Clearness], at: Size) -> Clearness {
+pub fn best_near(levels: [Clearness], at: Size, within: Size = reach) -> Clearness {
   claim result == 0 or levels.has(result)
 
   var best: Clearness = 0
-  for level in levels[max(at - reach, 0)..min(at + reach + 1, levels.size)] {
+  for level in levels[max(at - within, 0)..min(at + within + 1, levels.size)] {
     best = max(best, level)
   }
 

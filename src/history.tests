@@ -9,6 +9,7 @@ fn run(count: Size, cell: Cell, output: Int, light: Light = :sunny) -> List<Comp
     cell,
     light,
     incidence: 1_000,
+    clear_light: 1_000,
     output,
     expected: 1_000,
     clearness: output,

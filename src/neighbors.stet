@@ -2,7 +2,7 @@
 import ./dimming { Clearness }
 import ./roofs { Watts }
 import ./samples { Output }
-import ./sky { Cell, Daylight, Incidence }
+import ./sky { Cell, ClearLight, Daylight, Incidence }
 
 // Levels are in thousandths of a panel's rating, so they're on the same scale as Daylight.
 const max_credible_level = 1_500
@@ -28,6 +28,7 @@ pub data Comparison {
   cell: Cell,
   light: Light,
   incidence: Incidence,
+  clear_light: ClearLight,
   output: Output,
   expected: Expected,
   clearness: Clearness,
@@ -81,6 +82,7 @@ pub fn Benchmark.compare(self, reading: Reading) -> Comparison {
     cell: @cell,
     light: @light,
     incidence: @clear.incidence,
+    clear_light: @clear.direct + @clear.scattered,
     output: reading.output,
     expected: expected_output(reading, @reference),
     clearness: reading.clearness(@clear),

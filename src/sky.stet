@@ -19,6 +19,9 @@ pub type ArcEnd = Int where 1 <= it <= sectors
 pub data Daylight { direct: Irradiance, scattered: Irradiance, incidence: Incidence }
 pub type Irradiance = Int where 0 <= it <= 1_353
 
+// The direct and the scattered light together.
+pub type ClearLight = Int where 0 <= it <= 2_706
+
 // How squarely the sun meets a plane. It's the cosine of the angle, in thousandths.
 pub type Incidence = Int where 0 <= it <= 1_000
 
