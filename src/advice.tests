@@ -81,3 +81,29 @@ test "under any sky, a cloud that has come and gone doesn't hide a later tree" (
 
   expect advice.report.roof.losses.shade > 0 and advice.report.roof.losses.cloud == 0
 }
+
+// ## Dirt
+
+const hazy_summer = House { first_day: 210, haze: 0.25 }
+
+// Dirt costs `share` when the sun is square on, and more as it slants.
+fn behind_dirt(now: Instant, share: F64) -> F64 { now.clear * (1.0 - share / max(now.cosine, 0.2)) }
+
+fn first_is_washed(now: Instant) -> F64 {
+  behind_dirt(now, if now.panel == 1 { 0.0 } else { 0.12 })
+}
+
+test "dirt isn't mapped where just one panel is clean" {
+  advice = hazy_summer.advice(now => first_is_washed(now))
+  expect advice.report.roof.produced == 25_621_935 and advice.report.roof.lost == 706_152
+  expect advice.report.bad_days == [0, 0, 0, 0]
+  expect advice.maps_nothing()
+}
+
+test "a tree is found on such a roof, and nothing else is" {
+  advice = hazy_summer.advice(now => {
+    if now.panel == 2 and at(8) <= now.time < at(11) { now.shaded } else { first_is_washed(now) }
+  })
+
+  expect advice.maps_one([2], watt_hours: 1_300)
+}
