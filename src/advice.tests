@@ -107,3 +107,39 @@ test "a tree is found on such a roof, and nothing else is" {
 
   expect advice.maps_one([2], watt_hours: 1_300)
 }
+
+// Each panel but the first has its own dirt, or they all have the same. The inverters may have a
+// limit, and a few readings are missing.
+test "under any sky, no dirt is mapped while a clean panel is compared" (seed: u64) {
+  var rng = random.new(seed)
+  roof = House { ..house.drawn(edit rng), panels: 2 + rng.below(7), haze: each(0.09, 0.17, 0.25) }
+  (usual, is_even) = (between(edit rng, 0.04, 0.18), rng.below(2) == 0)
+  dirt = List.filled_by(roof.panels, i => {
+    if i == 0 { 0.0 } else if is_even { usual } else { between(edit rng, 0.0, 0.2) }
+  })
+
+  limit = between(edit rng, 22_000.0, 40_000.0)
+  unread = List.filled_by(288, _ => rng.below(100))
+  advice = roof.advice(now => {
+    if unread[now.time / 5] == now.panel { return none }
+    min(behind_dirt(now, dirt[now.panel - 1]), limit)
+  })
+
+  // Beside heavy dirt, the clean panel is left out as high, which is a limit in README.md.
+  if advice.report.bad_days[0] == 0 { expect advice.maps_nothing() }
+}
+
+test "a sensor that reads a little high, or far too high once a day, hides no tree" (seed: u64) {
+  var rng = random.new(seed)
+  roof = House { first_day: rng.below(365), haze: 0.17 }
+  (gain, leaps_at) = (between(edit rng, 1.0, 1.2), at(9) + 5 * rng.below(72))
+  advice = roof.advice(now => {
+    if now.panel == 1 {
+      return now.clear * if now.time == leaps_at { 2.0 } else { gain }
+    }
+
+    now.clear * if now.panel == 4 and at(10) <= now.time < at(14) { 0.7 } else { 1.0 }
+  })
+
+  expect advice.report.panels[3].losses.shade * 2 > advice.report.panels[3].lost
+}
