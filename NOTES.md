@@ -47,6 +47,7 @@ The owner has settled these.
 - A dip counts toward shade only if the panel's previous or next sample could count too.
 - A dip counts toward shade only if the panel itself is over 15% dimmer, against a clear sky's estimate, than in the hour before or after, or has stayed so since. So a shadow that takes hours both to come and to go is missed.
 - A dip counts toward shade only if it's over 15% deeper than dirt could make it. Dirt is taken to cost at most the day's steady shortfall, or the gap between the panel's best and its neighbors' best if that's more, divided by the cosine of the sun's angle to the panel. What it costs beyond the steady shortfall is unexplained, or shade in a cell that's shade for that panel.
+- A dip has to pass that test against the brightest comparable reading too, even where the second brightest is the reference. There, dirt is taken to cost the gap between the panel's best of the day and the best that the brightest reading held for two samples in a row. Both bests are against a clear sky's estimate.
 - A dip counts toward shade only if the panel makes over 8% less than its most of that day. What a panel loses to its inverter's limit is unexplained.
 - A day on which a cell wasn't seen in sunshine neither adds to its three days nor interrupts them.
 - Once a cell is shade for a panel, all of that panel's sunny dips there are shade, throughout the report's period. So a trimmed tree stays on the map until the period begins after the trimming.

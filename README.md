@@ -126,7 +126,8 @@ On such a day, all of the panel's readings are left out, and the report names it
 - Toward each end of the day, light that changes by 5% or less a sample is put down to the air or to heat, and not to a cloud's lifting. So a cloud that fades slowly in the afternoon can hide that day's later shadows, and one that gathers slowly in the morning its earlier ones. A long cloud can still be mapped if it comes or goes in low or grazing sun, or flickers by more than a few percent.
 - Two equally high sensors, or one among two or three panels, are taken at their word. So is the lower of two that are unequally high.
 - A sound panel whose neighbors are all far behind for most of a day is named as a bad sensor. They're then only compared with each other, so what they all lose that day goes unseen.
-- If every panel that's compared is dirty, dirt that costs one of them far more in slanting light can be mapped.
+- If every panel that's compared is dirty, dirt that costs one of them far more in slanting light can be mapped. So it can if the only clean one is shaded or unread at the best of its day.
+- One sensor that reads a little high looks like one clean panel among dirty ones, so a light shadow in slanting sun can then go unmapped. What the dirty ones lose alike is only counted while the clean one stands out, and is then unexplained.
 - A likely cost errs low where the sun never passes over the tree's top, or hardly leaves covered sky all day.
 - It errs high under an obstacle if cloud comes at the same hour on most days. It can also take in haze that dims the low sun, dirt that costs more in slanting light, or an inverter's limit that didn't hold for the whole period.
 
@@ -148,7 +149,7 @@ A panel is "behind" by how far it falls short of the brightest comparable readin
   - It's within 8% of the most that it made that day, as it is at a steady limit.
   - It's behind by at least some fraction all day, and never by more than that fraction over the cosine of the sun's angle. Dirt is like that when it's measured against a clean panel all day.
 
-  So it isn't proved that dirt is never mapped. Where just one of four or more panels is clean, the others' dirt can be, as REVIEWS.md shows.
+  So it isn't proved that dirt is never mapped. Where just one of four or more panels is clean, that's only tested.
 - **The size of a loss.** A panel's `lost` is exactly how far each of its readings was behind, added up once. That's never more than a neighbor shows it could have made, or more than would take it past 150% of its rating.
 - **Accounting.** Each loss is shared out in full among the causes and the unexplained. Each of the roof's figures is the sum of its panels', and its shade is also the sum of its obstacles'. An obstacle is charged with just the shade in its own cells.
 - **Likely costs.** Each covered cell's likely cost is exactly what the rules above give. It's never below the cell's shade, and is only more if a panel found the cell dark on three separate bright days. How near it is to the truth is only tested.

@@ -3,7 +3,7 @@
 import ./dimming { Clearness, Glimpse }
 import ./neighbors { Comparison, Expected }
 import ./samples { Output }
-import ./sky { Cell }
+import ./sky { Cell, Incidence }
 
 // Even in deep shade a panel gets scattered light, so one that makes less than this isn't working.
 const dead_percent = 2
@@ -136,12 +136,19 @@ pub fn judge_day(day: [Comparison]) -> List<Verdict> {
   is_hazy = hazy_moments(day, verdicts)
   has_fallen = fallen_moments(day, verdicts)
   dirt = max(baseline.shortfall, shortfall_at_best(day))
+  shared_dirt = shortfall_from_brightest(day)
   peak = peak_of(day)
   is_shadow = List.filled_by(day.size, i => {
     verdicts[i].dip > 0
       and has_fallen[i]
       and not is_hazy[i]
-      and is_beyond_dirt(day[i], dirt)
+      and is_beyond_dirt(day[i].output, day[i].expected, day[i].incidence, dirt)
+      and is_beyond_dirt(
+        day[i].clearness,
+        day[i].brightest_clearness,
+        day[i].incidence,
+        shared_dirt,
+      )
       and is_below_peak(day[i], peak)
   })
 
@@ -226,14 +233,32 @@ fn shortfall_at_best(day: [Comparison]) -> Shortfall {
     theirs = max(theirs, comparison.neighbors_clearness)
   }
 
+  shortfall_of(own, theirs)
+}
+
+// The same against the brightest panels. This shows dirt that the reference has too, as it does
+// where just one panel is clean. Their best has to last for two samples, so that one wild reading
+// doesn't make every other panel look dirty.
+fn shortfall_from_brightest(day: [Comparison]) -> Shortfall {
+  var own: Clearness = 0, theirs: Clearness = 0, before: Clearness = 0
+  for comparison in day {
+    own = max(own, comparison.clearness)
+    theirs = max(theirs, min(before, comparison.brightest_clearness))
+    before = comparison.brightest_clearness
+  }
+
+  shortfall_of(own, theirs)
+}
+
+fn shortfall_of(own: Clearness, theirs: Clearness) -> Shortfall {
   if own >= theirs { 0 } else { (theirs - own) * 1_000 / theirs }
 }
 
 // Slanting light takes a longer path through dirt, so a dirty panel falls further behind at the
 // same hours each day. At worst, its shortfall grows in proportion to that path.
-fn is_beyond_dirt(comparison: Comparison, dirt: Shortfall) -> Bool {
-  left_by_dirt = comparison.expected * (comparison.incidence - dirt)
-  comparison.output * comparison.incidence * 100 < left_by_dirt * (100 - min_dip_percent)
+fn is_beyond_dirt(own: Size, theirs: Size, incidence: Incidence, dirt: Shortfall) -> Bool {
+  left_by_dirt = theirs * (incidence - dirt)
+  own * incidence * 100 < left_by_dirt * (100 - min_dip_percent)
 }
 
 pub fn peak_of(day: [Comparison]) -> Output {

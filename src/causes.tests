@@ -14,6 +14,7 @@ fn run(count: Size, output: Int, light: Light = :sunny, expected: Int = 1_000) -
     clearness: output,
     neighbors_clearness: expected,
     neighbors_best: expected,
+    brightest_clearness: expected,
   })
 }
 

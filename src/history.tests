@@ -15,6 +15,7 @@ fn run(count: Size, cell: Cell, output: Int, light: Light = :sunny) -> List<Comp
     clearness: output,
     neighbors_clearness: 1_000,
     neighbors_best: 1_000,
+    brightest_clearness: 1_000,
   })
 }
 

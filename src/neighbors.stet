@@ -34,6 +34,7 @@ pub data Comparison {
   clearness: Clearness,
   neighbors_clearness: Clearness,
   neighbors_best: Clearness,
+  brightest_clearness: Clearness,
 } where output <= expected
 
 pub type Expected = Int where 0 <= it <= 999_999_000
@@ -61,6 +62,7 @@ pub data Benchmark {
   light: Light,
   clearness: Clearness,
   best: Clearness,
+  brightest: Clearness,  // that of the brightest panel, which needn't be the reference
 }
 
 pub fn Benchmark.new(
@@ -68,10 +70,11 @@ pub fn Benchmark.new(
   cell: Cell,
   clear: Daylight,
   best: Clearness,
+  brightest: Clearness,
 ) -> Benchmark {
   light = light_at(reference.level(), clear)
   clearness = reference.clearness(clear)
-  Benchmark { reference, cell, clear, light, clearness, best: max(best, clearness) }
+  Benchmark { reference, cell, clear, light, clearness, best: max(best, clearness), brightest }
 }
 
 pub fn Benchmark.compare(self, reading: Reading) -> Comparison {
@@ -88,10 +91,17 @@ pub fn Benchmark.compare(self, reading: Reading) -> Comparison {
     clearness: reading.clearness(@clear),
     neighbors_clearness: @clearness,
     neighbors_best: @best,
+    brightest_clearness: @brightest,
   }
 }
 
-pub proof fn clouds_over(readings: [Reading], cell: Cell, clear: Daylight, best: Clearness) {
+pub proof fn clouds_over(
+  readings: [Reading],
+  cell: Cell,
+  clear: Daylight,
+  best: Clearness,
+  brightest: Clearness,
+) {
   require readings.size >= 2
 
   // **Even cloud.** If the panels are all dimmed alike, by however much, none has lost anything.
@@ -99,7 +109,7 @@ pub proof fn clouds_over(readings: [Reading], cell: Cell, clear: Daylight, best:
     every b in readings { a.output * b.rating == b.output * a.rating }
   } {
     every reading in readings {
-      Benchmark(reference(readings, clear), cell, clear, best).compare(reading).expected
+      Benchmark(reference(readings, clear), cell, clear, best, brightest).compare(reading).expected
         == reading.output
     }
   }
@@ -109,7 +119,8 @@ pub proof fn clouds_over(readings: [Reading], cell: Cell, clear: Daylight, best:
     reading.output * 12 * 100 < 65 * (clear.direct + clear.scattered) * reading.rating
   } {
     every reading in readings {
-      Benchmark(reference(readings, clear), cell, clear, best).compare(reading).light is not :sunny
+      Benchmark(reference(readings, clear), cell, clear, best, brightest).compare(reading).light
+        is not :sunny
     }
   }
 }

@@ -11,7 +11,7 @@ fn of_400_watts(outputs: [Output]) -> List<Reading> {
 
 fn compare(readings: [Reading], sun: Sun, plane: Plane) -> List<Comparison> {
   clear = sky.clear_daylight(sun, plane)
-  benchmark = Benchmark(reference(readings, clear), sky.cell_of(sun), clear, 0)
+  benchmark = Benchmark(reference(readings, clear), sky.cell_of(sun), clear, 0, 0)
   readings.map(reading => benchmark.compare(reading))
 }
 

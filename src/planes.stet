@@ -45,8 +45,19 @@ fn benchmarks(panels: [Panel], plane: Plane, samples: [Sample]) -> List<Benchmar
   List.filled_by(samples.size, at => {
     reference = try reference_of(panels, plane, members, samples[at], daylights[at])
     best = best_clearness(panels, reference.panel, samples, daylights, at)
-    some(Benchmark(reference, sky.cell_of(samples[at].sun), daylights[at], best))
+    brightest = brightest_of(panels, members, samples[at], reference).clearness(daylights[at])
+    some(Benchmark(reference, sky.cell_of(samples[at].sun), daylights[at], best, brightest))
   })
+}
+
+fn brightest_of(panels: [Panel], members: [Int], sample: Sample, reference: Reading) -> Reading {
+  var brightest = reference
+  for position in members {
+    reading = sent_reading(panels, position, sample) else continue
+    if reading.outshines(brightest) and reading.is_credible() { brightest = reading }
+  }
+
+  brightest
 }
 
 // Returns one panel's comparisons in order, given its plane's benchmarks.
