@@ -582,6 +582,25 @@ test "a trim is only priced from 330 to 366 days" {
   })
 }
 
+test "a trim only counts a day once one of its readings is compared" {
+  with_server(() => {
+    key = add_flat_roof()
+    october = -92
+    days = thrice(edge()) + List.filled(326, copy edge()[..1])
+    send_days(key, "r", days + [["150 55 24000 - - -"]], first_day: october)
+    top_cut = "cut 55 measured 649.800 likely 649.800"
+    expect ask("TRIM r 0 360 0.25 2").lines()[1..3] == ["days 329", "{top_cut} {no_price}"]
+
+    send_days(key, "r", [["150 55 24000 24000 - -"]], first_day: october + 329)
+    priced = ask("TRIM r 0 360 0.25 2")
+    expect priced.lines()[1..3] == ["days 330", "{top_cut} saves 0.16 payback 12.3"]
+
+    send_days(key, "r", List.filled(40, ["150 55 - - - -"]), first_day: october + 330)
+    expect ask("TRIM r 0 360 0.25 2") == priced
+    expect ask("REPORT r").lines()[1] == "days 370 readings 2044 compared 1882"
+  })
+}
+
 test "a trim that's refused leaves the connection open" {
   with_server(() => {
     _ = ask("ROOF r 0 0/0/400")

@@ -29,9 +29,22 @@ def first_is_washed(_day, panel, _azimuth, direct, scattered, cosine):
     return round((direct + scattered) * 352 / 12 * (1 - dirt))
 
 
+def silent_after_a_month(day, panel, azimuth, direct, scattered, _cosine):
+    is_shaded = panel <= 2 and 160 <= azimuth < 200
+    return round(((0 if is_shaded else direct) + scattered) * 352 / 12) if day < 30 else "-"
+
+
 with server():
     adviser = Adviser(ADDRESS, TOKEN)
     send(adviser, "washed", 12, 0.25, first_is_washed)
     report = adviser.report("washed")
     assert figures(report[1])["shade"] == 0 and report[2].startswith("panel 1 "), report[:4]
     assert adviser.trim("washed", 0, 360, 0.25, 800) == ["days 365"]
+
+    send(adviser, "silent", 6, 0.17, silent_after_a_month)
+    send(adviser, "month", 6, 0.17, silent_after_a_month, days=30)
+    days, *cuts = adviser.trim("silent", 0, 360, 0.25, 800)
+    assert days == "days 30" and cuts, (days, cuts)
+    assert all(cut.endswith(" saves - payback -") for cut in cuts), cuts
+    assert [days, *cuts] == adviser.trim("month", 0, 360, 0.25, 800)
+    assert adviser.report("silent")[0] == "days 365 readings 315390 compared 20898"
