@@ -33,6 +33,7 @@ pub type Appraisal {
   claim every added in @added {
     misreadings.is_screened(added.samples, @survey.panels, added.sent)
   }
+  claim every added in @added { scenes.has_compared(@survey.panels, added.samples) }
   claim every position, gaps in @gaps {
     is_tally(gaps, days_of(@survey, position, @covered, @added))
   }
@@ -55,11 +56,15 @@ pub fn Appraisal.new(take survey: Survey) -> Appraisal {
 pub fn Appraisal.add_day(edit self, day: Day, sent: [Sample]) {
   proved require every earlier in @days { earlier < day }
 
-  claim identical(@survey, old @survey)
-    and identical(@report, old @report)
-    and @days == old @days + [day]
-  claim @added
-    == old @added + [AddedDay { day, sent, samples: sensors.screen(@survey.panels, sent).samples }]
+  claim identical(@survey, old @survey) and identical(@report, old @report)
+
+  // **Days that count.** A day with no compared reading changes nothing, and any other counts once.
+  spec left = sensors.screen((old @survey).panels, sent).samples
+  claim if scenes.has_compared(@survey.panels, left) {
+    @days == old @days + [day] and @added == old @added + [AddedDay { day, sent, samples: left }]
+  } else {
+    identical(self, old self)
+  }
 
   panels = @survey.panels
   samples = sensors.screen(panels, sent).samples

@@ -128,6 +128,12 @@ pub spec fn lost_by(panels: [Panel], position: Int, days: [AddedDay]) -> Int {
   days.sum(added => added.samples.sum(sample => of(panels, position, sample).lost(position)))
 }
 
+pub spec fn has_compared(panels: [Panel], samples: [Sample]) -> Bool {
+  any sample in samples {
+    any position in 0..panels.size { of(panels, position, sample).is_compared(position) }
+  }
+}
+
 pub spec fn compared_outputs(panels: [Panel], position: Int, samples: [Sample]) -> [Int] {
   samples
     .filter(sample => of(panels, position, sample).is_compared(position))

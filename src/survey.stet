@@ -70,6 +70,13 @@ pub fn Survey.add_day(edit self, day: Day, sent: [Sample]) {
     }
   }
 
+  // A day with no compared reading adds nothing to any panel's figures, or to the map.
+  claim if not scenes.has_compared(@panels, sensors.screen(@panels, sent).samples) {
+    every position in 0..@panels.size {
+      identical(@histories[position], (old @histories)[position])
+    }
+  }
+
   Screened { is_bad, samples } = sensors.screen(@panels, sent)
   spec today = AddedDay { day, sent, samples }
   spec with_today = @added + [today]
@@ -81,11 +88,16 @@ pub fn Survey.add_day(edit self, day: Day, sent: [Sample]) {
     invariant every at in 0..position { is_witnessed(@histories[at], @panels, at, with_today) }
     invariant every at in 0..position { is_peak(@histories[at].peak, @panels, at, with_today) }
     invariant every at in 0..position {
-      if is_bad[at] { identical(@histories[at], (old @histories)[at]) }
+      if is_bad[at] or not scenes.has_compared(@panels, samples) {
+        identical(@histories[at], (old @histories)[at])
+      }
     }
 
     comparisons = planes.compare(@panels, position, samples, by_plane[panel.plane])
-    prove if is_bad[position] { comparisons.is_empty() }
+    prove if is_bad[position] or not scenes.has_compared(@panels, samples) {
+      comparisons.is_empty()
+    }
+
     spec before = @histories[position]
     @histories[position].add_day(day, comparisons)
     proof stays_witnessed(before, @histories[position], @panels, position, @added, today)
