@@ -17,6 +17,7 @@ There are none.
 11. TRIM changes nothing, and only the adviser can use it.
 12. A late reading that got `OK` is in every later REPORT and TRIM, just as if it had come on time, even after a crash.
 13. A datagram that's refused changes nothing.
+14. A day with no compared reading changes nothing in TRIM's reply.
 
 ## Decisions
 The owner has settled these.
@@ -32,7 +33,7 @@ The owner has settled these.
 - **`conflict` stays,** since a gateway has to know that its sample wasn't saved. It tells whoever has the roof's key that a different sample is stored for that time, so they could check a guess at one.
 - **There's no rate limit.** A flood of forged or replayed datagrams delays other gateways while it lasts.
 - **Shade has to recur on three days,** so that one shadow can't qualify by lasting past midnight.
-- **The server says whether trimming pays,** at the price and cost that the adviser gives, but only from a year of samples. Nothing is scaled up for days or seasons that it hasn't seen.
+- **The server says whether trimming pays,** at the price and cost that the adviser gives, but only from a year of readings. TRIM counts a day, for its `days` line, the 330 days and the 366, only if at least one of its readings was compared. REPORT's `days` counts every day with a sample. Nothing is scaled up for days or seasons that it hasn't seen.
 - **Rule 4 needn't hold where every panel that's left is dirty.** Dirt is only seen against a cleaner neighbor. If all of a plane's panels but one are over 20% dirty, the clean one is left out as high, and a panel whose dirt costs far more than the others' in slanting light can be mapped. The readings are just those of a high sensor beside a shaded panel, and the report has a `sensor` line.
 - **Below a real obstacle,** a likely cost may take in dirt that costs more in slanting light, a limit that changed, or haze. README.md gives these as limits.
 - **A second bad sensor can be missed.** The rules go by the readings as they were sent, so of two unequally high sensors only the higher is left out, and a sensor that's stuck at a high reading can hide a high one.

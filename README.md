@@ -55,7 +55,9 @@ A name is up to 32 of `a-z`, `0-9` and `-`. The offset is the roof's minutes ahe
     …
     cut 0 measured 500962.842 likely 826779.493 saves 206.69 payback 3.9
 
-There's a `cut` line for each 5° of height, from the bottom of the range's highest obstacle cell down to 0, or none if it has no such cell. `measured` is the shade in the range's cells from that height upward, and `likely` is what they likely cost, both in watt-hours. `saves` is what `likely` is worth, and `payback` is the cost over that worth, in years. Halves round up. Both are `-` unless the period has at least 330 days with samples, all within 366 consecutive days, so give dates for a roof that has more than a year. Nothing is scaled up for missing days.
+There's a `cut` line for each 5° of height, from the bottom of the range's highest obstacle cell down to 0, or none if it has no such cell. `measured` is the shade in the range's cells from that height upward, and `likely` is what they likely cost, both in watt-hours. `saves` is what `likely` is worth, and `payback` is the cost over that worth, in years. Halves round up. Both are `-` unless `days` is at least 330 and those are all within 366 consecutive days, so give dates for a roof that has more than a year.
+
+`days` only counts a day if at least one of its readings was compared, as a report's `compared` counts them. Any other day changes nothing in the reply, until late readings give it one. A day with only some of its readings still counts, and nothing is scaled up for missing days or readings, so they make a payback look longer than it is.
 
 A report doesn't count a shadow that covers every panel at once. The likely cost is an estimate that does:
 
@@ -154,7 +156,7 @@ A panel is "behind" by how far it falls short of the brightest comparable readin
 - **Accounting.** Each loss is shared out in full among the causes and the unexplained. Each of the roof's figures is the sum of its panels', and its shade is also the sum of its obstacles'. An obstacle is charged with just the shade in its own cells.
 - **Likely costs.** Each covered cell's likely cost is exactly what the rules above give. It's never below the cell's shade, and is only more if a panel found the cell dark on three separate bright days. How near it is to the truth is only tested.
 - **Cuts.** They run from the range's highest obstacle cell down to 0, so a roof with no obstacle has none. Each adds up just its own cells, once. Cutting lower or wider never gives less, ranges that meet add up exactly, and the whole sky's `measured` is the report's shade. `saves` and `payback` are worked out and rounded as described. That they're worked out from `likely`, and only for a year, is only tested.
-- **Periods.** `REPORT` and `TRIM` are given each of the roof's days in the period, with all of that day's samples and no others, and count each day once. `TRIM` changes nothing, and works from one version of the store.
+- **Periods.** `REPORT` and `TRIM` are given each of the roof's days in the period, with all of that day's samples and no others, and count each day once. `TRIM` counts just those with a compared reading, and no other day changes its figures. `TRIM` changes nothing, and works from one version of the store.
 - **Samples.** A gateway is only told OK once its sample is the stored one for its roof and time. Unless the store fails, a well-formed sample that's signed with its roof's key is accepted in just three cases: it repeats the stored one, it's new, or it only fills in some of the stored one's `-`s. In the last two, its TIME has to be within the limits. One that's refused changes nothing, and nothing can alter or remove a stored reading or its sun position. That each datagram is answered, and which word a refusal gets, are only tested.
 - **Access.** A sample is only saved if its roof, time and readings are signed with that roof's current key. A datagram gets no reply unless it's signed, and then only its own time and a fixed word. No command runs, and nothing but `ERR denied` is sent, before the adviser's token has been accepted.
 - **Privacy.** What the store tells a request about one roof doesn't depend on any other roof's key, layout or readings, apart from whether there's room for another roof. That the whole reply doesn't either is only tested. Timing isn't covered.

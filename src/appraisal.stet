@@ -18,8 +18,8 @@ pub type Appraisal {
   survey: Survey,
   report: ProofOnly<Findings>,  // what the survey found
   covered: Set<Cell>,
-  gaps: List<Gaps>,  // one for each panel
-  pub readonly days: List<Day> = [],
+  gaps: List<Gaps>,                   // one for each panel
+  pub readonly days: List<Day> = [],  // those with a compared reading
   added: ProofOnly<List<AddedDay>> = proof_only([]),
 }
   claim @gaps.size == @survey.panels.size
@@ -71,6 +71,8 @@ pub fn Appraisal.add_day(edit self, day: Day, sent: [Sample]) {
   spec today = AddedDay { day, sent, samples }
   spec with_today = @added + [today]
   by_plane = planes.benchmarks_by_plane(panels, samples)
+  if not planes.compares_any(panels, samples, by_plane) { return }
+
   for position, panel in panels {
     invariant every at in position..panels.size { identical(@gaps[at], (old @gaps)[at]) }
 

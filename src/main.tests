@@ -624,13 +624,13 @@ test "a trim that's refused leaves the connection open" {
 test "a trim that's asked for while its roof is corrected is all from before or all from after" {
   with_server(() => {
     send_all(key_in(ask("ROOF elm {two_panels}")), three_shaded_mornings())
-    requests = ["TRIM elm 0 360 0.25 800", "CORRECT elm -545 180/30/400 270/30/400"]
+    requests = ["TRIM elm 0 360 0.25 800", "CORRECT elm -545 0/80/400 0/80/400"]
     before = ask(requests[0])
     replies = simulate(only: [], () => {
       tasks.map_index(3, i => ask(requests[i % 2], connection: "adviser-{i}"))
     })
 
-    // The new offset puts a midnight in each morning.
+    // The new offset puts a midnight in each morning, and the sun is now behind the panels.
     after = "OK 1\ndays 4"
     expect before.starts_with("OK 10\ndays 3\n") and ask(requests[0]) == after
     expect replies[1] == "OK"

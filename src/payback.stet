@@ -2,7 +2,7 @@
 import ./history { Day }
 
 // Shade changes with the seasons, so only a whole year, give or take a few gaps, can be priced.
-const min_days_with_samples = 330
+const min_days_with_readings = 330
 const max_days_in_year = 366
 
 // A price's units are thousandths for each kWh, which is a million milliwatt-hours.
@@ -18,9 +18,9 @@ pub type Saving = Decimal(2)
 pub type Years = Decimal(1)
 pub data Payback { saves: Saving, years: Years }
 
-// The days are those that have samples, in order.
+// The days are those that have a compared reading, in order.
 pub fn is_year(days: [Day]) -> Bool {
-  days.size >= min_days_with_samples and days[days.size - 1] - days[0] < max_days_in_year
+  days.size >= min_days_with_readings and days[days.size - 1] - days[0] < max_days_in_year
 }
 
 // `energy` is what the job gains in a year, in milliwatt-hours.

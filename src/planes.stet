@@ -31,6 +31,19 @@ pub fn benchmarks_by_plane(panels: [Panel], samples: [Sample]) -> Map<Plane, Lis
   by_plane
 }
 
+// Whether any of the day's readings is compared.
+pub fn compares_any(
+  panels: [Panel],
+  samples: [Sample],
+  by_plane: Map<Plane, List<Benchmark?>>,
+) -> Bool {
+  proved require every plane, found in by_plane { are_benchmarks(found, panels, plane, samples) }
+
+  claim result == scenes.has_compared(panels, samples)
+
+  panels.any(panel => by_plane[panel.plane].any(benchmark => benchmark is not none))
+}
+
 // Returns a benchmark for each sample, which is none if under two of the plane's panels were read.
 fn benchmarks(panels: [Panel], plane: Plane, samples: [Sample]) -> List<Benchmark?> {
   claim are_benchmarks(result, panels, plane, samples)

@@ -32,7 +32,7 @@ pub fn lines(findings: Findings) -> List<Text> {
   written + draw_map(findings)
 }
 
-// The days are those that have samples, in order.
+// The days are those that have a compared reading, in order.
 pub fn trim_lines(days: [Day], cuts: [Cut], quote: Quote) -> List<Text> {
   var written: List<Text> = ["days {days.size}"]
   for cut in cuts {

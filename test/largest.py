@@ -47,7 +47,9 @@ with server(), ThreadPoolExecutor() as pool:
     starts = itertools.count(today * 86400, -300)
     report = while_sending("REPORT large")
     # On the days when the sun stays 2 degrees high, every sensor is frozen.
-    frozen = sum(day % 18 == 0 for day in range(today - DAYS, today))
+    frozen, frozen_this_year = (
+        sum(day % 18 == 0 for day in range(today - days, today)) for days in (DAYS, 366)
+    )
     readings, compared = DAYS * 288 * PANELS, (DAYS - frozen) * 288 * PANELS
     assert report[0] == f"days {DAYS} readings {readings} compared {compared}", report[0]
     assert figures(report[1])["lost"] == compared // 2 * (BRIGHT - SHADED), report[1]
@@ -58,11 +60,13 @@ with server(), ThreadPoolExecutor() as pool:
     # Two years can't be priced, but the second of them can.
     shade = figures(report[1])["shade"]
     days, *cuts = while_sending("TRIM large 0 360 1000000 1000000")
-    assert days == f"days {DAYS}" and cuts[-1].endswith(" saves - payback -"), (days, cuts)
+    assert days == f"days {DAYS - frozen}", days
+    assert cuts[-1].endswith(" saves - payback -"), cuts[-1]
     measured, likely = energies(cuts[-1])
     assert likely >= measured == shade > 0, cuts[-1]
 
     first = datetime.date(1970, 1, 1) + datetime.timedelta(today - 366)
     days, *cuts = adviser.lines(f"TRIM large 0 360 1000000 1000000 {first} 9999-12-31")
     _, likely = energies(cuts[-1])
-    assert days == "days 366" and cuts[-1].endswith(f" saves {likely}.00 payback 0.0"), cuts[-1]
+    assert days == f"days {366 - frozen_this_year}", days
+    assert cuts[-1].endswith(f" saves {likely}.00 payback 0.0"), cuts[-1]
