@@ -143,3 +143,31 @@ test "a sensor that reads a little high, or far too high once a day, hides no tr
 
   expect advice.report.panels[3].losses.shade * 2 > advice.report.panels[3].lost
 }
+
+// ## Brief interruptions
+
+const clean_summer = House { first_day: 210, haze: 0.09 }
+
+// A tree shades each panel from `first` on for three hours of the morning.
+fn under_morning_tree(now: Instant, first: Int) -> F64 {
+  if now.panel >= first and at(8) <= now.time < at(11) { now.shaded } else { now.clear }
+}
+
+test "a tree is found though the only panel in the sun misses a reading" {
+  days_with_dash = each(1, 3)
+  advice = clean_summer.advice(now => {
+    if now.panel == 1 and now.time == at(8) and now.day < days_with_dash { return none }
+    under_morning_tree(now, first: 2)
+  })
+
+  expect days_with_dash == 1 or advice.report.roof.lost == 7_044_492
+  expect advice.maps_one([2, 3, 4], watt_hours: 6_000)
+}
+
+test "a tree is found though its shadow begins with five minutes of cloud" {
+  advice = House { ..clean_summer, panels: 6 }.advice(now => {
+    under_morning_tree(now, first: 4) * if now.time == at(8) { 0.5 } else { 1.0 }
+  })
+
+  expect advice.maps_one([4, 5, 6], watt_hours: 6_000)
+}
