@@ -171,3 +171,35 @@ test "a tree is found though its shadow begins with five minutes of cloud" {
 
   expect advice.maps_one([4, 5, 6], watt_hours: 6_000)
 }
+
+type Interruption = dash | cloud
+
+// The shadow is light or deep, and may last from sunrise or until sunset. It's under half of the
+// day, or the last panel in the sun would be a bad sensor. The first panel is always in the sun,
+// and may be dirty. The interruption often comes at one end of the shadow.
+test "under any sky, one dim or missing sample hides little of a long shadow" (seed: u64) {
+  var rng = random.new(seed)
+  roof = House { ..house.drawn(edit rng), haze: between(edit rng, 0.09, 0.17) }
+  (early, late) = (at(6) + 5 * rng.below(30), at(18) - 5 * rng.below(30))
+  spans = [(early, at(11, 30)), (0, at(11, 30)), (at(12, 30), late), (at(12, 30), at(24))]
+  (from, to) = spans[rng.below(4)]
+  when = [from - 5, from, to - 5, to, from + 5 * rng.below((to - from) / 5)][rng.below(5)]
+  (in_sun, first_makes) = (1 + rng.below(roof.panels - 1), [1.0, 0.88][rng.below(2)])
+
+  // Among four panels or more, a light shadow over all but one goes unseen in any case.
+  is_deep = rng.below(2) == 0 or (in_sun == 1 and roof.panels >= 4)
+  depth = if is_deep { 1.0 } else { between(edit rng, 0.3, 1.0) }
+  (interruption, left) = (each(Interruption.all), between(edit rng, 0.1, 0.9))
+
+  by_case = [false, true].map(is_interrupted => roof.advice(now => {
+    is_shaded = now.panel > in_sun and from <= now.time < to
+    unshaded = now.clear * if now.panel == 1 { first_makes } else { 1.0 }
+    output = if is_shaded { unshaded - depth * (now.clear - now.shaded) } else { unshaded }
+    if not is_interrupted or now.time != when { return output }
+    if interruption is :cloud { return output * left }
+    if now.panel == 1 { none } else { output }
+  }))
+
+  (whole, interrupted) = (by_case[0].report.roof, by_case[1].report.roof)
+  expect interrupted.losses.shade >= whole.losses.shade - whole.lost / 4
+}
