@@ -126,6 +126,7 @@ On such a day, all of the panel's readings are left out, and the report names it
 ## Limits
 - A very thin or slow cloud, morning frost, or an inverter that cuts back, can be mapped if it recurs in one place. So can a sensor that freezes and recovers in daylight.
 - Toward each end of the day, light that changes by 5% or less a sample is put down to the air or to heat, and not to a cloud's lifting. So a cloud that fades slowly in the afternoon can hide that day's later shadows, and one that gathers slowly in the morning its earlier ones. A long cloud can still be mapped if it comes or goes in low or grazing sun, or flickers by more than a few percent.
+- A cloud that dims two samples or more can hide the shadow next to it for that day, if the light afterward is still over 8% lower. It can be in clean morning air, or where the only panels left in the sun are dirty.
 - Two equally high sensors, or one among two or three panels, are taken at their word. So is the lower of two that are unequally high.
 - A sound panel whose neighbors are all far behind for most of a day is named as a bad sensor. They're then only compared with each other, so what they all lose that day goes unseen.
 - If every panel that's compared is dirty, dirt that costs one of them far more in slanting light can be mapped. So it can if the only clean one is shaded or unread at the best of its day.
@@ -142,7 +143,7 @@ A panel is "behind" by how far it falls short of the brightest comparable readin
 - **Recurrence.** Each cell of an obstacle, and each panel that it names, has shown a shadow on three different days. That they're sunny days in a row is only tested. A sample only shows a shadow if the sun is on the panel, the panel is at least 15% behind, and neither of the next two points applies. A panel that never shows one has no shade.
 - **Clouds.** Panels that are all dimmed alike have lost nothing. However uneven a cloud is, a sample shows no shadow if every comparable panel is under it, in one of two ways:
   - The panel makes under 65% of a clear sky's estimate.
-  - It's over 8% dimmer than it was in the hour before or after. That has to happen from one sample to the next, or else lower its output by over 4% on the way.
+  - It's over 8% dimmer than it was in the hour before or after. It has to have been so from the very next sample on, or else its output has to drop by over 4% on the way, and the light not come back from there by over 4%.
 
   A thin cloud that stays longer is ruled out too if it's seen to come or to go, but that's only partly proved. A cloud can still be mapped if it's too thin or too slow to tell, or if it leaves a panel at its inverter's limit.
 - **Dirt and faults.** A sample shows no shadow on a panel in any of these cases:
@@ -165,7 +166,7 @@ The proofs take the store, SHA-256 and the token check on trust, and use the sam
 
 The rest is only tested. That includes:
 
-- that real shade is found at all (REVIEWS.md has cases where it's taken for cloud)
+- that real shade is found at all (REVIEWS.md has cases where it's taken for cloud), and that one missing reading or dim sample doesn't hide it
 - that touching cells are joined into one obstacle
 - which cause a working panel's other losses are given
 - that the three rules catch a sensor that has really gone wrong

@@ -70,6 +70,18 @@ pub spec fn is_too_clean_for(clean: Comparison, dip: Comparison) -> Bool {
   }
 }
 
+// The level that the neighbors have dimmed from in direct sun, or 0 if they haven't.
+spec fn dimmed_from(day: [Comparison], at: Int) -> Int {
+  moment = day.get(at) else return 0
+  is_dimmed = 0 < moment.neighbors_clearness * 100 < 92 * moment.neighbors_best
+  if is_dimmed { moment.neighbors_best } else { 0 }
+}
+
+// The highest level that they've dimmed from both at a moment and at one that's next to it.
+spec fn cloud_edge(day: [Comparison], at: Int) -> Int {
+  min(dimmed_from(day, at), max(dimmed_from(day, at - 1), dimmed_from(day, at + 1)))
+}
+
 // Whether, from one moment through another, the neighbors stay over 8% below a level, and the
 // panel is never seen to keep up with them in sunshine.
 spec fn stays_hazy(
@@ -120,10 +132,10 @@ pub fn judge_day(day: [Comparison]) -> List<Verdict> {
   // stays.
   claim every last in 0..day.size {
     every first in 0..=last {
-      (if stays_hazy(day, result, first, last, day[first].neighbors_best) {
+      (if stays_hazy(day, result, first, last, cloud_edge(day, first)) {
         result[last].sighting is not :blocked
       })
-        and (if stays_hazy(day, result, first, last, day[last].neighbors_best) {
+        and (if stays_hazy(day, result, first, last, cloud_edge(day, last)) {
           result[first].sighting is not :blocked
         })
     }
@@ -157,11 +169,15 @@ pub fn judge_day(day: [Comparison]) -> List<Verdict> {
 
     // A shadow takes a while to cross a panel. A dip in just one sample is more likely a bird or
     // the edge of a cloud.
-    lasts = (i > 0 and is_shadow[i - 1]) or (i + 1 < day.size and is_shadow[i + 1])
-    if is_shadow[i] and lasts { verdict.sighting = :blocked }
+    if lasts(is_shadow, i) { verdict.sighting = :blocked }
   }
 
   verdicts
+}
+
+// Whether something holds at a moment, and at the one before or after it too.
+fn lasts(holds: [Bool], at: Size) -> Bool {
+  holds[at] and ((at > 0 and holds[at - 1]) or (at + 1 < holds.size and holds[at + 1]))
 }
 
 // Says for each moment whether the neighbors were dimmed too.
@@ -171,8 +187,8 @@ fn hazy_moments(day: [Comparison], verdicts: [Verdict]) -> List<Bool> {
   claim result.size == day.size
   claim every last in 0..day.size {
     every first in 0..=last {
-      (if stays_hazy(day, verdicts, first, last, day[first].neighbors_best) { result[last] })
-        and (if stays_hazy(day, verdicts, first, last, day[last].neighbors_best) { result[first] })
+      (if stays_hazy(day, verdicts, first, last, cloud_edge(day, first)) { result[last] })
+        and (if stays_hazy(day, verdicts, first, last, cloud_edge(day, last)) { result[first] })
     }
   }
 
@@ -182,9 +198,19 @@ fn hazy_moments(day: [Comparison], verdicts: [Verdict]) -> List<Bool> {
     }
   }
 
+  is_dim = day.map(moment => {
+    dimming.is_dimmer(moment.neighbors_clearness, moment.neighbors_best, thin_cloud_percent)
+  })
+
+  // A longer cloud only begins from a level that two samples in a row have dimmed from, since one
+  // may just lack the usual reference's reading. Dawn and dusk, with no direct sun, begin none.
+  fell_from: List<Clearness> = List.filled_by(day.size, i => {
+    if is_dim[i] and day[i].neighbors_clearness > 0 { day[i].neighbors_best } else { 0 }
+  })
+
   glimpses = List.filled_by(day.size, i => Glimpse {
     level: day[i].neighbors_clearness,
-    best: day[i].neighbors_best,
+    best: min(fell_from[i], max(fell_from.get(i - 1) else 0, fell_from.get(i + 1) else 0)),
     is_clear: verdicts[i].sighting is :clear,
   })
 
@@ -196,7 +222,7 @@ fn hazy_moments(day: [Comparison], verdicts: [Verdict]) -> List<Bool> {
     dimming.find_lingering(glimpses, thin_cloud_percent),
     dimming.find_lingering(steadied, thin_cloud_percent),
   ]
-  List.filled_by(day.size, i => found.any(is_dimmed => is_dimmed[i]))
+  List.filled_by(day.size, i => is_dim[i] or found.any(is_dimmed => is_dimmed[i]))
 }
 
 // Says for each moment whether the panel itself was dimmed. It can also fall behind because its
@@ -211,9 +237,11 @@ fn fallen_moments(day: [Comparison], verdicts: [Verdict]) -> List<Bool> {
     }
   }
 
+  // A shaded panel seems to keep up for a sample if the only one in the sun isn't read.
+  keeps_up = verdicts.map(verdict => verdict.sighting is :clear)
   levels = day.map(comparison => comparison.clearness)
   glimpses = List.filled_by(day.size, i => {
-    is_clear = verdicts[i].sighting is :clear
+    is_clear = lasts(keeps_up, i)
     Glimpse {
       level: levels[i],
       best: if is_clear { 0 } else { dimming.best_near(levels, i) },

@@ -177,7 +177,7 @@ fn gains_since_peak(levels: [Clearness], estimates: [ClearLight]) -> List<Gain> 
   gains
 }
 
-fn is_dimmer(level: Clearness, other: Clearness, percent: Percent) -> Bool {
+pub fn is_dimmer(level: Clearness, other: Clearness, percent: Percent) -> Bool {
   level * 100 < other * (100 - percent)
 }
 

@@ -57,7 +57,10 @@ fn benchmarks(panels: [Panel], plane: Plane, samples: [Sample]) -> List<Benchmar
   daylights = samples.map(sample => sky.clear_daylight(sample.sun, plane))
   List.filled_by(samples.size, at => {
     reference = try reference_of(panels, plane, members, samples[at], daylights[at])
-    best = best_clearness(panels, reference.panel, samples, daylights, at)
+    best = max(
+      best_clearness(panels, reference.panel, samples, daylights, at, way: -1),
+      best_clearness(panels, reference.panel, samples, daylights, at, way: 1),
+    )
     brightest = brightest_of(panels, members, samples[at], reference).clearness(daylights[at])
     some(Benchmark(reference, sky.cell_of(samples[at].sun), daylights[at], best, brightest))
   })
@@ -121,7 +124,7 @@ pub fn compare(
     if by_sample[at] is some(benchmark) and reading_of(panels, position, sample) is some(reading) {
       comparison = benchmark.compare(reading)
       prove if comparison.neighbors_clearness * 100 >= 92 * comparison.neighbors_best {
-        not day.has_dimmed(benchmark.reference.panel, at)
+        not PanelDay { ..day, panel: benchmark.reference.panel }.has_dimmed(at)
       }
 
       prove is_comparison_at(comparison, day, at)
@@ -252,15 +255,20 @@ pub fn sent_reading(panels: [Panel], position: Size, sample: Sample) -> Reading?
   Reading { panel: position, rating: panels[position].rating, output: try sample.outputs[position] }
 }
 
-// The best that a panel did in the hour on either side of a sample. A cloudless sky can gain on the
-// estimate as the sun sinks, so a time only counts if the light really drops on the way from it. A
-// reading that's too high to believe counts too, since it still shows that this sensor has dimmed.
+// Backward or forward through a day.
+type Way = Int where it == -1 or it == 1
+
+// The level that a panel has dimmed from, in the hour on one side of a sample. A cloudless sky can
+// gain on the estimate as the sun sinks, so a time only counts if the light has really dropped from
+// it, and is still down. A reading that's too high to believe counts too, since it still shows that
+// this sensor has dimmed.
 fn best_clearness(
   panels: [Panel],
   position: Size,
   samples: [Sample],
   daylights: [Daylight],
   at: Size,
+  way: Way,
 ) -> Clearness {
   proved require position < panels.size
     and daylights.size == samples.size
@@ -269,31 +277,40 @@ fn best_clearness(
     }
 
   spec day = PanelDay { panels, panel: position, samples }
-  claim is_best_near(result, day, position, at)
+  claim every near in min(at, at + 12 * way)..=max(at, at + 12 * way) {
+    if day.has_dropped(near, at) { day.clearness(at) * 100 < 92 * result }
+  }
 
-  var best: Clearness = 0
-  for near in max(at - dimming.reach, 0)..min(at + dimming.reach + 1, samples.size) {
-    invariant every done in at - 12..near {
-      if day.drops_between(position, done, at) { day.clearness(position, done) <= best }
+  now = sent_reading(panels, position, samples[at]) else return 0
+  var best: Clearness = 0, highest_between = now.clearness(daylights[at]), low = now.output
+  for steps in 1..=dimming.reach {
+    spec last = at + (steps - 1) * way
+    spec is_dimmed = day.clearness(at) * 100 < 92 * best
+
+    invariant highest_between >= day.clearness(at)
+    invariant not day.is_read(at)
+      or any done in min(at, last)..=max(at, last) { highest_between == day.clearness(done) }
+
+    invariant is_dimmed or not day.is_read(at) or every done in min(at, last)..=max(at, last) {
+      not day.has_dropped(done, at) and if day.stays_down(done, at) { low <= day.output(done) }
     }
 
-    reading = sent_reading(panels, position, samples[near]) else continue
+    near = at + steps * way
+    sample = samples.get(near) else break
+    reading = sent_reading(panels, position, sample) else continue
     clearness = reading.clearness(daylights[near])
-    if clearness <= best { continue }
+    is_sudden = samples[near - way].outputs[position] is not none
+      and highest_between * 100 < clearness * (100 - sudden_percent)
+    if is_sudden or low * 100 < reading.output * (100 - min_change_percent) {
+      best = max(best, clearness)
+    }
 
-    next = near + (at - near).sign()
-    is_sudden = sent_reading(panels, position, samples[next]) is some(after)
-      and after.clearness(daylights[next]) * 100 < clearness * (100 - sudden_percent)
-    if is_sudden or drops_between(reading, samples, near, at) { best = clearness }
+    // A drop doesn't count if the light has come back since. Beyond a cloud's edge, it has to be on
+    // the way to that edge.
+    has_come_back = clearness * 100 < highest_between * (100 - min_change_percent)
+    if is_sudden or (reading.output < low and not has_come_back) { low = reading.output }
+    if reading.is_credible() { highest_between = max(highest_between, clearness) }
   }
 
   best
-}
-
-// Whether a panel ever makes clearly less than `reading`, from one sample through another.
-fn drops_between(reading: Reading, samples: [Sample], from: Size, to: Size) -> Bool {
-  samples[min(from, to)..max(from, to) + 1].any(sample => {
-    sample.outputs[reading.panel] is some(output)
-      and output * 100 < reading.output * (100 - min_change_percent)
-  })
 }

@@ -59,36 +59,40 @@ pub spec fn PanelDay.is_under_cloud(self, at: Int) -> Bool {
   opaque
   scene = @scene(at) else return false
   every each in 0..@panels.size {
-    if scene.is_in_sunshine(each) { @has_dimmed(each, at) }
+    if scene.is_in_sunshine(each) { PanelDay { ..self, panel: each }.has_dimmed(at) }
   }
 }
 
-pub spec fn PanelDay.has_dimmed(self, each: Int, at: Int) -> Bool {
-  any near in at - 12..=at + 12 {
-    @clearness(each, at) * 100 < 92 * @clearness(each, near) and @drops_between(each, near, at)
-  }
+pub spec fn PanelDay.has_dimmed(self, at: Int) -> Bool {
+  opaque
+  any near in at - 12..=at + 12 { @has_dropped(near, at) }
 }
 
-// On the way from one moment to another, a panel makes over 4% less than it did at the first, or is
-// over 8% dimmer at the very next. Under a cloudless sky neither happens as the sun gets higher.
-pub spec fn PanelDay.drops_between(self, each: Int, from: Int, to: Int) -> Bool {
-  start = @scene(from) else return false
-  (@scene(from + (to - from).sign()) is some(next)
-      and next.is_read(each)
-      and next.clearness(each) * 100 < 92 * start.clearness(each))
-    or any at in min(from, to)..=max(from, to) {
-      @scene(at) is some(scene)
-        and scene.is_read(each)
-        and scene.output(each) * 100 < 96 * start.output(each)
-    }
+// The panel is over 8% dimmer at one moment than at another. It has been so from the very next
+// sample on, or else makes over 4% less on the way and stays down. Under a cloudless sky neither
+// happens as the sun gets higher, and nor does it once a cloud has gone.
+pub spec fn PanelDay.has_dropped(self, from: Int, to: Int) -> Bool {
+  is_sudden = @is_read(from + (to - from).sign()) and every at in min(from, to)..=max(from, to) {
+    at == from or @clearness(at) * 100 < 92 * @clearness(from)
+  }
+
+  @is_read(to)
+    and @clearness(to) * 100 < 92 * @clearness(from)
+    and (is_sudden or any at in min(from, to)..=max(from, to) {
+      @output(at) * 100 < 96 * @output(from) and @stays_down(at, to)
+    })
+}
+
+// Whether the panel's light comes back by no more than 4%, from one moment through another.
+pub spec fn PanelDay.stays_down(self, from: Int, to: Int) -> Bool {
+  @is_read(from)
+    and every at in min(from, to)..=max(from, to) { @clearness(from) * 100 >= 96 * @clearness(at) }
 }
 
 // The panel is over 15% dimmer than it is itself at another time of the day.
 pub spec fn PanelDay.has_fallen(self, at: Int) -> Bool {
   opaque
-  any other in 0..@samples.size {
-    @clearness(@panel, at) * 100 < 85 * @clearness(@panel, other)
-  }
+  any other in 0..@samples.size { @clearness(at) * 100 < 85 * @clearness(other) }
 }
 
 // A shadow takes light away. A panel that's within 8% of the most that it made all day may just be
@@ -129,8 +133,16 @@ pub spec fn PanelDay.shortfall(self, at: Int) -> Int? {
   }
 }
 
-pub spec fn PanelDay.clearness(self, each: Int, at: Int) -> Int {
-  if @scene(at) is some(scene) { scene.clearness(each) } else { 0 }
+pub spec fn PanelDay.is_read(self, at: Int) -> Bool {
+  @scene(at) is some(scene) and scene.is_read(@panel)
+}
+
+pub spec fn PanelDay.output(self, at: Int) -> Int {
+  if @scene(at) is some(scene) { scene.output(@panel) } else { 0 }
+}
+
+pub spec fn PanelDay.clearness(self, at: Int) -> Int {
+  if @scene(at) is some(scene) { scene.clearness(@panel) } else { 0 }
 }
 
 pub spec fn PanelDay.scene(self, at: Int) -> Scene? {

@@ -32,13 +32,11 @@ spec fn is_benchmark_at(
     and (benchmark.light is :faint or scene.level(panel) >= 30)
     and (benchmark.light is not :sunny
       or (scene.clear().direct >= 100 and scene.is_in_sunshine(panel)))
-    and is_best_near(benchmark.best, PanelDay { panels, panel, samples }, panel, at)
+    and is_best_near(benchmark.best, PanelDay { panels, panel, samples }, at)
 }
 
-spec fn is_best_near(best: Int, day: PanelDay, panel: Int, at: Int) -> Bool {
-  every near in at - 12..=at + 12 {
-    if day.drops_between(panel, near, at) { day.clearness(panel, near) <= best }
-  }
+spec fn is_best_near(best: Int, day: PanelDay, at: Int) -> Bool {
+  if day.has_dimmed(at) { day.clearness(at) * 100 < 92 * best }
 }
 
 spec fn is_comparison_at(comparison: Comparison, day: PanelDay, at: Int) -> Bool {
@@ -48,7 +46,7 @@ spec fn is_comparison_at(comparison: Comparison, day: PanelDay, at: Int) -> Bool
     and comparison.output == scene.output(day.panel)
     and comparison.expected == scene.expected(day.panel)
     and comparison.incidence == scene.clear().incidence
-    and comparison.clearness == day.clearness(day.panel, at)
+    and comparison.clearness == day.clearness(at)
     and (comparison.light is :faint or scene.is_lit())
     and if comparison.light is :sunny
         and comparison.neighbors_clearness * 100 >= 92 * comparison.neighbors_best {
