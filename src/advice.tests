@@ -203,3 +203,37 @@ test "under any sky, one dim or missing sample hides little of a long shadow" (s
   (whole, interrupted) = (by_case[0].report.roof, by_case[1].report.roof)
   expect interrupted.losses.shade >= whole.losses.shade - whole.lost / 4
 }
+
+// ## Shadows that don't recur
+
+const two_months = House { first_day: 141, haze: 0.17, days: 61 }
+
+// A ladder shades the first panel for an hour, on three days that are `apart` days apart.
+fn is_behind_ladder(now: Instant, from: Int, apart: Int) -> Bool {
+  now.panel == 1 and now.day % apart == 0 and from <= now.time < from + 60
+}
+
+fn limited_with_ladder(now: Instant, apart: Int) -> F64 {
+  if is_behind_ladder(now, at(11, 30), apart) { return now.shaded }
+  if now.panel == 1 { min(now.clear, 20_833.0) } else { now.clear }
+}
+
+test "three shadows a month apart aren't mapped on a panel with a limit" {
+  advice = two_months.advice(now => limited_with_ladder(now, apart: 30))
+  expect advice.report.roof.lost == 24_765_533
+  expect advice.maps_nothing()
+}
+
+test "nor are they on a dirty panel" {
+  advice = two_months.advice(now => {
+    if is_behind_ladder(now, at(16, 30), apart: 30) { return now.shaded }
+    behind_dirt(now, if now.panel == 1 { 0.12 } else { 0.0 })
+  })
+
+  expect advice.maps_nothing()
+}
+
+test "three shadows in a row are mapped on a panel with a limit" {
+  advice = House { ..two_months, days: 3 }.advice(now => limited_with_ladder(now, apart: 1))
+  expect not advice.report.obstacles.is_empty() and advice.has_cuts
+}
