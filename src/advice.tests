@@ -237,3 +237,22 @@ test "three shadows in a row are mapped on a panel with a limit" {
   advice = House { ..two_months, days: 3 }.advice(now => limited_with_ladder(now, apart: 1))
   expect not advice.report.obstacles.is_empty() and advice.has_cuts
 }
+
+// The first panel may be dirty and have a limit, and so may all but the last. The sun takes
+// the same path each day, so that a cell which is sunny on one day is on all.
+test "on any panel, a shadow isn't mapped unless it comes on three days in a row" (seed: u64) {
+  var rng = random.new(seed)
+  roof = House { ..house.drawn(edit rng), days: 6, repeats_first_day: true }
+  from = rng.choice(roof.bright_times()) else panic("the sun reaches the roof")
+  has_shadow = List.filled_by(roof.days, _ => rng.below(4) > 0)
+  (limit, dirt) = (between(edit rng, 15_000.0, 35_000.0), between(edit rng, 0.0, 0.15))
+  afflicted = [1, roof.panels - 1][rng.below(2)]
+  advice = roof.advice(now => {
+    if now.panel > afflicted { return now.clear }
+    is_shaded = now.panel == 1 and has_shadow[now.day] and from <= now.time < from + 60
+    min(behind_dirt(now, dirt), if is_shaded { now.shaded } else { limit })
+  })
+
+  recurs = [0, 1, 2, 3].any(day => has_shadow[day..day + 3].all(it => it))
+  if not recurs and advice.report.bad_days.sum() == 0 { expect advice.maps_nothing() }
+}

@@ -19,15 +19,33 @@ fn run(count: Size, cell: Cell, output: Int, light: Light = :sunny) -> List<Comp
   })
 }
 
-// What happens as the sun crosses the tree's cell. A shadow costs 1,600 mWh.
-type Pass = shadow | sunshine | overcast | no_samples
+// What happens as the sun crosses the tree's cell. A shadow costs 1,600 mWh. The panel may also be
+// behind in sunshine without one. On a dark day, the sun only comes out during the shadow.
+type Pass =
+  | shadow
+  | sunshine
+  | at_its_limit
+  | dirty
+  | dirty_on_a_short_day
+  | dark_day
+  | overcast
+  | no_samples
 
 fn day_with(pass: Pass) -> List<Comparison> {
-  run(40, open_sky, 1_000) + match pass {
-    :shadow => run(1, tree, 1_000) + run(2, tree, 200) + run(1, tree, 1_000)
-    :sunshine => run(4, tree, 1_000)
-    :overcast => run(4, tree, 1_000, :cloudy)
-    :no_samples => []
+  before = run(40, open_sky, 1_000)
+  slanting = run(4, tree, 700).map(each => Comparison { ..each, incidence: 333 })
+  match pass {
+    :shadow => before + run(1, tree, 1_000) + run(2, tree, 200) + run(1, tree, 1_000)
+    :sunshine => before + run(4, tree, 1_000)
+    :at_its_limit => before
+      + run(4, tree, 700).map(each => { Comparison { ..each, output: 1_000, expected: 1_430 } })
+    :dirty => run(40, open_sky, 900) + slanting
+    :dirty_on_a_short_day => run(10, open_sky, 900) + slanting
+    :dark_day => run(40, open_sky, 200, :cloudy).map(each => {
+      Comparison { ..each, expected: 200, neighbors_clearness: 200, brightest_clearness: 200 }
+    }) + run(4, tree, 200)
+    :overcast => before + run(4, tree, 1_000, :cloudy)
+    :no_samples => before
   }
 }
 
@@ -46,6 +64,12 @@ test "dips are unexplained for two days, and all become shade on the third" {
 test "a day without sunshine doesn't break a streak, and a day without the shadow does" {
   expect losses_after([:shadow, :overcast, :shadow, :no_samples, :shadow]).shade == 4_800
   expect losses_after([:shadow, :shadow, :sunshine, :shadow]).shade == 0
+}
+
+test "any sunny day without the shadow breaks a streak, and no other day does" {
+  between = each(Pass.all)
+  is_shade = losses_after([:shadow, :shadow, between, :shadow]).shade > 0
+  expect is_shade == (between is :shadow | :dark_day | :overcast | :no_samples)
 }
 
 test "trimming a tree doesn't undo what it cost" {
@@ -69,6 +93,9 @@ test "dips on three days in different cells aren't shade" {
 }
 
 test "shade is declared just when three sunny passes in a row had the shadow" (passes: List<Pass>) {
-  sunny = passes.filter(pass => pass is :shadow | :sunshine).map(pass => pass.name).join(" ")
+  sunny = passes
+    .filter(pass => not (pass is :dark_day | :overcast | :no_samples))
+    .map(pass => pass.name)
+    .join(" ")
   expect (losses_after(passes).shade > 0) == sunny.contains("shadow shadow shadow")
 }

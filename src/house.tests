@@ -16,6 +16,7 @@ pub data House {
   panels: Size = 4,
   plane: Plane = Plane(180, 30),
   heat: F64 = 0.0,
+  repeats_first_day: Bool = false,
 }
 
 // One panel in one interval. Days count from 0 and panels from 1, and `time` is the interval's
@@ -43,7 +44,7 @@ pub fn between(edit rng: random.Rng, low: F64, high: F64) -> F64 {
 fn House.sun_at(self, day: Int, time: Int) -> (F64, F64) {
   latitude = F64(38).to_radians()
   of_day = (F64(time) + 2.5) / 1_440.0
-  since_1970 = F64(20_454 + @first_day + day) + of_day
+  since_1970 = F64(20_454 + @first_day + if @repeats_first_day { 0 } else { day }) + of_day
   declination = F64(-23.44).to_radians() * (tau * (since_1970 + 10.0) / 365.2422).cos()
   hour = tau * (of_day - 0.5)
   across = declination.cos() * hour.cos()
