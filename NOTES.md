@@ -5,7 +5,7 @@ There are none.
 
 ## Rules that must always hold
 1. A cloud that dims the whole roof is never mapped as an obstacle.
-2. Shade is declared only after it recurs on separate days.
+2. Shade is declared only after it recurs on separate days, which are three sunny ones in a row, even on a panel that's dirty or has a limit.
 3. Each lost watt-hour is assigned to exactly one cause, or left as unexplained.
 4. Nobody is told to trim a tree because a panel is dirty, dead or held to a limit. None of those makes an obstacle or a `cut` line by itself, within the limits that are decided below.
 5. A reading that was acknowledged is kept, and counts once, however often or late it arrives.
@@ -51,7 +51,8 @@ The owner has settled these.
 - A dip counts toward shade only if it's over 15% deeper than dirt could make it. Dirt is taken to cost at most the day's steady shortfall, or the gap between the panel's best and its neighbors' best if that's more, divided by the cosine of the sun's angle to the panel. What it costs beyond the steady shortfall is unexplained, or shade in a cell that's shade for that panel.
 - A dip has to pass that test against the brightest comparable reading too, even where the second brightest is the reference. There, dirt is taken to cost the gap between the panel's best of the day and the best that the brightest reading held for two samples in a row. Both bests are against a clear sky's estimate.
 - A dip counts toward shade only if the panel makes over 8% less than its most of that day. What a panel loses to its inverter's limit is unexplained.
-- A day on which a cell wasn't seen in sunshine neither adds to its three days nor interrupts them.
+- A day interrupts a cell's three days if none of its dips there counts, and at some sunny moment there the panel either keeps up, or has a dip that fails one of the tests above for its own dimming, dirt or a limit. So does a loss that dirt could explain, on a day that has too few samples to call it dirt.
+- Any other day neither adds to the three nor interrupts them. On it, the cell wasn't seen in sunshine, or the panel was dead there, or its dips were only too brief or under thin cloud. Or the panel was too far behind to judge, which is over 50% even at its best, or 25% or more in too few samples.
 - Once a cell is shade for a panel, all of that panel's sunny dips there are shade, throughout the report's period. So a trimmed tree stays on the map until the period begins after the trimming.
 - A cloud is only followed beyond the samples that are dimmed within the hour if it dims two in a row, in direct sun. It fell from the lower of their two levels. So one dim sample is cloud by itself, whether it's a cloud's or the usual reference wasn't read.
 - A cloud that follows or gives way to 25 minutes of brighter sky is taken to last until the light is back, or is 8% above what it first fell to, even if it dims all the panels alike. Any other lasts until the light is back, or the panel keeps up with its neighbors in sunshine. The light is back when it's within 8% of the level that it fell from. All of this goes backward too, from when a cloud is seen to go.

@@ -127,6 +127,7 @@ On such a day, all of the panel's readings are left out, and the report names it
 - A very thin or slow cloud, morning frost, or an inverter that cuts back, can be mapped if it recurs in one place. So can a sensor that freezes and recovers in daylight.
 - Toward each end of the day, light that changes by 5% or less a sample is put down to the air or to heat, and not to a cloud's lifting. So a cloud that fades slowly in the afternoon can hide that day's later shadows, and one that gathers slowly in the morning its earlier ones. A long cloud can still be mapped if it comes or goes in low or grazing sun, or flickers by more than a few percent.
 - A cloud that dims two samples or more can hide the shadow next to it for that day, if the light afterward is still over 8% lower. It can be in clean morning air, or where the only panels left in the sun are dirty.
+- "In a row" skips a day on which that place in the sky wasn't seen in sunshine, or the panel was dead there or too far behind all day to judge. So one-off shadows with only such days between them can be mapped.
 - Two equally high sensors, or one among two or three panels, are taken at their word. So is the lower of two that are unequally high.
 - A sound panel whose neighbors are all far behind for most of a day is named as a bad sensor. They're then only compared with each other, so what they all lose that day goes unseen.
 - If every panel that's compared is dirty, dirt that costs one of them far more in slanting light can be mapped. So it can if the only clean one is shaded or unread at the best of its day.

@@ -1,5 +1,7 @@
 // Explains one panel's losses over one day. Whether a dip is shade can't be known from one day, so
 // that's left to history.stet.
+part proofs/causes
+
 import ./dimming { Clearness, Glimpse }
 import ./neighbors { Comparison, Expected }
 import ./samples { Output }
@@ -18,6 +20,10 @@ const near_peak_percent = 8
 // A shortfall has to last for three hours of samples before it's called steady.
 const min_steady_samples = 36
 
+// A panel that's further behind than this even at its best may have been shaded whenever the sun
+// was out.
+const max_judged_shortfall = 500
+
 // How far a panel is behind its neighbors, in thousandths.
 type Shortfall = Int where 0 <= it <= 1_000
 
@@ -26,8 +32,9 @@ type Condition = healthy | dirty | faulty | doubtful
 // What the panel falls short by even at its best times of the day.
 data Baseline { shortfall: Shortfall, condition: Condition }
 
-// What a moment says about whether something stands between the panel and the sun.
-pub type Sighting = blocked | clear | unknown
+// What a moment says about whether something stands between the panel and the sun. `unblocked`
+// means that the panel is behind, but not in the way that a shadow would leave it.
+pub type Sighting = blocked | clear | unblocked | unknown
 
 // One comparison's loss, split by cause. A `dip` is a loss in sunshine that may turn out to be
 // shade. A `hazy_dip` is one under thin cloud, which may have fallen unevenly.
@@ -142,7 +149,7 @@ pub fn judge_day(day: [Comparison]) -> List<Verdict> {
   }
 
   baseline = baseline_of(day)
-  var verdicts = day.map(comparison => judge(comparison, baseline))
+  verdicts = day.map(comparison => judge(comparison, baseline))
   if verdicts.all(verdict => verdict.dip == 0) { return verdicts }
 
   is_hazy = hazy_moments(day, verdicts)
@@ -150,10 +157,9 @@ pub fn judge_day(day: [Comparison]) -> List<Verdict> {
   dirt = max(baseline.shortfall, shortfall_at_best(day))
   shared_dirt = shortfall_from_brightest(day)
   peak = peak_of(day)
-  is_shadow = List.filled_by(day.size, i => {
+  looks_shaded = List.filled_by(day.size, i => {
     verdicts[i].dip > 0
       and has_fallen[i]
-      and not is_hazy[i]
       and is_beyond_dirt(day[i].output, day[i].expected, day[i].incidence, dirt)
       and is_beyond_dirt(
         day[i].clearness,
@@ -164,15 +170,37 @@ pub fn judge_day(day: [Comparison]) -> List<Verdict> {
       and is_below_peak(day[i], peak)
   })
 
-  for i, edit verdict in verdicts {
+  is_shadow = List.filled_by(day.size, i => looks_shaded[i] and not is_hazy[i])
+  judged = List.filled_by(day.size, i => {
+    var verdict = verdicts[i]
     if is_hazy[i] { swap(edit verdict.dip, edit verdict.hazy_dip) }
 
     // A shadow takes a while to cross a panel. A dip in just one sample is more likely a bird or
     // the edge of a cloud.
-    if lasts(is_shadow, i) { verdict.sighting = :blocked }
+    if lasts(is_shadow, i) {
+      verdict.sighting = :blocked
+    } else if verdicts[i].dip > 0 and not looks_shaded[i] and dirt <= max_judged_shortfall {
+      verdict.sighting = :unblocked
+    }
+
+    verdict
+  })
+
+  prove every i, verdict in judged {
+    if verdict.sighting is :blocked { not is_hazy[i] }
   }
 
-  verdicts
+  prove every last in 0..day.size {
+    every first in 0..=last {
+      (if stays_hazy(day, judged, first, last, cloud_edge(day, first)) { is_hazy[last] })
+        and (if stays_hazy(day, judged, first, last, cloud_edge(day, last)) { is_hazy[first] })
+    }
+  } by {
+    was_hazy_too(day, verdicts, judged, first, last, cloud_edge(day, first))
+    was_hazy_too(day, verdicts, judged, first, last, cloud_edge(day, last))
+  }
+
+  judged
 }
 
 // Whether something holds at a moment, and at the one before or after it too.
@@ -325,7 +353,10 @@ fn judge(comparison: Comparison, baseline: Baseline) -> Verdict {
     :healthy => Verdict { cell, unexplained: steady }
     :dirty => Verdict { cell, dirt: steady }
     :faulty => Verdict { cell, fault: steady }
-    :doubtful => return Verdict { cell, unexplained: lost }
+    :doubtful => {
+      sighting: Sighting = if could_be_dirt(comparison, baseline) { :unblocked } else { :unknown }
+      return Verdict { cell, sighting, unexplained: lost }
+    }
   }
 
   extra = lost - steady
@@ -341,6 +372,15 @@ fn judge(comparison: Comparison, baseline: Baseline) -> Verdict {
   }
 
   verdict
+}
+
+// Whether the sun is out, and the loss would be dirt's if the day had enough samples to say so.
+fn could_be_dirt(comparison: Comparison, baseline: Baseline) -> Bool {
+  comparison.light is :sunny
+    and condition_of(baseline.shortfall, is_steady: true) is :dirty
+    and not is_beyond_dirt(
+      comparison.output, comparison.expected, comparison.incidence, baseline.shortfall,
+    )
 }
 
 pub fn is_dead(comparison: Comparison) -> Bool {

@@ -22,7 +22,7 @@ pub data Losses {
 pub fn Losses.total(self) -> Int { @shade + @cloud + @dirt + @fault + @unexplained }
 
 // What one panel has seen in one cell. `streak` is the days on which the sun was blocked, since it
-// was last seen to be clear. Once that's long enough, it stays.
+// last shone from there with no shadow. Once that's long enough, it stays.
 pub type Spot {
   pub readonly streak: List<Day> = [],
   pub readonly dipped: Size = 0,
@@ -126,8 +126,8 @@ pub fn History.add_day(edit self, day: Day, comparisons: [Comparison]) {
   @peak = max(@peak, causes.peak_of(comparisons))
 }
 
-// A shadow may fill only part of a cell, so a clear sighting doesn't count on a day when the cell
-// was blocked too.
+// A shadow may fill only part of a cell, so a moment without one doesn't count on a day when the
+// cell was blocked too.
 fn History.add_verdict(edit self, day: Day, verdict: Verdict, is_blocked_today: Bool) {
   claim every cell: Cell, counted: Day {
     if @counts(cell, counted) and not (old self).counts(cell, counted) {
@@ -148,7 +148,7 @@ fn History.add_verdict(edit self, day: Day, verdict: Verdict, is_blocked_today: 
   spot.hazy += verdict.hazy_dip
   match verdict.sighting {
     :blocked => spot.see_blocked(day)
-    :clear => if not is_blocked_today { spot.see_clear() }
+    :clear | :unblocked => if not is_blocked_today { spot.see_clear() }
     :unknown => {}
   }
 }
