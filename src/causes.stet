@@ -242,6 +242,8 @@ fn hazy_moments(day: [Comparison], verdicts: [Verdict]) -> List<Bool> {
     is_clear: verdicts[i].sighting is :clear,
   })
 
+  if glimpses.all(glimpse => glimpse.best == 0) { return is_dim }
+
   // A cloud has only lifted once it has both ways, since what's taken for a gain may not be one.
   steadied = dimming.without_gain(glimpses, day.map(comparison => comparison.clear_light))
   found = [

@@ -108,7 +108,7 @@ pub fn find_lingering(day: [Glimpse], percent: Percent) -> List<Bool> {
 
   levels = day.map(glimpse => glimpse.level)
   settled = List.filled_by(day.size, at => lowest_near(levels, at))
-  bests: List<Clearness> = List.filled_by(day.size, at => min(day[at].best, best_near(settled, at)))
+  bests: List<Clearness> = List.filled_by(day.size, at => capped(day[at].best, settled, at))
   since_it_came = until_lifted(levels, bests, percent)
   until_it_goes = until_lifted(levels.reversed(), bests.reversed(), percent).reversed()
   List.filled_by(day.size, at => since_it_came[at] or until_it_goes[at])
@@ -151,7 +151,7 @@ pub fn without_gain(day: [Glimpse], estimates: [ClearLight]) -> List<Glimpse> {
   levels: List<Clearness> = List.filled_by(day.size, at => seen[at] * no_gain / gains[at])
   List.filled_by(day.size, at => Glimpse {
     level: levels[at],
-    best: min(day[at].best * no_gain / gains[at], best_near(levels, at)),
+    best: capped(day[at].best * no_gain / gains[at], levels, at),
     is_clear: day[at].is_clear,
   })
 }
@@ -179,6 +179,12 @@ fn gains_since_peak(levels: [Clearness], estimates: [ClearLight]) -> List<Gain> 
 
 pub fn is_dimmer(level: Clearness, other: Clearness, percent: Percent) -> Bool {
   level * 100 < other * (100 - percent)
+}
+
+// Limits a moment's best to the highest of these levels within reach. Most moments have none, and
+// need no search.
+fn capped(best: Clearness, levels: [Clearness], at: Size) -> Clearness {
+  if best == 0 { 0 } else { min(best, best_near(levels, at)) }
 }
 
 pub fn best_near(levels: [Clearness], at: Size, within: Size = reach) -> Clearness {
