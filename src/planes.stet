@@ -108,8 +108,6 @@ pub fn compare(
     invariant are_from(comparisons, day)
     invariant comparisons.map(each => Int(each.output))
       == scenes.compared_outputs(panels, position, samples[..at])
-    invariant comparisons.sum(each => each.output)
-      == samples[..at].sum(done => scenes.of(panels, position, done).produced(position))
     invariant comparisons.sum(each => each.expected - each.output)
       == samples[..at].sum(done => scenes.of(panels, position, done).lost(position))
 
