@@ -126,7 +126,7 @@ On such a day, all of the panel's readings are left out, and the report names it
 ## Limits
 - A very thin or slow cloud, morning frost, or an inverter that cuts back, can be mapped if it recurs in one place. So can a sensor that freezes and recovers in daylight.
 - Toward each end of the day, light that changes by 5% or less a sample is put down to the air or to heat, and not to a cloud's lifting. So a cloud that fades slowly in the afternoon can hide that day's later shadows, and one that gathers slowly in the morning its earlier ones. A long cloud can still be mapped if it comes or goes in low or grazing sun, or flickers by more than a few percent.
-- A cloud that dims two samples or more can hide the shadow next to it for that day, if the light afterward is still over 8% lower. It can be in clean morning air, or where the only panels left in the sun are dirty.
+- A cloud that dims two samples or more can hide the shadow next to it for that day, if the light is still over 8% lower once it has gone. That can happen after a long cloud in clean morning air, or where the only panels left in the sun are dirty.
 - "In a row" skips a day on which that place in the sky wasn't seen in sunshine, or the panel was dead there or too far behind all day to judge. So one-off shadows with only such days between them can be mapped.
 - Two equally high sensors, or one among two or three panels, are taken at their word. So is the lower of two that are unequally high.
 - A sound panel whose neighbors are all far behind for most of a day is named as a bad sensor. They're then only compared with each other, so what they all lose that day goes unseen.
@@ -146,7 +146,7 @@ A panel is "behind" by how far it falls short of the brightest comparable readin
   - The panel makes under 65% of a clear sky's estimate.
   - It's over 8% dimmer than it was in the hour before or after. It has to have been so from the very next sample on, or else its output has to drop by over 4% on the way, and the light not come back from there by over 4%.
 
-  A thin cloud that stays longer is ruled out too if it's seen to come or to go, but that's only partly proved. A cloud can still be mapped if it's too thin or too slow to tell, or if it leaves a panel at its inverter's limit.
+  A thin cloud that stays longer is ruled out too if it's seen to come or to go, but that's only partly proved. That it stays ruled out while a clean sky gains on the estimate is only tested. A cloud can still be mapped if it's too thin or too slow to tell, or if it leaves a panel at its inverter's limit.
 - **Dirt and faults.** A sample shows no shadow on a panel in any of these cases:
   - It makes under 2% of what it's measured against, as a dead one does.
   - It's no more than 15% dimmer than at its best that day.
@@ -158,7 +158,7 @@ A panel is "behind" by how far it falls short of the brightest comparable readin
 - **Accounting.** Each loss is shared out in full among the causes and the unexplained. Each of the roof's figures is the sum of its panels', and its shade is also the sum of its obstacles'. An obstacle is charged with just the shade in its own cells.
 - **Likely costs.** Each covered cell's likely cost is exactly what the rules above give. It's never below the cell's shade, and is only more if a panel found the cell dark on three separate bright days. How near it is to the truth is only tested.
 - **Cuts.** They run from the range's highest obstacle cell down to 0, so a roof with no obstacle has none. Each adds up just its own cells, once. Cutting lower or wider never gives less, ranges that meet add up exactly, and the whole sky's `measured` is the report's shade. `saves` and `payback` are worked out and rounded as described. That they're worked out from `likely`, and only for a year, is only tested.
-- **Periods.** `REPORT` and `TRIM` are given each of the roof's days in the period, with all of that day's samples and no others, and count each day once. `TRIM` counts just those with a compared reading, and no other day changes its figures. `TRIM` changes nothing, and works from one version of the store.
+- **Periods.** `REPORT` and `TRIM` are given each of the roof's days in the period, with all of that day's samples and no others, and count each day once. `TRIM` counts just those with a compared reading, and any other day adds nothing to a panel's losses or likely costs. `TRIM` changes nothing, and works from one version of the store.
 - **Samples.** A gateway is only told OK once its sample is the stored one for its roof and time. Unless the store fails, a well-formed sample that's signed with its roof's key is accepted in just three cases: it repeats the stored one, it's new, or it only fills in some of the stored one's `-`s. In the last two, its TIME has to be within the limits. One that's refused changes nothing, and nothing can alter or remove a stored reading or its sun position. That each datagram is answered, and which word a refusal gets, are only tested.
 - **Access.** A sample is only saved if its roof, time and readings are signed with that roof's current key. A datagram gets no reply unless it's signed, and then only its own time and a fixed word. No command runs, and nothing but `ERR denied` is sent, before the adviser's token has been accepted.
 - **Privacy.** What the store tells a request about one roof doesn't depend on any other roof's key, layout or readings, apart from whether there's room for another roof. That the whole reply doesn't either is only tested. Timing isn't covered.

@@ -1,4 +1,5 @@
 # Reviews
+Bugs 1 to 4 and point 3 have since been fixed, and point 4 is settled. The other points stand as limits.
 
 ## 2027-01-09, at 49a81ec
 Two bugs were found. Everything here was run against the built server.
