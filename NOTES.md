@@ -39,7 +39,6 @@ The owner has settled these.
 - **Below a real obstacle,** a likely cost may take in dirt that costs more in slanting light, a limit that changed, or haze. README.md gives these as limits.
 - **A second bad sensor can be missed.** The rules go by the readings as they were sent, so of two unequally high sensors only the higher is left out, and a sensor that's stuck at a high reading can hide a high one.
 - **Rule 8 is about bad sensors.** So a panel with no comparable neighbor isn't named, and nor is one of two or three whose readings are all over 150% of its rating.
-- **The reviews' points for the owner** stand as limits, apart from the third, about days of nothing but `-`. REVIEWS.md has them.
 - **The thresholds** are chosen from how panels usually behave, since the spec gives none. They haven't been checked against real roofs.
 
 ## Other rules

@@ -124,16 +124,39 @@ Readings can't always tell a bad sensor from a shadow, so these simple rules dec
 On such a day, all of the panel's readings are left out, and the report names it. They stay stored, so if a rating was typed too low, `CORRECT` brings them back.
 
 ## Limits
-- A very thin or slow cloud, morning frost, or an inverter that cuts back, can be mapped if it recurs in one place. So can a sensor that freezes and recovers in daylight.
-- Toward each end of the day, light that changes by 5% or less a sample is put down to the air or to heat, and not to a cloud's lifting. So a cloud that fades slowly in the afternoon can hide that day's later shadows, and one that gathers slowly in the morning its earlier ones. A long cloud can still be mapped if it comes or goes in low or grazing sun, or flickers by more than a few percent.
+The thresholds are chosen from how panels usually behave, and haven't been checked against a real roof. These are the known ways for a report to mislead.
+
+### What can be mapped though it's no obstacle
+- A cloud can be mapped if it recurs in one place and is very thin or slow, stays all day, comes or goes in low or grazing sun, or flickers by more than a few percent.
+- Inverters at their limit can hide a cloud, since the brightest panels make no less under it. The cloud is then mapped if it's uneven and recurs.
+- Morning frost, an inverter that cuts back in strong sun, or a sensor that freezes and recovers in daylight can be mapped if it recurs in one place. Telling those from a shadow would take the panel's voltage or the inverter's status.
+- Dirt is only seen against a cleaner neighbor. If every panel that's compared is dirty, dirt that costs one of them far more in slanting light can be mapped. That includes a roof whose only clean panel is shaded or unread at the best of its day, or is left out as a high sensor because the others are over 20% dirty.
+- "Three sunny days in a row" skips a day on which that place in the sky wasn't seen in sunshine, or the panel was dead there or too far behind all day to judge. So one-off shadows with only such days between them can be mapped.
+
+### Shade that can be missed
+- A wrong rating or facing can hide trees, with no warning, until `CORRECT` mends it. For instance, 400 W panels that are entered as 600 W seem to be always under cloud.
+- A shadow over every comparable panel at once isn't a loss, so an obstacle's figure in a report errs low. It also errs low where the only panels left in the sun are dirty.
+- A light shadow over all but one of four or more panels goes unseen. That's one that takes a third or less.
+- A shadow that lasts nearly all day can be taken for a fault, or for dirt if it's light, and one sample can tip that.
+- A shadow that takes hours both to come and to go is missed.
+- A low limit on every panel turns some of a tree's shade into cloud, if it's under 65% of what a clear sky would give. So can clean air on a wall.
+- Where hardly a day is cloudless, some of a tree's cells are never mapped, and a third or more of its cost can be reported as cloud.
+- Toward each end of the day, light that changes by 5% or less a sample is put down to the air or to heat, and not to a cloud's lifting. So a cloud that fades slowly in the afternoon can hide that day's later shadows, and one that gathers slowly in the morning its earlier ones.
 - A cloud that dims two samples or more can hide the shadow next to it for that day, if the light is still over 8% lower once it has gone. That can happen after a long cloud in clean morning air, or where the only panels left in the sun are dirty.
-- "In a row" skips a day on which that place in the sky wasn't seen in sunshine, or the panel was dead there or too far behind all day to judge. So one-off shadows with only such days between them can be mapped.
-- Two equally high sensors, or one among two or three panels, are taken at their word. So is the lower of two that are unequally high.
-- A sound panel whose neighbors are all far behind for most of a day is named as a bad sensor. They're then only compared with each other, so what they all lose that day goes unseen.
-- If every panel that's compared is dirty, dirt that costs one of them far more in slanting light can be mapped. So it can if the only clean one is shaded or unread at the best of its day.
 - One sensor that reads a little high looks like one clean panel among dirty ones, so a light shadow in slanting sun can then go unmapped. What the dirty ones lose alike is only counted while the clean one stands out, and is then unexplained.
+
+### Costs that can be wrong
+- A tree over a limited panel is charged with energy that the inverter couldn't have passed, so its payback looks shorter than it is.
 - A likely cost errs low where the sun never passes over the tree's top, or hardly leaves covered sky all day.
-- It errs high under an obstacle if cloud comes at the same hour on most days. It can also take in haze that dims the low sun, dirt that costs more in slanting light, or an inverter's limit that didn't hold for the whole period.
+- It errs high under an obstacle if cloud comes at the same hour on most days. It can also take in haze that dims the low sun, dirt that costs more in slanting light, or an inverter's limit that didn't hold for the whole period. Haze alone has added half to a simulated tree's cost.
+- A tree that has been trimmed stays on the map until the period begins after the trimming.
+
+### Sensors and gateways
+- Two equally high sensors, or one among two or three panels, are taken at their word. So is the lower of two that are unequally high, one that's hidden by a sensor that's stuck higher, and one that's over 50% high for too little of a day to be left out. Each can charge sound panels with losses or faults that they never had.
+- A sound panel whose neighbors are all far behind for most of a day is named as a bad sensor. They're then only compared with each other, so what they all lose that day goes unseen.
+- Samples can't be removed. Whatever a stolen key or a wrong clock has sent stays in the reports, and blocks the true readings for those times.
+- Whoever has a roof's key can check a guess at a stored sample, since a different one gets `conflict`.
+- There's no rate limit, so a flood of forged or replayed datagrams delays other gateways while it lasts.
 
 ## What's proved
 These hold for any samples. Bad sensors are left out first, and the other points are about the readings that are left. "An hour" is twelve samples, and "dimmer" is measured against the estimate of a clear sky.
@@ -167,7 +190,7 @@ The proofs take the store, SHA-256 and the token check on trust, and use the sam
 
 The rest is only tested. That includes:
 
-- that real shade is found at all (REVIEWS.md has cases where it's taken for cloud), and that one missing reading or dim sample doesn't hide it
+- that real shade is found at all (the limits have cases where it isn't), and that one missing reading or dim sample doesn't hide it
 - that touching cells are joined into one obstacle
 - which cause a working panel's other losses are given
 - that the three rules catch a sensor that has really gone wrong
