@@ -291,164 +291,39 @@ test "correcting a layout corrects the days that are past" {
   })
 }
 
-// ## Bad sensors
+// ## Whole days
 
-const four_panels = "0" + " 180/30/400".repeat(4)
-
-fn in_turn(step: Int, first: Int, second: Int) -> Int {
-  if step % 2 == 0 { first } else { second }
+// How the sun crosses a day, in degrees. It stays at one height, and moves on by 5 at a time.
+data Course {
+  samples: Size = 48,
+  height: Int = 55,
+  first_azimuth: Int = 150,
+  samples_per_azimuth: Int = 4,
 }
 
-fn sound(step: Int) -> Int { in_turn(step, 24_000, 24_100) }
+fn in_turn(number: Int, odd: Int, even: Int) -> Int {
+  if number % 2 == 1 { odd } else { even }
+}
 
-// Four hours of high sun from 10:00. `output` is given a panel's number and the step.
-fn plain_day(days_ago: Int, output: fn(Int, Int) -> Int, panels: Size = 4) -> List<Text> {
-  List.filled_by(48, step => {
-    azimuth = 1_500 + 12 * step
-    outputs = List.filled_by(panels, position => "{output(position + 1, step)}").join(" ")
-    "elm {now + 3_600 - days_ago * 86_400 + step * 300} {azimuth / 10}.{azimuth % 10} 50 {outputs}"
+// What a panel reads when nothing is wrong. It varies, or its sensor would be stuck.
+fn sound(number: Int) -> Int { in_turn(number, 24_000, 24_100) }
+
+// Returns what follows TIME in each of a day's datagrams. `output` is given a panel's number and a
+// sample's, which both count from 1. Where it gives none, the reading is sound.
+fn day_of(output: fn(Int, Int) -> Int?, sun: Course = Course {}, panels: Size = 4) -> List<Text> {
+  List.filled_by(sun.samples, at => {
+    azimuth = (sun.first_azimuth + at / sun.samples_per_azimuth * 5) % 360
+    outputs =
+      List.filled_by(panels, position => "{output(position + 1, at + 1) else sound(at + 1)}")
+    "{azimuth} {sun.height} {outputs.join(" ")}"
   })
 }
 
-fn sensors_in(report: Str) -> List<Str> {
-  report.lines().filter(line => line.starts_with("sensor "))
-}
+fn plain(sun: Course = Course {}) -> List<Text> { day_of((_, _) => none, sun) }
 
-test "a report names each stuck sensor, with its days in the period" {
-  with_server(() => {
-    key = key_in(ask("ROOF elm {four_panels}"))
-    send_all(key, plain_day(2, (panel, step) => if panel == 4 { 20_000 } else { sound(step) }))
-    send_all(key, plain_day(1, (panel, step) => if panel % 2 == 0 { 20_000 } else { sound(step) }))
-    expect sensors_in(ask("REPORT elm")) == ["sensor 2 days 1", "sensor 4 days 2"]
-    expect sensors_in(ask("REPORT elm 2027-02-27 2027-02-27")) == ["sensor 4 days 1"]
-  })
-}
-
-// A plain day on which the first panel reads two outputs in turn, and the others are sound.
-fn day_with_first(first: Int, second: Int, panels: Size = 4) -> List<Text> {
-  plain_day(
-    1,
-    (panel, step) => if panel == 1 { in_turn(step, first, second) } else { sound(step) },
-    panels,
-  )
-}
-
-// Adds the roof, sends it the datagrams and returns its report.
-fn report_on(datagrams: [Text], layout: Str = four_panels) -> Text {
-  send_all(key_in(ask("ROOF elm {layout}")), datagrams)
-  ask("REPORT elm")
-}
-
-test "a sensor that reads high is left out and named, until its rating is corrected" {
-  with_server(() => {
-    report = report_on(day_with_first(38_400, 38_560))
-    expect report.contains("\ndays 1 readings 192 compared 144\nroof produced 3463.200 lost 0.000 ")
-    expect report.lines()[6].starts_with("panel 4 ") and report.lines()[7] == "sensor 1 days 1"
-
-    expect ask("CORRECT elm 0 180/30/640 180/30/400 180/30/400 180/30/400") == "OK"
-    corrected = ask("REPORT elm")
-    expect corrected.contains(" compared 192\nroof produced 5310.240 lost 0.000 ")
-    expect sensors_in(corrected).is_empty()
-  })
-}
-
-test "a sensor that's just 25% ahead isn't high" {
-  with_server(() => {
-    report = report_on(day_with_first(30_000, 30_125))
-    expect sensors_in(report).is_empty() and report.contains("roof produced 4906.200 lost 0.000 ")
-  })
-}
-
-test "a sensor that's any further ahead is high" {
-  with_server(() => {
-    expect sensors_in(report_on(day_with_first(30_001, 30_126))) == ["sensor 1 days 1"]
-  })
-}
-
-test "a sensor is only high on a day when it's ahead in 36 samples" {
-  with_server(() => {
-    datagrams = [(2, 35), (1, 36)].flat_map(
-      ((days_ago, ahead)) => plain_day(days_ago, (panel, step) => {
-        if panel == 1 and step < ahead { in_turn(step, 38_400, 38_560) } else { sound(step) }
-      })
-    )
-    expect sensors_in(report_on(datagrams)) == ["sensor 1 days 1"]
-    expect sensors_in(ask("REPORT elm 2027-02-27 2027-02-27")).is_empty()
-  })
-}
-
-test "the last panel in the sun isn't a bad sensor" {
-  with_server(() => {
-    report = report_on([3, 2, 1].flat_map(days_ago => plain_day(days_ago, (panel, step) => {
-      if panel > 1 and 20 <= step < 28 { in_turn(step, 7_200, 7_230) } else { sound(step) }
-    })))
-
-    [tree] = obstacles_in(report)[..] else panic("there's one obstacle")
-    expect tree.starts_with("obstacle A lost 1212.120 ") and tree.ends_with(" panels 2,3,4")
-    expect sensors_in(report).is_empty()
-  })
-}
-
-test "the last working panel isn't a bad sensor" {
-  with_server(() => {
-    report = report_on(plain_day(1, (panel, step) => if panel > 1 { 1 } else { sound(step) }))
-    expect report.lines()[2].contains(" fault 3463.056 ") and sensors_in(report).is_empty()
-  })
-}
-
-test "among three panels, a sensor that reads high is taken at its word" {
-  with_server(() => {
-    report = report_on(day_with_first(38_400, 38_560, panels: 3), "{two_panels} 180/30/400")
-    expect report.lines()[2].contains(" fault 1385.280 ") and sensors_in(report).is_empty()
-  })
-}
-
-// An hour in which the sun sinks from `height` tenths of a degree, and all but the first panel
-// fade.
-fn dusk(height: Int, first: Int, second: Int) -> List<Text> {
-  List.filled_by(12, step => {
-    (sinking, fading) = (height - 10 * step, 6_000 - 500 * step)
-    outputs = "{in_turn(step, first, second)} {fading} {fading} {fading}"
-    "elm {yesterday + 8 * 3_600 + step * 300} 240 {sinking / 10}.{sinking % 10} {outputs}"
-  })
-}
-
-test "a sensor that holds within 1% as the sun sets is left out and named" {
-  with_server(() => {
-    report = report_on(dusk(159, 20_000, 20_200))
-    expect report.contains("roof produced 117.000 lost 0.000 ")
-    expect sensors_in(report) == ["sensor 1 days 1"]
-  })
-}
-
-test "a sensor isn't frozen if it varies more, or the sun stays 5 degrees high" {
-  with_server(() => {
-    (height, second) = each((159, 20_201), (160, 20_200))
-    expect sensors_in(report_on(dusk(height, 20_000, second))).is_empty()
-  })
-}
-
-// ## Trimming
-
-// 48 samples from 10:00, with four in each sector from 150 degrees on. `height` is given a sample's
-// number, and `output` a panel's too. Where that gives none, the panel's reading is sound.
-fn day_of(height: fn(Int) -> Int, output: fn(Int, Int) -> Int?) -> List<Text> {
-  List.filled_by(48, step => {
-    outputs = [1, 2, 3, 4].map(panel => "{output(panel, step + 1) else sound(step)}").join(" ")
-    "{150 + step / 4 * 5} {height(step + 1)} {outputs}"
-  })
-}
-
-fn plain() -> List<Text> { day_of(_ => 50, (_, _) => none) }
-
-fn edge() -> List<Text> {
-  day_of(_ => 55, (panel, number) => if panel == 1 and 21 <= number <= 32 { 6_000 } else { none })
-}
-
-fn is_deep(number: Int) -> Bool { 25 <= number <= 28 }
-
-fn deep(height: Int = 50, output: Int = 6_000) -> List<Text> {
-  day_of(_ => height, (_, number) => if is_deep(number) { output } else { none })
+// The edge of a tree's shadow covers the first panel for an hour.
+fn edge(sun: Course = Course {}, output: Int = 6_000) -> List<Text> {
+  day_of((panel, number) => if panel == 1 and 21 <= number <= 32 { output } else { none }, sun)
 }
 
 fn thrice(day: [Text]) -> List<List<Text>> { List.filled(3, copy day) }
@@ -462,7 +337,141 @@ fn send_days(key: Str, roof: Str, days: [List<Text>], first_day: Int = 0) {
   }
 }
 
-fn add_flat_roof(roof: Str = "r") -> Text { key_in(ask("ROOF {roof} 0{" 0/0/400".repeat(4)}")) }
+fn add_flat_roof(roof: Str = "r", panels: Size = 4) -> Text {
+  key_in(ask("ROOF {roof} 0{" 0/0/400".repeat(panels)}"))
+}
+
+// Adds the roof r, sends it the days and returns its report.
+fn report_on(days: [List<Text>], panels: Size = 4) -> Text {
+  send_days(add_flat_roof("r", panels), "r", days)
+  ask("REPORT r")
+}
+
+// ## Bad sensors
+
+fn sensors_in(report: Str) -> List<Str> {
+  report.lines().filter(line => line.starts_with("sensor "))
+}
+
+test "a report names each stuck sensor, with its days in the period" {
+  with_server(() => {
+    report = report_on([
+      day_of((panel, _) => if panel == 4 { 20_000 } else { none }),
+      day_of((panel, _) => if panel % 2 == 0 { 20_000 } else { none }),
+    ])
+    expect sensors_in(report) == ["sensor 2 days 1", "sensor 4 days 2"]
+    expect sensors_in(ask("REPORT r 2026-01-01 2026-01-01")) == ["sensor 4 days 1"]
+  })
+}
+
+// The first panel reads two outputs in turn, up to the sample numbered `last`.
+fn day_with_first(odd: Int, even: Int, last: Int = 48, panels: Size = 4) -> List<Text> {
+  day_of(
+    (panel, number) => if panel == 1 and number <= last {
+      in_turn(number, odd, even)
+    } else {
+      none
+    },
+    panels: panels,
+  )
+}
+
+test "a sensor that reads high is left out and named, until its rating is corrected" {
+  with_server(() => {
+    report = report_on([day_with_first(38_400, 38_560)])
+    expect report.contains("\ndays 1 readings 192 compared 144\nroof produced 3463.200 lost 0.000 ")
+    expect report.lines()[6].starts_with("panel 4 ") and report.lines()[7] == "sensor 1 days 1"
+
+    expect ask("CORRECT r 0 0/0/640 0/0/400 0/0/400 0/0/400") == "OK"
+    corrected = ask("REPORT r")
+    expect corrected.contains(" compared 192\nroof produced 5310.240 lost 0.000 ")
+    expect sensors_in(corrected).is_empty()
+  })
+}
+
+test "a sensor that's just 25% ahead isn't high" {
+  with_server(() => {
+    report = report_on([day_with_first(30_000, 30_125)])
+    expect sensors_in(report).is_empty() and report.contains("roof produced 4906.200 lost 0.000 ")
+  })
+}
+
+test "a sensor that's any further ahead is high" {
+  with_server(() => {
+    expect sensors_in(report_on([day_with_first(30_001, 30_126)])) == ["sensor 1 days 1"]
+  })
+}
+
+test "a sensor is only high on a day when it's ahead in 36 samples" {
+  with_server(() => {
+    report = report_on([35, 36].map(last => day_with_first(38_400, 38_560, last)))
+    expect sensors_in(report) == ["sensor 1 days 1"]
+    expect sensors_in(ask("REPORT r 2026-01-01 2026-01-01")).is_empty()
+  })
+}
+
+test "the last panel in the sun isn't a bad sensor" {
+  with_server(() => {
+    day = day_of((panel, number) => {
+      if panel > 1 and 21 <= number <= 28 { in_turn(number, 7_200, 7_230) } else { none }
+    })
+
+    report = report_on(thrice(day))
+    [tree] = obstacles_in(report)[..] else panic("there's one obstacle")
+    expect tree.starts_with("obstacle A lost 1212.120 ") and tree.ends_with(" panels 2,3,4")
+    expect sensors_in(report).is_empty()
+  })
+}
+
+test "the last working panel isn't a bad sensor" {
+  with_server(() => {
+    report = report_on([day_of((panel, _) => if panel > 1 { 1 } else { none })])
+    expect report.lines()[2].contains(" fault 3463.056 ") and sensors_in(report).is_empty()
+  })
+}
+
+test "among three panels, a sensor that reads high is taken at its word" {
+  with_server(() => {
+    report = report_on([day_with_first(38_400, 38_560, panels: 3)], panels: 3)
+    expect report.lines()[2].contains(" fault 1385.280 ") and sensors_in(report).is_empty()
+  })
+}
+
+// An hour in which the sun sinks from `height` tenths of a degree, and all but the first panel
+// fade.
+fn dusk(height: Int, odd: Int, even: Int) -> List<Text> {
+  List.filled_by(12, at => {
+    (sinking, fading) = (height - 10 * at, 6_000 - 500 * at)
+    "240 {sinking / 10}.{sinking % 10} {in_turn(at + 1, odd, even)} {fading} {fading} {fading}"
+  })
+}
+
+test "a sensor that holds within 1% as the sun sets is left out and named" {
+  with_server(() => {
+    report = report_on([dusk(159, 20_000, 20_200)])
+    expect report.contains("roof produced 117.000 lost 0.000 ")
+    expect sensors_in(report) == ["sensor 1 days 1"]
+  })
+}
+
+test "a sensor isn't frozen if it varies more, or the sun stays 5 degrees high" {
+  with_server(() => {
+    (height, even) = each((159, 20_201), (160, 20_200))
+    expect sensors_in(report_on([dusk(height, 20_000, even)])).is_empty()
+  })
+}
+
+// ## Trimming
+
+// The sun passes just below the cells that an edge day shades.
+const lower = Course { height: 50 }
+
+fn is_deep(number: Int) -> Bool { 25 <= number <= 28 }
+
+// A shadow covers every panel for twenty minutes.
+fn deep(sun: Course = lower, output: Int = 6_000) -> List<Text> {
+  day_of((_, number) => if is_deep(number) { output } else { none }, sun)
+}
 
 // Adds a roof that has three edge days and then these, and returns its key.
 fn add_edged_roof(days: [List<Text>], roof: Str = "r") -> Text {
@@ -481,8 +490,8 @@ fn unpriced(measured: Str, likely: Str) -> Text {
 
 // The whole sky's cuts after three edge days and three deep ones.
 fn cuts_priced(top: Str, below: Str) -> List<Text> {
-  lower = List.filled_by(11, i => "cut {50 - 5 * i} measured 649.800 likely 1516.200 {below}")
-  ["cut 55 measured 649.800 likely 649.800 {top}"] + lower
+  others = List.filled_by(11, i => "cut {50 - 5 * i} measured 649.800 likely 1516.200 {below}")
+  ["cut 55 measured 649.800 likely 649.800 {top}"] + others
 }
 
 fn reply_of(days: Int, cuts: [Text]) -> Text { "OK 13\ndays {days}\n{cuts.join("\n")}" }
@@ -513,16 +522,16 @@ test "a cell has to be dark on three bright days, and on three quarters of them"
   with_server(() => {
     key = add_edged_roof([deep(), deep()])
     expect lowest_cut() == unpriced("649.800", "649.800")
-    send_days(key, "r", [deep(), plain()], first_day: 5)
+    send_days(key, "r", [deep(), plain(lower)], first_day: 5)
     expect lowest_cut() == unpriced("649.800", "1516.200")
-    send_days(key, "r", [plain()], first_day: 7)
+    send_days(key, "r", [plain(lower)], first_day: 7)
     expect lowest_cut() == unpriced("649.800", "649.800")
   })
 }
 
 test "a dip isn't counted above an obstacle, on dead panels, or with too little open sky" {
   with_server(() => {
-    day = each(deep(height: 60), deep(output: 0), copy deep()[9..28])
+    day = each(deep(Course { height: 60 }), deep(output: 0), copy deep()[9..28])
     _ = add_edged_roof(thrice(day))
     expect lowest_cut() == unpriced("649.800", "649.800")
   })
@@ -537,33 +546,21 @@ test "twelve readings under open sky are enough" {
 
 test "a dirty panel is measured against its own level" {
   with_server(() => {
-    _ = add_edged_roof(
-      thrice(
-        day_of(
-          _ => 50,
-          (panel, number) => {
-            output = if is_deep(number) { 6_000 } else { sound(number - 1) }
-            if panel == 4 { output * 9 / 10 } else { output }
-          },
-        )
-      )
-    )
+    day = day_of((panel, number) => {
+      output = if is_deep(number) { 6_000 } else { sound(number) }
+      if panel == 4 { output * 9 / 10 } else { output }
+    }, lower)
 
+    _ = add_edged_roof(thrice(day))
     expect lowest_cut() == unpriced("649.800", "1494.540")
   })
 }
 
 test "no reading would have been more than the panel's highest" {
   with_server(() => {
-    _ = add_edged_roof(
-      thrice(
-        day_of(
-          number => if is_deep(number) { 50 } else { 45 },
-          (_, number) => if is_deep(number) { 6_000 } else { none },
-        )
-      )
-    )
-
+    // The sun is higher during the shadow than before or after it.
+    open = plain(Course { height: 45 })
+    _ = add_edged_roof(thrice(open[..24] + deep()[24..28] + open[28..]))
     expect lowest_cut() == unpriced("649.800", "1518.600")
   })
 }
@@ -574,7 +571,7 @@ test "a trim is only priced from 330 to 366 days" {
     priced = cuts_priced("saves 0.16 payback 12.3", "saves 0.38 payback 5.3")
     var sent = 6
     for (more, is_priced) in [(323, false), (324, true), (360, true), (361, false)] {
-      send_days(key, "r", List.filled(6 + more - sent, copy plain()[..1]), first_day: sent)
+      send_days(key, "r", List.filled(6 + more - sent, copy plain(lower)[..1]), first_day: sent)
       sent = 6 + more
       expect ask("TRIM r 0 360 0.25 2")
         == reply_of(sent, if is_priced { priced } else { cuts_priced(no_price, no_price) })
