@@ -1,6 +1,6 @@
 // Tests an adviser's connection, and the commands that add or change a roof.
 import tasks
-import server/scenarios { checkpoint, power_loss, send_sigterm, start, write_bytes }
+import server/scenarios { checkpoint, power_loss, send_sigterm, start, wait, write_bytes }
 import ../main { token, with_server }
 import ./clients { ask, key_in, two_panels }
 
@@ -19,6 +19,41 @@ test "a line that isn't a command closes the connection" {
   with_server(() => {
     expect ask("HELLO\nROOF elm {two_panels}") == "ERR unknown"
     expect ask("REKEY elm") == "ERR missing"
+  })
+}
+
+test "an adviser's lines may end in CR LF, and the replies still end in LF" {
+  with_server(() => {
+    reply = write_bytes("adviser", "LOGIN {token}\r\nREKEY nobody\r\n", 1s)
+    expect reply.bytes() == "OK\nERR missing\n"
+  })
+}
+
+// Logs in on the connection named "adviser", and leaves it open.
+fn log_in() {
+  expect write_bytes("adviser", "LOGIN {token}\n", 1s).bytes() == "OK\n"
+}
+
+test "a line of over 4,096 bytes closes the connection, with no reply" {
+  with_server(() => {
+    log_in()
+    longest = write_bytes("adviser", "{"REKEY nobody".pad_end(4_096)}\n", 1s)
+    expect longest.bytes() == "ERR missing\n" and not longest.is_closed()
+
+    too_long = write_bytes("adviser", "{"REKEY nobody".pad_end(4_097)}\n", 1s)
+    expect too_long.bytes().is_empty() and too_long.is_closed()
+  })
+}
+
+test "a connection is closed after five idle minutes, with no message" {
+  with_server(() => {
+    log_in()
+    wait(290s)
+    expect write_bytes("adviser", "REKEY nobody\n", 1s).bytes() == "ERR missing\n"
+
+    wait(5m)
+    heard = write_bytes("adviser", "", 1s)
+    expect heard.bytes().is_empty() and heard.is_closed()
   })
 }
 
@@ -59,7 +94,7 @@ test "when two different roofs ask for one name at once, only one gets it" {
 
 test "a shutdown doesn't wait for an idle adviser" {
   with_server(() => {
-    expect write_bytes("adviser", "LOGIN {token}\n", 1s).bytes() == "OK\n"
+    log_in()
     since = checkpoint()
     send_sigterm()
     expect since.exit_codes() == [0] and checkpoint().at - since.at < 1000

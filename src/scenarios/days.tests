@@ -59,11 +59,12 @@ pub fn edge(sun: Course = Course {}, output: Int = 6_000) -> List<Text> {
 
 pub fn thrice(day: [Text]) -> List<List<Text>> { List.filled(3, copy day) }
 
-pub const first_morning = 1_767_261_600  // 2026-01-01 10:00 UTC
+// The time at which a day's samples begin. Days count from January 1, 2026, and hours are in UTC.
+pub fn start_of(day: Int, hour: Int = 10) -> Int { 1_767_225_600 + day * 86_400 + hour * 3_600 }
 
-pub fn send_days(key: Str, roof: Str, days: [List<Text>], first_day: Int = 0) {
+pub fn send_days(key: Str, roof: Str, days: [List<Text>], first_day: Int = 0, from_hour: Int = 10) {
   for day, samples in days {
-    start = first_morning + (first_day + day) * 86_400
+    start = start_of(first_day + day, from_hour)
     send_all(key, List.filled_by(samples.size, at => "{roof} {start + at * 300} {samples[at]}"))
   }
 }

@@ -3,6 +3,7 @@ import tasks
 import server/scenarios { power_loss, set_disk_fault, start, wait, write_bytes }
 import ../main { with_server }
 import ./clients { ask, key_in, now, send, two_panels }
+import ./days { add_flat_roof }
 
 with scenarios
 
@@ -16,6 +17,30 @@ test "a sample can be repeated but not changed, even after a power failure" {
     expect send(key, "elm {now} 135 20 9001 -") == "ERR {now} conflict"
     expect send(key, "elm {now} 135 20 9001 1") == "ERR {now} conflict"
     expect send(key, "elm {now} 135 20 9000 -") == "OK {now}"
+  })
+}
+
+test "two sun positions are the same if they round to the same tenths of a degree" {
+  with_server(() => {
+    key = add_flat_roof()
+    for sun in ["0 55", "360 55", "359.96 55.04"] {
+      expect send(key, "r {now} {sun} 1 2 3 4") == "OK {now}"
+    }
+
+    for sun in ["0.06 55", "0 55.06"] {
+      expect send(key, "r {now} {sun} 1 2 3 4") == "ERR {now} conflict"
+    }
+  })
+}
+
+// Spaces between its outputs bring the datagram to a size, with its signature and the space after.
+fn padded_sample(size: Int) -> Text { "r {now} 0 55 1 2 3".pad_end(size - 65 - 1) + "4" }
+
+test "a datagram of over 1,232 bytes gets no reply" {
+  with_server(() => {
+    key = add_flat_roof()
+    expect send(key, padded_sample(1_233)) == ""
+    expect send(key, padded_sample(1_232)) == "OK {now}"
   })
 }
 

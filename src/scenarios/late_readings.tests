@@ -4,7 +4,7 @@ import server/scenarios { kill, move_clock, power_loss, set_disk_fault, start }
 import ../main { with_server }
 import ./clients { ask, key_in, obstacles_in, send, send_all, two_panels }
 import ./days {
-  add_edged_roof, add_flat_roof, edge, first_morning, send_days, three_shaded_mornings, thrice,
+  add_edged_roof, add_flat_roof, edge, send_days, start_of, three_shaded_mornings, thrice,
   yesterday,
 }
 
@@ -185,7 +185,7 @@ test "late readings show an obstacle, just as if they had come on time" {
 
     for day in 0..3 {
       for at in 20..32 {
-        time = first_morning + day * 86_400 + at * 300
+        time = start_of(day) + at * 300
         expect send(key, "r {time} {edge()[at]}") == "OK {time}"
       }
     }

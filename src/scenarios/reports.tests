@@ -3,7 +3,10 @@ import tasks
 import server/scenarios { power_loss, start }
 import ../main { with_server }
 import ./clients { ask, key_in, obstacles_in, send, send_all, two_panels }
-import ./days { three_shaded_mornings, yesterday }
+import ./days {
+  add_flat_roof, Course, day_of, edge, plain, report_on, send_days, sound, three_shaded_mornings,
+  thrice, yesterday,
+}
 
 with scenarios
 
@@ -66,5 +69,77 @@ test "correcting a layout corrects the days that are past" {
     send_all(key_in(ask("ROOF elm {two_panels}")), three_shaded_mornings())
     expect ask("CORRECT elm 0 180/30/400 270/30/400") == "OK"
     expect ask("REPORT elm").contains("readings 18 compared 0\nroof produced 0.000 lost 0.000 ")
+  })
+}
+
+// Two edge days, then this one, and then another edge day.
+fn report_with_third_day(day: [Text]) -> Text { report_on([edge(), edge(), copy day, edge()]) }
+
+test "a day on which the panel is dead in the shadow's place doesn't break its three days" {
+  with_server(() => {
+    report = report_with_third_day(edge(output: 0))
+    expect report.lines()[2].contains(" lost 938.400 shade 649.800 ")
+    expect report.lines()[2].contains(" fault 288.600 ")
+    expect obstacles_in(report)
+      == ["obstacle A lost 649.800 gain 3.7% azimuth 175-190 height 55-60 panels 1"]
+  })
+}
+
+test "a day on which the panel is too far behind to judge doesn't break its three days" {
+  with_server(() => {
+    report = report_with_third_day(first_panel_at(40, last: 48))
+    expect report.lines()[2].contains(" lost 1342.440 shade 649.800 ")
+    expect report.lines()[2].ends_with(" unexplained 692.640")
+  })
+}
+
+test "a sunny day without the shadow breaks its three days" {
+  with_server(() => {
+    expect obstacles_in(report_with_third_day(plain())).is_empty()
+  })
+}
+
+// The first panel makes a share of what it should, up to the sample numbered `last`.
+fn first_panel_at(percent: Int, last: Int) -> List<Text> {
+  day_of((panel, number) => {
+    if panel == 1 and number <= last { sound(number) * percent / 100 } else { none }
+  })
+}
+
+test "a shadow that lasts just under nine tenths of the day is an obstacle" {
+  with_server(() => {
+    expect obstacles_in(report_on(thrice(first_panel_at(60, last: 43))))
+      == ["obstacle A lost 1240.920 gain 9.8% azimuth 150-205 height 55-60 panels 1"]
+  })
+}
+
+test "a shadow that lasts nine tenths of the day is taken for a fault" {
+  with_server(() => {
+    report = report_on(thrice(first_panel_at(60, last: 44)))
+    expect obstacles_in(report).is_empty() and report.lines()[2].contains(" fault 1269.840 ")
+  })
+}
+
+test "obstacles after Z are numbered, and drawn as #" {
+  with_server(() => {
+    // The first panel dips at every other azimuth, a little less each time.
+    day = day_of(
+      (panel, number) => {
+        (dip, place) = ((number - 1) / 4, (number - 1) % 4)
+        if panel == 1 and place >= 2 { 6_000 + 100 * dip } else { none }
+      },
+      Course { samples: 112, first_azimuth: 0, samples_per_azimuth: 2 },
+    )
+    send_days(add_flat_roof(), "r", thrice(day), from_hour: 6)
+
+    report = ask("REPORT r")
+    found = obstacles_in(report)
+    expect found.size == 28
+    expect found[0].starts_with("obstacle A lost 108.300 ") and found[0].contains(" azimuth 5-10 ")
+    expect found[27].starts_with("obstacle #28 lost 92.100 ")
+      and found[27].contains(" azimuth 275-280 ")
+
+    top = report.lines().first_where(line => line.starts_with("map ")) else panic("there's a map")
+    expect top.starts_with("map 55 |.A.B.C.") and top.ends_with(".Y.Z.#.#{" ".repeat(16)}|")
   })
 }

@@ -2,9 +2,9 @@
 import tasks
 import server/scenarios
 import ../main { with_server }
-import ./clients { ask, key_in, send_all, two_panels }
+import ./clients { ask, key_in, obstacles_in, send_all, two_panels }
 import ./days {
-  add_edged_roof, add_flat_roof, Course, day_of, edge, plain, send_days, sound,
+  add_edged_roof, add_flat_roof, Course, day_of, edge, plain, report_on, send_days, sound,
   three_shaded_mornings, thrice,
 }
 
@@ -55,6 +55,29 @@ test "a trim covers just its own range and period" {
     expect ask("TRIM r 190 175 0.25 800") == "OK 1\ndays 6"
     expect ask("TRIM r 0 360 0.25 800 2026-01-04 2026-01-06") == "OK 1\ndays 3"
     expect ask("TRIM r 0 360 0.25 800 2026-02-01 2026-02-01") == "OK 1\ndays 0"
+  })
+}
+
+test "an obstacle can straddle north, and so can a trim's range" {
+  with_server(() => {
+    expect obstacles_in(report_on(thrice(edge(Course { first_azimuth: 330 }))))
+      == ["obstacle A lost 649.800 gain 4.9% azimuth 355-10 height 55-60 panels 1"]
+    expect lowest_cut("TRIM r 355 10 0.25 800") == unpriced("649.800", "649.800")
+    expect lowest_cut("TRIM r 355 360 0.25 800") == unpriced("216.600", "216.600")
+    expect lowest_cut("TRIM r 0 10 0.25 800") == unpriced("433.200", "433.200")
+    expect ask("TRIM r 10 355 0.25 800") == "OK 1\ndays 3"
+  })
+}
+
+test "a rating that's too high hides a tree, until it's corrected" {
+  with_server(() => {
+    send_days(key_in(ask("ROOF r 0{" 0/0/600".repeat(4)}")), "r", thrice(edge()))
+    expect ask("REPORT r").lines()[2].contains(" lost 649.800 shade 0.000 cloud 649.800 ")
+    expect ask("TRIM r 0 360 0.25 800") == "OK 1\ndays 3"
+
+    expect ask("CORRECT r 0{" 0/0/400".repeat(4)}") == "OK"
+    expect ask("REPORT r").lines()[2].contains(" shade 649.800 cloud 0.000 ")
+    expect lowest_cut() == unpriced("649.800", "649.800")
   })
 }
 
