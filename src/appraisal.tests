@@ -1,4 +1,5 @@
 import random
+import ./passes
 import ./roofs { Panel, Plane }
 import ./samples { Output, Sun }
 
@@ -24,15 +25,7 @@ fn day_of(height: Int, percent: fn(Int, Sun) -> Int?) -> List<Sample> {
   })
 }
 
-fn appraise(days: [List<Sample>]) -> Appraisal {
-  var survey = Survey(panels)
-  for day, samples in days { survey.add_day(day, samples) }
-
-  var appraisal = Appraisal(survey)
-  for day, samples in days { appraisal.add_day(day, samples) }
-
-  appraisal
-}
+fn costs_of(days: [List<Sample>]) -> List<Cost> { passes.appraisal_of(panels, days).1.costs() }
 
 fn is_behind_tree(sun: Sun) -> Bool { 1_750 <= sun.azimuth < 1_900 }
 
@@ -44,7 +37,7 @@ fn days_under_tree(count: Size, percent: fn(Int, Sun) -> Int?) -> List<List<Samp
 
 // How much more than its shade the tree likely cost.
 fn excess(days: [List<Sample>]) -> Int {
-  costs = appraise(days).costs()
+  costs = costs_of(days)
   expect not costs.is_empty()
   costs.sum(cost => cost.likely - cost.measured)
 }
@@ -70,7 +63,7 @@ test "a cloud, even dirt, a dead panel or a tripped inverter adds nothing below 
 
 test "a daily cloud over the whole roof is no cost where there's no obstacle" {
   cloudy = day_of(400, (_, sun) => if is_behind_tree(sun) { 20 } else { 90 })
-  expect appraise(List.filled(5, cloudy)).costs().is_empty()
+  expect costs_of(List.filled(5, cloudy)).is_empty()
 }
 
 test "a bad sensor adds nothing to a likely cost" {
@@ -84,7 +77,7 @@ test "a bad sensor adds nothing to a likely cost" {
     }
   }
 
-  expect appraise(stuck).costs() == appraise(silent).costs()
+  expect costs_of(stuck) == costs_of(silent)
 }
 
 // ## A plain model
@@ -170,8 +163,7 @@ fn plain_gap(cell: Cell, days: [List<Compared>], mapped: [Cell]) -> Int? {
 test "the costs are what a plain reading of the rules gives" (seed: u64) {
   var rng = random.new(seed)
   days = drawn_days(edit rng)
-  appraisal = appraise(days)
-  found = appraisal.survey.findings()
+  (found, appraisal) = passes.appraisal_of(panels, days)
   mapped = found.obstacles.flat_map(obstacle => obstacle.cells.keys())
   by_panel = [0, 1, 2, 3].map(position => days.map(sent => compared_readings(position, sent)))
 

@@ -1,22 +1,5 @@
+import ./comparisons { dimmed, run }
 import ./neighbors { Light }
-
-// `count` samples in which the neighbors make `expected` mWh, and a clear sky would give 1,000.
-fn run(count: Size, output: Int, light: Light = :sunny, expected: Int = 1_000) -> List<Comparison> {
-  cell = Cell { sector: 36, band: 8 }
-  List.filled(count, Comparison {
-    panel: 0,
-    cell,
-    light,
-    incidence: 1_000,
-    clear_light: 1_000,
-    output,
-    expected,
-    clearness: output,
-    neighbors_clearness: expected,
-    neighbors_best: expected,
-    brightest_clearness: expected,
-  })
-}
 
 // Lists the causes that were given any of the day's loss.
 fn explain(day: [Comparison]) -> Text {
@@ -30,11 +13,6 @@ fn explain(day: [Comparison]) -> Text {
     ("unexplained", verdicts.sum(verdict => Int(verdict.unexplained))),
   ]
   totals.filter(((_, lost)) => lost > 0).map(((cause, lost)) => "{cause} {lost}").join(", ")
-}
-
-// Like `run`, within an hour of a clear sky.
-fn dimmed(count: Size, output: Int, expected: Int, light: Light = :sunny) -> List<Comparison> {
-  run(count, output, light, expected).map(each => Comparison { ..each, neighbors_best: 1_000 })
 }
 
 fn sightings(day: [Comparison]) -> List<Sighting> {

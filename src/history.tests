@@ -1,23 +1,6 @@
-import ./neighbors { Light }
+import ./comparisons { dimmed, run }
 
-const open_sky = Cell { sector: 36, band: 8 }
 const tree = Cell { sector: 50, band: 3 }
-
-fn run(count: Size, cell: Cell, output: Int, light: Light = :sunny) -> List<Comparison> {
-  List.filled(count, Comparison {
-    panel: 0,
-    cell,
-    light,
-    incidence: 1_000,
-    clear_light: 1_000,
-    output,
-    expected: 1_000,
-    clearness: output,
-    neighbors_clearness: 1_000,
-    neighbors_best: 1_000,
-    brightest_clearness: 1_000,
-  })
-}
 
 // What happens as the sun crosses the tree's cell. A shadow costs 1,600 mWh. The panel may also be
 // behind in sunshine without one. On a dark day, the sun only comes out during the shadow.
@@ -32,19 +15,19 @@ type Pass =
   | no_samples
 
 fn day_with(pass: Pass) -> List<Comparison> {
-  before = run(40, open_sky, 1_000)
-  slanting = run(4, tree, 700).map(each => Comparison { ..each, incidence: 333 })
+  before = run(40, 1_000)
+  (lit, shaded) = (run(1, 1_000, cell: tree), run(2, 200, cell: tree))
+  behind = run(4, 700, cell: tree)
+  slanting = behind.map(each => Comparison { ..each, incidence: 333 })
+  limited = behind.map(each => Comparison { ..each, output: 1_000, expected: 1_430 })
   match pass {
-    :shadow => before + run(1, tree, 1_000) + run(2, tree, 200) + run(1, tree, 1_000)
-    :sunshine => before + run(4, tree, 1_000)
-    :at_its_limit => before
-      + run(4, tree, 700).map(each => { Comparison { ..each, output: 1_000, expected: 1_430 } })
-    :dirty => run(40, open_sky, 900) + slanting
-    :dirty_on_a_short_day => run(10, open_sky, 900) + slanting
-    :dark_day => run(40, open_sky, 200, :cloudy).map(each => {
-      Comparison { ..each, expected: 200, neighbors_clearness: 200, brightest_clearness: 200 }
-    }) + run(4, tree, 200)
-    :overcast => before + run(4, tree, 1_000, :cloudy)
+    :shadow => before + lit + shaded + lit
+    :sunshine => before + run(4, 1_000, cell: tree)
+    :at_its_limit => before + limited
+    :dirty => run(40, 900) + slanting
+    :dirty_on_a_short_day => run(10, 900) + slanting
+    :dark_day => dimmed(40, 200, 200, :cloudy) + run(4, 200, cell: tree)
+    :overcast => before + run(4, 1_000, :cloudy, cell: tree)
     :no_samples => before
   }
 }
@@ -86,7 +69,7 @@ test "one day counts once, however often it's added" {
 test "dips on three days in different cells aren't shade" {
   var history = History()
   for day in 0..3 {
-    history.add_day(day, run(40, open_sky, 1_000) + run(2, Cell { sector: day, band: 3 }, 200))
+    history.add_day(day, run(40, 1_000) + run(2, 200, cell: Cell { sector: day, band: 3 }))
   }
 
   expect history.losses() == Losses { unexplained: 4_800 }

@@ -2,11 +2,11 @@
 // server's estimate as a real sky's would.
 import math { tau }
 import random
-import ./appraisal { Appraisal }
+import ./passes
 import ./roofs { Panel, Plane }
 import ./samples { Azimuth, Height, Output, Sample, Sun }
 import ./sky { Arc }
-import ./survey { Findings, Survey }
+import ./survey { Findings }
 
 // `first_day` is counted from January 1, 2026. `heat` is the share that's lost in 1,000 W/m².
 pub data House {
@@ -100,13 +100,8 @@ pub data Advice { report: Findings, has_cuts: Bool }
 // `output` says what a panel reads, or gives none for `-`.
 pub fn House.advice(self, output: fn(Instant) -> F64?) -> Advice {
   days = List.filled_by(@days, day => @samples(day, output))
-  var survey = Survey(List.filled(@panels, Panel { plane: @plane, rating: 400 }))
-  for day, sent in days { survey.add_day(day, sent) }
-
-  report = survey.findings()
-  var appraisal = Appraisal(survey)
-  for day, sent in days { appraisal.add_day(day, sent) }
-
+  panels = List.filled(@panels, Panel { plane: @plane, rating: 400 })
+  (report, appraisal) = passes.appraisal_of(panels, days)
   Advice { report, has_cuts: not appraisal.cuts_across(Arc { from: 0, to: 72 }).is_empty() }
 }
 

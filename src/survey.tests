@@ -1,4 +1,5 @@
 import random
+import ./passes
 import ./roofs { Plane }
 import ./samples { Output, Sun }
 
@@ -18,20 +19,24 @@ fn clear_output(panel: Panel, sun: Sun) -> Output {
 }
 
 // `percent` is given the day, the panel and the sun, and says how much of its clear output is made.
-fn survey(days: Size, panels: [Panel], percent: fn(Int, Int, Sun) -> Int) -> Findings {
-  var surveyed = Survey(panels)
-  for day in 0..days {
-    surveyed.add_day(day, List.filled_by(samples_per_day, step => {
-      sun = sun_at(step)
-      outputs: List<Output?> = List.filled_by(
-        panels.size,
-        i => Output.of(clear_output(panels[i], sun) * percent(day, i, sun) / 100),
-      )
-      Sample { sun, outputs }
-    }))
-  }
+fn days_of(
+  days: Size,
+  panels: [Panel],
+  percent: fn(Int, Int, Sun) -> Int,
+  steps: Size = samples_per_day,
+) -> List<List<Sample>> {
+  List.filled_by(days, day => List.filled_by(steps, step => {
+    sun = sun_at(step)
+    outputs: List<Output?> = List.filled_by(
+      panels.size,
+      i => Output.of(clear_output(panels[i], sun) * percent(day, i, sun) / 100),
+    )
+    Sample { sun, outputs }
+  }))
+}
 
-  surveyed.findings()
+fn survey(days: Size, panels: [Panel], percent: fn(Int, Int, Sun) -> Int) -> Findings {
+  passes.survey_of(panels, days_of(days, panels, percent)).findings()
 }
 
 // A tree shades the first two panels from the south-west.
@@ -407,53 +412,41 @@ test "a reading that's missing or incredible is neither a loss nor a reference" 
 
 const samples_to_sunset = 112
 
-// Three days on a roof of `count` panels, each until sunset. The last panel's sensor is given the
-// step and the true output, and says what's sent for it.
-fn survey_with_sensor(
-  count: Size,
-  sensor: fn(Int, Int) -> Int?,
-  percent: fn(Int, Sun) -> Int,
-) -> Findings {
-  var surveyed = Survey(six_panels[..count])
-  for day in 0..3 {
-    surveyed.add_day(day, List.filled_by(samples_to_sunset, step => {
-      sun = sun_at(step)
-      clear = clear_output(south, sun)
-      outputs: List<Output?> = List.filled_by(count, panel => {
-        output = clear * percent(panel, sun) / 100
-        Output.of(if panel == count - 1 { try sensor(step, output) } else { output })
-      })
+// Three days on a roof of `count` panels, each until sunset. `percent` is given the panel and the
+// sun.
+fn days_to_sunset(count: Size, percent: fn(Int, Sun) -> Int) -> List<List<Sample>> {
+  days_of(3, six_panels[..count], (_, panel, sun) => percent(panel, sun), samples_to_sunset)
+}
 
-      Sample { sun, outputs }
-    }))
+// The last panel's sensor is given the step and the true output, and says what's sent for it.
+fn with_sensor(take days: List<List<Sample>>, sensor: fn(Int, Int) -> Int?) -> List<List<Sample>> {
+  for edit day in days {
+    for step, edit sample in day {
+      last = sample.outputs.size - 1
+      output = sample.outputs[last] else panic("every panel was read")
+      sample.outputs[last] = sensor(step, output).map(sent => Output(sent))
+    }
   }
 
-  surveyed.findings()
+  days
 }
 
 test "a stuck sensor doesn't make a cloud over the whole roof an obstacle" {
   at_noon = clear_output(south, sun_at(samples_per_day / 2))
-  found = survey_with_sensor(
-    3,
-    (_, _) => at_noon,
-    (_, sun) => if is_during(sun, (45, 51)) { 20 } else { 100 },
-  )
+  days = days_to_sunset(3, (_, sun) => if is_during(sun, (45, 51)) { 20 } else { 100 })
+  found = passes.survey_of(six_panels[..3], with_sensor(days, (_, _) => at_noon)).findings()
   expect found.obstacles.is_empty() and found.roof.lost == 0
 }
 
 // Draws the weather, and compares a roof of `sound` panels with one that also has a bad sensor.
 fn expect_harmless(edit rng: random.Rng, sound: Size, sensor: fn(Int, Int) -> Int?) {
   clouds = List.filled_by(72, _ => if rng.below(4) == 0 { 10 + rng.below(80) } else { 100 })
-  without = survey_with_sensor(
-    sound,
-    (_, output) => output,
-    (panel, sun) => { min(clouds[sun.azimuth / 50], tree_percent(panel + 1, sun)) },
-  )
-
-  found = survey_with_sensor(sound + 1, sensor, (panel, sun) => {
+  by_size = [sound, sound + 1].map(count => days_to_sunset(count, (panel, sun) => {
     min(clouds[sun.azimuth / 50], tree_percent(panel + 1, sun))
-  })
+  }))
 
+  without = passes.survey_of(six_panels[..sound], by_size[0]).findings()
+  found = passes.survey_of(six_panels[..sound + 1], with_sensor(by_size[1], sensor)).findings()
   expect found.obstacles == without.obstacles and found.panels[..sound] == without.panels
   expect found.roof == without.roof
   expect found.seen == without.seen and found.suspected == without.suspected

@@ -1,0 +1,22 @@
+// Takes whole days through a REPORT's one pass or a TRIM's two, for the tests that need no server.
+import ./appraisal { Appraisal }
+import ./roofs { Panel }
+import ./samples { Sample }
+import ./survey { Findings, Survey }
+
+pub fn survey_of(panels: [Panel], days: [List<Sample>]) -> Survey {
+  var survey = Survey(panels)
+  for day, sent in days { survey.add_day(day, sent) }
+
+  survey
+}
+
+// Returns what the first pass found, and the second pass.
+pub fn appraisal_of(panels: [Panel], days: [List<Sample>]) -> (Findings, Appraisal) {
+  survey = survey_of(panels, days)
+  found = survey.findings()
+  var appraisal = Appraisal(survey)
+  for day, sent in days { appraisal.add_day(day, sent) }
+
+  (found, appraisal)
+}
