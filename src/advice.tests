@@ -1,4 +1,8 @@
-// Tests what a homeowner would be told, from whole days under the demo's sky.
+// Tests what a homeowner would be told, under house.tests' sky. That differs from the server's
+// estimate as a real one would, so these only ask what's mapped and roughly what it cost.
+//
+// A test of cloud or dirt goes here if it depends on the season, the air, heat or the roof's
+// facing. One that needs an exact figure or cause goes in survey.tests.
 import random
 import ./house { at, between, House, Instant }
 
@@ -20,13 +24,13 @@ test "in clean air, a cloud that stays until sunset isn't mapped" {
   expect advice.maps_nothing()
 }
 
-test "nor is one that's there from sunrise" {
+test "in clean air, a cloud that's there from sunrise isn't mapped" {
   advice =
     clean_january.advice(now => if now.time < at(10) { under_uneven_cloud(now) } else { now.clear })
   expect advice.maps_nothing()
 }
 
-test "nor is one that stays while hot panels cool" {
+test "a cloud that stays while hot panels cool isn't mapped" {
   advice = House { first_day: 190, haze: 0.17, heat: 0.1 }.advice(now => {
     now.clear * if now.time < at(13) { 1.0 } else if now.panel <= 2 { 0.85 } else { 0.65 }
   })
@@ -34,7 +38,7 @@ test "nor is one that stays while hot panels cool" {
   expect advice.maps_nothing()
 }
 
-test "a tree is found before such a cloud, and nothing else is" {
+test "a tree is found before a cloud that stays until sunset, and nothing else is" {
   advice = clean_january.advice(now => {
     if now.panel == 4 and at(10) <= now.time < at(12) { now.shaded } else { cloudy_from_two(now) }
   })
@@ -100,7 +104,7 @@ test "dirt isn't mapped where just one panel is clean" {
   expect advice.maps_nothing()
 }
 
-test "a tree is found on such a roof, and nothing else is" {
+test "a tree is found where just one panel is clean, and nothing else is" {
   advice = hazy_summer.advice(now => {
     if now.panel == 2 and at(8) <= now.time < at(11) { now.shaded } else { first_is_washed(now) }
   })
@@ -224,7 +228,7 @@ test "three shadows a month apart aren't mapped on a panel with a limit" {
   expect advice.maps_nothing()
 }
 
-test "nor are they on a dirty panel" {
+test "three shadows a month apart aren't mapped on a dirty panel" {
   advice = two_months.advice(now => {
     if is_behind_ladder(now, at(16, 30), apart: 30) { return now.shaded }
     behind_dirt(now, if now.panel == 1 { 0.12 } else { 0.0 })

@@ -1,3 +1,8 @@
+// Tests a survey's findings on days whose readings are set shares of the server's own estimate of a
+// clear sky. Each loss is then known exactly, and so is the cause that it should be given.
+//
+// A test of cloud or dirt goes here if it's about one rule or needs an exact figure. One that
+// depends on how a real sky differs from the estimate goes in advice.tests.
 import random
 import ./passes
 import ./roofs { Plane }
@@ -38,6 +43,8 @@ fn days_of(
 fn survey(days: Size, panels: [Panel], percent: fn(Int, Int, Sun) -> Int) -> Findings {
   passes.survey_of(panels, days_of(days, panels, percent)).findings()
 }
+
+// ## Trees
 
 // A tree shades the first two panels from the south-west.
 fn tree_percent(panel: Int, sun: Sun) -> Int {
@@ -88,24 +95,13 @@ test "one panel in the sun shows what all the others lose to a tree or a fault" 
   }
 }
 
-test "a sensor that reads high by any amount makes no cloud an obstacle" (seed: u64) {
-  var rng = random.new(seed)
-  count = 2 + rng.below(5)
-  (gain, left) = (100 + rng.below(200), 20 + rng.below(70))
-  first = 1 + rng.below(70)
-  steps: (Size, Size) = (first, first + 1 + rng.below(24))
-  found = survey(3, six_panels[..count], (_, panel, sun) => {
-    (if panel == 0 { gain } else { 100 }) * (if is_during(sun, steps) { left } else { 100 }) / 100
-  })
-
-  expect found.obstacles.is_empty()
-}
-
 test "after two days a tree is only suspected" {
   found = survey(2, six_panels, (_, panel, sun) => tree_percent(panel, sun))
   expect found.obstacles.is_empty() and not found.suspected.is_empty()
   expect found.roof.losses == Losses { unexplained: 2 * daily_cost_of_tree() }
 }
+
+// ## Clouds
 
 test "a cloud over the whole roof at the same time every day is no obstacle, and no loss" {
   dimmed = each(0, 5, 30, 60, 90)
@@ -284,6 +280,8 @@ test "under any cloudless sky, what a shadow costs is shade and never cloud" (se
   expect unexplained * 10 < found.roof.lost
 }
 
+// ## Dirt, faults and limits
+
 test "a tree, dirt and faults on one roof are told apart" {
   found = survey(3, six_panels, (_, panel, sun) => match panel {
     1 => 0
@@ -345,7 +343,7 @@ test "dirt that costs more in slanting light is no obstacle" {
   expect found.obstacles.is_empty() and found.suspected.is_empty()
 }
 
-test "such dirt is no obstacle when a tree shades the panel's only neighbor" {
+test "dirt in slanting light is no obstacle when a tree shades the panel's only neighbor" {
   west = Panel { plane: Plane(240, 30), rating: 400 }
   percent = each(10, 15)
   found = survey(3, [west, west], (_, panel, sun) => {
@@ -355,7 +353,7 @@ test "such dirt is no obstacle when a tree shades the panel's only neighbor" {
   expect found.obstacles.map(obstacle => obstacle.panels.keys()) == [[0]]
 }
 
-test "a tree is still found behind such dirt" {
+test "a tree is still found behind dirt that costs more in slanting light" {
   found = survey(3, six_panels, (_, panel, sun) => {
     tree_percent(panel, sun) * (if panel == 0 { dirt_percent(15, south, sun) } else { 100 }) / 100
   })
@@ -396,6 +394,8 @@ test "no cap makes an obstacle, or hides a tree on the same panel" (seed: u64) {
     == [([0, 1], (210, 230))]
 }
 
+// ## What is compared
+
 test "panels that face different ways aren't compared" {
   east = Panel { plane: Plane(90, 30), rating: 400 }
   found = survey(3, [south, east, south, east], (_, _, _) => 100)
@@ -409,6 +409,8 @@ test "a reading that's missing or incredible is neither a loss nor a reference" 
   expect found.roof == Account { produced: 60_000, lost: 0, losses: Losses {} }
   expect found.coverage == Coverage { days: 1, readings: 4, compared: 2 }
 }
+
+// ## Bad sensors
 
 const samples_to_sunset = 112
 
@@ -438,6 +440,19 @@ test "a stuck sensor doesn't make a cloud over the whole roof an obstacle" {
   expect found.obstacles.is_empty() and found.roof.lost == 0
 }
 
+test "a sensor that reads high by any amount makes no cloud an obstacle" (seed: u64) {
+  var rng = random.new(seed)
+  count = 2 + rng.below(5)
+  (gain, left) = (100 + rng.below(200), 20 + rng.below(70))
+  first = 1 + rng.below(70)
+  steps: (Size, Size) = (first, first + 1 + rng.below(24))
+  found = survey(3, six_panels[..count], (_, panel, sun) => {
+    (if panel == 0 { gain } else { 100 }) * (if is_during(sun, steps) { left } else { 100 }) / 100
+  })
+
+  expect found.obstacles.is_empty()
+}
+
 // Draws the weather, and compares a roof of `sound` panels with one that also has a bad sensor.
 fn expect_harmless(edit rng: random.Rng, sound: Size, sensor: fn(Int, Int) -> Int?) {
   clouds = List.filled_by(72, _ => if rng.below(4) == 0 { 10 + rng.below(80) } else { 100 })
@@ -462,15 +477,14 @@ test "a stuck sensor changes nothing that's found about the other panels" (seed:
   expect_harmless(edit rng, sound, (step, _) => if step < silent_from { stuck } else { none })
 }
 
-test "nor does one that reads high, among four panels or more" (seed: u64) {
+test "a high sensor changes nothing that's found about three or more other panels" (seed: u64) {
   var rng = random.new(seed)
   (sound, percent) = (3 + rng.below(3), 126 + rng.below(each(100, 2_000)))
   expect_harmless(edit rng, sound, (_, output) => output * percent / 100)
 }
 
-test "nor does one that freezes at any time and stays so until sunset, even if it wavers" (
-  seed: u64,
-) {
+// It freezes at any time and stays so until sunset, and may waver.
+test "a frozen sensor changes nothing that's found about the other panels" (seed: u64) {
   var rng = random.new(seed)
   (sound, frozen) = (2 + rng.below(4), 1_000 + rng.below(99_000))
   from = rng.below(samples_to_sunset - 11)
@@ -481,6 +495,8 @@ test "nor does one that freezes at any time and stays so until sunset, even if i
     wavering[step]
   })
 }
+
+// ## A plain model
 
 test "the loss is what a plain count gives" (days: List<List<(Sun, [u16; 3])>>) {
   var surveyed = Survey(six_panels[..3]), lost = 0
