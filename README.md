@@ -5,7 +5,7 @@ A server that tells a solar adviser what each tree or chimney costs a roof, and 
     export ADVISER_TOKEN=$(openssl rand -hex 16)
     tmp/main --gateways 127.0.0.1:7070 --advisers 127.0.0.1:7070 &
 
-It keeps its data in the folder that DATA names, or in ./data. Once it's listening, `demo/house.py 7070` sends it the last four months of a made-up house, and prints a report like this:
+It keeps its data in the folder that DATA names, or in ./data. Once it's listening, `demo/house.py 7070` sends it a year of a made-up house, and prints a report like this:
 
     days 120 readings 179748 compared 179748
     roof produced 1759512.266 lost 390985.452 shade 169184.824 cloud 4126.808 dirt 20594.282 fault 178834.972 unexplained 18244.566

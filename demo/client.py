@@ -6,6 +6,7 @@ import socket
 
 class Adviser:
     def __init__(self, address, token):
+        self.address = address
         self.stream = socket.create_connection(address, timeout=120).makefile("rw")
         self.ask(f"LOGIN {token}")
 

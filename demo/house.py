@@ -1,5 +1,5 @@
 #!/usr/bin/env python3
-"""house.py PORT: sends the last four months of a made-up house to a server, and prints its report.
+"""house.py PORT: sends a year of a made-up house to a server, and prints its report.
 
 The house has an oak to the south-west, a chimney to the south-east, a dirty panel and a dead one.
 Its light model differs from the server's, as a real sky would.
@@ -13,20 +13,23 @@ from collections import Counter
 
 from client import Adviser, Gateway
 
-LATITUDE = math.radians(38)
 TILT = math.radians(30)
 PANELS = 12
 LAYOUT = "0" + " 180/30/400" * PANELS
-DIRTY, DEAD = 9, 11
+
+# The simulated year is always the same one. It's only dated as it's sent, so as to end today.
+DAYS = 365
+FIRST_DAY = int(time.time()) // 86400 - DAYS
 
 
-def sun_at(seconds):
+def sun_at(seconds, latitude=38):
     """Returns the sun's azimuth and height in degrees, on the Greenwich meridian."""
+    latitude = math.radians(latitude)
     declination = math.radians(-23.44) * math.cos(math.tau * (seconds / 86400 + 10) / 365.2422)
     hour = math.tau * (seconds % 86400 / 86400 - 0.5)
     across = math.cos(declination) * math.cos(hour)
-    up = math.sin(LATITUDE) * math.sin(declination) + math.cos(LATITUDE) * across
-    north = math.cos(LATITUDE) * math.sin(declination) - math.sin(LATITUDE) * across
+    up = math.sin(latitude) * math.sin(declination) + math.cos(latitude) * across
+    north = math.cos(latitude) * math.sin(declination) - math.sin(latitude) * across
     east = -math.cos(declination) * math.sin(hour)
     return math.degrees(math.atan2(east, north)) % 360, math.degrees(math.asin(up))
 
@@ -51,20 +54,21 @@ def clear_light(azimuth, height, haze=0.17, facing=180):
 
 
 def simulate(
-    first_day,
-    days,
-    seed=1,
     obstacle_at=obstacle_at,
     dirt_at=lambda incidence: 0.12,
     light_at=clear_light,
+    latitude=38,
+    dirty_panel=9,
+    dead_panel=11,
 ):
-    """Returns the samples, and the watt-hours that each cause really cost."""
-    rng = random.Random(seed)
+    """Returns a year of samples, and the watt-hours that each cause really cost. Panels count from
+    0, and times from the year's start."""
+    rng = random.Random(1)
     samples, costs = [], Counter()
-    for day in range(first_day, first_day + days):
+    for day in range(DAYS):
         cloudiness = rng.choice([0, 0, 0.1, 0.4, 1])
         for start in range(day * 86400, (day + 1) * 86400, 300):
-            azimuth, height = sun_at(start + 150)
+            azimuth, height = sun_at(start + 150, latitude)
             if height < 0:
                 continue
             direct, scattered, incidence = light_at(azimuth, height)
@@ -77,9 +81,9 @@ def simulate(
                 watt_hours_per_light = 0.4 * 0.88 / 12 * rng.uniform(0.99, 1.01)
                 beam = direct * min(1, passing * (1 + edge * (panel / PANELS - 0.5)))
                 light = beam + scattered * (1.5 if is_cloudy else 1)
-                if panel == DEAD:
+                if panel == dead_panel:
                     cause, lost = "fault", light
-                elif panel == DIRTY:
+                elif panel == dirty_panel:
                     cause, lost = "dirt", dirt_at(incidence) * light
                 else:
                     cause = obstacle_at(panel, azimuth, height)
@@ -91,13 +95,18 @@ def simulate(
     return samples, costs
 
 
+def send_year(adviser, roof, samples, layout=LAYOUT):
+    """Adds the roof unless it's there, and sends it the samples, whose times count from the year's
+    start. Each call has a gateway of its own, at the same address as the adviser's port."""
+    gateway = Gateway(adviser.address, roof, adviser.ask(f"ROOF {roof} {layout}"))
+    gateway.send([(FIRST_DAY * 86400 + start, *rest) for start, *rest in samples])
+
+
 def main():
-    address = ("127.0.0.1", int(sys.argv[1]))
-    adviser = Adviser(address, os.environ["ADVISER_TOKEN"])
-    today = int(time.time()) // 86400
-    roof = f"house-{today}"
-    samples, costs = simulate(today - 120, 120)
-    Gateway(address, roof, adviser.ask(f"ROOF {roof} {LAYOUT}")).send(samples)
+    adviser = Adviser(("127.0.0.1", int(sys.argv[1])), os.environ["ADVISER_TOKEN"])
+    roof = f"house-{FIRST_DAY + DAYS}"
+    samples, costs = simulate()
+    send_year(adviser, roof, samples)
     print("\n".join(adviser.report(roof)))
     print("\nThe true costs:", ", ".join(f"{name} {cost:.0f}" for name, cost in costs.most_common()))
 

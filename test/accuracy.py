@@ -1,23 +1,19 @@
 #!/usr/bin/env python3
 """Sends a year of the demo's house, and compares the report with what each cause really cost."""
 import functools
-import time
 
-from serving import ADDRESS, TOKEN, figures, server
-from client import Adviser, Gateway
+from serving import ADDRESS, TOKEN, figures, lines_of, server
+from client import Adviser
 import house
 
 
 def report_on(adviser, roof, samples):
-    # The simulated year is always the same one, and is only dated so as to end today.
-    shift = (int(time.time()) // 86400 - 365) * 86400
-    gateway = Gateway(ADDRESS, roof, adviser.ask(f"ROOF {roof} {house.LAYOUT}"))
-    gateway.send([(start + shift, *rest) for start, *rest in samples])
+    house.send_year(adviser, roof, samples)
     return adviser.report(roof)
 
 
 def obstacles_in(report):
-    return [line.split() for line in report if line.startswith("obstacle")]
+    return [line.split() for line in lines_of("obstacle", report)]
 
 
 def assert_close(watt_hours, truth, share=0.05):
@@ -26,7 +22,7 @@ def assert_close(watt_hours, truth, share=0.05):
 
 with server():
     adviser = Adviser(ADDRESS, TOKEN)
-    samples, costs = house.simulate(0, 365)
+    samples, costs = house.simulate()
     report = report_on(adviser, "shaded", samples)
 
     oak, chimney = obstacles_in(report)
@@ -41,11 +37,11 @@ with server():
     assert roof["lost"] == sum(roof[cause] for cause in "shade cloud dirt fault unexplained".split())
     assert roof["shade"] == sum(int(obstacle[3].replace(".", "")) for obstacle in (oak, chimney))
 
-    samples, _ = house.simulate(0, 365, obstacle_at=lambda *_: None)
+    samples, _ = house.simulate(obstacle_at=lambda *_: None)
     assert obstacles_in(report_on(adviser, "open", samples)) == []
 
     # Dirt that costs more in slanting light adds nothing to the map.
-    samples, _ = house.simulate(0, 365, dirt_at=lambda incidence: 0.15 / max(incidence, 0.2))
+    samples, _ = house.simulate(dirt_at=lambda incidence: 0.15 / max(incidence, 0.2))
     dusty = obstacles_in(report_on(adviser, "dusty", samples))
     assert [obstacle[6:] for obstacle in dusty] == [oak[6:], chimney[6:]], dusty
 
@@ -56,7 +52,7 @@ with server():
     # On the second, the evening sun is thought to graze the roof, so more is unexplained.
     for roof, changes, share in ("clean", {"haze": 0.09}, 0.05), ("askew", {"facing": 188}, 0.1):
         light = functools.partial(house.clear_light, **changes)
-        samples, costs = house.simulate(0, 365, obstacle_at=hedge_at, light_at=light)
+        samples, costs = house.simulate(obstacle_at=hedge_at, light_at=light)
         [hedge] = obstacles_in(report_on(adviser, roof, samples))
         assert_close(float(hedge[3]), costs["hedge"], share)
 

@@ -1,10 +1,8 @@
 #!/usr/bin/env python3
 """Sends cloudless years that once got a homeowner the wrong advice. src/advice.tests has the
 shorter cases."""
-import time
-
 from serving import ADDRESS, TOKEN, figures, server
-from client import Adviser, Gateway
+from client import Adviser
 import house
 
 NEW_YEAR = 20454 * 86400  # 2026-01-01
@@ -12,16 +10,15 @@ NEW_YEAR = 20454 * 86400  # 2026-01-01
 
 def send(adviser, roof, panels, haze, output, days=365):
     """`output` is given the day, the panel's number, the sun's azimuth and the light. The sun is
-    always that of 2026, and the samples are only dated so as to end by today."""
-    shift = (int(time.time()) // 86400 - 365) * 86400
+    always that of 2026."""
     samples = []
     for start in range(0, days * 86400, 300):
         azimuth, height = house.sun_at(NEW_YEAR + start + 150)
         if height >= 0:
             light = house.clear_light(azimuth, height, haze)
             outputs = [output(start // 86400, i + 1, azimuth, *light) for i in range(panels)]
-            samples.append((shift + start, azimuth, height, outputs))
-    Gateway(ADDRESS, roof, adviser.ask(f"ROOF {roof} 0" + " 180/30/400" * panels)).send(samples)
+            samples.append((start, azimuth, height, outputs))
+    house.send_year(adviser, roof, samples, layout="0" + " 180/30/400" * panels)
 
 
 def first_is_washed(_day, panel, _azimuth, direct, scattered, cosine):

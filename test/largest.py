@@ -6,7 +6,7 @@ import datetime
 import itertools
 import time
 
-from serving import ADDRESS, TOKEN, energies, figures, server
+from serving import ADDRESS, TOKEN, energies, figures, lines_of, server
 from client import Adviser, Gateway
 
 PANELS, DAYS = 128, 729
@@ -53,9 +53,9 @@ with server(), ThreadPoolExecutor() as pool:
     readings, compared = DAYS * 288 * PANELS, (DAYS - frozen) * 288 * PANELS
     assert report[0] == f"days {DAYS} readings {readings} compared {compared}", report[0]
     assert figures(report[1])["lost"] == compared // 2 * (BRIGHT - SHADED), report[1]
-    sensors = [line for line in report if line.startswith("sensor")]
+    sensors = lines_of("sensor", report)
     assert sensors == [f"sensor {panel + 1} days {frozen}" for panel in range(PANELS)], sensors
-    assert sum(line.startswith("obstacle") for line in report) == 1
+    assert len(lines_of("obstacle", report)) == 1
 
     # Two years can't be priced, but the second of them can.
     shade = figures(report[1])["shade"]

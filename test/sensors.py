@@ -2,13 +2,10 @@
 """Sends years in which panel 1's sensor is bad, and checks that it spoils nothing else."""
 import datetime
 import multiprocessing
-import time
 
-from serving import ADDRESS, TOKEN, figures, server
-from client import Adviser, Gateway
+from serving import ADDRESS, TOKEN, figures, lines_of, server
+from client import Adviser
 import house
-
-FIRST_DAY, DAYS = int(time.time()) // 86400 - 365, 365
 
 
 def oak_at(panel, azimuth, height):
@@ -16,10 +13,8 @@ def oak_at(panel, azimuth, height):
 
 
 def healthy_year(obstacle_at):
-    """The simulated year is always the same one, and is only dated so as to end today."""
-    house.DIRTY = house.DEAD = None
-    samples, _ = house.simulate(0, DAYS, obstacle_at=obstacle_at)
-    return [(start + FIRST_DAY * 86400, *rest) for start, *rest in samples]
+    samples, _ = house.simulate(obstacle_at=obstacle_at, dirty_panel=None, dead_panel=None)
+    return samples
 
 
 def with_sensor(samples, sensor):
@@ -51,23 +46,19 @@ def frozen_from_nine():
 
 
 def report_on(adviser, roof, samples):
-    Gateway(ADDRESS, roof, adviser.ask(f"ROOF {roof} {house.LAYOUT}")).send(samples)
+    house.send_year(adviser, roof, samples)
     return adviser.report(roof)
 
 
-def lines_of(kind, report):
-    return [line for line in report if line.startswith(kind)]
-
-
 def is_named_on(adviser, roof, day):
-    date = datetime.date(1970, 1, 1) + datetime.timedelta(day)
+    date = datetime.date(1970, 1, 1) + datetime.timedelta(house.FIRST_DAY + day)
     return "sensor 1 days 1" in adviser.report(f"{roof} {date} {date}")
 
 
 def check_like_silence(adviser, roof, samples):
     """The report is the one that panel 1 would get by sending nothing on the days that it's named."""
     report = report_on(adviser, roof, samples)
-    days = {day for day in range(FIRST_DAY, FIRST_DAY + DAYS) if is_named_on(adviser, roof, day)}
+    days = {day for day in range(house.DAYS) if is_named_on(adviser, roof, day)}
     assert lines_of("sensor", report) == [f"sensor 1 days {len(days)}"], (roof, report)
 
     silent = with_sensor(samples, lambda start, output: "-" if start // 86400 in days else output)

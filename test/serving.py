@@ -41,3 +41,7 @@ def energies(cut):
     """Reads a `cut` line's measured and likely costs as exact milliwatt-hours."""
     words = cut.replace(".", "").split()
     return int(words[3]), int(words[5])
+
+
+def lines_of(kind, report):
+    return [line for line in report if line.startswith(kind)]

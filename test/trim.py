@@ -2,14 +2,10 @@
 """Sends a year in which a tree often shades every panel at once, and compares TRIM with what the
 tree really cost."""
 import math
-import time
 
 from serving import ADDRESS, TOKEN, energies, figures, server
-from client import Adviser, Gateway
+from client import Adviser
 import house
-
-house.LATITUDE = math.radians(40)
-house.DIRTY = house.DEAD = None
 
 # Places are in meters east, north and up from the middle of the lower row.
 CROWN, RADIUS = (-12 / math.sqrt(2), -12 / math.sqrt(2), 6), 5
@@ -30,18 +26,16 @@ def tree_at(panel, azimuth, height):
     return "tree" if is_shaded else None
 
 
-def send_year(adviser, roof, obstacle_at):
-    """The simulated year is always the same one, and is only dated so as to end today."""
-    samples, costs = house.simulate(0, 365, obstacle_at=obstacle_at)
-    shift = (int(time.time()) // 86400 - 365) * 86400
-    gateway = Gateway(ADDRESS, roof, adviser.ask(f"ROOF {roof} {house.LAYOUT}"))
-    gateway.send([(start + shift, *rest) for start, *rest in samples])
+def send_house(adviser, roof, obstacle_at):
+    """Sends a year of a house whose panels are all sound, and returns the true costs."""
+    samples, costs = house.simulate(obstacle_at, latitude=40, dirty_panel=None, dead_panel=None)
+    house.send_year(adviser, roof, samples)
     return costs
 
 
 with server():
     adviser = Adviser(ADDRESS, TOKEN)
-    truth = send_year(adviser, "shaded", tree_at)["tree"] * 1000
+    truth = send_house(adviser, "shaded", tree_at)["tree"] * 1000
     report = adviser.report("shaded")
 
     days, *cuts = adviser.trim("shaded", 0, 360, 0.25, 800)
@@ -58,5 +52,5 @@ with server():
     assert (west[0] + south[0], west[1] + south[1]) == (measured, likely)
     assert adviser.report("shaded") == report
 
-    send_year(adviser, "open", lambda *_: None)
+    send_house(adviser, "open", lambda *_: None)
     assert adviser.trim("open", 0, 360, 0.25, 800) == ["days 365"]
