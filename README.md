@@ -186,7 +186,7 @@ A panel is "behind" by how far it falls short of the brightest comparable readin
 - **Access.** A sample is only saved if its roof, time and readings are signed with that roof's current key. A datagram gets no reply unless it's signed, and then only its own time and a fixed word. No command runs, and nothing but `ERR denied` is sent, before the adviser's token has been accepted.
 - **Privacy.** What the store tells a request about one roof doesn't depend on any other roof's key, layout or readings, apart from whether there's room for another roof. That the whole reply doesn't either is only tested. Timing isn't covered.
 
-The proofs take the store, SHA-256 and the token check on trust, and use the same estimate of a clear sky as the code does. The rules are stated apart from the code in src/estimates.stet, src/misreadings.stet, src/scenes.stet and src/shadows.stet, and the main claims are on `Survey.findings`.
+The proofs take the store, SHA-256 and the token check on trust, and use the same estimate of a clear sky as the code does. The rules are stated apart from the code in src/specs/, and the main claims are on `Survey.findings`.
 
 The rest is only tested. That includes:
 
@@ -201,4 +201,4 @@ The rest is only tested. That includes:
 On a simulated year, the figures for both obstacles, dirt and faults are within 5% of the truth. So is a hedge's in very clean air, and it's within 10% on a roof whose facing is entered 8° out. The likely cost of a tree that often shades every panel at once is within 15%. It hasn't been tried on a real roof.
 
 ## The code
-Requests go through adviser.stet and commands.stet, and datagrams through gateway.stet and datagrams.stet, to state.stet. For a report, survey.stet takes each day's samples through sensors.stet (which sensors are bad), planes.stet and neighbors.stet (how much was lost), causes.stet and dimming.stet (why, judged by one day), history.stet (what recurs) and obstacles.stet (what's joined), and report.stet writes the result. For `TRIM`, appraisal.stet then takes the same days through gaps.stet (what a panel likely lost), cuts.stet adds that up by height, and payback.stet prices it. Only proofs use estimates.stet, misreadings.stet, scenes.stet, shadows.stet, privacy.stet and src/proofs/.
+Requests go through adviser.stet and commands.stet, and datagrams through gateway.stet and datagrams.stet, to state.stet. For a report, survey.stet takes each day's samples through sensors.stet (which sensors are bad), planes.stet and neighbors.stet (how much was lost), causes.stet and dimming.stet (why, judged by one day), history.stet (what recurs) and obstacles.stet (what's joined), and report.stet writes the result. For `TRIM`, appraisal.stet then takes the same days through gaps.stet (what a panel likely lost), cuts.stet adds that up by height, and payback.stet prices it. Only proofs use src/specs/ and src/proofs/.

@@ -3,15 +3,15 @@
 part proofs/appraisal
 
 import ./cuts { Cost, Cut }
-import ./estimates { PanelDays }
 import ./gaps { Gaps }
 import ./history { Day }
-import ./misreadings
 import ./planes
 import ./samples { Sample }
-import ./scenes { AddedDay }
 import ./sensors
 import ./sky { Arc, Cell }
+import ./specs/likely_costs { PanelDays }
+import ./specs/misreadings
+import ./specs/scenes { AddedDay }
 import ./survey { Findings, Survey }
 
 pub type Appraisal {
@@ -134,7 +134,7 @@ pub fn Appraisal.cuts_across(self, arc: Arc) -> List<Cut> {
 fn Appraisal.costs(self) -> List<Cost> {
   claim result.map(cost => cost.cell) == @covered.keys()
 
-  // **Likely cost.** It's just what estimates.stet says.
+  // **Likely cost.** It's just what specs/likely_costs.stet says.
   claim every cost in result {
     cost.measured == @survey.histories.sum(history => history.shade_in(cost.cell))
       and cost.likely

@@ -1,8 +1,8 @@
 // Estimates what one panel lost in the covered cells of the sky. A shadow over every panel leaves
 // no neighbor to measure against, so the panel is measured against its own output under open sky.
-import ./estimates { UsedDay }
 import ./samples { Output }
 import ./sky { Cell }
+import ./specs/likely_costs { UsedDay }
 
 const min_open_readings = 12
 const min_bright_percent = 65  // of the clear sky's estimate

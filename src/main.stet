@@ -11,7 +11,7 @@ import server/saved_state
 import server/saved_state_disk
 import ./adviser
 import ./gateway
-import ./privacy
+import ./proofs/privacy
 import ./state { database }
 
 // **Only the adviser.** The store is only reached by a command, which follows a login, and by a

@@ -3,14 +3,14 @@ part proofs/planes
 
 import ./causes
 import ./dimming { Clearness }
-import ./estimates
 import ./gaps { Sunlit }
 import ./neighbors { Benchmark, Comparison, Reading }
 import ./roofs { Panel, Plane }
 import ./samples { Sample }
-import ./scenes { Scene }
-import ./shadows { PanelDay }
 import ./sky { Daylight }
+import ./specs/likely_costs
+import ./specs/scenes { Scene }
+import ./specs/shadows { PanelDay }
 
 // A smaller difference between two of a panel's outputs could be noise.
 const min_change_percent = 4
@@ -152,12 +152,12 @@ pub fn sunlit(
   proved require position < panels.size
     and are_benchmarks(by_sample, panels, panels[position].plane, samples)
 
-  claim result == estimates.used(panels, position, samples)
+  claim result == likely_costs.used(panels, position, samples)
 
   var readings = List<Sunlit>()
   readings.reserve(samples.size)
   for at, sample in samples {
-    invariant readings == estimates.used(panels, position, samples[..at])
+    invariant readings == likely_costs.used(panels, position, samples[..at])
 
     benchmark = by_sample[at] else continue
     proof scenes.any_reference_will_do(

@@ -3,12 +3,12 @@
 // day.
 part proofs/sensors
 
-import ./misreadings { is_producing, only_gives }
 import ./neighbors { Reading }
 import ./planes { sent_reading }
 import ./roofs { Panel }
 import ./samples { Height, Output, Sample }
-import ./scenes
+import ./specs/misreadings { is_producing, only_gives }
+import ./specs/scenes
 
 // No panel makes the same for this long, unless it's at its inverter's limit, and then it makes
 // less at other times of the day.

@@ -3,15 +3,15 @@
 part proofs/survey
 
 import ./history { Day, History, Losses }
-import ./misreadings
 import ./obstacles { Obstacle, Patch }
 import ./planes
 import ./roofs { Panel }
 import ./samples { Sample }
-import ./scenes { AddedDay, is_peak, lost_by, produced_by }
 import ./sensors { Screened }
-import ./shadows { has_recurred, never_shows_shadow, only_dips_under_cloud, PanelDay, recurs }
 import ./sky { Cell }
+import ./specs/misreadings
+import ./specs/scenes { AddedDay, is_peak, lost_by, produced_by }
+import ./specs/shadows { has_recurred, never_shows_shadow, only_dips_under_cloud, PanelDay, recurs }
 
 pub type Survey {
   pub readonly panels: List<Panel>,
@@ -161,7 +161,7 @@ pub fn Survey.findings(self) -> Findings {
   }
 
   // **Dirt and faults.** A panel whose samples never show a shadow has no shade, and no obstacle
-  // names it. shadows.stet says which samples don't.
+  // names it. specs/shadows.stet says which samples don't.
   claim every position, account in result.panels {
     if never_shows_shadow(@panels, position, @added) {
       account.losses.shade == 0

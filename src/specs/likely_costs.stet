@@ -1,10 +1,10 @@
 // Says what a covered cell likely cost a panel, for the claims of gaps.stet and appraisal.stet.
 // Like scenes.stet, none of this is run, and it has its own numbers.
-import ./gaps { Sunlit }
-import ./roofs { Panel }
-import ./samples { Sample }
+import ../gaps { Sunlit }
+import ../roofs { Panel }
+import ../samples { Sample }
+import ../sky { Cell }
 import ./scenes { AddedDay, Scene }
-import ./sky { Cell }
 
 // The compared readings that are above 0, are at least 2% of what they're measured against, and
 // that 100 W/m² or more of direct sun could reach.

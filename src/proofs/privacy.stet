@@ -1,11 +1,11 @@
 // Proves that what a request learns from the store doesn't depend on another roof's key, layout or
 // readings. Each proof makes one request of two stores that agree on its roof, and may differ in
 // any other. Nothing calls this code, and main.stet only imports it to have it proved.
-import ./datagrams
-import ./history { Day }
-import ./rejection { Rejection }
-import ./roofs { Layout, RoofName }
-import ./state { DayOfSamples, GatewayKey, StaleKey, State }
+import ../datagrams
+import ../history { Day }
+import ../rejection { Rejection }
+import ../roofs { Layout, RoofName }
+import ../state { DayOfSamples, GatewayKey, StaleKey, State }
 
 // The adviser's commands that write. REPORT has a proof of its own.
 pub type Write = add_roof(Layout, GatewayKey) | correct(Layout) | rekey(GatewayKey)

@@ -1,7 +1,7 @@
 // Says when a day's samples show that a panel's sensor is bad, for the claims of sensors.stet and
 // survey.stet. Like scenes.stet, none of this is run, and it has its own numbers.
-import ./roofs { Panel }
-import ./samples { Output, Sample }
+import ../roofs { Panel }
+import ../samples { Output, Sample }
 import ./scenes { AddedDay, Scene }
 
 // `sent` is one day's samples, with every reading that the gateway sent, however high.

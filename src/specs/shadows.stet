@@ -2,11 +2,11 @@
 // scenes.stet, none of this is run, and it shares only sky.stet with the code that it checks.
 part proofs/shadows
 
-import ./obstacles { Obstacle }
-import ./roofs { Panel }
-import ./samples { Sample }
+import ../obstacles { Obstacle }
+import ../roofs { Panel }
+import ../samples { Sample }
+import ../sky { Cell }
 import ./scenes { AddedDay, Scene }
-import ./sky { Cell }
 
 // One panel, and the samples of one day. A moment is a position among those.
 pub spec data PanelDay { panels: List<Panel>, panel: Int, samples: List<Sample> }

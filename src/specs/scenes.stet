@@ -2,9 +2,9 @@
 // It's written apart from the code that it checks, with its own numbers, and shares only sky.stet.
 part proofs/scenes
 
-import ./roofs { Panel, Plane }
-import ./samples { Sample }
-import ./sky
+import ../roofs { Panel, Plane }
+import ../samples { Sample }
+import ../sky
 
 // One sample, as far as it concerns the panels in one plane. A panel is given by its position.
 pub spec data Scene { panels: List<Panel>, plane: Plane, sample: Sample }
