@@ -13,7 +13,6 @@ pub fn run(
   cell: Cell = open_sky,
 ) -> List<Comparison> {
   List.filled(count, Comparison {
-    panel: 0,
     cell,
     light,
     incidence: 1_000,

@@ -24,7 +24,6 @@ pub type Light =
 // `expected` is what the panel would have made if it were as bright as its brightest neighbors, or
 // its own output if that's more. Both are in milliwatt-hours.
 pub data Comparison {
-  panel: Size,
   cell: Cell,
   light: Light,
   incidence: Incidence,
@@ -65,23 +64,23 @@ pub data Benchmark {
   brightest: Clearness,  // that of the brightest panel, which needn't be the reference
 }
 
-pub fn Benchmark.new(
-  reference: Reading,
-  cell: Cell,
-  clear: Daylight,
-  best: Clearness,
-  brightest: Clearness,
-) -> Benchmark {
-  light = light_at(reference.level(), clear)
-  clearness = reference.clearness(clear)
-  Benchmark { reference, cell, clear, light, clearness, best: max(best, clearness), brightest }
+pub fn Benchmark.new(leaders: Leaders, cell: Cell, clear: Daylight, best: Clearness) -> Benchmark {
+  clearness = leaders.reference.clearness(clear)
+  Benchmark {
+    reference: leaders.reference,
+    cell,
+    clear,
+    light: light_at(leaders.reference.level(), clear),
+    clearness,
+    best: max(best, clearness),
+    brightest: leaders.brightest.clearness(clear),
+  }
 }
 
 pub fn Benchmark.compare(self, reading: Reading) -> Comparison {
-  claim result.panel == reading.panel and result.output == reading.output
+  claim result.output == reading.output
 
   Comparison {
-    panel: reading.panel,
     cell: @cell,
     light: @light,
     incidence: @clear.incidence,
@@ -95,13 +94,7 @@ pub fn Benchmark.compare(self, reading: Reading) -> Comparison {
   }
 }
 
-pub proof fn clouds_over(
-  readings: [Reading],
-  cell: Cell,
-  clear: Daylight,
-  best: Clearness,
-  brightest: Clearness,
-) {
+pub proof fn clouds_over(readings: [Reading], cell: Cell, clear: Daylight, best: Clearness) {
   require readings.size >= 2
 
   // **Even cloud.** If the panels are all dimmed alike, by however much, none has lost anything.
@@ -109,7 +102,7 @@ pub proof fn clouds_over(
     every b in readings { a.output * b.rating == b.output * a.rating }
   } {
     every reading in readings {
-      Benchmark(reference(readings, clear), cell, clear, best, brightest).compare(reading).expected
+      Benchmark(leaders_of(readings, clear), cell, clear, best).compare(reading).expected
         == reading.output
     }
   }
@@ -119,29 +112,35 @@ pub proof fn clouds_over(
     reading.output * 12 * 100 < 65 * (clear.direct + clear.scattered) * reading.rating
   } {
     every reading in readings {
-      Benchmark(reference(readings, clear), cell, clear, best, brightest).compare(reading).light
-        is not :sunny
+      Benchmark(leaders_of(readings, clear), cell, clear, best).compare(reading).light is not :sunny
     }
   }
 }
 
-fn expected_output(reading: Reading, best: Reading) -> Expected {
+fn expected_output(reading: Reading, reference: Reading) -> Expected {
   claim result >= reading.output
-  claim if not best.outshines(reading) { result == reading.output }
+  claim if not reference.outshines(reading) { result == reading.output }
 
-  max(reading.output, best.output * reading.rating / best.rating)
+  max(reading.output, reference.output * reading.rating / reference.rating)
 }
 
-// Returns the reading that the others are measured against. Where enough panels are working, that's
-// the second brightest, so that one sensor that reads high can't put all the others in shade. But
-// if the brightest is far ahead, and a clear sky could explain it, it's the only one in the sun.
-pub fn reference(readings: [Reading], clear: Daylight) -> Reading {
+// The brightest of a moment's readings, and the one that the others are measured against.
+pub data Leaders { brightest: Reading, reference: Reading }
+
+// Where enough panels are working, the reference is the second brightest, so that one sensor that
+// reads high can't put all the others in shade. But if the brightest is far ahead, and a clear sky
+// could explain it, it's the only one in the sun.
+pub fn leaders_of(readings: [Reading], clear: Daylight) -> Leaders {
   require readings.size >= 2
 
-  claim readings.has(result)
-  claim any at, reading in readings { reading == result and is_believed(readings, at, clear) }
+  claim readings.has(result.brightest) and readings.has(result.reference)
+  claim every reading in readings { not is_brighter(reading, result.brightest) }
+  claim any at, reading in readings {
+    reading == result.reference and is_believed(readings, at, clear)
+  }
+
   claim every at, reading in readings {
-    if is_believed(readings, at, clear) { not is_brighter(reading, result) }
+    if is_believed(readings, at, clear) { not is_brighter(reading, result.reference) }
   }
 
   var first = 0, second = 1
@@ -164,7 +163,10 @@ pub fn reference(readings: [Reading], clear: Daylight) -> Reading {
   working = readings.count(reading => reading.output > 0)
   is_believed_alone = working < min_panels_to_skip_brightest
     or readings[first].stands_out_from(readings[second], clear)
-  readings[if is_believed_alone { first } else { second }]
+  Leaders {
+    brightest: readings[first],
+    reference: readings[if is_believed_alone { first } else { second }],
+  }
 }
 
 // A sensor's error, or a real sky's lead over the estimate, is taken to be a half at most.

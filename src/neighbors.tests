@@ -11,7 +11,7 @@ fn of_400_watts(outputs: [Output]) -> List<Reading> {
 
 fn compare(readings: [Reading], sun: Sun, plane: Plane) -> List<Comparison> {
   clear = sky.clear_daylight(sun, plane)
-  benchmark = Benchmark(reference(readings, clear), sky.cell_of(sun), clear, 0, 0)
+  benchmark = Benchmark(leaders_of(readings, clear), sky.cell_of(sun), clear, 0)
   readings.map(reading => benchmark.compare(reading))
 }
 
@@ -64,5 +64,6 @@ test "the reference is the one that sorting finds" (outputs: List<Output>) {
   stands_out = 2 * ranked[0] > 3 * ranked[1] and ranked[0] < 49_934  // 150% of a clear sky
   rank = if outputs.count(output => output > 0) >= 4 and not stands_out { 1 } else { 0 }
   clear = sky.clear_daylight(noon, south)
-  expect reference(of_400_watts(outputs), clear).output == ranked[rank]
+  leaders = leaders_of(of_400_watts(outputs), clear)
+  expect leaders.reference.output == ranked[rank] and leaders.brightest.output == ranked[0]
 }

@@ -4,7 +4,7 @@ part proofs/planes
 import ./causes
 import ./dimming { Clearness }
 import ./gaps { Sunlit }
-import ./neighbors { Benchmark, Comparison, Reading }
+import ./neighbors { Benchmark, Comparison, Leaders, Reading }
 import ./roofs { Panel, Plane }
 import ./samples { Sample }
 import ./sky { Daylight }
@@ -56,24 +56,13 @@ fn benchmarks(panels: [Panel], plane: Plane, samples: [Sample]) -> List<Benchmar
 
   daylights = samples.map(sample => sky.clear_daylight(sample.sun, plane))
   List.filled_by(samples.size, at => {
-    reference = try reference_of(panels, plane, members, samples[at], daylights[at])
+    leaders = try leaders_in(panels, plane, members, samples[at], daylights[at])
     best = max(
-      best_clearness(panels, reference.panel, samples, daylights, at, way: -1),
-      best_clearness(panels, reference.panel, samples, daylights, at, way: 1),
+      best_clearness(panels, leaders.reference.panel, samples, daylights, at, way: -1),
+      best_clearness(panels, leaders.reference.panel, samples, daylights, at, way: 1),
     )
-    brightest = brightest_of(panels, members, samples[at], reference).clearness(daylights[at])
-    some(Benchmark(reference, sky.cell_of(samples[at].sun), daylights[at], best, brightest))
+    some(Benchmark(leaders, sky.cell_of(samples[at].sun), daylights[at], best))
   })
-}
-
-fn brightest_of(panels: [Panel], members: [Int], sample: Sample, reference: Reading) -> Reading {
-  var brightest = reference
-  for position in members {
-    reading = sent_reading(panels, position, sample) else continue
-    if reading.outshines(brightest) and reading.is_credible() { brightest = reading }
-  }
-
-  brightest
 }
 
 // Returns one panel's comparisons in order, given its plane's benchmarks.
@@ -214,34 +203,34 @@ fn readings_of(panels: [Panel], plane: Plane, members: [Int], sample: Sample) ->
   readings
 }
 
-fn reference_of(
+fn leaders_in(
   panels: [Panel],
   plane: Plane,
   members: [Int],
   sample: Sample,
   clear: Daylight,
-) -> Reading? {
+) -> Leaders? {
   proved require are_members(members, panels, plane)
   proved require sky.estimate_daylight(sample.sun, plane) == clear
 
   spec scene = Scene { panels, plane, sample }
-  claim is_reference_of(scene, result)
+  claim is_reference_of(scene, result?.reference)
 
   readings = readings_of(panels, plane, members, sample)
   if readings.size < 2 { return none }
-  reference = neighbors.reference(readings, clear)
+  leaders = neighbors.leaders_of(readings, clear)
   prove every at, reading in readings {
     scene.is_believed(reading.panel) == neighbors.is_believed(readings, at, clear)
   } by {
     believed_alike(scene, readings, at)
   }
 
-  prove scene.is_believed(reference.panel)
+  prove scene.is_believed(leaders.reference.panel)
   prove scene.is_read(readings[0].panel)
     and scene.is_read(readings[1].panel)
     and readings[0].panel != readings[1].panel
 
-  reference
+  leaders
 }
 
 fn reading_of(panels: [Panel], position: Size, sample: Sample) -> Reading? {
