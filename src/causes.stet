@@ -37,19 +37,21 @@ data Baseline { shortfall: Shortfall, condition: Condition }
 pub type Sighting = blocked | clear | unblocked | unknown
 
 // One comparison's loss, split by cause. A `dip` is a loss in sunshine that may turn out to be
-// shade. A `hazy_dip` is one under thin cloud, which may have fallen unevenly.
+// shade. A `thin_cloud_dip` is one under thin cloud, which may have fallen unevenly.
 pub data Verdict {
   cell: Cell,
   sighting: Sighting = :unknown,
   dip: Expected = 0,
-  hazy_dip: Expected = 0,
+  thin_cloud_dip: Expected = 0,
   cloud: Expected = 0,
   dirt: Expected = 0,
   fault: Expected = 0,
   unexplained: Expected = 0,
 }
 
-pub fn Verdict.total(self) -> Size { @dip + @hazy_dip + @cloud + @dirt + @fault + @unexplained }
+pub fn Verdict.total(self) -> Size {
+  @dip + @thin_cloud_dip + @cloud + @dirt + @fault + @unexplained
+}
 
 // Whether the panel, though working, was behind its neighbors in sunshine.
 pub spec fn could_be_shade(comparison: Comparison) -> Bool {
@@ -62,7 +64,7 @@ pub spec fn could_be_shade(comparison: Comparison) -> Bool {
 pub spec fn shows_shadow(day: [Comparison], moment: Comparison) -> Bool {
   could_be_shade(moment)
     and moment.output * 100 <= 85 * moment.expected
-    and moment.neighbors_clearness * 100 >= 92 * moment.neighbors_best
+    and moment.neighbors_clearness * 100 >= 92 * moment.neighbors_undimmed
     and (any other in day { moment.clearness * 100 < 85 * other.clearness })
     and (any other in day { moment.output * 100 < 92 * other.output })
     and (any other in day { is_too_clean_for(other, moment) })
@@ -80,8 +82,8 @@ pub spec fn is_too_clean_for(clean: Comparison, dip: Comparison) -> Bool {
 // The level that the neighbors have dimmed from in direct sun, or 0 if they haven't.
 spec fn dimmed_from(day: [Comparison], at: Int) -> Int {
   moment = day.get(at) else return 0
-  is_dimmed = 0 < moment.neighbors_clearness * 100 < 92 * moment.neighbors_best
-  if is_dimmed { moment.neighbors_best } else { 0 }
+  is_dimmed = 0 < moment.neighbors_clearness * 100 < 92 * moment.neighbors_undimmed
+  if is_dimmed { moment.neighbors_undimmed } else { 0 }
 }
 
 // The highest level that they've dimmed from both at a moment and at one that's next to it.
@@ -91,7 +93,7 @@ spec fn cloud_edge(day: [Comparison], at: Int) -> Int {
 
 // Whether, from one moment through another, the neighbors stay over 8% below a level, and the
 // panel is never seen to keep up with them in sunshine.
-spec fn stays_hazy(
+spec fn stays_dimmed(
   day: [Comparison],
   verdicts: [Verdict],
   first: Int,
@@ -115,7 +117,7 @@ pub fn judge_day(day: [Comparison]) -> List<Verdict> {
   }
 
   claim every i, verdict in result {
-    if verdict.dip > 0 or verdict.hazy_dip > 0 or verdict.sighting is :blocked {
+    if verdict.dip > 0 or verdict.thin_cloud_dip > 0 or verdict.sighting is :blocked {
       could_be_shade(day[i])
     }
   }
@@ -139,10 +141,10 @@ pub fn judge_day(day: [Comparison]) -> List<Verdict> {
   // stays.
   claim every last in 0..day.size {
     every first in 0..=last {
-      (if stays_hazy(day, result, first, last, cloud_edge(day, first)) {
+      (if stays_dimmed(day, result, first, last, cloud_edge(day, first)) {
         result[last].sighting is not :blocked
       })
-        and (if stays_hazy(day, result, first, last, cloud_edge(day, last)) {
+        and (if stays_dimmed(day, result, first, last, cloud_edge(day, last)) {
           result[first].sighting is not :blocked
         })
     }
@@ -152,7 +154,7 @@ pub fn judge_day(day: [Comparison]) -> List<Verdict> {
   verdicts = day.map(comparison => judge(comparison, baseline))
   if verdicts.all(verdict => verdict.dip == 0) { return verdicts }
 
-  is_hazy = hazy_moments(day, verdicts)
+  is_under_thin_cloud = thin_cloud_moments(day, verdicts)
   has_fallen = fallen_moments(day, verdicts)
   dirt = max(baseline.shortfall, shortfall_at_best(day))
   shared_dirt = shortfall_from_brightest(day)
@@ -170,10 +172,10 @@ pub fn judge_day(day: [Comparison]) -> List<Verdict> {
       and is_below_peak(day[i], peak)
   })
 
-  is_shadow = List.filled_by(day.size, i => looks_shaded[i] and not is_hazy[i])
+  is_shadow = List.filled_by(day.size, i => looks_shaded[i] and not is_under_thin_cloud[i])
   judged = List.filled_by(day.size, i => {
     var verdict = verdicts[i]
-    if is_hazy[i] { swap(edit verdict.dip, edit verdict.hazy_dip) }
+    if is_under_thin_cloud[i] { swap(edit verdict.dip, edit verdict.thin_cloud_dip) }
 
     // A shadow takes a while to cross a panel. A dip in just one sample is more likely a bird or
     // the edge of a cloud.
@@ -187,17 +189,21 @@ pub fn judge_day(day: [Comparison]) -> List<Verdict> {
   })
 
   prove every i, verdict in judged {
-    if verdict.sighting is :blocked { not is_hazy[i] }
+    if verdict.sighting is :blocked { not is_under_thin_cloud[i] }
   }
 
   prove every last in 0..day.size {
     every first in 0..=last {
-      (if stays_hazy(day, judged, first, last, cloud_edge(day, first)) { is_hazy[last] })
-        and (if stays_hazy(day, judged, first, last, cloud_edge(day, last)) { is_hazy[first] })
+      (if stays_dimmed(day, judged, first, last, cloud_edge(day, first)) {
+        is_under_thin_cloud[last]
+      })
+        and (if stays_dimmed(day, judged, first, last, cloud_edge(day, last)) {
+          is_under_thin_cloud[first]
+        })
     }
   } by {
-    was_hazy_too(day, verdicts, judged, first, last, cloud_edge(day, first))
-    was_hazy_too(day, verdicts, judged, first, last, cloud_edge(day, last))
+    was_dimmed_too(day, verdicts, judged, first, last, cloud_edge(day, first))
+    was_dimmed_too(day, verdicts, judged, first, last, cloud_edge(day, last))
   }
 
   judged
@@ -209,40 +215,40 @@ fn lasts(holds: [Bool], at: Size) -> Bool {
 }
 
 // Says for each moment whether the neighbors were dimmed too.
-fn hazy_moments(day: [Comparison], verdicts: [Verdict]) -> List<Bool> {
+fn thin_cloud_moments(day: [Comparison], verdicts: [Verdict]) -> List<Bool> {
   require verdicts.size == day.size
 
   claim result.size == day.size
   claim every last in 0..day.size {
     every first in 0..=last {
-      (if stays_hazy(day, verdicts, first, last, cloud_edge(day, first)) { result[last] })
-        and (if stays_hazy(day, verdicts, first, last, cloud_edge(day, last)) { result[first] })
+      (if stays_dimmed(day, verdicts, first, last, cloud_edge(day, first)) { result[last] })
+        and (if stays_dimmed(day, verdicts, first, last, cloud_edge(day, last)) { result[first] })
     }
   }
 
   claim every i, moment in day {
     if verdicts[i].sighting is not :clear and not result[i] {
-      moment.neighbors_clearness * 100 >= 92 * moment.neighbors_best
+      moment.neighbors_clearness * 100 >= 92 * moment.neighbors_undimmed
     }
   }
 
   is_dim = day.map(moment => {
-    dimming.is_dimmer(moment.neighbors_clearness, moment.neighbors_best, thin_cloud_percent)
+    dimming.is_dimmer(moment.neighbors_clearness, moment.neighbors_undimmed, thin_cloud_percent)
   })
 
   // A longer cloud only begins from a level that two samples in a row have dimmed from, since one
   // may just lack the usual reference's reading. Dawn and dusk, with no direct sun, begin none.
   fell_from: List<Clearness> = List.filled_by(day.size, i => {
-    if is_dim[i] and day[i].neighbors_clearness > 0 { day[i].neighbors_best } else { 0 }
+    if is_dim[i] and day[i].neighbors_clearness > 0 { day[i].neighbors_undimmed } else { 0 }
   })
 
   glimpses = List.filled_by(day.size, i => Glimpse {
     level: day[i].neighbors_clearness,
-    best: min(fell_from[i], max(fell_from.get(i - 1) else 0, fell_from.get(i + 1) else 0)),
-    is_clear: verdicts[i].sighting is :clear,
+    undimmed: min(fell_from[i], max(fell_from.get(i - 1) else 0, fell_from.get(i + 1) else 0)),
+    keeps_up: verdicts[i].sighting is :clear,
   })
 
-  if glimpses.all(glimpse => glimpse.best == 0) { return is_dim }
+  if glimpses.all(glimpse => glimpse.undimmed == 0) { return is_dim }
 
   // A cloud has only lifted once it has both ways, since what's taken for a gain may not be one.
   steadied = dimming.without_gain(glimpses, day.map(comparison => comparison.clear_light))
@@ -268,14 +274,14 @@ fn fallen_moments(day: [Comparison], verdicts: [Verdict]) -> List<Bool> {
   }
 
   // A shaded panel seems to keep up for a sample if the only one in the sun isn't read.
-  keeps_up = verdicts.map(verdict => verdict.sighting is :clear)
+  is_clear = verdicts.map(verdict => verdict.sighting is :clear)
   levels = day.map(comparison => comparison.clearness)
   glimpses = List.filled_by(day.size, i => {
-    is_clear = lasts(keeps_up, i)
+    keeps_up = lasts(is_clear, i)
     Glimpse {
       level: levels[i],
-      best: if is_clear { 0 } else { dimming.best_near(levels, i) },
-      is_clear,
+      undimmed: if keeps_up { 0 } else { dimming.highest_near(levels, i) },
+      keeps_up,
     }
   })
 
@@ -336,7 +342,9 @@ fn is_below_peak(comparison: Comparison, peak: Output) -> Bool {
 }
 
 fn judge(comparison: Comparison, baseline: Baseline) -> Verdict {
-  claim result.cell == comparison.cell and result.sighting is not :blocked and result.hazy_dip == 0
+  claim result.cell == comparison.cell
+    and result.sighting is not :blocked
+    and result.thin_cloud_dip == 0
   claim result.total() == comparison.expected - comparison.output
   claim if result.dip > 0 {
     could_be_shade(comparison)

@@ -6,7 +6,7 @@ fn explain(day: [Comparison]) -> Text {
   verdicts = judge_day(day)
   totals: List<(Str, Int)> = [
     ("dip", verdicts.sum(verdict => Int(verdict.dip))),
-    ("hazy dip", verdicts.sum(verdict => Int(verdict.hazy_dip))),
+    ("thin cloud dip", verdicts.sum(verdict => Int(verdict.thin_cloud_dip))),
     ("cloud", verdicts.sum(verdict => Int(verdict.cloud))),
     ("dirt", verdicts.sum(verdict => Int(verdict.dirt))),
     ("fault", verdicts.sum(verdict => Int(verdict.fault))),
@@ -60,11 +60,11 @@ test "only a dip that lasts two samples is a sighting" {
     == [:unknown, :clear, :blocked, :blocked, :unknown]
 }
 
-test "a dip is hazy, and no sighting, if the neighbors dim by over 8% too" {
+test "a dip is under thin cloud, and no sighting, if the neighbors dim by over 8% too" {
   expect explain(run(50, 1_000) + dimmed(2, 600, 920)) == "dip 640"
 
   day = run(50, 1_000) + dimmed(2, 600, 919)
-  expect explain(day) == "hazy dip 638" and not sightings(day).has(:blocked)
+  expect explain(day) == "thin cloud dip 638" and not sightings(day).has(:blocked)
 }
 
 test "a dip as a thin cloud arrives isn't a sighting" {

@@ -21,12 +21,12 @@ pub fn run(
     expected,
     clearness: output,
     neighbors_clearness: expected,
-    neighbors_best: expected,
+    neighbors_undimmed: expected,
     brightest_clearness: expected,
   })
 }
 
 // Like `run`, within an hour of a clear sky.
 pub fn dimmed(count: Size, output: Int, expected: Int, light: Light = :sunny) -> List<Comparison> {
-  run(count, output, light, expected).map(each => Comparison { ..each, neighbors_best: 1_000 })
+  run(count, output, light, expected).map(each => Comparison { ..each, neighbors_undimmed: 1_000 })
 }

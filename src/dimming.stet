@@ -22,11 +22,13 @@ pub type Clearness = Int where 0 <= it <= 120_000_000
 
 pub type Percent = Int where 0 <= it <= 100
 
-// `best` is the highest level within reach. A moment `is_clear` if there's nothing to explain.
-pub data Glimpse { level: Clearness, best: Clearness, is_clear: Bool }
+// One moment of a panel's light. `undimmed` is the level nearby from which a dimming could begin
+// here, or 0 if none can. `keeps_up` says that the panel being judged keeps up with its neighbors,
+// so that there's nothing to explain.
+pub data Glimpse { level: Clearness, undimmed: Clearness, keeps_up: Bool }
 
 pub spec fn Glimpse.is_below(self, other: Int, percent: Int) -> Bool {
-  not @is_clear and @level * 100 < other * (100 - percent)
+  not @keeps_up and @level * 100 < other * (100 - percent)
 }
 
 pub spec fn stays_below(day: [Glimpse], first: Int, last: Int, other: Int, percent: Int) -> Bool {
@@ -35,34 +37,36 @@ pub spec fn stays_below(day: [Glimpse], first: Int, last: Int, other: Int, perce
   }
 }
 
-// Says for each moment whether it's over `percent` below its best. Once the light has dimmed it
-// stays so, however long it takes to come back, unless a clear moment comes first.
+// Says for each moment whether it's over `percent` below its undimmed level. Once the light has
+// dimmed it stays so, however long it takes to come back, unless the panel keeps up first.
 pub fn find(day: [Glimpse], percent: Percent) -> List<Bool> {
   claim result.size == day.size
   claim every at, glimpse in day {
-    if glimpse.is_below(glimpse.best, percent) { result[at] }
+    if glimpse.is_below(glimpse.undimmed, percent) { result[at] }
   }
 
   claim every at, glimpse in day {
     if result[at] {
-      any other in day { glimpse.is_below(other.best, percent) }
+      any other in day { glimpse.is_below(other.undimmed, percent) }
     }
   }
 
   // A dimming of any length is found, from either of its ends.
   claim every last in 0..day.size {
     every first in 0..=last {
-      (if stays_below(day, first, last, day[first].best, percent) { result[last] })
-        and (if stays_below(day, first, last, day[last].best, percent) { result[first] })
+      (if stays_below(day, first, last, day[first].undimmed, percent) { result[last] })
+        and (if stays_below(day, first, last, day[last].undimmed, percent) { result[first] })
     }
   }
 
   var dimmed = List.filled(day.size, false)
   var fell_from: Clearness = 0
   for at, glimpse in day {
-    invariant fell_from == 0 or any other in day { other.best == fell_from }
+    invariant fell_from == 0 or any other in day { other.undimmed == fell_from }
     invariant every first in 0..at {
-      if stays_below(day, first, at - 1, day[first].best, percent) { fell_from >= day[first].best }
+      if stays_below(day, first, at - 1, day[first].undimmed, percent) {
+        fell_from >= day[first].undimmed
+      }
     }
 
     fell_from = glimpse.dimmed_from(fell_from, percent)
@@ -72,15 +76,15 @@ pub fn find(day: [Glimpse], percent: Percent) -> List<Bool> {
   // A day may begin dimmed, so the same goes for the time before the light rises.
   var rises_to: Clearness = 0
   for at, glimpse in reverse day {
-    invariant rises_to == 0 or any other in day { other.best == rises_to }
+    invariant rises_to == 0 or any other in day { other.undimmed == rises_to }
     invariant every last in at..day.size {
-      if stays_below(day, at, last, day[last].best, percent) { rises_to >= day[last].best }
+      if stays_below(day, at, last, day[last].undimmed, percent) { rises_to >= day[last].undimmed }
     }
 
     invariant every last in 0..day.size {
       every first in 0..=last {
-        (if stays_below(day, first, last, day[first].best, percent) { dimmed[last] })
-          and (if first >= at and stays_below(day, first, last, day[last].best, percent) {
+        (if stays_below(day, first, last, day[first].undimmed, percent) { dimmed[last] })
+          and (if first >= at and stays_below(day, first, last, day[last].undimmed, percent) {
             dimmed[first]
           })
       }
@@ -96,35 +100,36 @@ pub fn find(day: [Glimpse], percent: Percent) -> List<Bool> {
 // Returns the level that the light has dimmed from, or 0 if it hasn't. `held` is the same for the
 // moment next to this one.
 fn Glimpse.dimmed_from(self, held: Clearness, percent: Percent) -> Clearness {
-  from = max(held, @best)
-  if not @is_clear and is_dimmer(@level, from, percent) { from } else { 0 }
+  from = max(held, @undimmed)
+  if not @keeps_up and is_dimmer(@level, from, percent) { from } else { 0 }
 }
 
 // Says for each moment whether the light has dimmed from a settled level and hasn't lifted since,
-// or the same looking back from later in the day. A clear moment doesn't end this, since all the
-// panels keep up under an even cloud.
+// or the same looking back from later in the day. A panel that keeps up doesn't end this, since
+// they all do under an even cloud.
 pub fn find_lingering(day: [Glimpse], percent: Percent) -> List<Bool> {
   claim result.size == day.size
 
   levels = day.map(glimpse => glimpse.level)
   settled = List.filled_by(day.size, at => lowest_near(levels, at))
-  bests: List<Clearness> = List.filled_by(day.size, at => capped(day[at].best, settled, at))
-  since_it_came = until_lifted(levels, bests, percent)
-  until_it_goes = until_lifted(levels.reversed(), bests.reversed(), percent).reversed()
+  undimmed: List<Clearness> = List.filled_by(day.size, at => capped(day[at].undimmed, settled, at))
+  since_it_came = until_lifted(levels, undimmed, percent)
+  until_it_goes = until_lifted(levels.reversed(), undimmed.reversed(), percent).reversed()
   List.filled_by(day.size, at => since_it_came[at] or until_it_goes[at])
 }
 
-// A dimming starts at a level that's over `percent` below its best. It ends when the light is back,
-// or is as far above that first level, since heat may keep it from coming all the way back.
-fn until_lifted(levels: [Clearness], bests: [Clearness], percent: Percent) -> List<Bool> {
+// A dimming starts at a level that's over `percent` below its undimmed one. It ends when the light
+// is back, or is as far above that first level, since heat may keep it from coming all the way
+// back.
+fn until_lifted(levels: [Clearness], undimmed: [Clearness], percent: Percent) -> List<Bool> {
   claim result.size == levels.size
 
   var dimmed = List<Bool>(), fell_from: Clearness = 0, fell_to: Clearness = 0
   for at, level in levels {
     if is_dimmer(level, fell_from, percent) and not is_dimmer(fell_to, level, percent) {
-      fell_from = max(fell_from, bests[at])
+      fell_from = max(fell_from, undimmed[at])
     } else {
-      fell_from = if is_dimmer(level, bests[at], percent) { bests[at] } else { 0 }
+      fell_from = if is_dimmer(level, undimmed[at], percent) { undimmed[at] } else { 0 }
       fell_to = level
     }
 
@@ -143,7 +148,7 @@ pub fn without_gain(day: [Glimpse], estimates: [ClearLight]) -> List<Glimpse> {
 
   // The gain is followed along the top of the levels, so that a flicker doesn't hide it.
   seen = day.map(glimpse => glimpse.level)
-  tops = List.filled_by(day.size, at => best_near(seen, at, within: settling))
+  tops = List.filled_by(day.size, at => highest_near(seen, at, within: settling))
   to_dusk = gains_since_peak(tops, estimates)
   to_dawn = gains_since_peak(tops.reversed(), estimates.reversed()).reversed()
   gains = List.filled_by(day.size, at => max(to_dusk[at], to_dawn[at]))
@@ -151,8 +156,8 @@ pub fn without_gain(day: [Glimpse], estimates: [ClearLight]) -> List<Glimpse> {
   levels: List<Clearness> = List.filled_by(day.size, at => seen[at] * no_gain / gains[at])
   List.filled_by(day.size, at => Glimpse {
     level: levels[at],
-    best: capped(day[at].best * no_gain / gains[at], levels, at),
-    is_clear: day[at].is_clear,
+    undimmed: capped(day[at].undimmed * no_gain / gains[at], levels, at),
+    keeps_up: day[at].keeps_up,
   })
 }
 
@@ -181,21 +186,21 @@ pub fn is_dimmer(level: Clearness, other: Clearness, percent: Percent) -> Bool {
   level * 100 < other * (100 - percent)
 }
 
-// Limits a moment's best to the highest of these levels within reach. Most moments have none, and
-// need no search.
-fn capped(best: Clearness, levels: [Clearness], at: Size) -> Clearness {
-  if best == 0 { 0 } else { min(best, best_near(levels, at)) }
+// Limits a moment's undimmed level to the highest of these levels within reach. Most moments have
+// none, and need no search.
+fn capped(undimmed: Clearness, levels: [Clearness], at: Size) -> Clearness {
+  if undimmed == 0 { 0 } else { min(undimmed, highest_near(levels, at)) }
 }
 
-pub fn best_near(levels: [Clearness], at: Size, within: Size = reach) -> Clearness {
+pub fn highest_near(levels: [Clearness], at: Size, within: Size = reach) -> Clearness {
   claim result == 0 or levels.has(result)
 
-  var best: Clearness = 0
+  var highest: Clearness = 0
   for level in levels[max(at - within, 0)..min(at + within + 1, levels.size)] {
-    best = max(best, level)
+    highest = max(highest, level)
   }
 
-  best
+  highest
 }
 
 fn lowest_near(levels: [Clearness], at: Size) -> Clearness {

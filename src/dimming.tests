@@ -1,5 +1,10 @@
-fn run(count: Size, level: Clearness, best: Clearness, is_clear: Bool = false) -> List<Glimpse> {
-  List.filled(count, Glimpse { level, best, is_clear })
+fn run(
+  count: Size,
+  level: Clearness,
+  undimmed: Clearness,
+  keeps_up: Bool = false,
+) -> List<Glimpse> {
+  List.filled(count, Glimpse { level, undimmed, keeps_up })
 }
 
 // Draws the moments that are over a tenth dimmer as `#`.
@@ -7,7 +12,7 @@ fn draw(day: [Glimpse]) -> Text {
   find(day, 10).map(is_dimmed => if is_dimmed { "#" } else { "." }).join("")
 }
 
-test "a moment is dimmed if it's over the limit below its best" {
+test "a moment is dimmed if it's over the limit below its undimmed level" {
   expect draw(run(1, 900, 1_000) + run(1, 899, 1_000)) == ".#"
   expect draw([]) == ""
 }
@@ -17,21 +22,21 @@ test "the light stays dimmed until it comes back, and was so until it rose" {
   expect draw(day) == "####.." and draw(day.reversed()) == "..####"
 }
 
-test "a dimming from a settled level lingers through clear moments, until the light lifts" {
-  day = run(5, 1_000, 1_000) + run(1, 700, 1_000) + run(2, 700, 700, is_clear: true)
+test "a dimming from a settled level lingers while the panel keeps up, until the light lifts" {
+  day = run(5, 1_000, 1_000) + run(1, 700, 1_000) + run(2, 700, 700, keeps_up: true)
   expect find_lingering(day + run(1, 777, 777), 10)[5..] == [true, true, true, true]
   expect find_lingering(day + run(1, 778, 778), 10)[5..] == [true, true, true, false]
   expect find_lingering(day.reversed(), 10) == find_lingering(day, 10).reversed()
 }
 
-test "a clear moment ends a dimming" {
-  day = run(1, 800, 1_000) + run(2, 800, 800) + run(1, 800, 800, is_clear: true) + run(2, 800, 800)
+test "a dimming ends when the panel keeps up" {
+  day = run(1, 800, 1_000) + run(2, 800, 800) + run(1, 800, 800, keeps_up: true) + run(2, 800, 800)
   expect draw(day) == "###..."
 }
 
 // The levels that are left, if the estimate falls by `step` from each sample to the next.
 fn steadied(levels: [Clearness], step: Int) -> List<Clearness> {
-  day = levels.map(level => Glimpse { level, best: 0, is_clear: false })
+  day = levels.map(level => Glimpse { level, undimmed: 0, keeps_up: false })
   estimates: List<ClearLight> = List.filled_by(day.size, at => 1_000 - at * step)
   left = without_gain(day, estimates).map(glimpse => glimpse.level)
   expect without_gain(day.reversed(), estimates.reversed()).map(glimpse => glimpse.level)

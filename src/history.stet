@@ -26,10 +26,10 @@ pub fn Losses.total(self) -> Int { @shade + @cloud + @dirt + @fault + @unexplain
 pub type Spot {
   pub readonly streak: List<Day> = [],
   pub readonly dipped: Size = 0,
-  hazy: Size = 0,  // the part of `dipped` that was under thin cloud
+  under_thin_cloud: Size = 0,  // a part of `dipped`
 }
   claim every i in 1..@streak.size { @streak[i - 1] < @streak[i] }
-  claim @hazy <= @dipped
+  claim @under_thin_cloud <= @dipped
 
 pub fn Spot.is_shade(self) -> Bool {
   // **Recurrence.** Shade takes three different days.
@@ -140,12 +140,12 @@ fn History.add_verdict(edit self, day: Day, verdict: Verdict, is_blocked_today: 
   @dirt += verdict.dirt
   @fault += verdict.fault
   @unexplained += verdict.unexplained
-  dip = verdict.dip + verdict.hazy_dip
+  dip = verdict.dip + verdict.thin_cloud_dip
   if verdict.sighting is :unknown and dip == 0 { return }
 
   edit spot = @spots.get_or_insert(verdict.cell, Spot {})
   spot.dipped += dip
-  spot.hazy += verdict.hazy_dip
+  spot.under_thin_cloud += verdict.thin_cloud_dip
   match verdict.sighting {
     :blocked => spot.see_blocked(day)
     :clear | :unblocked => if not is_blocked_today { spot.see_clear() }
@@ -154,13 +154,13 @@ fn History.add_verdict(edit self, day: Day, verdict: Verdict, is_blocked_today: 
 }
 
 // Once a spot is shade, all of its dips are, including those from before it was declared. Dips
-// anywhere else are cloud if they were hazy, and otherwise unexplained.
+// anywhere else are cloud if they were under thin cloud, and otherwise unexplained.
 pub fn History.losses(self) -> Losses {
   claim result.total() == @lost
   claim result.shade == @shade()
   claim result.dirt == @dirt and result.fault == @fault
   claim result.cloud
-    == @cloud + @spots.values().sum(spot => if spot.is_shade() { 0 } else { spot.hazy })
+    == @cloud + @spots.values().sum(spot => if spot.is_shade() { 0 } else { spot.under_thin_cloud })
 
   var losses = Losses { cloud: @cloud, dirt: @dirt, fault: @fault, unexplained: @unexplained }
   spots = @spots.values()
@@ -171,8 +171,8 @@ pub fn History.losses(self) -> Losses {
     if spot.is_shade() {
       losses.shade += spot.dipped
     } else {
-      losses.cloud += spot.hazy
-      losses.unexplained += spot.dipped - spot.hazy
+      losses.cloud += spot.under_thin_cloud
+      losses.unexplained += spot.dipped - spot.under_thin_cloud
     }
   }
 

@@ -32,7 +32,7 @@ pub data Comparison {
   expected: Expected,
   clearness: Clearness,
   neighbors_clearness: Clearness,
-  neighbors_best: Clearness,
+  neighbors_undimmed: Clearness,
   brightest_clearness: Clearness,
 } where output <= expected
 
@@ -51,28 +51,30 @@ pub fn Reading.outshines(self, other: Reading) -> Bool {
   @output * other.rating > other.output * @rating
 }
 
-// What the panels in a plane are measured against at one moment. `best` is the reference's own best
-// clearness within the hour. Another panel's wouldn't do, since when a shadow covers the clean
-// panels and leaves a dirty one as the reference, the roof hasn't dimmed.
+// What the panels in a plane are measured against at one moment.
 pub data Benchmark {
   reference: Reading,
   cell: Cell,
   clear: Daylight,
   light: Light,
-  clearness: Clearness,
-  best: Clearness,
-  brightest: Clearness,  // that of the brightest panel, which needn't be the reference
+  clearness: Clearness,  // the reference's
+  undimmed: Clearness,   // the level that the reference has dropped from within the hour, or 0
+  brightest: Clearness,  // the brightest panel's, which needn't be the reference
 }
 
-pub fn Benchmark.new(leaders: Leaders, cell: Cell, clear: Daylight, best: Clearness) -> Benchmark {
-  clearness = leaders.reference.clearness(clear)
+pub fn Benchmark.new(
+  leaders: Leaders,
+  cell: Cell,
+  clear: Daylight,
+  undimmed: Clearness,
+) -> Benchmark {
   Benchmark {
     reference: leaders.reference,
     cell,
     clear,
     light: light_at(leaders.reference.level(), clear),
-    clearness,
-    best: max(best, clearness),
+    clearness: leaders.reference.clearness(clear),
+    undimmed,
     brightest: leaders.brightest.clearness(clear),
   }
 }
@@ -89,12 +91,12 @@ pub fn Benchmark.compare(self, reading: Reading) -> Comparison {
     expected: expected_output(reading, @reference),
     clearness: reading.clearness(@clear),
     neighbors_clearness: @clearness,
-    neighbors_best: @best,
+    neighbors_undimmed: @undimmed,
     brightest_clearness: @brightest,
   }
 }
 
-pub proof fn clouds_over(readings: [Reading], cell: Cell, clear: Daylight, best: Clearness) {
+pub proof fn clouds_over(readings: [Reading], cell: Cell, clear: Daylight, undimmed: Clearness) {
   require readings.size >= 2
 
   // **Even cloud.** If the panels are all dimmed alike, by however much, none has lost anything.
@@ -102,7 +104,7 @@ pub proof fn clouds_over(readings: [Reading], cell: Cell, clear: Daylight, best:
     every b in readings { a.output * b.rating == b.output * a.rating }
   } {
     every reading in readings {
-      Benchmark(leaders_of(readings, clear), cell, clear, best).compare(reading).expected
+      Benchmark(leaders_of(readings, clear), cell, clear, undimmed).compare(reading).expected
         == reading.output
     }
   }
@@ -112,7 +114,8 @@ pub proof fn clouds_over(readings: [Reading], cell: Cell, clear: Daylight, best:
     reading.output * 12 * 100 < 65 * (clear.direct + clear.scattered) * reading.rating
   } {
     every reading in readings {
-      Benchmark(leaders_of(readings, clear), cell, clear, best).compare(reading).light is not :sunny
+      Benchmark(leaders_of(readings, clear), cell, clear, undimmed).compare(reading).light
+        is not :sunny
     }
   }
 }

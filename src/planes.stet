@@ -57,11 +57,11 @@ fn benchmarks(panels: [Panel], plane: Plane, samples: [Sample]) -> List<Benchmar
   daylights = samples.map(sample => sky.clear_daylight(sample.sun, plane))
   List.filled_by(samples.size, at => {
     leaders = try leaders_in(panels, plane, members, samples[at], daylights[at])
-    best = max(
-      best_clearness(panels, leaders.reference.panel, samples, daylights, at, way: -1),
-      best_clearness(panels, leaders.reference.panel, samples, daylights, at, way: 1),
+    undimmed = max(
+      undimmed_level(panels, leaders.reference.panel, samples, daylights, at, way: -1),
+      undimmed_level(panels, leaders.reference.panel, samples, daylights, at, way: 1),
     )
-    some(Benchmark(leaders, sky.cell_of(samples[at].sun), daylights[at], best))
+    some(Benchmark(leaders, sky.cell_of(samples[at].sun), daylights[at], undimmed))
   })
 }
 
@@ -110,7 +110,7 @@ pub fn compare(
 
     if by_sample[at] is some(benchmark) and reading_of(panels, position, sample) is some(reading) {
       comparison = benchmark.compare(reading)
-      prove if comparison.neighbors_clearness * 100 >= 92 * comparison.neighbors_best {
+      prove if comparison.neighbors_clearness * 100 >= 92 * comparison.neighbors_undimmed {
         not PanelDay { ..day, panel: benchmark.reference.panel }.has_dimmed(at)
       }
 
@@ -249,7 +249,7 @@ type Way = Int where it == -1 or it == 1
 // gain on the estimate as the sun sinks, so a time only counts if the light has really dropped from
 // it, and is still down. A reading that's too high to believe counts too, since it still shows that
 // this sensor has dimmed.
-fn best_clearness(
+fn undimmed_level(
   panels: [Panel],
   position: Size,
   samples: [Sample],
@@ -269,10 +269,10 @@ fn best_clearness(
   }
 
   now = sent_reading(panels, position, samples[at]) else return 0
-  var best: Clearness = 0, highest_between = now.clearness(daylights[at]), low = now.output
+  var undimmed: Clearness = 0, highest_between = now.clearness(daylights[at]), low = now.output
   for steps in 1..=dimming.reach {
     spec last = at + (steps - 1) * way
-    spec is_dimmed = day.clearness(at) * 100 < 92 * best
+    spec is_dimmed = day.clearness(at) * 100 < 92 * undimmed
 
     invariant highest_between >= day.clearness(at)
     invariant not day.is_read(at)
@@ -289,7 +289,7 @@ fn best_clearness(
     is_sudden = samples[near - way].outputs[position] is not none
       and highest_between * 100 < clearness * (100 - sudden_percent)
     if is_sudden or low * 100 < reading.output * (100 - min_change_percent) {
-      best = max(best, clearness)
+      undimmed = max(undimmed, clearness)
     }
 
     // A drop doesn't count if the light has come back since. Beyond a cloud's edge, it has to be on
@@ -299,5 +299,5 @@ fn best_clearness(
     if reading.is_credible() { highest_between = max(highest_between, clearness) }
   }
 
-  best
+  undimmed
 }

@@ -20,9 +20,9 @@ test "a panel on its own isn't compared" {
   expect first_panel([south, south], at_noon(1, [10_000, none])).is_empty()
 }
 
-test "the neighbors' best is that of the reference itself, within an hour" {
+test "the neighbors' undimmed level is one that the reference itself has had within an hour" {
   bright = at_noon(1, [33_270, 26_640])
   day = bright + at_noon(25, [10_000, 19_970]) + bright
-  bests = first_panel([south, south], day).map(comparison => Int(comparison.neighbors_best))
-  expect bests == [1_000] + List.filled(12, 800) + [600] + List.filled(12, 800) + [1_000]
+  undimmed = first_panel([south, south], day).map(comparison => Int(comparison.neighbors_undimmed))
+  expect undimmed == [0] + List.filled(12, 800) + [0] + List.filled(12, 800) + [0]
 }

@@ -223,8 +223,8 @@ test "a cloud that has gone, or the glare at its edges, doesn't hide a later sha
 test "a tree's shadow under thin cloud adds to its cost, but not to its three days" {
   clear_days = each(2, 3)
   found = survey(5, six_panels, (day, panel, sun) => {
-    is_hazy = day >= clear_days and sun.azimuth >= 2_050
-    tree_percent(panel, sun) * (if is_hazy { 80 } else { 100 }) / 100
+    is_under_thin_cloud = day >= clear_days and sun.azimuth >= 2_050
+    tree_percent(panel, sun) * (if is_under_thin_cloud { 80 } else { 100 }) / 100
   })
 
   expect found.roof.losses.shade == if clear_days == 3 { found.roof.lost } else { 0 }

@@ -1,7 +1,7 @@
 part of causes
 
 // A day's first verdicts are clear no more often than its final ones.
-proof fn was_hazy_too(
+proof fn was_dimmed_too(
   day: [Comparison],
   before: [Verdict],
   after: [Verdict],
@@ -13,7 +13,7 @@ proof fn was_hazy_too(
     if verdict.sighting is :clear { after[i].sighting is :clear }
   }
 
-  claim if stays_hazy(day, after, first, last, level) {
-    stays_hazy(day, before, first, last, level)
+  claim if stays_dimmed(day, after, first, last, level) {
+    stays_dimmed(day, before, first, last, level)
   }
 }

@@ -32,11 +32,11 @@ spec fn is_benchmark_at(
     and (benchmark.light is :faint or scene.level(panel) >= 30)
     and (benchmark.light is not :sunny
       or (scene.clear().direct >= 100 and scene.is_in_sunshine(panel)))
-    and is_best_near(benchmark.best, PanelDay { panels, panel, samples }, at)
+    and is_undimmed_level(benchmark.undimmed, PanelDay { panels, panel, samples }, at)
 }
 
-spec fn is_best_near(best: Int, day: PanelDay, at: Int) -> Bool {
-  if day.has_dimmed(at) { day.clearness(at) * 100 < 92 * best }
+spec fn is_undimmed_level(undimmed: Int, day: PanelDay, at: Int) -> Bool {
+  if day.has_dimmed(at) { day.clearness(at) * 100 < 92 * undimmed }
 }
 
 spec fn is_comparison_at(comparison: Comparison, day: PanelDay, at: Int) -> Bool {
@@ -49,7 +49,7 @@ spec fn is_comparison_at(comparison: Comparison, day: PanelDay, at: Int) -> Bool
     and comparison.clearness == day.clearness(at)
     and (comparison.light is :faint or scene.is_lit())
     and if comparison.light is :sunny
-        and comparison.neighbors_clearness * 100 >= 92 * comparison.neighbors_best {
+        and comparison.neighbors_clearness * 100 >= 92 * comparison.neighbors_undimmed {
           scene.clear().direct >= 100 and not day.is_under_cloud(at)
         }
 }
