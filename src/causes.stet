@@ -1,18 +1,15 @@
 // Explains one panel's losses over one day. Whether a dip is shade can't be known from one day, so
 // that's left to history.stet.
-part proofs/causes
-
 import ./dimming { Clearness, Glimpse }
 import ./neighbors { Comparison, Expected }
 import ./samples { Output }
 import ./sky { Cell, Incidence }
+import ./specs/long_clouds { covers_long_clouds }
+import ./thin_cloud
 
 // Even in deep shade a panel gets scattered light, so one that makes less than this isn't working.
 const dead_percent = 2
 const min_dip_percent = 15
-
-// A shadow leaves the brightest panels alone, so if they dim by more than this, there's a cloud.
-const thin_cloud_percent = 8
 
 // An inverter at its limit may wander by this much.
 const near_peak_percent = 8
@@ -79,36 +76,6 @@ pub spec fn is_too_clean_for(clean: Comparison, dip: Comparison) -> Bool {
   }
 }
 
-// The level that the neighbors have dimmed from in direct sun, or 0 if they haven't.
-spec fn dimmed_from(day: [Comparison], at: Int) -> Int {
-  moment = day.get(at) else return 0
-  is_dimmed = 0 < moment.neighbors_clearness * 100 < 92 * moment.neighbors_undimmed
-  if is_dimmed { moment.neighbors_undimmed } else { 0 }
-}
-
-// The highest level that they've dimmed from both at a moment and at one that's next to it.
-spec fn cloud_edge(day: [Comparison], at: Int) -> Int {
-  min(dimmed_from(day, at), max(dimmed_from(day, at - 1), dimmed_from(day, at + 1)))
-}
-
-// Whether, from one moment through another, the neighbors stay over 8% below a level, and the
-// panel is never seen to keep up with them in sunshine.
-spec fn stays_dimmed(
-  day: [Comparison],
-  verdicts: [Verdict],
-  first: Int,
-  last: Int,
-  level: Int,
-) -> Bool {
-  every at, moment in day {
-    if first <= at <= last {
-      moment.neighbors_clearness * 100 < 92 * level
-        and at < verdicts.size
-        and verdicts[at].sighting is not :clear
-    }
-  }
-}
-
 // The comparisons are one panel's, in order of time.
 pub fn judge_day(day: [Comparison]) -> List<Verdict> {
   claim result.size == day.size
@@ -139,22 +106,17 @@ pub fn judge_day(day: [Comparison]) -> List<Verdict> {
 
   // **Long cloud.** A thin cloud that was seen to come or to go is no sighting, however long it
   // stays.
-  claim every last in 0..day.size {
-    every first in 0..=last {
-      (if stays_dimmed(day, result, first, last, cloud_edge(day, first)) {
-        result[last].sighting is not :blocked
-      })
-        and (if stays_dimmed(day, result, first, last, cloud_edge(day, last)) {
-          result[first].sighting is not :blocked
-        })
-    }
-  }
+  claim covers_long_clouds(
+    day,
+    result.map(verdict => verdict.sighting is :clear),
+    result.map(verdict => verdict.sighting is not :blocked),
+  )
 
   baseline = baseline_of(day)
   verdicts = day.map(comparison => judge(comparison, baseline))
   if verdicts.all(verdict => verdict.dip == 0) { return verdicts }
 
-  is_under_thin_cloud = thin_cloud_moments(day, verdicts)
+  is_under_thin_cloud = thin_cloud.find(day, verdicts.map(verdict => verdict.sighting is :clear))
   has_fallen = fallen_moments(day, verdicts)
   dirt = max(baseline.shortfall, shortfall_at_best(day))
   shared_dirt = shortfall_from_brightest(day)
@@ -188,77 +150,12 @@ pub fn judge_day(day: [Comparison]) -> List<Verdict> {
     verdict
   })
 
-  prove every i, verdict in judged {
-    if verdict.sighting is :blocked { not is_under_thin_cloud[i] }
-  }
-
-  prove every last in 0..day.size {
-    every first in 0..=last {
-      (if stays_dimmed(day, judged, first, last, cloud_edge(day, first)) {
-        is_under_thin_cloud[last]
-      })
-        and (if stays_dimmed(day, judged, first, last, cloud_edge(day, last)) {
-          is_under_thin_cloud[first]
-        })
-    }
-  } by {
-    was_dimmed_too(day, verdicts, judged, first, last, cloud_edge(day, first))
-    was_dimmed_too(day, verdicts, judged, first, last, cloud_edge(day, last))
-  }
-
   judged
 }
 
 // Whether something holds at a moment, and at the one before or after it too.
 fn lasts(holds: [Bool], at: Size) -> Bool {
   holds[at] and ((at > 0 and holds[at - 1]) or (at + 1 < holds.size and holds[at + 1]))
-}
-
-// Says for each moment whether the neighbors were dimmed too.
-fn thin_cloud_moments(day: [Comparison], verdicts: [Verdict]) -> List<Bool> {
-  require verdicts.size == day.size
-
-  claim result.size == day.size
-  claim every last in 0..day.size {
-    every first in 0..=last {
-      (if stays_dimmed(day, verdicts, first, last, cloud_edge(day, first)) { result[last] })
-        and (if stays_dimmed(day, verdicts, first, last, cloud_edge(day, last)) { result[first] })
-    }
-  }
-
-  claim every i, moment in day {
-    if verdicts[i].sighting is not :clear and not result[i] {
-      moment.neighbors_clearness * 100 >= 92 * moment.neighbors_undimmed
-    }
-  }
-
-  is_dim = day.map(moment => {
-    dimming.is_dimmer(moment.neighbors_clearness, moment.neighbors_undimmed, thin_cloud_percent)
-  })
-
-  // A longer cloud only begins from a level that two samples in a row have dimmed from, since one
-  // may just lack the usual reference's reading. Dawn and dusk, with no direct sun, begin none.
-  fell_from: List<Clearness> = List.filled_by(day.size, i => {
-    if is_dim[i] and day[i].neighbors_clearness > 0 { day[i].neighbors_undimmed } else { 0 }
-  })
-
-  glimpses = List.filled_by(day.size, i => Glimpse {
-    level: day[i].neighbors_clearness,
-    undimmed: min(fell_from[i], max(fell_from.get(i - 1) else 0, fell_from.get(i + 1) else 0)),
-    keeps_up: verdicts[i].sighting is :clear,
-  })
-
-  if glimpses.all(glimpse => glimpse.undimmed == 0) { return is_dim }
-
-  // A cloud has only lifted once it has both ways, since what's taken for a gain may not be one.
-  steadied = dimming.without_gain(glimpses, day.map(comparison => comparison.clear_light))
-  found = [
-    dimming.find(glimpses, thin_cloud_percent),
-    dimming.find(steadied, thin_cloud_percent),
-    dimming.find_lingering(glimpses, thin_cloud_percent),
-    dimming.find_lingering(steadied, thin_cloud_percent),
-  ]
-  List.filled_by(day.size, i => is_dim[i] or found.any(is_dimmed => is_dimmed[i]))
 }
 
 // Says for each moment whether the panel itself was dimmed. It can also fall behind because its

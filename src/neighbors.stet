@@ -1,7 +1,7 @@
 // Compares the panels in one plane with the brightest of them, at one moment.
 import ./dimming { Clearness }
-import ./roofs { Watts }
-import ./samples { Output }
+import ./roofs { Panel, Watts }
+import ./samples { Output, Sample }
 import ./sky { Cell, ClearLight, Daylight, Incidence }
 
 // Levels are in thousandths of a panel's rating, so they're on the same scale as Daylight.
@@ -14,6 +14,10 @@ const min_panels_to_skip_brightest = 4
 
 // `panel` is a position in the roof's layout.
 pub data Reading { panel: Size, rating: Watts, output: Output }
+
+pub fn sent_reading(panels: [Panel], position: Size, sample: Sample) -> Reading? {
+  Reading { panel: position, rating: panels[position].rating, output: try sample.outputs[position] }
+}
 
 pub type Light =
   | sunny     // An obstacle would cast a shadow.

@@ -2,21 +2,15 @@
 part proofs/planes
 
 import ./causes
-import ./dimming { Clearness }
 import ./gaps { Sunlit }
-import ./neighbors { Benchmark, Comparison, Leaders, Reading }
+import ./neighbors { Benchmark, Comparison, Leaders, Reading, sent_reading }
 import ./roofs { Panel, Plane }
 import ./samples { Sample }
 import ./sky { Daylight }
 import ./specs/likely_costs
 import ./specs/scenes { Scene }
 import ./specs/shadows { PanelDay }
-
-// A smaller difference between two of a panel's outputs could be noise.
-const min_change_percent = 4
-
-// A cloudless sky doesn't lose this much to the estimate from one sample to the next.
-const sudden_percent = 8
+import ./thin_cloud
 
 pub fn benchmarks_by_plane(panels: [Panel], samples: [Sample]) -> Map<Plane, List<Benchmark?>> {
   claim every plane, found in result { are_benchmarks(found, panels, plane, samples) }
@@ -57,10 +51,7 @@ fn benchmarks(panels: [Panel], plane: Plane, samples: [Sample]) -> List<Benchmar
   daylights = samples.map(sample => sky.clear_daylight(sample.sun, plane))
   List.filled_by(samples.size, at => {
     leaders = try leaders_in(panels, plane, members, samples[at], daylights[at])
-    undimmed = max(
-      undimmed_level(panels, leaders.reference.panel, samples, daylights, at, way: -1),
-      undimmed_level(panels, leaders.reference.panel, samples, daylights, at, way: 1),
-    )
+    undimmed = thin_cloud.undimmed_level(panels, leaders.reference.panel, samples, daylights, at)
     some(Benchmark(leaders, sky.cell_of(samples[at].sun), daylights[at], undimmed))
   })
 }
@@ -236,68 +227,4 @@ fn leaders_in(
 fn reading_of(panels: [Panel], position: Size, sample: Sample) -> Reading? {
   reading = try sent_reading(panels, position, sample)
   if reading.is_credible() { reading } else { none }
-}
-
-pub fn sent_reading(panels: [Panel], position: Size, sample: Sample) -> Reading? {
-  Reading { panel: position, rating: panels[position].rating, output: try sample.outputs[position] }
-}
-
-// Backward or forward through a day.
-type Way = Int where it == -1 or it == 1
-
-// The level that a panel has dimmed from, in the hour on one side of a sample. A cloudless sky can
-// gain on the estimate as the sun sinks, so a time only counts if the light has really dropped from
-// it, and is still down. A reading that's too high to believe counts too, since it still shows that
-// this sensor has dimmed.
-fn undimmed_level(
-  panels: [Panel],
-  position: Size,
-  samples: [Sample],
-  daylights: [Daylight],
-  at: Size,
-  way: Way,
-) -> Clearness {
-  proved require position < panels.size
-    and daylights.size == samples.size
-    and every near, sample in samples {
-      sky.estimate_daylight(sample.sun, panels[position].plane) == daylights[near]
-    }
-
-  spec day = PanelDay { panels, panel: position, samples }
-  claim every near in min(at, at + 12 * way)..=max(at, at + 12 * way) {
-    if day.has_dropped(near, at) { day.clearness(at) * 100 < 92 * result }
-  }
-
-  now = sent_reading(panels, position, samples[at]) else return 0
-  var undimmed: Clearness = 0, highest_between = now.clearness(daylights[at]), low = now.output
-  for steps in 1..=dimming.reach {
-    spec last = at + (steps - 1) * way
-    spec is_dimmed = day.clearness(at) * 100 < 92 * undimmed
-
-    invariant highest_between >= day.clearness(at)
-    invariant not day.is_read(at)
-      or any done in min(at, last)..=max(at, last) { highest_between == day.clearness(done) }
-
-    invariant is_dimmed or not day.is_read(at) or every done in min(at, last)..=max(at, last) {
-      not day.has_dropped(done, at) and if day.stays_down(done, at) { low <= day.output(done) }
-    }
-
-    near = at + steps * way
-    sample = samples.get(near) else break
-    reading = sent_reading(panels, position, sample) else continue
-    clearness = reading.clearness(daylights[near])
-    is_sudden = samples[near - way].outputs[position] is not none
-      and highest_between * 100 < clearness * (100 - sudden_percent)
-    if is_sudden or low * 100 < reading.output * (100 - min_change_percent) {
-      undimmed = max(undimmed, clearness)
-    }
-
-    // A drop doesn't count if the light has come back since. Beyond a cloud's edge, it has to be on
-    // the way to that edge.
-    has_come_back = clearness * 100 < highest_between * (100 - min_change_percent)
-    if is_sudden or (reading.output < low and not has_come_back) { low = reading.output }
-    if reading.is_credible() { highest_between = max(highest_between, clearness) }
-  }
-
-  undimmed
 }

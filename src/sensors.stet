@@ -3,8 +3,7 @@
 // day.
 part proofs/sensors
 
-import ./neighbors { Reading }
-import ./planes { sent_reading }
+import ./neighbors { Reading, sent_reading }
 import ./roofs { Panel }
 import ./samples { Height, Output, Sample }
 import ./specs/misreadings { is_producing, only_gives }
