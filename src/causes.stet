@@ -1,9 +1,10 @@
 // Explains one panel's losses over one day. Whether a dip is shade can't be known from one day, so
 // that's left to history.stet.
-import ./dimming { Clearness, Glimpse }
+import ./dimming { Glimpse }
+import ./dirt { Dirt, share_of_reference, Shortfall }
 import ./neighbors { Comparison, Expected }
 import ./samples { Output }
-import ./sky { Cell, Incidence }
+import ./sky { Cell }
 import ./specs/long_clouds { covers_long_clouds }
 import ./thin_cloud
 
@@ -20,9 +21,6 @@ const min_steady_samples = 36
 // A panel that's further behind than this even at its best may have been shaded whenever the sun
 // was out.
 const max_judged_shortfall = 500
-
-// How far a panel is behind its neighbors, in thousandths.
-type Shortfall = Int where 0 <= it <= 1_000
 
 type Condition = healthy | dirty | faulty | doubtful
 
@@ -118,19 +116,12 @@ pub fn judge_day(day: [Comparison]) -> List<Verdict> {
 
   is_under_thin_cloud = thin_cloud.find(day, verdicts.map(verdict => verdict.sighting is :clear))
   has_fallen = fallen_moments(day, verdicts)
-  dirt = max(baseline.shortfall, shortfall_at_best(day))
-  shared_dirt = shortfall_from_brightest(day)
+  dirt = Dirt(day, baseline.shortfall)
   peak = peak_of(day)
   looks_shaded = List.filled_by(day.size, i => {
     verdicts[i].dip > 0
       and has_fallen[i]
-      and is_beyond_dirt(day[i].output, day[i].expected, day[i].incidence, dirt)
-      and is_beyond_dirt(
-        day[i].clearness,
-        day[i].brightest_clearness,
-        day[i].incidence,
-        shared_dirt,
-      )
+      and not dirt.could_explain(day[i])
       and is_below_peak(day[i], peak)
   })
 
@@ -143,7 +134,9 @@ pub fn judge_day(day: [Comparison]) -> List<Verdict> {
     // the edge of a cloud.
     if lasts(is_shadow, i) {
       verdict.sighting = :blocked
-    } else if verdicts[i].dip > 0 and not looks_shaded[i] and dirt <= max_judged_shortfall {
+    } else if verdicts[i].dip > 0
+        and not looks_shaded[i]
+        and dirt.against_reference <= max_judged_shortfall {
       verdict.sighting = :unblocked
     }
 
@@ -183,43 +176,6 @@ fn fallen_moments(day: [Comparison], verdicts: [Verdict]) -> List<Bool> {
   })
 
   dimming.find(glimpses, min_dip_percent)
-}
-
-// How far the panel's best of the day is behind its neighbors' best. This shows dirt that the
-// baseline misses, when a shadow holds the neighbors back for hours.
-fn shortfall_at_best(day: [Comparison]) -> Shortfall {
-  var own: Clearness = 0, theirs: Clearness = 0
-  for comparison in day {
-    own = max(own, comparison.clearness)
-    theirs = max(theirs, comparison.neighbors_clearness)
-  }
-
-  shortfall_of(own, theirs)
-}
-
-// The same against the brightest panels. This shows dirt that the reference has too, as it does
-// where just one panel is clean. Their best has to last for two samples, so that one wild reading
-// doesn't make every other panel look dirty.
-fn shortfall_from_brightest(day: [Comparison]) -> Shortfall {
-  var own: Clearness = 0, theirs: Clearness = 0, before: Clearness = 0
-  for comparison in day {
-    own = max(own, comparison.clearness)
-    theirs = max(theirs, min(before, comparison.brightest_clearness))
-    before = comparison.brightest_clearness
-  }
-
-  shortfall_of(own, theirs)
-}
-
-fn shortfall_of(own: Clearness, theirs: Clearness) -> Shortfall {
-  if own >= theirs { 0 } else { (theirs - own) * 1_000 / theirs }
-}
-
-// Slanting light takes a longer path through dirt, so a dirty panel falls further behind at the
-// same hours each day. At worst, its shortfall grows in proportion to that path.
-fn is_beyond_dirt(own: Size, theirs: Size, incidence: Incidence, dirt: Shortfall) -> Bool {
-  left_by_dirt = theirs * (incidence - dirt)
-  own * incidence * 100 < left_by_dirt * (100 - min_dip_percent)
 }
 
 pub fn peak_of(day: [Comparison]) -> Output {
@@ -285,9 +241,7 @@ fn judge(comparison: Comparison, baseline: Baseline) -> Verdict {
 fn could_be_dirt(comparison: Comparison, baseline: Baseline) -> Bool {
   comparison.light is :sunny
     and condition_of(baseline.shortfall, is_steady: true) is :dirty
-    and not is_beyond_dirt(
-      comparison.output, comparison.expected, comparison.incidence, baseline.shortfall,
-    )
+    and not share_of_reference(comparison).is_beyond(baseline.shortfall, comparison.incidence)
 }
 
 pub fn is_dead(comparison: Comparison) -> Bool {
@@ -306,7 +260,7 @@ fn baseline_of(day: [Comparison]) -> Baseline {
   var shortfalls = List<Shortfall>()
   for comparison in day {
     if comparison.light is :faint or comparison.expected == 0 or is_dead(comparison) { continue }
-    shortfalls.push(comparison.lost() * 1_000 / comparison.expected)
+    shortfalls.push(share_of_reference(comparison).shortfall())
   }
 
   if shortfalls.is_empty() { return Baseline { shortfall: 0, condition: :doubtful } }
