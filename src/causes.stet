@@ -22,14 +22,14 @@ const min_steady_samples = 36
 // was out.
 const max_judged_shortfall = 500
 
-type Condition = healthy | dirty | faulty | doubtful
-
-// What the panel falls short by even at its best times of the day.
-data Baseline { shortfall: Shortfall, condition: Condition }
-
-// What a moment says about whether something stands between the panel and the sun. `unblocked`
-// means that the panel is behind, but not in the way that a shadow would leave it.
-pub type Sighting = blocked | clear | unblocked | unknown
+// What a moment says about whether something stands between the panel and the sun. Both of the
+// middle two say that nothing does, and break a cell's three days. But only `keeps_up` shows that a
+// dimming is over, since a panel that's behind for another reason may be under a cloud as well.
+pub type Sighting =
+  | blocked
+  | keeps_up
+  | behind_without_shadow  // Dirt or a limit could explain it, or only the neighbors have changed.
+  | unknown
 
 // One comparison's loss, split by cause. A `dip` is a loss in sunshine that may turn out to be
 // shade. A `thin_cloud_dip` is one under thin cloud, which may have fallen unevenly.
@@ -106,147 +106,54 @@ pub fn judge_day(day: [Comparison]) -> List<Verdict> {
   // stays.
   claim covers_long_clouds(
     day,
-    result.map(verdict => verdict.sighting is :clear),
+    result.map(verdict => verdict.sighting is :keeps_up),
     result.map(verdict => verdict.sighting is not :blocked),
   )
 
   baseline = baseline_of(day)
-  verdicts = day.map(comparison => judge(comparison, baseline))
-  if verdicts.all(verdict => verdict.dip == 0) { return verdicts }
-
-  is_under_thin_cloud = thin_cloud.find(day, verdicts.map(verdict => verdict.sighting is :clear))
-  has_fallen = fallen_moments(day, verdicts)
-  dirt = Dirt(day, baseline.shortfall)
-  peak = peak_of(day)
-  looks_shaded = List.filled_by(day.size, i => {
-    verdicts[i].dip > 0
-      and has_fallen[i]
-      and not dirt.could_explain(day[i])
-      and is_below_peak(day[i], peak)
-  })
-
-  is_shadow = List.filled_by(day.size, i => looks_shaded[i] and not is_under_thin_cloud[i])
-  judged = List.filled_by(day.size, i => {
-    var verdict = verdicts[i]
-    if is_under_thin_cloud[i] { swap(edit verdict.dip, edit verdict.thin_cloud_dip) }
-
-    // A shadow takes a while to cross a panel. A dip in just one sample is more likely a bird or
-    // the edge of a cloud.
-    if lasts(is_shadow, i) {
-      verdict.sighting = :blocked
-    } else if verdicts[i].dip > 0
-        and not looks_shaded[i]
-        and dirt.against_reference <= max_judged_shortfall {
-      verdict.sighting = :unblocked
-    }
-
-    verdict
-  })
-
-  judged
+  standings = day.map(moment => standing_of(moment, baseline))
+  dips = examine_dips(day, baseline, standings)
+  List.filled_by(day.size, i => judge(day[i], baseline, standings[i], dips[i]))
 }
 
-// Whether something holds at a moment, and at the one before or after it too.
-fn lasts(holds: [Bool], at: Size) -> Bool {
-  holds[at] and ((at > 0 and holds[at - 1]) or (at + 1 < holds.size and holds[at + 1]))
-}
+// The baseline's part of the loss goes to the panel's condition, and the rest by how it stands.
+fn judge(moment: Comparison, baseline: Baseline, standing: Standing, dip: Dip) -> Verdict {
+  claim result.cell == moment.cell
+  claim result.total() == moment.expected - moment.output
 
-// Says for each moment whether the panel itself was dimmed. It can also fall behind because its
-// neighbors brighten, as a dirty one does when a shadow leaves them.
-fn fallen_moments(day: [Comparison], verdicts: [Verdict]) -> List<Bool> {
-  require verdicts.size == day.size
-
-  claim result.size == day.size
-  claim every i, moment in day {
-    if result[i] {
-      any other in day { moment.clearness * 100 < 85 * other.clearness }
-    }
+  var verdict = Verdict { cell: moment.cell }
+  steady = if standing is :too_dark | :dead { 0 } else { baseline.steady_loss(moment) }
+  match baseline.condition {
+    :dirty => verdict.dirt = steady
+    :faulty => verdict.fault = steady
+    :healthy | :maybe_dirty | :doubtful => verdict.unexplained = steady
   }
 
-  // A shaded panel seems to keep up for a sample if the only one in the sun isn't read.
-  is_clear = verdicts.map(verdict => verdict.sighting is :clear)
-  levels = day.map(comparison => comparison.clearness)
-  glimpses = List.filled_by(day.size, i => {
-    keeps_up = lasts(is_clear, i)
-    Glimpse {
-      level: levels[i],
-      undimmed: if keeps_up { 0 } else { dimming.highest_near(levels, i) },
-      keeps_up,
-    }
-  })
-
-  dimming.find(glimpses, min_dip_percent)
-}
-
-pub fn peak_of(day: [Comparison]) -> Output {
-  claim result == 0 or any moment in day { moment.output == result }
-  claim every moment in day { moment.output <= result }
-
-  var peak: Output = 0
-  for comparison in day { peak = max(peak, comparison.output) }
-
-  peak
-}
-
-// A panel that's held to a limit falls behind at the same hours each day, but it's then making the
-// most that it ever does.
-fn is_below_peak(comparison: Comparison, peak: Output) -> Bool {
-  comparison.output * 100 < peak * (100 - near_peak_percent)
-}
-
-fn judge(comparison: Comparison, baseline: Baseline) -> Verdict {
-  claim result.cell == comparison.cell
-    and result.sighting is not :blocked
-    and result.thin_cloud_dip == 0
-  claim result.total() == comparison.expected - comparison.output
-  claim if result.dip > 0 {
-    could_be_shade(comparison)
-      and comparison.output * 100 <= 85 * comparison.expected
-      and result.sighting is :unknown
-      and baseline.condition is not :doubtful
+  rest = moment.lost() - steady
+  match standing {
+    :dips if dip.is_under_thin_cloud => verdict.thin_cloud_dip = rest
+    :dips => verdict.dip = rest
+    :dips_in_cloud => verdict.cloud = rest
+    :dead => verdict.fault += rest
+    :too_dark | :keeps_up | :looks_dirty | :unjudged => verdict.unexplained += rest
   }
 
-  cell = comparison.cell
-  lost = comparison.lost()
-  if comparison.light is :faint { return Verdict { cell, unexplained: lost } }
-  if is_dead(comparison) { return Verdict { cell, fault: lost } }
-
-  steady = min(lost, comparison.expected * baseline.shortfall / 1_000)
-  var verdict = match baseline.condition {
-    :healthy => Verdict { cell, unexplained: steady }
-    :dirty => Verdict { cell, dirt: steady }
-    :faulty => Verdict { cell, fault: steady }
-    :doubtful => {
-      sighting: Sighting = if could_be_dirt(comparison, baseline) { :unblocked } else { :unknown }
-      return Verdict { cell, sighting, unexplained: lost }
-    }
-  }
-
-  extra = lost - steady
-  is_dip = extra * 100 >= min_dip_percent * (comparison.expected - steady)
-  match comparison.light {
-    :sunny if is_dip => verdict.dip = extra
-    :sunny => {
-      verdict.unexplained += extra
-      verdict.sighting = :clear
-    }
-    :cloudy if is_dip => verdict.cloud = extra
-    :cloudy | :indirect | :faint => verdict.unexplained += extra
+  verdict.sighting = match standing {
+    :dips => dip.sighting
+    :keeps_up => :keeps_up
+    :looks_dirty => :behind_without_shadow
+    :too_dark | :dead | :dips_in_cloud | :unjudged => :unknown
   }
 
   verdict
 }
 
-// Whether the sun is out, and the loss would be dirt's if the day had enough samples to say so.
-fn could_be_dirt(comparison: Comparison, baseline: Baseline) -> Bool {
-  comparison.light is :sunny
-    and condition_of(baseline.shortfall, is_steady: true) is :dirty
-    and not share_of_reference(comparison).is_beyond(baseline.shortfall, comparison.incidence)
-}
+// ## The baseline
 
-pub fn is_dead(comparison: Comparison) -> Bool {
-  comparison.output * 100 < dead_percent * comparison.expected
-}
+type Condition = healthy | dirty | faulty | maybe_dirty | doubtful
+
+// What the panel falls short by even at its best times of the day.
+data Baseline { shortfall: Shortfall, condition: Condition }
 
 // Dirt and faults last all day, and a shadow moves on. So the baseline is the shortfall that nine
 // tenths of the day's samples reach.
@@ -258,9 +165,9 @@ fn baseline_of(day: [Comparison]) -> Baseline {
   }
 
   var shortfalls = List<Shortfall>()
-  for comparison in day {
-    if comparison.light is :faint or comparison.expected == 0 or is_dead(comparison) { continue }
-    shortfalls.push(share_of_reference(comparison).shortfall())
+  for moment in day {
+    if moment.light is :faint or moment.expected == 0 or is_dead(moment) { continue }
+    shortfalls.push(share_of_reference(moment).shortfall())
   }
 
   if shortfalls.is_empty() { return Baseline { shortfall: 0, condition: :doubtful } }
@@ -272,8 +179,146 @@ fn baseline_of(day: [Comparison]) -> Baseline {
 // A failed bypass diode costs a third of a panel. A steady loss of over half could as well be snow,
 // or a shadow that lasts a whole winter's day.
 table condition_of(shortfall: Shortfall, is_steady: Bool) -> Condition {
-  0..=39    | _    => :healthy
-  40..=249  | true => :dirty
-  250..=500 | true => :faulty
-  _         | _    => :doubtful
+  0..=39    | _     => :healthy
+  40..=249  | true  => :dirty
+  40..=249  | false => :maybe_dirty
+  250..=500 | true  => :faulty
+  _         | _     => :doubtful
+}
+
+fn Baseline.steady_loss(self, moment: Comparison) -> Expected {
+  min(moment.lost(), moment.expected * @shortfall / 1_000)
+}
+
+// Whether the panel is well below what its baseline leaves it.
+fn Baseline.is_dip(self, moment: Comparison) -> Bool {
+  steady = @steady_loss(moment)
+  rest = moment.lost() - steady
+  rest > 0 and rest * 100 >= min_dip_percent * (moment.expected - steady)
+}
+
+// Whether the loss is no more than dirt of the baseline's size could cost at this moment.
+fn Baseline.covers_as_dirt(self, moment: Comparison) -> Bool {
+  not share_of_reference(moment).is_beyond(@shortfall, moment.incidence)
+}
+
+// ## One moment
+
+// How a panel stands at one moment, going by that moment and the baseline alone.
+type Standing =
+  | too_dark
+  | dead
+  | keeps_up       // The sun is out, and the panel is near its baseline.
+  | dips           // The sun is out, and the panel is well below its baseline.
+  | dips_in_cloud  // It's that far below, but the moment is cloudy.
+  | looks_dirty    // The sun is out and dirt could explain it, but the day is too short to tell.
+  | unjudged
+
+fn standing_of(moment: Comparison, baseline: Baseline) -> Standing {
+  claim if result is :dips {
+    could_be_shade(moment)
+      and moment.output * 100 <= 85 * moment.expected
+      and baseline.condition is not :doubtful
+  }
+
+  if moment.light is :faint { return :too_dark }
+  if is_dead(moment) { return :dead }
+
+  match (baseline.condition, moment.light) {
+    (:healthy | :dirty | :faulty, :sunny) => if baseline.is_dip(moment) { :dips } else { :keeps_up }
+    (:healthy | :dirty | :faulty, :cloudy) if baseline.is_dip(moment) => :dips_in_cloud
+    (:maybe_dirty, :sunny) if baseline.covers_as_dirt(moment) => :looks_dirty
+    else => :unjudged
+  }
+}
+
+pub fn is_dead(moment: Comparison) -> Bool { moment.output * 100 < dead_percent * moment.expected }
+
+// ## Dips in sunshine
+
+// What the rest of the day says about a dip.
+data Dip { is_under_thin_cloud: Bool = false, sighting: Sighting = :unknown }
+
+// Returns a Dip for each moment, which only means something where the panel dips.
+fn examine_dips(day: [Comparison], baseline: Baseline, standings: [Standing]) -> List<Dip> {
+  require standings.size == day.size
+
+  claim result.size == day.size
+
+  if not standings.has(:dips) { return List.filled(day.size, Dip {}) }
+
+  keeps_up = standings.map(standing => standing is :keeps_up)
+  is_under_thin_cloud = thin_cloud.find(day, keeps_up)
+  has_fallen = fallen_moments(day, keeps_up)
+  dirt = Dirt(day, baseline.shortfall)
+  peak = peak_of(day)
+  looks_shaded = List.filled_by(day.size, i => {
+    standings[i] is :dips
+      and has_fallen[i]
+      and not dirt.could_explain(day[i])
+      and is_below_peak(day[i], peak)
+  })
+
+  is_shadow = List.filled_by(day.size, i => looks_shaded[i] and not is_under_thin_cloud[i])
+  can_rule_out = dirt.against_reference <= max_judged_shortfall
+  List.filled_by(day.size, i => {
+    // A shadow takes a while to cross a panel. A dip in just one sample is more likely a bird or
+    // the edge of a cloud.
+    sighting: Sighting = if lasts(is_shadow, i) {
+      :blocked
+    } else if can_rule_out and not looks_shaded[i] {
+      :behind_without_shadow
+    } else {
+      :unknown
+    }
+
+    Dip { is_under_thin_cloud: is_under_thin_cloud[i], sighting }
+  })
+}
+
+// Says for each moment whether the panel itself was dimmed. It can also fall behind because its
+// neighbors brighten, as a dirty one does when a shadow leaves them.
+fn fallen_moments(day: [Comparison], keeps_up: [Bool]) -> List<Bool> {
+  require keeps_up.size == day.size
+
+  claim result.size == day.size
+  claim every i, moment in day {
+    if result[i] {
+      any other in day { moment.clearness * 100 < 85 * other.clearness }
+    }
+  }
+
+  levels = day.map(moment => moment.clearness)
+  glimpses = List.filled_by(day.size, i => {
+    // A shaded panel seems to keep up for a sample if the only one in the sun isn't read.
+    really_keeps_up = lasts(keeps_up, i)
+    Glimpse {
+      level: levels[i],
+      undimmed: if really_keeps_up { 0 } else { dimming.highest_near(levels, i) },
+      keeps_up: really_keeps_up,
+    }
+  })
+
+  dimming.find(glimpses, min_dip_percent)
+}
+
+// Whether something holds at a moment, and at the one before or after it too.
+fn lasts(holds: [Bool], at: Size) -> Bool {
+  holds[at] and ((at > 0 and holds[at - 1]) or (at + 1 < holds.size and holds[at + 1]))
+}
+
+pub fn peak_of(day: [Comparison]) -> Output {
+  claim result == 0 or any moment in day { moment.output == result }
+  claim every moment in day { moment.output <= result }
+
+  var peak: Output = 0
+  for moment in day { peak = max(peak, moment.output) }
+
+  peak
+}
+
+// A panel that's held to a limit falls behind at the same hours each day, but it's then making the
+// most that it ever does.
+fn is_below_peak(moment: Comparison, peak: Output) -> Bool {
+  moment.output * 100 < peak * (100 - near_peak_percent)
 }

@@ -57,7 +57,7 @@ test "a shadow that lasts most of the day isn't a fault" {
 
 test "only a dip that lasts two samples is a sighting" {
   expect sightings(run(1, 200) + run(1, 1_000) + run(2, 200) + run(1, 1_000, :cloudy))
-    == [:unknown, :clear, :blocked, :blocked, :unknown]
+    == [:unknown, :keeps_up, :blocked, :blocked, :unknown]
 }
 
 test "a dip is under thin cloud, and no sighting, if the neighbors dim by over 8% too" {

@@ -42,7 +42,7 @@ fn Spot.see_blocked(edit self, day: Day) {
   if not @is_shade() and @streak.all(earlier => earlier < day) { @streak.push(day) }
 }
 
-fn Spot.see_clear(edit self) {
+fn Spot.see_no_shadow(edit self) {
   if not @is_shade() { @streak.clear() }
 }
 
@@ -148,7 +148,7 @@ fn History.add_verdict(edit self, day: Day, verdict: Verdict, is_blocked_today: 
   spot.under_thin_cloud += verdict.thin_cloud_dip
   match verdict.sighting {
     :blocked => spot.see_blocked(day)
-    :clear | :unblocked => if not is_blocked_today { spot.see_clear() }
+    :keeps_up | :behind_without_shadow => if not is_blocked_today { spot.see_no_shadow() }
     :unknown => {}
   }
 }
