@@ -7,17 +7,14 @@ import server/config
 import server/listener
 import server/rules { no_caller }
 import server/saved_state
-import server/store
-import ./appraisal { Appraisal }
 import ./commands { Command, Period }
-import ./history { Day }
+import ./passes { appraise_roof, survey_roof }
 import ./payback { Quote }
 import ./rejection { Rejection }
 import ./report
 import ./roofs { RoofName }
 import ./sky { Arc }
-import ./state { database, DayOfSamples, GatewayKey, State }
-import ./survey { Survey }
+import ./state { database, GatewayKey }
 
 const max_line_size = 4_096
 
@@ -102,84 +99,6 @@ fn trim(name: RoofName, arc: Arc, quote: Quote, period: Period) -> List<Text> {
   snapshot = database.state()
   appraisal = appraise_roof(survey_roof(snapshot, name, period), snapshot, name, period)
   report.trim_lines(appraisal.days, appraisal.cuts_across(arc), quote)
-}
-
-// Reads one version of the store, a day at a time, while samples go on arriving.
-fn survey_roof(snapshot: Frozen<State>, name: RoofName, period: Period) -> Survey {
-  // The survey is only given days that were read for this roof and period, and none of them twice.
-  claim before read_day(_, asked, first, last) {
-    asked == name and first >= period.first and last == period.last
-  }
-
-  claim before Survey.add_day(_, day, samples) {
-    last read_day returned some(stored) and stored.day == day and stored.samples == samples
-  }
-
-  claim before Survey.add_day(_, day, _) {
-    every Survey.add_day(_, earlier, _) returned _ { earlier < day }
-  }
-
-  // No day is left out.
-  claim before read_day(_, _, first, _) {
-    (read_day never called and first == period.first)
-      or (last Survey.add_day(_, day, _) returned _ and first == day + 1)
-  }
-
-  claim if succeeds {
-    last read_day returned none and read_day.calls.size == Survey.add_day.calls.size + 1
-  }
-
-  var survey = Survey(snapshot.roof(name).layout.panels), next = period.first
-  while read_day(snapshot, name, next, period.last) is some(found) {
-    invariant next >= period.first
-      and every Survey.add_day(_, earlier, _) returned _ { earlier < next }
-
-    survey.add_day(found.day, found.samples)
-    next = found.day + 1
-  }
-
-  survey
-}
-
-// Reads the survey's days again. The claims are those of `survey_roof`.
-fn appraise_roof(
-  take survey: Survey,
-  snapshot: Frozen<State>,
-  name: RoofName,
-  period: Period,
-) -> Appraisal {
-  claim before read_day(_, asked, first, last) {
-    asked == name and first >= period.first and last == period.last
-  }
-
-  claim before Appraisal.add_day(_, day, samples) {
-    last read_day returned some(stored) and stored.day == day and stored.samples == samples
-  }
-
-  claim before read_day(_, _, first, _) {
-    (read_day never called and first == period.first)
-      or (last Appraisal.add_day(_, day, _) returned _ and first == day + 1)
-  }
-
-  claim if succeeds {
-    last read_day returned none and read_day.calls.size == Appraisal.add_day.calls.size + 1
-  }
-
-  var appraisal = Appraisal(survey), next = period.first
-  while read_day(snapshot, name, next, period.last) is some(found) {
-    invariant next >= period.first and every earlier in appraisal.days { earlier < next }
-
-    appraisal.add_day(found.day, found.samples)
-    next = found.day + 1
-  }
-
-  appraisal
-}
-
-fn read_day(snapshot: Frozen<State>, name: RoofName, first: Day, last: Day) -> DayOfSamples? {
-  claim if succeeds { snapshot.is_earliest_day(name, first, last, result) }
-
-  store.read_state(copy snapshot, state => state.earliest_day(name, first, last))
 }
 
 fn new_key() -> GatewayKey { codec.hex(Random.bytes(16)) }

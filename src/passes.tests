@@ -1,8 +1,6 @@
-// Takes whole days through a REPORT's one pass or a TRIM's two, for the tests that need no server.
-import ./appraisal { Appraisal }
+// Takes days through the passes with no store, for the tests that need no server.
 import ./roofs { Panel }
-import ./samples { Sample }
-import ./survey { Findings, Survey }
+import ./survey { Findings }
 
 pub fn survey_of(panels: [Panel], days: [List<Sample>]) -> Survey {
   var survey = Survey(panels)
