@@ -17,9 +17,19 @@ pub type Output = Int where 0 <= it <= 999_999
 // There's an output for each of the roof's panels, which is none if the gateway couldn't read it.
 pub data Sample { sun: Sun, outputs: List<Output?> }
 
-// Whether it has the same sun position as `earlier`, and fewer missing readings.
-pub fn Sample.is_fuller_than(self, earlier: Sample) -> Bool {
-  @sun == earlier.sun and @missing_readings() < earlier.missing_readings()
+// What a sample is to the one that's stored for its interval.
+pub type Arrival =
+  | first  // None is stored.
+  | repeat
+  | late_readings     // It only fills in some of the stored one's `-`s.
+  | late_but_altered  // It has the same sun and fewer `-`s, but changes or drops a stored reading.
+  | rival             // It differs, and either moves the sun or has no fewer `-`s.
+
+pub fn Sample.arrival_after(self, stored: Sample?) -> Arrival {
+  earlier = stored else return :first
+  if self == earlier { return :repeat }
+  if @sun != earlier.sun or @missing_readings() >= earlier.missing_readings() { return :rival }
+  if @keeps_readings_of(earlier) { :late_readings } else { :late_but_altered }
 }
 
 fn Sample.missing_readings(self) -> Int { @outputs.count(output => output is none) }

@@ -7,7 +7,7 @@ import ./datagrams { Signed }
 import ./history { Day }
 import ./rejection { Rejection }
 import ./roofs { Layout, RoofName }
-import ./samples { Sample }
+import ./samples { Arrival, Sample }
 
 const seconds_per_day = 86_400
 const max_roofs = 100_000
@@ -158,17 +158,22 @@ pub fn State.add_sample(edit self, signed: Signed, now: Moment) {
 
   sample = signed.sample() else fail Rejection.invalid
   if sample.outputs.size != roof.layout.panels.size { fail Rejection.panels }
-  earlier = @samples.get((name, start))
-  if earlier is some(saved) {
-    if saved == sample { return }
-    if not sample.is_fuller_than(saved) { fail Rejection.conflict }
-  }
 
-  if not now - max_age <= Moment.from_seconds(start) <= now + max_lead { fail Rejection.clock }
+  arrival = sample.arrival_after(@samples.get((name, start)))
+  is_within_limits = now - max_age <= Moment.from_seconds(start) <= now + max_lead
+  if refusal(arrival, is_within_limits) is some(reason) { fail reason }
+  if arrival is not :repeat { @samples.put((name, start), sample) }
+}
 
-  // A fuller sample could still change or leave out a reading that has been acknowledged.
-  if earlier is some(saved) and not sample.keeps_readings_of(saved) { fail Rejection.conflict }
-  @samples.put((name, start), sample)
+// The order of the rows decides what a gateway is told outside the limits on TIME. A repeat or a
+// rival could never change the store, so its answer is the same at any age. An attempt at late
+// readings gets `clock`, even if it alters a stored one, since mending that wouldn't get it saved.
+table refusal(arrival: Arrival, is_within_limits: Bool) -> Rejection? {
+  :repeat                  | _     => none
+  :rival                   | _     => :conflict
+  _                        | false => :clock
+  :late_but_altered        | true  => :conflict
+  :first or :late_readings | true  => none
 }
 
 // `starts` has the time of each sample.
