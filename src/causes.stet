@@ -113,13 +113,21 @@ pub fn judge_day(day: [Comparison]) -> List<Verdict> {
   baseline = baseline_of(day)
   standings = day.map(moment => standing_of(moment, baseline))
   dips = examine_dips(day, baseline, standings)
-  List.filled_by(day.size, i => judge(day[i], baseline, standings[i], dips[i]))
+  verdicts = List.filled_by(day.size, i => judge(day[i], baseline, standings[i], dips[i]))
+
+  // These carry the claim about long clouds from the dips over to the verdicts.
+  prove verdicts.map(verdict => verdict.sighting is :keeps_up)
+    == standings.map(standing => standing is :keeps_up)
+  prove verdicts.map(verdict => verdict.sighting is not :blocked)
+    == dips.map(dip => dip.sighting is not :blocked)
+  verdicts
 }
 
 // The baseline's part of the loss goes to the panel's condition, and the rest by how it stands.
 fn judge(moment: Comparison, baseline: Baseline, standing: Standing, dip: Dip) -> Verdict {
   claim result.cell == moment.cell
   claim result.total() == moment.expected - moment.output
+  claim (result.sighting is :blocked) == (standing is :dips and dip.sighting is :blocked)
 
   var verdict = Verdict { cell: moment.cell }
   steady = if standing is :too_dark | :dead { 0 } else { baseline.steady_loss(moment) }
@@ -244,6 +252,15 @@ fn examine_dips(day: [Comparison], baseline: Baseline, standings: [Standing]) ->
   require standings.size == day.size
 
   claim result.size == day.size
+  claim every i, dip in result {
+    dip.sighting is not :keeps_up and if dip.sighting is :blocked { standings[i] is :dips }
+  }
+
+  claim covers_long_clouds(
+    day,
+    standings.map(standing => standing is :keeps_up),
+    result.map(dip => dip.sighting is not :blocked),
+  )
 
   if not standings.has(:dips) { return List.filled(day.size, Dip {}) }
 
