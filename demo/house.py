@@ -1,5 +1,6 @@
 #!/usr/bin/env python3
-"""house.py PORT: sends a year of a made-up house to a server, and prints its report.
+"""house.py PORT ROOF: adds a made-up house to a server, sends it a year of readings, and prints the
+replies to a REPORT and a TRIM.
 
 The house has an oak to the south-west, a chimney to the south-east, a dirty panel and a dead one.
 Its light model differs from the server's, as a real sky would.
@@ -102,13 +103,26 @@ def send_year(adviser, roof, samples, layout=LAYOUT):
     gateway.send([(FIRST_DAY * 86400 + start, *rest) for start, *rest in samples])
 
 
+def connect(port):
+    """Waits up to ten seconds for a server that has only just been started."""
+    deadline = time.monotonic() + 10
+    while True:
+        try:
+            return Adviser(("127.0.0.1", port), os.environ["ADVISER_TOKEN"])
+        except ConnectionRefusedError:
+            if time.monotonic() > deadline:
+                raise
+            time.sleep(0.1)
+
+
 def main():
-    adviser = Adviser(("127.0.0.1", int(sys.argv[1])), os.environ["ADVISER_TOKEN"])
-    roof = f"house-{FIRST_DAY + DAYS}"
+    _, port, roof = sys.argv
+    adviser = connect(int(port))
     samples, costs = simulate()
     send_year(adviser, roof, samples)
-    print("\n".join(adviser.report(roof)))
-    print("\nThe true costs:", ", ".join(f"{name} {cost:.0f}" for name, cost in costs.most_common()))
+    for request in f"REPORT {roof}", f"TRIM {roof} 180 270 0.25 800":
+        print(f"> {request}", *adviser.lines(request), "", sep="\n")
+    print("The true costs:", ", ".join(f"{name} {cost:.0f}" for name, cost in costs.most_common()))
 
 
 if __name__ == "__main__":
