@@ -94,8 +94,8 @@ proof fn shadow_is_at(comparisons: [Comparison], moment: Comparison, day: PanelD
 
   // There's a step for each part of `is_shadow`.
   prove day.is_dip(at)
-  prove not day.is_under_cloud(at)
-  prove day.has_fallen(at)
+  prove not day.is_under_cloud(at)  // The moment is sunny, and the reference hasn't dimmed.
+  prove day.has_fallen(at)          // The panel was brighter in another comparison.
   prove day.is_below_its_peak(at)
   prove every clean in comparisons {
     every other in 0..day.samples.size {
